@@ -59,7 +59,7 @@ pub fn Cell.temperature(self) -> Temperature { temperature_at(@height) }
 
 pub fn Cell.capacity(self) -> Water { capacity_at(@temperature()) }
 
-pub fn Cell.water(self) -> Int { @vapor + @cloud + @rain }
+pub spec fn Cell.water(self) -> Int { @vapor + @cloud + @rain }
 
 // Whether a cell kept the rule of clouds as it changed: it gained cloud only if it had held more
 // vapor than its new temperature allows, and it gained no more than that excess.

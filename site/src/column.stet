@@ -1,0 +1,45 @@
+// A stack of cells, from the ground to the top of the sky. The wind carries it along in one piece,
+// so only rain passes from one of its cells to another.
+import ./air { Cell, Humidity, Meters, Water }
+
+pub const layer_count = 80
+
+// These have a number for each layer, from the ground up.
+pub type Heights = List<Meters> where it.size == layer_count
+pub type Humidities = List<Humidity> where it.size == layer_count
+
+pub type Column { pub readonly cells: List<Cell> } where cells.size == layer_count
+
+pub fn Column.new(heights: Heights, humidities: Humidities) -> Column {
+  claim every cell in result.cells { cell.cloud == 0 and cell.rain == 0 }
+
+  Column { cells: List.filled_by(layer_count, layer => Cell(heights[layer], humidities[layer])) }
+}
+
+pub spec fn Column.water(self) -> Int { @cells.sum(cell => cell.water()) }
+
+pub fn Column.count_water(self) -> Int {
+  claim result == @water()
+
+  @cells.sum(cell => cell.vapor + cell.cloud + cell.rain)
+}
+
+pub spec fn clouds_lawfully(before: Column, after: Column) -> Bool {
+  every layer in 0..layer_count { air.clouds_lawfully(before.cells[layer], after.cells[layer]) }
+}
+
+// Carries each cell to its new height, and returns the rain that reaches the ground.
+pub fn Column.step(edit self, heights: Heights) -> Water {
+  claim @water() + result == old @water()
+  claim every layer in 0..layer_count { @cells[layer].height == heights[layer] }
+  claim clouds_lawfully(old self, self)
+
+  var falling: Water = 0
+  for layer in reverse 0..layer_count {
+    invariant @cells.sum(cell => cell.water()) + falling == old @water()
+
+    falling = @cells[layer].step(heights[layer], falling)
+  }
+
+  falling
+}
