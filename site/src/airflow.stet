@@ -1,0 +1,76 @@
+// The path that the wind takes over the mountains. The ground lifts the air, and the air then bobs
+// up and down as it travels on. Every column bobs in the same way at the same place, so the waves
+// stand still, though nothing here tells them to.
+import math { tau }
+import ./air { ceiling }
+import ./column { Heights, layer_count }
+import ./sky { Streamlines, column_count }
+import ./terrain { Terrain }
+
+// In meters. Layers are squeezed as they cross a summit, but only so far.
+pub const layer_depth = 100
+const thinnest_layer = 25
+
+// The share of its speed that a bobbing column loses in each radian of its cycle.
+const damping = 0.09
+
+// The highest that a wave can lift the air, in meters.
+const tallest_wave = 900.0
+
+// A column rides over the ground as a car's body does on its springs. `level` is the height of the
+// ground that it has adjusted to, and `climb` is how much that changes in a step.
+data Bob { level: F64, climb: F64 = 0.0 }
+
+pub type Airflow { pub readonly streamlines: Streamlines, bobs: List<Bob> }
+
+// The height of a layer where nothing disturbs it.
+pub fn resting_height(layer: Int) -> Int { layer * layer_depth + layer_depth / 2 }
+
+pub fn Airflow.new(terrain: Terrain) -> Airflow {
+  Airflow {
+    streamlines: List.filled(column_count, List.filled_by(layer_count, resting_height)),
+    bobs: terrain.heights.map(ground => Bob { level: F64(ground) }),
+  }
+}
+
+// Moves each column's bobbing one place downwind. A column goes `wavelength` places in one cycle.
+pub fn Airflow.step(edit self, terrain: Terrain, wavelength: F64) {
+  turn = tau / wavelength
+  _ = @bobs.pop()
+  @bobs.insert(0, Bob { level: F64(terrain.heights[0]) })
+  for x, edit bob in @bobs {
+    bob.climb += (F64(terrain.heights[x]) - bob.level) * turn * turn - bob.climb * damping * turn
+    bob.level += bob.climb
+  }
+
+  @trace_streamlines(terrain)
+}
+
+// Each layer follows a smoother and lower copy of the one below. The waves are strongest halfway
+// up the sky.
+fn Airflow.trace_streamlines(edit self, terrain: Terrain) {
+  var outline = terrain.heights.map(ground => F64(ground))
+  waves = @wave_heights(terrain)
+  for layer in 0..layer_count {
+    rest = F64(resting_height(layer))
+    (ground_share, wave_share) = ((rest / -4300.0).exp(), (rest / 2700.0).sin())
+    smooth(edit outline, 0.4)
+    for x in 0..column_count {
+      wanted = rest + outline[x] * ground_share + waves[x] * wave_share
+      below = if layer == 0 { terrain.heights[x] } else { @streamlines[x][layer - 1] }
+      @streamlines[x][layer] = wanted.to_int_clamped(below + thinnest_layer, ceiling)
+    }
+  }
+}
+
+fn Airflow.wave_heights(self, terrain: Terrain) -> List<F64> {
+  var stretch = List.filled_by(column_count, x => F64(terrain.heights[x]) - @bobs[x].level)
+  for _ in 0..3 { smooth(edit stretch, 0.65) }
+  stretch.map(meters => (meters * 0.3 / tallest_wave).tanh() * tallest_wave)
+}
+
+// Blurs the values in both directions. `carry` is how much each one takes from its neighbor.
+fn smooth(edit values: [F64], carry: F64) {
+  for x in 1..values.size { values[x] += (values[x - 1] - values[x]) * carry }
+  for x in reverse 1..values.size { values[x - 1] += (values[x] - values[x - 1]) * carry }
+}
