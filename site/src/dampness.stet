@@ -1,0 +1,38 @@
+// How damp each layer of the wind is as it arrives.
+import shading { noise, random, vec2 }
+import ./column { Humidities, layer_count }
+
+// These are in thousandths of saturation. The wind always arrives clear, so it takes a mountain to
+// make a cloud.
+pub const driest = 140
+pub const dampest = 960
+
+pub type Dampness { pub readonly layers: Humidities }
+
+// A band is dampest at `layer`, and fades over `reach` layers on either side.
+pub data Band { layer: F64, reach: F64, humidity: F64 }
+
+pub fn Dampness.new(bands: [Band]) -> Dampness {
+  layers: Humidities = List.filled_by(layer_count, layer => {
+    humidity = bands.map(band => band.humidity_at(layer)).max() else 0.0
+    humidity.to_int_clamped(driest, dampest)
+  })
+
+  Dampness { layers }
+}
+
+fn Band.humidity_at(self, layer: Int) -> F64 {
+  distance = (F64(layer) - @layer).abs() / @reach
+  @humidity * (1.0 - distance * 0.35 - distance.powi(4) * 0.65)
+}
+
+// The wind is never quite even. It comes in thin sheets, which give a lens its rims, and near the
+// ground it comes in patches too, which make showers.
+pub fn Dampness.arriving(self, step: Int) -> Humidities {
+  List.filled_by(layer_count, layer => {
+    sheet = (random(layer + 7) - 0.5) * 0.05
+    patch = noise(vec2(F32(step % 1_000_000) * 0.035, F32(layer) * 0.3)) - 0.5
+    patchiness = 0.01 + (F32(layer) / -9.0).exp() * 0.3
+    (F32(@layers[layer]) * (1.0 + sheet + patch * patchiness)).to_int_clamped(0, dampest)
+  })
+}

@@ -1,0 +1,49 @@
+// The mountains, the wind and the water, which move on together in steps. In each step, the air
+// travels one column.
+import ./airflow { Airflow, resting_height }
+import ./column { Column, layer_count }
+import ./dampness { Dampness }
+import ./scenes { Scene }
+import ./sky { Sky, column_count }
+import ./terrain { Terrain }
+
+// In kilometers an hour.
+pub type WindSpeed = Int where 50 <= it <= 120
+
+pub const gale: WindSpeed = 80
+
+// Lifted air bobs at the same pace in any wind, so a stronger one draws the waves out.
+const bob_seconds = 1.75
+
+pub type Weather {
+  pub terrain: Terrain,
+  pub dampness: Dampness,
+  pub wind: WindSpeed,
+  pub readonly airflow: Airflow,
+  pub readonly sky: Sky,
+  pub readonly steps: Int = 0,
+}
+
+// The wind has already crossed the sky once, so the clouds are there from the first picture.
+pub fn Weather.new(scene: Scene, wind: WindSpeed) -> Weather {
+  terrain = Terrain(scene.peaks())
+  var weather = Weather {
+    terrain,
+    dampness: Dampness(scene.bands()),
+    wind,
+    airflow: Airflow(terrain),
+    sky: Sky(),
+  }
+
+  for _ in 0..column_count { weather.step() }
+  weather
+}
+
+pub fn Weather.steps_per_second(self) -> F64 { F64(@wind) / 2.0 }
+
+pub fn Weather.step(edit self) {
+  @airflow.step(@terrain, @steps_per_second() * bob_seconds)
+  arriving = Column(List.filled_by(layer_count, resting_height), @dampness.arriving(@steps))
+  @sky.blow(arriving, @airflow.streamlines)
+  @steps += 1
+}

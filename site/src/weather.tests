@@ -1,0 +1,31 @@
+// Where the first cloud in a layer begins and ends.
+fn Weather.first_cloud(self, layer: Int) -> (Int, Int) {
+  is_cloudy = @sky.columns.map(column => column.cells[layer].cloud > 0)
+  start = is_cloudy.find(true) else panic("the layer has no cloud")
+  (start, start + (is_cloudy[start..].find(false) else panic("the cloud has no end")))
+}
+
+test "the lens holds still over the summit while all the air in the sky is replaced" {
+  var weather = Weather(:summit, gale)
+  (start, end) = weather.first_cloud(35)
+  expect start < 100 and end > 112
+  for _ in 0..column_count {
+    weather.step()
+    (start_now, end_now) = weather.first_cloud(35)
+    expect (start_now - start).abs() <= 2 and (end_now - end).abs() <= 2
+  }
+}
+
+test "the windward side gets most of the rain, and the rest blows just over the crest" {
+  fallen = Weather(:summit, gale).sky.fallen
+  expect fallen[..108].sum() > 3 * fallen[108..].sum()
+  expect fallen[124..].sum() == 0
+}
+
+test "over a plain, even the dampest wind makes no cloud" {
+  var weather = Weather(:summit, gale)
+  weather.terrain = Terrain([])
+  weather.dampness = Dampness([dampness.Band { layer: 40.0, reach: 900.0, humidity: 1000.0 }])
+  for _ in 0..column_count { weather.step() }
+  expect weather.sky.ledger().cloud == 0
+}
