@@ -70,7 +70,7 @@ fn Airflow.wave_heights(self, terrain: Terrain) -> List<F64> {
 }
 
 // Blurs the values in both directions. `carry` is how much each one takes from its neighbor.
-fn smooth(edit values: [F64], carry: F64) {
+pub fn smooth(edit values: [F64], carry: F64) {
   for x in 1..values.size { values[x] += (values[x - 1] - values[x]) * carry }
   for x in reverse 1..values.size { values[x - 1] += (values[x] - values[x - 1]) * carry }
 }

@@ -1,0 +1,59 @@
+// These open the page on a GPU that's drawn in software. That's slow, so the window is small, and
+// nothing is drawn until a test looks.
+import test_tabs { BrowserTab, TestColor, css, open_blank_tab, wait }
+
+with test_tabs
+
+// In this window a column is 3 pixels wide, the plain is 370 pixels down, and a pixel is 20 meters
+// high.
+const window_width = 765
+const window_height = 487
+
+fn pixel_of(column: Int, meters: Int) -> (F64, F64) { (F64(column * 3), F64(370 - meters / 20)) }
+
+fn open_world() -> BrowserTab {
+  tab = open_blank_tab()
+  tab.add_gpu()
+  tab.resize(window_width, window_height)
+  tab.set_frame_rate(10)
+  tab.visit("/")
+  look(tab)
+  tab
+}
+
+// Draws one frame.
+fn look(tab: BrowserTab) {
+  tab.set_gpu_drawing(true)
+  wait(200ms)
+  tab.set_gpu_drawing(false)
+}
+
+fn color(tab: BrowserTab, column: Int, meters: Int) -> TestColor {
+  (x, y) = pixel_of(column, meters)
+  tab.color_at(css("canvas"), x, y)
+}
+
+fn is_blue(seen: TestColor) -> Bool { seen.b > seen.g + 15 and seen.b > seen.r + 40 }
+
+fn is_brown(seen: TestColor) -> Bool { seen.r > seen.g + 10 and seen.g > seen.b }
+
+test "the mountain stands between the sky and its reflection in the lake" {
+  set_time_limit(2m)
+  tab = open_world()
+  expect is_blue(color(tab, 140, 2000))
+  expect is_brown(color(tab, 140, 200))
+  expect is_blue(color(tab, 200, -1200))
+  expect color(tab, 115, -1000).b < color(tab, 200, -1200).b - 30
+}
+
+test "the picture comes back after the GPU has been lost" {
+  set_time_limit(2m)
+  tab = open_world()
+  tab.lose_gpu(missing_for: 3s)
+  wait(2500ms)
+  expect tab.is_visible("This page needs WebGPU.")
+  wait(2s)
+  look(tab)
+  expect not tab.is_visible("This page needs WebGPU.")
+  expect is_brown(color(tab, 140, 200))
+}

@@ -1,0 +1,80 @@
+// The mountains. The weather knows only their skyline, so the spurs and gullies below it are made
+// up here.
+import gpu
+import shading { Rgb, Rgba, Vec2, Vec3, noise, rgb, saturate, sign, smoothstep, transparent, vec2 }
+import ../airflow { smooth }
+import ../sky { column_count }
+import ../world { World }
+import ./stage { Stage, billows, ridges }
+
+// One column's ground. `height` and `bulk` are in meters, and `slope` is how much `bulk`, which is
+// a smoother height, rises toward the next column.
+pub data Plot { height: F32, bulk: F32, slope: F32 }
+pub Plot is vector
+
+pub type Land { plots: gpu.Buffer<Plot> } where plots.size == column_count
+
+pub fn Land.new(world: World) -> Land {
+  heights = world.weather.terrain.heights
+  var bulk = heights.map(height => F64(height))
+  smooth(edit bulk, 0.55)
+  plots = List.filled_by(column_count, x => Plot {
+    height: F32(heights[x]),
+    bulk: F32(bulk[x]),
+    slope: F32(bulk[min(x + 1, column_count - 1)] - bulk[max(x - 1, 0)]) / 2,
+  })
+
+  Land { plots: gpu.Buffer.of(plots) }
+}
+
+pub fn Land.at(self, x: F32) -> Plot {
+  left = x.to_int_clamped(0, column_count - 2)
+  (here, next) = (@plots.items()[left], @plots.items()[left + 1])
+  here + (next - here) * saturate(x - F32(left))
+}
+
+pub fn Land.skyline(self, x: F32, stage: Stage) -> Vec2 {
+  height = @at(x).height
+  stage.framing.place(x, height + (noise(vec2(x * 1.3, 0.5)) - 0.5) * min(height * 0.02, 36))
+}
+
+pub fn Land.color_at(self, at: Vec2, stage: Stage) -> Rgba {
+  depth = at.y - @skyline(at.x, stage).y
+  if depth < -stage.pixel { return transparent }
+
+  plot = @plot_under(at, depth)
+  tilt = tilt_at(at, plot, stage)
+  facing = Vec3.of(tilt, 1).normalize_or_zero().dot(Vec3.of(stage.light.toward, 0.22))
+  lit = stage.light.on(surface(at, tilt, stage), smoothstep(-0.1, 1.1, facing))
+  lit.with_alpha(stage.coverage(depth))
+}
+
+// A ridge wanders from side to side as it runs down toward the viewer.
+pub fn Land.plot_under(self, at: Vec2, depth: F32) -> Plot {
+  @at(at.x + (ridges(at * vec2(0.03, 0.075)) - 0.62) * min(depth * 1.3, 30))
+}
+
+// The way that the ground leans: left or right with the range, and in and out of its gullies.
+fn tilt_at(at: Vec2, plot: Plot, stage: Stage) -> Vec2 {
+  lean = -plot.slope * stage.framing.scale
+  ruggedness = smoothstep(-500, 1100, stage.framing.meters(at)) * smoothstep(100, 900, plot.bulk)
+
+  // Gullies slant downhill, away from each ridge.
+  slant = sign(lean) * 0.55
+  jag = noise(at * 0.33) * 0.22 + noise(at * 1.1) * 0.06
+  gullies = downhill(vec2((at.x - at.y * slant) * 0.09 + jag, at.y * 0.028))
+  swells = downhill(at * vec2(0.018, 0.11))
+  (swells * 0.2).mix(vec2(lean * 0.8, 0) + gullies * vec2(0.62, 0.25), ruggedness) - vec2(0, 0.35)
+}
+
+fn downhill(at: Vec2) -> Vec2 {
+  here = ridges(at)
+  vec2(here - ridges(at + vec2(0.02, 0)), here - ridges(at + vec2(0, 0.02))) / 0.02
+}
+
+fn surface(at: Vec2, tilt: Vec2, stage: Stage) -> Rgb {
+  grain = billows(at * vec2(0.5, 0.9))
+  soil = rgb(0.26, 0.13, 0.065).mix(rgb(0.38, 0.23, 0.11), grain)
+  rock = rgb(0.2, 0.17, 0.16).mix(rgb(0.36, 0.31, 0.28), grain)
+  soil.mix(rock, smoothstep(1900, 2300, stage.framing.meters(at) + tilt.y * 420 + grain * 700))
+}

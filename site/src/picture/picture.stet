@@ -1,0 +1,46 @@
+// Draws the world, from far to near.
+import browser
+import graphics { Frame }
+import shading { Rgb, black, random, tanh, transparent }
+import ../framing { Framing }
+import ../world { World }
+import ./backdrop
+import ./daylight { Daylight }
+import ./lake
+import ./land { Land }
+import ./stage { Stage }
+
+pub fn draw(world: World, framing: Framing, canvas: HTMLCanvasElement) {
+  var frame = Frame(canvas)
+  stage = stage_for(world, framing, frame.width)
+  land = Land(world)
+  scene = frame.render_to_texture(frame.width, frame.height, transparent, (edit pass) => {
+    pass.camera = framing.camera
+    pass.fill(pixel => backdrop.color_at(pixel.position_2d(), stage))
+    pass.fill_with_alpha(:alpha, pixel => land.color_at(pixel.position_2d(), stage))
+  })
+
+  frame.render_to_screen(black, (edit pass) => {
+    pass.camera = framing.camera
+    pass.fill(pixel => {
+      // A little grain keeps the sky's gradient from breaking into bands.
+      grain = 0.99 + random(pixel.column() +% pixel.row() *% 4099) * 0.02
+      soften_highlights(lake.over(scene, pixel.position_2d(), stage)) * grain
+    })
+  })
+}
+
+// An F32 has only seven digits, so the clocks go back to zero before motion would get jerky.
+fn stage_for(world: World, framing: Framing, pixels_across: Int) -> Stage {
+  Stage {
+    framing,
+    light: Daylight(),
+    time: F32(world.seconds % 3600.0),
+    drift: F32(world.drift() % 131_072.0),
+    pixel: framing.camera.size.x / F32(pixels_across),
+  }
+}
+
+fn soften_highlights(color: Rgb) -> Rgb {
+  color.map(amount => min(amount, 0.6) + tanh(min(max(amount - 0.6, 0), 3) / 0.4) * 0.4)
+}
