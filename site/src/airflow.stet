@@ -12,7 +12,7 @@ pub const layer_depth = 100
 const thinnest_layer = 25
 
 // The share of its speed that a bobbing column loses in each radian of its cycle.
-const damping = 0.09
+const damping = 0.05
 
 // The highest that a wave can lift the air, in meters.
 const tallest_wave = 900.0
@@ -53,8 +53,8 @@ fn Airflow.trace_streamlines(edit self, terrain: Terrain) {
   waves = @wave_heights(terrain)
   for layer in 0..layer_count {
     rest = F64(resting_height(layer))
-    (ground_share, wave_share) = ((rest / -4300.0).exp(), (rest / 2700.0).sin())
-    smooth(edit outline, 0.4)
+    (ground_share, wave_share) = (1.0 / (1.0 + (rest / 2900.0).powi(2)), (rest / 2700.0).sin())
+    smooth(edit outline, min(0.25 + F64(layer) * 0.018, 0.72))
     for x in 0..column_count {
       wanted = rest + outline[x] * ground_share + waves[x] * wave_share
       below = if layer == 0 { terrain.heights[x] } else { @streamlines[x][layer - 1] }
@@ -65,12 +65,19 @@ fn Airflow.trace_streamlines(edit self, terrain: Terrain) {
 
 fn Airflow.wave_heights(self, terrain: Terrain) -> List<F64> {
   var stretch = List.filled_by(column_count, x => F64(terrain.heights[x]) - @bobs[x].level)
-  for _ in 0..3 { smooth(edit stretch, 0.65) }
-  stretch.map(meters => (meters * 0.3 / tallest_wave).tanh() * tallest_wave)
+  for _ in 0..4 { smooth(edit stretch, 0.72) }
+
+  // The air aloft is slow to respond, which brings the first crest over the summit.
+  smear_downwind(edit stretch, 0.9)
+  stretch.map(meters => (meters * 0.22 / tallest_wave).tanh() * tallest_wave)
 }
 
 // Blurs the values in both directions. `carry` is how much each one takes from its neighbor.
 pub fn smooth(edit values: [F64], carry: F64) {
-  for x in 1..values.size { values[x] += (values[x - 1] - values[x]) * carry }
+  smear_downwind(edit values, carry)
   for x in reverse 1..values.size { values[x - 1] += (values[x] - values[x - 1]) * carry }
+}
+
+fn smear_downwind(edit values: [F64], carry: F64) {
+  for x in 1..values.size { values[x] += (values[x - 1] - values[x]) * carry }
 }

@@ -23,14 +23,14 @@ pub fn Dampness.new(bands: [Band]) -> Dampness {
 
 fn Band.humidity_at(self, layer: Int) -> F64 {
   distance = (F64(layer) - @layer).abs() / @reach
-  @humidity * (1.0 - distance * 0.35 - distance.powi(4) * 0.65)
+  @humidity * (1.0 - distance * 0.33 - distance.powi(6) * 0.67)
 }
 
 // The wind is never quite even. It comes in thin sheets, which give a lens its rims, and near the
 // ground it comes in patches too, which make showers.
 pub fn Dampness.arriving(self, step: Int) -> Humidities {
   List.filled_by(layer_count, layer => {
-    sheet = (random(layer + 7) - 0.5) * 0.05
+    sheet = (random(layer + 7) - 0.5) * 0.02 + (F32(layer) * 2.1).cos() * 0.022
     patch = noise(vec2(F32(step % 1_000_000) * 0.035, F32(layer) * 0.3)) - 0.5
     patchiness = 0.01 + (F32(layer) / -9.0).exp() * 0.3
     (F32(@layers[layer]) * (1.0 + sheet + patch * patchiness)).to_int_clamped(0, dampest)

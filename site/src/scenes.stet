@@ -8,13 +8,16 @@ pub table Scene | title: Str {
 
 pub fn Scene.peaks(self) -> List<Peak> {
   match self {
-    :summit => [peak(108.0, 2500.0, 17.0), peak(74.0, 950.0, 16.0), peak(212.0, 420.0, 22.0)]
+    :summit => [
+      peak(42, 800, 18), peak(86, 650, 17), peak(124, 2700, 19), peak(156, 330, 10),
+      peak(216, 380, 15),
+    ]
   }
 }
 
 pub fn Scene.bands(self) -> List<Band> {
   match self {
-    :summit => [band(6.0, 8.0, 880.0), band(35.0, 8.0, 850.0), band(46.0, 5.0, 830.0)]
+    :summit => [band(7, 9, 1000), band(41, 14, 850), band(56, 6, 850)]
   }
 }
 

@@ -13,7 +13,7 @@ pub type WindSpeed = Int where 50 <= it <= 120
 pub const gale: WindSpeed = 80
 
 // Lifted air bobs at the same pace in any wind, so a stronger one draws the waves out.
-const bob_seconds = 1.75
+const bob_seconds = 2.4
 
 pub type Weather {
   pub terrain: Terrain,

@@ -7,19 +7,19 @@ fn Weather.first_cloud(self, layer: Int) -> (Int, Int) {
 
 test "the lens holds still over the summit while all the air in the sky is replaced" {
   var weather = Weather(:summit, gale)
-  (start, end) = weather.first_cloud(35)
-  expect start < 100 and end > 112
+  (start, end) = weather.first_cloud(42)
+  expect 80 < start < 110 and 134 < end < 160
   for _ in 0..column_count {
     weather.step()
-    (start_now, end_now) = weather.first_cloud(35)
+    (start_now, end_now) = weather.first_cloud(42)
     expect (start_now - start).abs() <= 2 and (end_now - end).abs() <= 2
   }
 }
 
 test "the windward side gets most of the rain, and the rest blows just over the crest" {
   fallen = Weather(:summit, gale).sky.fallen
-  expect fallen[..108].sum() > 3 * fallen[108..].sum()
-  expect fallen[124..].sum() == 0
+  expect fallen[..124].sum() > 3 * fallen[124..].sum()
+  expect fallen[140..].sum() == 0
 }
 
 test "over a plain, even the dampest wind makes no cloud" {

@@ -38,8 +38,11 @@ pub fn Land.skyline(self, x: F32, stage: Stage) -> Vec2 {
   stage.framing.place(x, height + (noise(vec2(x * 1.3, 0.5)) - 0.5) * min(height * 0.02, 36))
 }
 
+// How far a place is below the skyline.
+pub fn Land.depth(self, at: Vec2, stage: Stage) -> F32 { at.y - @skyline(at.x, stage).y }
+
 pub fn Land.color_at(self, at: Vec2, stage: Stage) -> Rgba {
-  depth = at.y - @skyline(at.x, stage).y
+  depth = @depth(at, stage)
   if depth < -stage.pixel { return transparent }
 
   plot = @plot_under(at, depth)

@@ -1,23 +1,29 @@
 // Draws the world, from far to near.
 import browser
-import graphics { Frame }
-import shading { Rgb, black, random, tanh, transparent }
+import graphics { Frame, RenderPass }
+import shading { Rgb, Rgba, Vec2, black, random, tanh, transparent }
 import ../framing { Framing }
 import ../world { World }
 import ./backdrop
+import ./clouds
 import ./daylight { Daylight }
 import ./lake
 import ./land { Land }
+import ./moisture { MoistureMap }
 import ./stage { Stage }
 
 pub fn draw(world: World, framing: Framing, canvas: HTMLCanvasElement) {
   var frame = Frame(canvas)
   stage = stage_for(world, framing, frame.width)
   land = Land(world)
+  map = MoistureMap(edit frame, world.weather.sky, framing)
   scene = frame.render_to_texture(frame.width, frame.height, transparent, (edit pass) => {
     pass.camera = framing.camera
     pass.fill(pixel => backdrop.color_at(pixel.position_2d(), stage))
-    pass.fill_with_alpha(:alpha, pixel => land.color_at(pixel.position_2d(), stage))
+    paint(edit pass, at => clouds.vapor_at(at, map, stage))
+    paint(edit pass, at => land.color_at(at, stage))
+    paint(edit pass, at => clouds.rain_at(at, land.depth(at, stage), map, stage))
+    paint(edit pass, at => clouds.cloud_at(at, land.depth(at, stage), map, stage))
   })
 
   frame.render_to_screen(black, (edit pass) => {
@@ -28,6 +34,10 @@ pub fn draw(world: World, framing: Framing, canvas: HTMLCanvasElement) {
       soften_highlights(lake.over(scene, pixel.position_2d(), stage)) * grain
     })
   })
+}
+
+inline fn paint(edit pass: RenderPass, color_at: pure fn(Vec2) -> Rgba) {
+  pass.fill_with_alpha(:alpha, pixel => color_at(pixel.position_2d()))
 }
 
 // An F32 has only seven digits, so the clocks go back to zero before motion would get jerky.
