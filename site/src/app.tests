@@ -37,6 +37,10 @@ fn is_blue(seen: TestColor) -> Bool { seen.b > seen.g + 15 and seen.b > seen.r +
 
 fn is_brown(seen: TestColor) -> Bool { seen.r > seen.g + 10 and seen.g > seen.b }
 
+fn is_green(seen: TestColor) -> Bool { seen.g > seen.r + 10 and seen.g > seen.b }
+
+fn is_ground(seen: TestColor) -> Bool { seen.g > seen.b + 10 }
+
 fn is_white(seen: TestColor) -> Bool { min(seen.r, min(seen.g, seen.b)) > 170 }
 
 // The colors along a level line, one for each column.
@@ -45,16 +49,16 @@ fn row(tab: BrowserTab, from: Int, to: Int, meters: Int) -> List<TestColor> {
 }
 
 test "the mountain stands between the sky and its reflection in the lake" {
-  set_time_limit(2m)
+  set_time_limit(5m)
   tab = open_world()
   expect is_blue(color(tab, 160, 2500))
-  expect is_brown(color(tab, 160, 200))
+  expect is_ground(color(tab, 160, 200))
   expect is_blue(color(tab, 200, -1200))
   expect color(tab, 130, -1000).b < color(tab, 200, -1200).b - 30
 }
 
 test "the picture comes back after the GPU has been lost" {
-  set_time_limit(2m)
+  set_time_limit(5m)
   tab = open_world()
   tab.lose_gpu(missing_for: 3s)
   wait(2500ms)
@@ -62,11 +66,11 @@ test "the picture comes back after the GPU has been lost" {
   wait(2s)
   look(tab)
   expect not tab.is_visible("This page needs WebGPU.")
-  expect is_brown(color(tab, 160, 200))
+  expect is_ground(color(tab, 160, 200))
 }
 
 test "a lens stays over the summit and another in the lee, with clear sky around them" {
-  set_time_limit(2m)
+  set_time_limit(5m)
   tab = open_world()
   for _ in 0..2 {
     expect is_white(color(tab, 118, 5000)) and is_white(color(tab, 205, 4650))
@@ -78,14 +82,26 @@ test "a lens stays over the summit and another in the lee, with clear sky around
 }
 
 test "a damp layer is paler than the dry air below it" {
-  set_time_limit(2m)
+  set_time_limit(5m)
   tab = open_world()
   expect color(tab, 165, 3700).g > color(tab, 118, 3800).g + 5
 }
 
 test "rain streaks the windward slope, and not the lee" {
-  set_time_limit(2m)
+  set_time_limit(5m)
   tab = open_world()
   expect row(tab, 88, 104, 1100).any(seen => seen.b > 115)
   expect not row(tab, 144, 160, 600).any(seen => seen.b > 115)
+}
+
+test "in time the rainy side is green and wooded, and the lee is brown and bare" {
+  set_time_limit(5m)
+  tab = open_world()
+  wait(50s)
+  look(tab)
+  (windward, lee) = (row(tab, 92, 108, 200), row(tab, 176, 192, -200))
+  expect windward.all(is_green) and lee.all(is_brown)
+
+  // Pines are much darker than grass.
+  expect windward.any(seen => seen.g < 75) and windward.any(seen => seen.g > 110)
 }

@@ -5,6 +5,7 @@ import ./column { Column, layer_count }
 import ./dampness { Dampness }
 import ./scenes { Scene }
 import ./sky { Sky, column_count }
+import ./slopes { Slopes }
 import ./terrain { Terrain }
 
 // In kilometers an hour.
@@ -21,6 +22,7 @@ pub type Weather {
   pub wind: WindSpeed,
   pub readonly airflow: Airflow,
   pub readonly sky: Sky,
+  pub readonly slopes: Slopes,
   pub readonly steps: Int = 0,
 }
 
@@ -33,6 +35,7 @@ pub fn Weather.new(scene: Scene, wind: WindSpeed) -> Weather {
     wind,
     airflow: Airflow(terrain),
     sky: Sky(),
+    slopes: Slopes(),
   }
 
   for _ in 0..column_count { weather.step() }
@@ -45,5 +48,6 @@ pub fn Weather.step(edit self) {
   @airflow.step(@terrain, @steps_per_second() * bob_seconds)
   arriving = Column(List.filled_by(layer_count, resting_height), @dampness.arriving(@steps))
   @sky.blow(arriving, @airflow.streamlines)
+  @slopes.step(@sky)
   @steps += 1
 }

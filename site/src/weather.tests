@@ -29,3 +29,11 @@ test "over a plain, even the dampest wind makes no cloud" {
   for _ in 0..column_count { weather.step() }
   expect weather.sky.ledger().cloud == 0
 }
+
+test "the windward slope slowly turns green, and the lee brown" {
+  var weather = Weather(:summit, gale)
+  expect weather.slopes.greenness.all(green => slopes.lush / 3 < green < slopes.lush * 2 / 3)
+  for _ in 0..1600 { weather.step() }
+  expect weather.slopes.greenness[100] > slopes.lush * 9 / 10
+  expect weather.slopes.greenness[150] < slopes.lush / 10
+}

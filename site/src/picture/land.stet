@@ -1,15 +1,18 @@
 // The mountains. The weather knows only their skyline, so the spurs and gullies below it are made
 // up here.
 import gpu
-import shading { Rgb, Rgba, Vec2, Vec3, noise, rgb, saturate, sign, smoothstep, transparent, vec2 }
+import shading {
+  Rgb, Rgba, Vec2, Vec3, clamp, noise, rgb, saturate, sign, smoothstep, transparent, vec2,
+}
 import ../airflow { smooth }
 import ../sky { column_count }
+import ../slopes { lush }
 import ../world { World }
 import ./stage { Stage, billows, ridges }
 
 // One column's ground. `height` and `bulk` are in meters, and `slope` is how much `bulk`, which is
-// a smoother height, rises toward the next column.
-pub data Plot { height: F32, bulk: F32, slope: F32 }
+// a smoother height, rises toward the next column. `greenness` runs from 0 to 1.
+pub data Plot { height: F32, bulk: F32, slope: F32, greenness: F32 }
 pub Plot is vector
 
 pub type Land { plots: gpu.Buffer<Plot> } where plots.size == column_count
@@ -18,10 +21,13 @@ pub fn Land.new(world: World) -> Land {
   heights = world.weather.terrain.heights
   var bulk = heights.map(height => F64(height))
   smooth(edit bulk, 0.55)
+  var greenness = world.weather.slopes.greenness.map(green => F64(green) / F64(lush))
+  smooth(edit greenness, 0.7)
   plots = List.filled_by(column_count, x => Plot {
     height: F32(heights[x]),
     bulk: F32(bulk[x]),
     slope: F32(bulk[min(x + 1, column_count - 1)] - bulk[max(x - 1, 0)]) / 2,
+    greenness: F32(greenness[x]),
   })
 
   Land { plots: gpu.Buffer.of(plots) }
@@ -48,12 +54,23 @@ pub fn Land.color_at(self, at: Vec2, stage: Stage) -> Rgba {
   plot = @plot_under(at, depth)
   tilt = tilt_at(at, plot, stage)
   facing = Vec3.of(tilt, 1).normalize_or_zero().dot(Vec3.of(stage.light.toward, 0.22))
-  lit = stage.light.on(surface(at, tilt, stage), smoothstep(-0.1, 1.1, facing))
+  lit = stage.light.on(
+    surface(at, tilt, @greenness_at(at, depth), stage),
+    smoothstep(-0.1, 1.1, facing),
+  )
   lit.with_alpha(stage.coverage(depth))
 }
 
+// Growth spreads downhill from where the rain lands on the skyline, as the water would.
+pub fn Land.greenness_at(self, at: Vec2, depth: F32) -> F32 {
+  spread = min(depth * 0.5, 11)
+  uphill = clamp(@at(at.x).slope / 20, -0.3, 1) * min(depth * 0.25, 4)
+  x = at.x + uphill + (billows(at * vec2(0.035, 0.2)) - 0.36) * spread * 4
+  (@at(x - spread).greenness + @at(x).greenness + @at(x + spread).greenness) / 3
+}
+
 // A ridge wanders from side to side as it runs down toward the viewer.
-pub fn Land.plot_under(self, at: Vec2, depth: F32) -> Plot {
+fn Land.plot_under(self, at: Vec2, depth: F32) -> Plot {
   @at(at.x + (ridges(at * vec2(0.03, 0.075)) - 0.62) * min(depth * 1.3, 30))
 }
 
@@ -75,9 +92,24 @@ fn downhill(at: Vec2) -> Vec2 {
   vec2(here - ridges(at + vec2(0.02, 0)), here - ridges(at + vec2(0, 0.02))) / 0.02
 }
 
-fn surface(at: Vec2, tilt: Vec2, stage: Stage) -> Rgb {
+// Nothing grows high up, where whatever falls lies as snow.
+fn surface(at: Vec2, tilt: Vec2, greenness: F32, stage: Stage) -> Rgb {
   grain = billows(at * vec2(0.5, 0.9))
-  soil = rgb(0.26, 0.13, 0.065).mix(rgb(0.38, 0.23, 0.11), grain)
+  meters = stage.framing.meters(at) + tilt.y * 300 + grain * 400
   rock = rgb(0.2, 0.17, 0.16).mix(rgb(0.36, 0.31, 0.28), grain)
-  soil.mix(rock, smoothstep(1900, 2300, stage.framing.meters(at) + tilt.y * 420 + grain * 700))
+  snow = smoothstep(0, 90, meters - 2300) * smoothstep(0, 0.1, greenness - grain * 0.7)
+  patchiness = (billows(at * vec2(0.11, 0.3)) - 0.5) * 0.4
+  ground_cover(greenness + patchiness, grain)
+    .mix(rock, smoothstep(1650, 2000, meters))
+    .mix(rgb(0.95, 0.97, 1), snow)
+}
+
+fn ground_cover(greenness: F32, grain: F32) -> Rgb {
+  (earth, straw) = (rgb(0.33, 0.18, 0.095), rgb(0.41, 0.3, 0.12))
+  (grass, moss) = (rgb(0.2, 0.29, 0.07), rgb(0.085, 0.23, 0.075))
+  color = earth
+    .mix(straw, smoothstep(-0.05, 0.3, greenness))
+    .mix(grass, smoothstep(0.25, 0.6, greenness))
+    .mix(moss, smoothstep(0.6, 1.05, greenness))
+  color * (0.8 + grain * 0.4)
 }

@@ -11,6 +11,7 @@ import ./lake
 import ./land { Land }
 import ./moisture { MoistureMap }
 import ./stage { Stage }
+import ./trees
 
 pub fn draw(world: World, framing: Framing, canvas: HTMLCanvasElement) {
   var frame = Frame(canvas)
@@ -22,6 +23,7 @@ pub fn draw(world: World, framing: Framing, canvas: HTMLCanvasElement) {
     pass.fill(pixel => backdrop.color_at(pixel.position_2d(), stage))
     paint(edit pass, at => clouds.vapor_at(at, map, stage))
     paint(edit pass, at => land.color_at(at, stage))
+    trees.draw(edit pass, land, stage)
     paint(edit pass, at => clouds.rain_at(at, land.depth(at, stage), map, stage))
     paint(edit pass, at => clouds.cloud_at(at, land.depth(at, stage), map, stage))
   })

@@ -1,0 +1,44 @@
+// What grows on the ground. Each place slowly turns as green as its rain allows.
+import ./air { Water }
+import ./sky { Sky, column_count }
+
+pub const lush = 1_000_000
+
+// Bare brown earth is 0.
+pub type Greenness = Int where 0 <= it <= lush
+
+// Ground that gets this much rain in each step can't use more.
+const ample_rain = 80
+
+// In this many steps, the ground makes about two thirds of any change.
+const growing_steps = 900
+
+// `soaked_up` is how much of the sky's fallen rain each place has already had the good of.
+pub type Slopes { pub readonly greenness: List<Greenness>, soaked_up: List<Water> }
+  where greenness.size == column_count and soaked_up.size == column_count
+
+pub fn Slopes.new() -> Slopes {
+  Slopes { greenness: List.filled(column_count, lush / 2), soaked_up: List.filled(column_count, 0) }
+}
+
+pub fn Slopes.step(edit self, sky: Sky) {
+  for x in 0..column_count {
+    @greenness[x] = watered(@greenness[x], sky.fallen[x] - @soaked_up[x])
+    @soaked_up[x] = sky.fallen[x]
+  }
+}
+
+fn watered(greenness: Greenness, rain: Water) -> Greenness {
+  claim if rain == 0 { result < greenness or result == 0 }
+  claim if rain >= ample_rain { result > greenness or result == lush }
+  claim -lush / 500 < result - greenness < lush / 500
+
+  goal = min(rain, ample_rain) * lush / ample_rain
+  change = (goal - greenness).abs().ceil_div(growing_steps)
+  if goal > greenness { greenness + change } else { greenness - change }
+}
+
+pub proof fn more_rain_is_never_browner(greenness: Greenness, less: Water, more: Water) {
+  require less <= more
+  claim watered(greenness, less) <= watered(greenness, more)
+}
