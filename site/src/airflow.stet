@@ -33,6 +33,20 @@ pub fn Airflow.new(terrain: Terrain) -> Airflow {
   }
 }
 
+// The height of a streamline, which may lie between columns and between layers.
+pub fn Airflow.height_at(self, x: F64, layer: F64) -> F64 {
+  interpolate(x, column_count, column => {
+    interpolate(layer, layer_count, whole_layer => F64(@streamlines[column][whole_layer]))
+  })
+}
+
+// Blends the two nearest of `count` values. Past either end, it's the value at that end.
+fn interpolate(position: F64, count: Int, value: fn(Int) -> F64) -> F64 {
+  first = position.to_int_clamped(0, count - 2)
+  share = (position - F64(first)).clamp(0, 1)
+  value(first) * (1 - share) + value(first + 1) * share
+}
+
 // Moves each column's bobbing one place downwind. A column goes `wavelength` places in one cycle.
 pub fn Airflow.step(edit self, terrain: Terrain, wavelength: F64) {
   turn = tau / wavelength

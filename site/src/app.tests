@@ -41,11 +41,13 @@ fn is_green(seen: TestColor) -> Bool { seen.g > seen.r + 10 and seen.g > seen.b 
 
 fn is_ground(seen: TestColor) -> Bool { seen.g > seen.b + 10 }
 
+fn is_coral(seen: TestColor) -> Bool { seen.r > seen.g + 80 }
+
 fn is_white(seen: TestColor) -> Bool { min(seen.r, min(seen.g, seen.b)) > 170 }
 
-// The colors along a level line, one for each column.
+// The colors along a level line, at every other column. Each one takes about a second to read.
 fn row(tab: BrowserTab, from: Int, to: Int, meters: Int) -> List<TestColor> {
-  List.filled_by(to - from, k => color(tab, from + k, meters))
+  List.filled_by((to - from) / 2, k => color(tab, from + 2 * k, meters))
 }
 
 test "the mountain stands between the sky and its reflection in the lake" {
@@ -104,4 +106,12 @@ test "in time the rainy side is green and wooded, and the lee is brown and bare"
 
   // Pines are much darker than grass.
   expect windward.any(seen => seen.g < 75) and windward.any(seen => seen.g > 110)
+}
+
+test "a puff races through the lens" {
+  set_time_limit(5m)
+  tab = open_world()
+  expect is_coral(color(tab, 120, 4890)) and not is_coral(color(tab, 128, 4840))
+  look(tab)
+  expect not is_coral(color(tab, 120, 4890)) and is_coral(color(tab, 128, 4840))
 }

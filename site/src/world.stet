@@ -1,22 +1,28 @@
 // Everything that changes as time passes. None of it is kept on the GPU, so it outlasts a lost one.
+import ./puffs { Puffs }
 import ./scenes { Scene }
 import ./weather { Weather, WindSpeed }
 
 // `part_step` is how far the wind has gone toward the weather's next step, from 0 to 1.
 pub type World {
   pub readonly weather: Weather,
+  pub readonly puffs: Puffs,
   pub readonly seconds: F64 = 0.0,
   part_step: F64 = 0.0,
 }
 
-pub fn World.new(scene: Scene, wind: WindSpeed) -> World { World { weather: Weather(scene, wind) } }
+pub fn World.new(scene: Scene, wind: WindSpeed) -> World {
+  World { weather: Weather(scene, wind), puffs: Puffs() }
+}
 
 // How many columns the air has traveled.
 pub fn World.drift(self) -> F64 { F64(@weather.steps) + @part_step }
 
 pub fn World.advance(edit self, seconds: F64) {
   @seconds += seconds
-  @part_step += seconds * @weather.steps_per_second()
+  columns = seconds * @weather.steps_per_second()
+  @puffs.carry(columns)
+  @part_step += columns
   while @part_step >= 1.0 {
     @weather.step()
     @part_step -= 1.0

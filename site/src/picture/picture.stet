@@ -10,6 +10,7 @@ import ./daylight { Daylight }
 import ./lake
 import ./land { Land }
 import ./moisture { MoistureMap }
+import ./smoke
 import ./stage { Stage }
 import ./trees
 
@@ -26,6 +27,7 @@ pub fn draw(world: World, framing: Framing, canvas: HTMLCanvasElement) {
     trees.draw(edit pass, land, stage)
     paint(edit pass, at => clouds.rain_at(at, land.depth(at, stage), map, stage))
     paint(edit pass, at => clouds.cloud_at(at, land.depth(at, stage), map, stage))
+    smoke.draw(edit pass, world.puffs.aloft, world.weather.airflow, stage)
   })
 
   frame.render_to_screen(black, (edit pass) => {
