@@ -33,6 +33,11 @@ fn color(tab: BrowserTab, column: Int, meters: Int) -> TestColor {
   tab.color_at(css("canvas"), x, y)
 }
 
+fn point(tab: BrowserTab, column: Int, meters: Int) {
+  (x, y) = pixel_of(column, meters)
+  tab.point_at(css("canvas"), x, y)
+}
+
 fn is_blue(seen: TestColor) -> Bool { seen.b > seen.g + 15 and seen.b > seen.r + 40 }
 
 fn is_brown(seen: TestColor) -> Bool { seen.r > seen.g + 10 and seen.g > seen.b }
@@ -114,4 +119,16 @@ test "a puff races through the lens" {
   expect is_coral(color(tab, 120, 4890)) and not is_coral(color(tab, 128, 4840))
   look(tab)
   expect not is_coral(color(tab, 120, 4890)) and is_coral(color(tab, 128, 4840))
+}
+
+test "dragging draws a skyline, and moving the pointer afterward doesn't" {
+  set_time_limit(5m)
+  tab = open_world()
+  point(tab, 180, 1500)
+  tab.pointer_down()
+  point(tab, 230, 1500)
+  tab.pointer_up()
+  point(tab, 205, 3500)
+  look(tab)
+  expect is_ground(color(tab, 205, 1250)) and is_blue(color(tab, 205, 2300))
 }

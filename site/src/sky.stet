@@ -5,6 +5,8 @@ import ./column { Column, Heights, Humidities, clouds_lawfully, layer_count }
 
 pub const column_count = 256
 
+pub fn nearest_column(x: F64) -> Int { x.round().to_int_clamped(0, column_count - 1) }
+
 // The height of each layer at each place, from upwind to downwind.
 pub type Streamlines = List<Heights> where it.size == column_count
 

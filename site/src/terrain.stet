@@ -7,7 +7,7 @@ pub const highest_summit = 4200
 // The height of the ground, in meters.
 pub type Elevation = Int where 0 <= it <= highest_summit
 
-pub type Terrain { pub readonly heights: List<Elevation> } where heights.size == column_count
+pub data Terrain { heights: List<Elevation> } where heights.size == column_count
 
 // `x` and `half_width` are measured in columns, and `height` in meters.
 pub data Peak { x: F64, height: F64, half_width: F64 }
@@ -25,7 +25,7 @@ fn Peak.height_at(self, x: Int) -> F64 {
 }
 
 // Adds crags to a smooth outline. They're larger on high ground.
-fn weathered(x: Int, height: F64) -> Elevation {
+pub fn weathered(x: Int, height: F64) -> Elevation {
   crags = noise(vec2(F32(x) * 0.17, 3.5)) + noise(vec2(F32(x) * 0.47, 8.5)) * 0.5 - 0.75
   (height + F64(crags) * min(height * 0.09, 150.0)).to_int_clamped(0, highest_summit)
 }

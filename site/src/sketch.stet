@@ -1,0 +1,53 @@
+// A skyline that a person is drawing. The ground follows the line wherever it has been drawn, and
+// slopes away from its two ends to meet what was there before. So a single tap makes a whole peak.
+import ./sky { column_count, nearest_column }
+import ./terrain { Elevation, Terrain, highest_summit, weathered }
+
+// No face is steeper than this many meters in a column.
+const steepest = 170
+
+// `line` has a height for each column from `first` to `last`, and `pen` is the latest of them.
+pub type Sketch { before: Terrain, line: List<F64>, first: Int, last: Int, pen: Int }
+
+pub fn Sketch.new(before: Terrain, x: F64, meters: F64) -> Sketch {
+  pen = nearest_column(x)
+  Sketch {
+    before,
+    line: List.filled(column_count, within_reach(meters)),
+    first: pen,
+    last: pen,
+    pen,
+  }
+}
+
+pub fn Sketch.draw_to(edit self, x: F64, meters: F64) {
+  (from, to) = (@pen, nearest_column(x))
+  (start, end) = (@line[from], within_reach(meters))
+  for column in min(from, to) + 1..max(from, to) {
+    @line[column] = start + (end - start) * F64(column - from) / F64(to - from)
+  }
+
+  @line[to] = end
+  (@first, @last, @pen) = (min(@first, to), max(@last, to), to)
+}
+
+pub fn Sketch.terrain(self) -> Terrain {
+  var heights = List.filled_by(column_count, x => @height_at(x))
+  prop_up_cliffs(edit heights)
+  Terrain { heights }
+}
+
+fn Sketch.height_at(self, x: Int) -> Elevation {
+  end = x.clamp(@first, @last)
+  distance = F64((x - end).abs())
+  foot_of_peak = @line[end] * ((distance / 26).pow(1.25) * -1).exp()
+  side_of_valley = @line[end] + distance * 30 + distance * distance * 4
+  max(min(@before.heights[x], weathered(x, side_of_valley)), weathered(x, foot_of_peak))
+}
+
+fn prop_up_cliffs(edit heights: [Elevation]) {
+  for x in 1..heights.size { heights[x] = max(heights[x], heights[x - 1] - steepest) }
+  for x in reverse 1..heights.size { heights[x - 1] = max(heights[x - 1], heights[x] - steepest) }
+}
+
+fn within_reach(meters: F64) -> F64 { meters.clamp(0, F64(highest_summit)) }
