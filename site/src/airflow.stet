@@ -4,7 +4,7 @@
 import math { tau }
 import ./air { ceiling }
 import ./column { Heights, layer_count }
-import ./sky { Streamlines, column_count }
+import ./sky { Streamlines, column_count, nearest_column }
 import ./terrain { Terrain }
 
 // In meters. Layers are squeezed as they cross a summit, but only so far.
@@ -38,6 +38,14 @@ pub fn Airflow.height_at(self, x: F64, layer: F64) -> F64 {
   interpolate(x, column_count, column => {
     interpolate(layer, layer_count, whole_layer => F64(@streamlines[column][whole_layer]))
   })
+}
+
+// The layer that passes through a place, or the nearest one if it's underground or above the sky.
+pub fn Airflow.layer_at(self, x: F64, meters: F64) -> F64 {
+  heights = @streamlines[nearest_column(x)]
+  above = heights.partition_point(height => F64(height) < meters).clamp(1, layer_count - 1)
+  gap = max(heights[above] - heights[above - 1], 1)
+  F64(above - 1) + ((meters - F64(heights[above - 1])) / F64(gap)).clamp(0, 1)
 }
 
 // Blends the two nearest of `count` values. Past either end, it's the value at that end.

@@ -38,6 +38,14 @@ fn point(tab: BrowserTab, column: Int, meters: Int) {
   tab.point_at(css("canvas"), x, y)
 }
 
+fn tap_with(tab: BrowserTab, tool: Str, column: Int, meters: Int) {
+  tab.click(tool)
+  point(tab, column, meters)
+  tab.pointer_down()
+  tab.pointer_up()
+  wait(100ms)
+}
+
 fn is_blue(seen: TestColor) -> Bool { seen.b > seen.g + 15 and seen.b > seen.r + 40 }
 
 fn is_brown(seen: TestColor) -> Bool { seen.r > seen.g + 10 and seen.g > seen.b }
@@ -131,4 +139,20 @@ test "dragging draws a skyline, and moving the pointer afterward doesn't" {
   point(tab, 205, 3500)
   look(tab)
   expect is_ground(color(tab, 205, 1250)) and is_blue(color(tab, 205, 2300))
+}
+
+test "the brushes clear one lens, and bring it back" {
+  set_time_limit(5m)
+  tab = open_world()
+  tap_with(tab, "Dry", 118, 5000)
+  expect tab.is_visible("Brush a layer to dry it. Its cloud lasts until the dry air arrives.")
+  tab.click("Mountain")
+  wait(4s)
+  look(tab)
+  expect is_blue(color(tab, 118, 5000))
+
+  tap_with(tab, "Damp", 118, 5000)
+  wait(4s)
+  look(tab)
+  expect is_white(color(tab, 118, 5050))
 }

@@ -13,17 +13,28 @@ pub type Dampness { pub readonly layers: Humidities }
 pub data Band { layer: F64, reach: F64, humidity: F64 }
 
 pub fn Dampness.new(bands: [Band]) -> Dampness {
-  layers: Humidities = List.filled_by(layer_count, layer => {
-    humidity = bands.map(band => band.humidity_at(layer)).max() else 0.0
-    humidity.to_int_clamped(driest, dampest)
-  })
-
-  Dampness { layers }
+  var dampness = Dampness { layers: List.filled(layer_count, driest) }
+  for band in bands { dampness.moisten(band) }
+  dampness
 }
 
 fn Band.humidity_at(self, layer: Int) -> F64 {
   distance = (F64(layer) - @layer).abs() / @reach
   @humidity * (1.0 - distance * 0.33 - distance.powi(6) * 0.67)
+}
+
+pub fn Dampness.moisten(edit self, band: Band) {
+  for layer, edit humidity in @layers {
+    humidity = max(humidity, band.humidity_at(layer).to_int_clamped(driest, dampest))
+  }
+}
+
+// The band's middle ends up as dry as can be, and its edges are left alone.
+pub fn Dampness.dry(edit self, band: Band) {
+  for layer, edit humidity in @layers {
+    distance = (F64(layer) - band.layer).abs() / band.reach
+    humidity = min(humidity, (distance * distance * F64(dampest)).to_int_clamped(driest, dampest))
+  }
 }
 
 // The wind is never quite even. It comes in thin sheets, which give a lens its rims, and near the

@@ -35,6 +35,8 @@ pub fn Puffs.carry(edit self, columns: F64) {
   }
 }
 
+pub fn Puffs.let_go(edit self, x: F64, layer: F64) { @add(x, x, layer) }
+
 fn Puffs.add(edit self, x: F64, start: F64, layer: F64) {
   @aloft.push(Puff { x, start, layer, dye: Dye.all[@count % Dye.all.size] })
   @count += 1

@@ -6,7 +6,7 @@ import ./weather { Weather, WindSpeed }
 // `part_step` is how far the wind has gone toward the weather's next step, from 0 to 1.
 pub type World {
   pub weather: Weather,
-  pub readonly puffs: Puffs,
+  pub puffs: Puffs,
   pub readonly seconds: F64 = 0.0,
   part_step: F64 = 0.0,
 }

@@ -1,0 +1,67 @@
+import random
+import ./weather { gale }
+
+fn tap(edit world: World, tool: Tool, spot: Spot) {
+  var hand = Hand { tool }
+  hand.follow(:press(spot), edit world)
+  hand.follow(:lift, edit world)
+}
+
+fn is_cloudy(world: World, spot: Spot) -> Bool {
+  column = world.weather.sky.columns[spot.x.to_int_clamped()]
+  column.cells[layer_under(spot, world).round().to_int_clamped()].cloud > 0
+}
+
+test "a brushed layer makes no cloud until its water has blown in" {
+  var world = World(:summit, gale)
+  spot = Spot { x: 120, meters: 7100 }
+  tap(edit world, :damp, spot)
+  world.advance(2.9)
+  expect not is_cloudy(world, spot)
+  world.advance(0.2)
+  expect is_cloudy(world, spot)
+}
+
+test "drying a layer clears its lens, and leaves the one above" {
+  var world = World(:summit, gale)
+  (lens, above) = (Spot { x: 120, meters: 4900 }, Spot { x: 120, meters: 6150 })
+  expect is_cloudy(world, lens)
+  tap(edit world, :dry, lens)
+  world.advance(3.1)
+  expect not is_cloudy(world, lens) and is_cloudy(world, above)
+}
+
+test "a puff starts where it's let go, and more follow while the hand is held" {
+  var world = World(:summit, gale), hand = Hand { tool: :smoke }
+  before = world.puffs.aloft.size
+  hand.follow(:press(Spot { x: 110, meters: 4000 }), edit world)
+  puff = world.puffs.aloft[before]
+  expect puff.x == 110 and (world.weather.airflow.height_at(puff.x, puff.layer) - 4000).abs() < 1
+
+  for _ in 0..60 { hand.hold(1.0 / 60.0, edit world) }
+  hand.follow(:lift, edit world)
+  hand.hold(1, edit world)
+  expect world.puffs.aloft.size == before + 8
+}
+
+// Some of these are outside the window, where a drag can go.
+fn any_spot(edit rng: random.Rng) -> Spot {
+  Spot { x: rng.float() * 400 - 70, meters: rng.float() * 14_000 - 3000 }
+}
+
+test "the water adds up through a long session of scribbling" {
+  set_time_limit(2m)
+  var world = World(:summit, gale), rng = random.new(1)
+  for _ in 0..150 {
+    var hand = Hand { tool: Tool.all[rng.below(Tool.all.size)] }
+    hand.follow(:press(any_spot(edit rng)), edit world)
+    hand.follow(:move(any_spot(edit rng)), edit world)
+    hand.hold(rng.float() * 3, edit world)
+    world.weather.wind = 50 + rng.below(71)
+    world.advance(0.3)
+
+    ledger = world.weather.sky.ledger()
+    expect ledger.vapor + ledger.cloud + ledger.falling + ledger.fallen
+      == ledger.blown_in - ledger.blown_out
+  }
+}
