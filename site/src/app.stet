@@ -2,7 +2,6 @@
 import browser
 import gpu
 import graphics
-import ./framing { Framing }
 import ./hand { Hand }
 import ./picture/picture
 import ./surface { Surface }
@@ -41,9 +40,8 @@ task play {
     canvas = surface.canvas else continue
 
     graphics.resize_to_display(canvas, most_pixels: 2_500_000)
-    framing = Framing(F32(canvas.width) / F32(max(canvas.height, 1)))
     world.advance(seconds)
-    picture.draw(world, framing, canvas)
+    picture.draw(world, hand, canvas)
   }
 }
 

@@ -156,3 +156,15 @@ test "the brushes clear one lens, and bring it back" {
   look(tab)
   expect is_white(color(tab, 118, 5050))
 }
+
+test "a brush lights up its layer, and the gauge, before any water has arrived" {
+  set_time_limit(5m)
+  tab = open_world()
+  before = color(tab, 60, 7100)
+  tab.click("Damp")
+  point(tab, 20, 7000)
+  tab.pointer_down()
+  look(tab)
+  expect color(tab, 60, 7100).g > before.g + 40
+  expect color(tab, 7, 6950).g > color(tab, 11, 6950).g + 8
+}

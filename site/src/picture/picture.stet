@@ -1,12 +1,14 @@
 // Draws the world, from far to near.
 import browser
-import graphics { Frame, RenderPass }
+import graphics { Frame, RenderPass, Texture }
 import shading { Rgb, Rgba, Vec2, black, random, tanh, transparent }
 import ../framing { Framing }
+import ../hand { Hand }
 import ../world { World }
 import ./backdrop
 import ./clouds
 import ./daylight { Daylight }
+import ./guides
 import ./lake
 import ./land { Land }
 import ./moisture { MoistureMap }
@@ -14,13 +16,13 @@ import ./smoke
 import ./stage { Stage }
 import ./trees
 
-pub fn draw(world: World, framing: Framing, canvas: HTMLCanvasElement) {
+pub fn draw(world: World, hand: Hand, canvas: HTMLCanvasElement) {
   var frame = Frame(canvas)
-  stage = stage_for(world, framing, frame.width)
+  stage = stage_for(world, frame)
   land = Land(world)
-  map = MoistureMap(edit frame, world.weather.sky, framing)
+  map = MoistureMap(edit frame, world.weather.sky, stage.framing)
   scene = frame.render_to_texture(frame.width, frame.height, transparent, (edit pass) => {
-    pass.camera = framing.camera
+    pass.camera = stage.framing.camera
     pass.fill(pixel => backdrop.color_at(pixel.position_2d(), stage))
     paint(edit pass, at => clouds.vapor_at(at, map, stage))
     paint(edit pass, at => land.color_at(at, stage))
@@ -31,12 +33,17 @@ pub fn draw(world: World, framing: Framing, canvas: HTMLCanvasElement) {
   })
 
   frame.render_to_screen(black, (edit pass) => {
-    pass.camera = framing.camera
-    pass.fill(pixel => {
-      // A little grain keeps the sky's gradient from breaking into bands.
-      grain = 0.99 + random(pixel.column() +% pixel.row() *% 4099) * 0.02
-      soften_highlights(lake.over(scene, pixel.position_2d(), stage)) * grain
-    })
+    pass.camera = stage.framing.camera
+    draw_with_lake(edit pass, scene, stage)
+    guides.draw(edit pass, hand, world, map, stage)
+  })
+}
+
+fn draw_with_lake(edit pass: RenderPass, scene: Texture, stage: Stage) {
+  pass.fill(pixel => {
+    // A little grain keeps the sky's gradient from breaking into bands.
+    grain = 0.99 + random(pixel.column() +% pixel.row() *% 4099) * 0.02
+    soften_highlights(lake.over(scene, pixel.position_2d(), stage)) * grain
   })
 }
 
@@ -45,13 +52,14 @@ inline fn paint(edit pass: RenderPass, color_at: pure fn(Vec2) -> Rgba) {
 }
 
 // An F32 has only seven digits, so the clocks go back to zero before motion would get jerky.
-fn stage_for(world: World, framing: Framing, pixels_across: Int) -> Stage {
+fn stage_for(world: World, frame: Frame) -> Stage {
+  framing = Framing(F32(frame.width) / F32(frame.height))
   Stage {
     framing,
     light: Daylight(),
     time: F32(world.seconds % 3600.0),
     drift: F32(world.drift() % 131_072.0),
-    pixel: framing.camera.size.x / F32(pixels_across),
+    pixel: framing.camera.size.x / F32(frame.width),
   }
 }
 

@@ -1,0 +1,68 @@
+// Marks that show what a tool will do. A brushed layer takes a few seconds to blow in, so without
+// them a touch would seem to do nothing.
+import gpu
+import graphics { RenderPass }
+import shading { Quad, Rgb, Rgba, Vec2, abs, exp, fract, rgb, smoothstep, step, vec2, white }
+import ../airflow { layer_depth, resting_height }
+import ../column { layer_count }
+import ../dampness { Dampness }
+import ../hand { Hand, Tool, layer_under }
+import ../terrain { highest_summit }
+import ../world { World }
+import ./moisture { MoistureMap }
+import ./stage { Stage }
+
+table color_of(tool: Tool) -> Rgb {
+  :damp               => rgb(0.3, 0.9, 1)
+  :dry                => rgb(1, 0.6, 0.2)
+  :mountain or :smoke => white
+}
+
+pub fn draw(edit pass: RenderPass, hand: Hand, world: World, map: MoistureMap, stage: Stage) {
+  is_brush = hand.tool is :damp | :dry
+  if is_brush { draw_gauge(edit pass, world.weather.dampness, stage) }
+  spot = hand.spot else return
+  if hand.tool == :mountain {
+    if hand.held is none { return }
+    pass.fill_with_alpha(:alpha, pixel => height_limit(pixel.position_2d(), stage))
+    return
+  }
+
+  (layer, color) = (F32(layer_under(spot, world)), color_of(hand.tool))
+  glow: F32 = if not is_brush { 0 } else if hand.held is none { 0.08 } else { 0.4 }
+  pass.fill_with_alpha(:alpha, pixel => {
+    at = pixel.position_2d()
+    color.with_alpha(streamline(at, abs(map.at(at).layer - layer), glow, stage))
+  })
+}
+
+// A bar at the upwind edge for each layer, as long as the layer is damp.
+fn draw_gauge(edit pass: RenderPass, dampness: Dampness, stage: Stage) {
+  bars = List.filled_by(layer_count, layer => Quad {
+    center: stage.framing.place(0, F32(resting_height(layer))),
+    across: vec2(F32(dampness.layers[layer]) * 0.009, 0),
+    down: vec2(0, layer_depth * stage.framing.scale / 2),
+  })
+
+  color = color_of(:damp)
+  pass.draw_quads(
+    gpu.Buffer.of(bars),
+    :alpha,
+    bar => bar,
+    (pixel, _) => color.with_alpha(
+      smoothstep(0.42, 0.2, abs(pixel.uv.y - 0.5)) * pixel.uv.x.powi(7) * 0.8
+    ),
+  )
+}
+
+fn height_limit(at: Vec2, stage: Stage) -> Rgba {
+  off_line = abs(at.y - stage.framing.place(0, highest_summit).y)
+  white.with_alpha(stage.coverage(0.1 - off_line) * step(0.5, fract(at.x / 2)) * 0.5)
+}
+
+// Dashes that run along a streamline with the wind, inside a glow as wide as the brush.
+fn streamline(at: Vec2, layers_away: F32, glow: F32, stage: Stage) -> F32 {
+  dash = fract((at.x - stage.drift) / 16)
+  smoothstep(0.26, 0.06, layers_away) * (0.15 + dash * 0.45)
+    + exp(-(layers_away / 4).powi(2)) * glow
+}
