@@ -7,14 +7,17 @@ import ./column { Humidities, layer_count }
 pub const driest = 140
 pub const dampest = 960
 
-pub type Dampness { pub readonly layers: Humidities }
+// `layers` is what has been brushed. `eased` follows it a little behind, so that a new cloud
+// arrives with a tapered nose.
+pub type Dampness { pub readonly layers: Humidities, eased: List<F32> }
 
 // A band is dampest at `layer`, and fades over `reach` layers on either side.
 pub data Band { layer: F64, reach: F64, humidity: F64 }
 
 pub fn Dampness.new(bands: [Band]) -> Dampness {
-  var dampness = Dampness { layers: List.filled(layer_count, driest) }
+  var dampness = Dampness { layers: List.filled(layer_count, driest), eased: [] }
   for band in bands { dampness.moisten(band) }
+  dampness.eased = dampness.layers.map(humidity => F32(humidity))
   dampness
 }
 
@@ -37,6 +40,10 @@ pub fn Dampness.dry(edit self, band: Band) {
   }
 }
 
+pub fn Dampness.step(edit self) {
+  for layer, edit eased in @eased { eased += (F32(@layers[layer]) - eased) * 0.14 }
+}
+
 // The wind is never quite even. It comes in thin sheets, which give a lens its rims, and near the
 // ground it comes in patches too, which make showers.
 pub fn Dampness.arriving(self, step: Int) -> Humidities {
@@ -44,6 +51,6 @@ pub fn Dampness.arriving(self, step: Int) -> Humidities {
     sheet = (random(layer + 7) - 0.5) * 0.02 + (F32(layer) * 2.1).cos() * 0.022
     patch = noise(vec2(F32(step % 1_000_000) * 0.035, F32(layer) * 0.3)) - 0.5
     patchiness = 0.01 + (F32(layer) / -9.0).exp() * 0.3
-    (F32(@layers[layer]) * (1.0 + sheet + patch * patchiness)).to_int_clamped(0, dampest)
+    (@eased[layer] * (1.0 + sheet + patch * patchiness)).to_int_clamped(0, dampest)
   })
 }

@@ -18,7 +18,7 @@ test "a brushed layer makes no cloud until its water has blown in" {
   tap(edit world, :damp, spot)
   world.advance(2.9)
   expect not is_cloudy(world, spot)
-  world.advance(0.2)
+  world.advance(1)
   expect is_cloudy(world, spot)
 }
 
@@ -27,7 +27,7 @@ test "drying a layer clears its lens, and leaves the one above" {
   (lens, above) = (Spot { x: 120, meters: 4900 }, Spot { x: 120, meters: 6150 })
   expect is_cloudy(world, lens)
   tap(edit world, :dry, lens)
-  world.advance(3.1)
+  world.advance(3.5)
   expect not is_cloudy(world, lens) and is_cloudy(world, above)
 }
 

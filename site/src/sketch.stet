@@ -1,5 +1,6 @@
 // A skyline that a person is drawing. The ground follows the line wherever it has been drawn, and
 // slopes away from its two ends to meet what was there before. So a single tap makes a whole peak.
+import shading { noise, vec2 }
 import ./sky { column_count, nearest_column }
 import ./terrain { Elevation, Terrain, highest_summit, weathered }
 
@@ -46,8 +47,18 @@ fn Sketch.height_at(self, x: Int) -> Elevation {
 }
 
 fn prop_up_cliffs(edit heights: [Elevation]) {
-  for x in 1..heights.size { heights[x] = max(heights[x], heights[x - 1] - steepest) }
-  for x in reverse 1..heights.size { heights[x - 1] = max(heights[x - 1], heights[x] - steepest) }
+  for x in 1..heights.size {
+    heights[x] = max(heights[x], heights[x - 1] - greatest_drop(x))
+  }
+
+  for x in reverse 1..heights.size {
+    heights[x - 1] = max(heights[x - 1], heights[x] - greatest_drop(x))
+  }
+}
+
+// This varies from place to place, which puts ledges in a steep face.
+fn greatest_drop(x: Int) -> Int {
+  (F32(steepest) * (0.45 + noise(vec2(F32(x) * 0.6, 1.5)) * 0.7)).to_int_clamped(0, steepest)
 }
 
 fn within_reach(meters: F64) -> F64 { meters.clamp(0, F64(highest_summit)) }

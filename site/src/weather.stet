@@ -46,6 +46,7 @@ pub fn Weather.steps_per_second(self) -> F64 { F64(@wind) / 2.0 }
 
 pub fn Weather.step(edit self) {
   @airflow.step(@terrain, @steps_per_second() * bob_seconds)
+  @dampness.step()
   arriving = Column(List.filled_by(layer_count, resting_height), @dampness.arriving(@steps))
   @sky.blow(arriving, @airflow.streamlines)
   @slopes.step(@sky)

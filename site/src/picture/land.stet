@@ -58,7 +58,9 @@ pub fn Land.color_at(self, at: Vec2, stage: Stage) -> Rgba {
     surface(at, tilt, @greenness_at(at, depth), stage),
     smoothstep(-0.1, 1.1, facing),
   )
-  lit.with_alpha(stage.coverage(depth))
+
+  // Even in the shade, a ledge that faces the sky is lighter than a wall.
+  (lit * clamp(0.86 - tilt.y * 0.45, 0.65, 1.2)).with_alpha(stage.coverage(depth))
 }
 
 // Growth spreads downhill from where the rain lands on the skyline, as the water would.
@@ -84,7 +86,8 @@ fn tilt_at(at: Vec2, plot: Plot, stage: Stage) -> Vec2 {
   jag = noise(at * 0.33) * 0.22 + noise(at * 1.1) * 0.06
   gullies = downhill(vec2((at.x - at.y * slant) * 0.09 + jag, at.y * 0.028))
   swells = downhill(at * vec2(0.018, 0.11))
-  (swells * 0.2).mix(vec2(lean * 0.8, 0) + gullies * vec2(0.62, 0.25), ruggedness) - vec2(0, 0.35)
+  (swells * 0.2).mix(vec2(lean / (0.7 + lean.abs()), 0) + gullies * vec2(0.62, 0.25), ruggedness)
+    - vec2(0, 0.35)
 }
 
 fn downhill(at: Vec2) -> Vec2 {
