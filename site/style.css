@@ -23,6 +23,9 @@ footer { inset: auto 0.5rem 0.75rem; display: grid; justify-items: center; gap: 
   pointer-events: auto; text-shadow: none;
 }
 .tools { display: flex; gap: 0.15rem; }
+.wind { display: flex; align-items: center; gap: 0.5rem; }
+.wind input { width: 6.5rem; }
+.wind span { width: 4.4em; white-space: nowrap; font-variant-numeric: tabular-nums; }
 .toolbar button { color: white; }
 .toolbar button[aria-pressed="true"] { color: #10233f; background: #eef5ff; }
 

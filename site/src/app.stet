@@ -6,7 +6,6 @@ import ./hand { Hand }
 import ./picture/picture
 import ./surface { Surface }
 import ./toolbar { Toolbar }
-import ./weather { gale }
 import ./world { World }
 
 var has_gpu: Bool? = none
@@ -25,7 +24,7 @@ task find_gpu {
 }
 
 task play {
-  var world = World(:summit, gale), hand = Hand()
+  var world = World(:summit), hand = Hand()
   var last_frame = await Window.next_frame()
   loop {
     now = await Window.next_frame()
@@ -33,16 +32,25 @@ task play {
     // A hidden tab gets no frames, so the gap is limited.
     seconds = min(now - last_frame, 100.0) / 1000.0
     last_frame = now
-    hand.tool = toolbar.tool
-    for touch in surface.take_touches() { hand.follow(touch, edit world) }
-    hand.hold(seconds, edit world)
+    obey_controls(edit world, edit hand)
     if @has_gpu != true { continue }
     canvas = surface.canvas else continue
 
+    if not toolbar.is_paused {
+      hand.hold(seconds, edit world)
+      world.advance(seconds)
+    }
+
     graphics.resize_to_display(canvas, most_pixels: 2_500_000)
-    world.advance(seconds)
     picture.draw(world, hand, canvas)
   }
+}
+
+fn obey_controls(edit world: World, edit hand: Hand) {
+  if toolbar.take_chosen_scene() is some(scene) { world.weather.change_to(scene) }
+  world.weather.wind = toolbar.wind
+  hand.tool = toolbar.tool
+  for touch in surface.take_touches() { hand.follow(touch, edit world) }
 }
 
 view Page() {

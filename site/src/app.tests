@@ -168,3 +168,28 @@ test "a brush lights up its layer, and the gauge, before any water has arrived" 
   expect color(tab, 60, 7100).g > before.g + 40
   expect color(tab, 7, 6950).g > color(tab, 11, 6950).g + 8
 }
+
+test "on the empty plain the mountain is gone, and its lens with it" {
+  set_time_limit(5m)
+  tab = open_world()
+  tab.click("Scenes")
+  tab.click("Empty plain")
+  look(tab)
+  expect is_blue(color(tab, 124, 2200)) and is_blue(color(tab, 118, 5200))
+}
+
+test "a lighter wind brings the lee lens nearer, but not while it's paused" {
+  set_time_limit(5m)
+  tab = open_world()
+  tab.click("Pause")
+  tab.type("Wind", "60")
+  expect tab.is_visible("60 km/h")
+  wait(8s)
+  look(tab)
+  expect is_coral(color(tab, 120, 4890)) and is_blue(color(tab, 180, 4650))
+
+  tab.click("Play")
+  wait(8s)
+  look(tab)
+  expect is_white(color(tab, 180, 4650)) and is_blue(color(tab, 210, 4650))
+}

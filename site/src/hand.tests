@@ -1,5 +1,4 @@
 import random
-import ./weather { gale }
 
 fn tap(edit world: World, tool: Tool, spot: Spot) {
   var hand = Hand { tool }
@@ -13,7 +12,7 @@ fn is_cloudy(world: World, spot: Spot) -> Bool {
 }
 
 test "a brushed layer makes no cloud until its water has blown in" {
-  var world = World(:summit, gale)
+  var world = World(:summit)
   spot = Spot { x: 120, meters: 7100 }
   tap(edit world, :damp, spot)
   world.advance(2.9)
@@ -23,7 +22,7 @@ test "a brushed layer makes no cloud until its water has blown in" {
 }
 
 test "drying a layer clears its lens, and leaves the one above" {
-  var world = World(:summit, gale)
+  var world = World(:summit)
   (lens, above) = (Spot { x: 120, meters: 4900 }, Spot { x: 120, meters: 6150 })
   expect is_cloudy(world, lens)
   tap(edit world, :dry, lens)
@@ -32,7 +31,7 @@ test "drying a layer clears its lens, and leaves the one above" {
 }
 
 test "a puff starts where it's let go, and more follow while the hand is held" {
-  var world = World(:summit, gale), hand = Hand { tool: :smoke }
+  var world = World(:summit), hand = Hand { tool: :smoke }
   before = world.puffs.aloft.size
   hand.follow(:press(Spot { x: 110, meters: 4000 }), edit world)
   puff = world.puffs.aloft[before]
@@ -51,7 +50,7 @@ fn any_spot(edit rng: random.Rng) -> Spot {
 
 test "the water adds up through a long session of scribbling" {
   set_time_limit(2m)
-  var world = World(:summit, gale), rng = random.new(1)
+  var world = World(:summit), rng = random.new(1)
   for _ in 0..150 {
     var hand = Hand { tool: Tool.all[rng.below(Tool.all.size)] }
     hand.follow(:press(any_spot(edit rng)), edit world)

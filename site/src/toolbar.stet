@@ -1,8 +1,18 @@
 // The controls along the bottom of the window.
 import icons { Icon }
+import widgets/menus { Menu, MenuItem }
 import ./hand { Tool }
+import ./scenes { Scene }
+import ./weather { WindSpeed }
 
 pub var tool = Tool.mountain
+pub var wind: WindSpeed = Scene.summit.wind
+pub var is_paused = false
+
+// This waits for the next frame.
+var chosen_scene: Scene? = none
+
+pub fn take_chosen_scene() -> Scene? { @chosen_scene.take() }
 
 pub view Toolbar() {
   <footer>
@@ -12,6 +22,15 @@ pub view Toolbar() {
         for choice in Tool.all {
           <ToolButton choice={choice}/>
         }
+      </div>
+      <label class="wind">
+        "Wind"
+        <input type="range" aria-label="Wind" min="50" max="120" step="5" value={edit @wind}/>
+        <span>"{@wind} km/h"</span>
+      </label>
+      <div class="tools">
+        <SceneMenu/>
+        <PauseButton/>
       </div>
     </div>
   </footer>
@@ -26,5 +45,22 @@ view ToolButton(choice: Tool) {
       :smoke => <Icon name={icons.wind}/>
     }
     {choice.label}
+  </button>
+}
+
+view SceneMenu() {
+  <Menu class="ghost">
+    view label() { <Icon name={icons.map}/> "Scenes" }
+    for scene in Scene.all {
+      <MenuItem on.click={(@chosen_scene, @wind) = (scene, scene.wind)}>{scene.title}</MenuItem>
+    }
+  </Menu>
+}
+
+view PauseButton() {
+  live label = if @is_paused { "Play" } else { "Pause" }
+
+  <button class="ghost icon" aria-label={@label} on.click={@is_paused = not @is_paused}>
+    <Icon name={if @is_paused { icons.play } else { icons.pause }}/>
   </button>
 }

@@ -11,8 +11,6 @@ import ./terrain { Terrain }
 // In kilometers an hour.
 pub type WindSpeed = Int where 50 <= it <= 120
 
-pub const gale: WindSpeed = 80
-
 // Lifted air bobs at the same pace in any wind, so a stronger one draws the waves out.
 const bob_seconds = 2.4
 
@@ -27,12 +25,12 @@ pub type Weather {
 }
 
 // The wind has already crossed the sky once, so the clouds are there from the first picture.
-pub fn Weather.new(scene: Scene, wind: WindSpeed) -> Weather {
+pub fn Weather.new(scene: Scene) -> Weather {
   terrain = Terrain(scene.peaks())
   var weather = Weather {
     terrain,
     dampness: Dampness(scene.bands()),
-    wind,
+    wind: scene.wind,
     airflow: Airflow(terrain),
     sky: Sky(),
     slopes: Slopes(),
@@ -40,6 +38,13 @@ pub fn Weather.new(scene: Scene, wind: WindSpeed) -> Weather {
 
   for _ in 0..column_count { weather.step() }
   weather
+}
+
+// The air that's already here stays, and so does the account of its water.
+pub fn Weather.change_to(edit self, scene: Scene) {
+  (@terrain, @dampness, @wind) = (Terrain(scene.peaks()), Dampness(scene.bands()), scene.wind)
+  @airflow = Airflow(@terrain)
+  @step()
 }
 
 pub fn Weather.steps_per_second(self) -> F64 { F64(@wind) / 2.0 }

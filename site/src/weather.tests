@@ -6,7 +6,7 @@ fn Weather.first_cloud(self, layer: Int) -> (Int, Int) {
 }
 
 test "the lens holds still over the summit while all the air in the sky is replaced" {
-  var weather = Weather(:summit, gale)
+  var weather = Weather(:summit)
   (start, end) = weather.first_cloud(42)
   expect 80 < start < 110 and 134 < end < 160
   for _ in 0..column_count {
@@ -17,13 +17,13 @@ test "the lens holds still over the summit while all the air in the sky is repla
 }
 
 test "the windward side gets most of the rain, and the rest blows just over the crest" {
-  fallen = Weather(:summit, gale).sky.fallen
+  fallen = Weather(:summit).sky.fallen
   expect fallen[..124].sum() > 3 * fallen[124..].sum()
   expect fallen[140..].sum() == 0
 }
 
 test "over a plain, even the dampest wind makes no cloud" {
-  var weather = Weather(:summit, gale)
+  var weather = Weather(:summit)
   weather.terrain = Terrain([])
   weather.dampness = Dampness([dampness.Band { layer: 40.0, reach: 900.0, humidity: 1000.0 }])
   for _ in 0..column_count { weather.step() }
@@ -31,9 +31,28 @@ test "over a plain, even the dampest wind makes no cloud" {
 }
 
 test "the windward slope slowly turns green, and the lee brown" {
-  var weather = Weather(:summit, gale)
+  var weather = Weather(:summit)
   expect weather.slopes.greenness.all(green => slopes.lush / 3 < green < slopes.lush * 2 / 3)
   for _ in 0..1600 { weather.step() }
   expect weather.slopes.greenness[100] > slopes.lush * 9 / 10
   expect weather.slopes.greenness[150] < slopes.lush / 10
+}
+
+fn Weather.cloud_count(self, layer: Int) -> Int {
+  var count = 0, was_cloudy = false
+  for column in @sky.columns {
+    is_cloudy = column.cells[layer].cloud > 0
+    if is_cloudy and not was_cloudy { count += 1 }
+    was_cloudy = is_cloudy
+  }
+
+  count
+}
+
+test "a stronger wind draws a train of lenses apart" {
+  var weather = Weather(:waves)
+  expect weather.cloud_count(35) == 4
+  weather.wind = 120
+  for _ in 0..column_count { weather.step() }
+  expect weather.cloud_count(35) == 2
 }

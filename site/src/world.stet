@@ -1,7 +1,7 @@
 // Everything that changes as time passes. None of it is kept on the GPU, so it outlasts a lost one.
 import ./puffs { Puffs }
 import ./scenes { Scene }
-import ./weather { Weather, WindSpeed }
+import ./weather { Weather }
 
 // `part_step` is how far the wind has gone toward the weather's next step, from 0 to 1.
 pub type World {
@@ -11,9 +11,7 @@ pub type World {
   part_step: F64 = 0.0,
 }
 
-pub fn World.new(scene: Scene, wind: WindSpeed) -> World {
-  World { weather: Weather(scene, wind), puffs: Puffs() }
-}
+pub fn World.new(scene: Scene) -> World { World { weather: Weather(scene), puffs: Puffs() } }
 
 // How many columns the air has traveled.
 pub fn World.drift(self) -> F64 { F64(@weather.steps) + @part_step }
