@@ -14,6 +14,15 @@ header { inset: 0.9rem 1.25rem auto; display: flex; flex-wrap: wrap; justify-con
 h1 { margin: 0; font: italic 500 1.6rem/1.2 Georgia, "Times New Roman", serif; }
 header p { margin: 0; color: var(--faint); }
 
+header .story { color: white; }
+.figures, .account { font-size: 0.75rem; font-variant-numeric: tabular-nums; }
+
+.account { display: flex; align-items: end; gap: 1.25rem; line-height: 1.35; }
+.account dl { display: block; margin: 0; }
+.account dl div { display: flex; justify-content: space-between; gap: 0.6rem; min-width: 9.5rem; }
+.account dl div:last-child { border-top: 1px solid rgb(255 255 255 / 0.4); font-weight: 700; }
+.account dt, .account dd { margin: 0; font: inherit; color: var(--faint); }
+
 footer { inset: auto 0.5rem 0.75rem; display: grid; justify-items: center; gap: 0.4rem; }
 .hint { margin: 0; text-align: center; }
 

@@ -4,11 +4,19 @@ import gpu
 import graphics
 import ./hand { Hand }
 import ./picture/picture
+import ./probe { Reading, reading_at }
+import ./readouts { Readouts }
+import ./sky { Ledger }
 import ./surface { Surface }
 import ./toolbar { Toolbar }
 import ./world { World }
 
+// Numbers that changed on every frame would be a blur.
+const milliseconds_between_readouts = 200.0
+
 var has_gpu: Bool? = none
+var reading: Reading? = none
+var ledger: Ledger? = none
 
 // A browser may take its GPU away, as after a long sleep, and then have none for a while.
 task find_gpu {
@@ -25,7 +33,7 @@ task find_gpu {
 
 task play {
   var world = World(:summit), hand = Hand()
-  var last_frame = await Window.next_frame()
+  var last_frame = await Window.next_frame(), next_readout = 0.0
   loop {
     now = await Window.next_frame()
 
@@ -41,6 +49,11 @@ task play {
       world.advance(seconds)
     }
 
+    if now >= next_readout {
+      update_readouts(world, hand)
+      next_readout = now + milliseconds_between_readouts
+    }
+
     graphics.resize_to_display(canvas, most_pixels: 2_500_000)
     picture.draw(world, hand, canvas)
   }
@@ -53,15 +66,15 @@ fn obey_controls(edit world: World, edit hand: Hand) {
   for touch in surface.take_touches() { hand.follow(touch, edit world) }
 }
 
+fn update_readouts(world: World, hand: Hand) {
+  @ledger = world.weather.sky.ledger()
+  @reading = if hand.spot is some(spot) { reading_at(spot, world.weather) } else { none }
+}
+
 view Page() {
   <main class="dark">
     <Surface/>
-    <header>
-      <hgroup>
-        <h1>"The Cloud That Stays"</h1>
-        <p>"It forms where the air rises, and melts where it sinks."</p>
-      </hgroup>
-    </header>
+    <Readouts reading={@reading} ledger={@ledger}/>
     <Toolbar/>
     if @has_gpu == false { <p class="needs-gpu">"This page needs WebGPU."</p> }
   </main>

@@ -193,3 +193,26 @@ test "a lighter wind brings the lee lens nearer, but not while it's paused" {
   look(tab)
   expect is_white(color(tab, 180, 4650)) and is_blue(color(tab, 210, 4650))
 }
+
+test "the two sides of the account agree" {
+  set_time_limit(5m)
+  tab = open_world()
+  wait(1s)
+  expect tab.texts(css("dt")) == ["Vapor", "+ Cloud", "+ Rain", "=", "Blew in", "− Blew out", "="]
+  amounts = tab.texts(css("dd")).filter_map(text => text.replace(",", "").to_int())
+  [vapor, cloud, rain, here, blew_in, blew_out, kept] = amounts else panic("a number is missing")
+  expect vapor + cloud + rain == here and here == kept and kept == blew_in - blew_out
+  expect vapor > rain > cloud > 0 and blew_out > 0
+}
+
+test "pointing at the lens says why it's there" {
+  set_time_limit(5m)
+  tab = open_world()
+  point(tab, 100, 4650)
+  wait(400ms)
+  expect tab.is_visible("This air is rising and cooling, so its vapor is turning to cloud.")
+  expect tab.texts(css(".figures")) == ["4,634 m · -12.1 °C · vapor 1,966 of 1,966 · cloud 208"]
+  point(tab, 134, 4700)
+  wait(400ms)
+  expect tab.is_visible("This air is sinking and warming, so its cloud is turning to vapor.")
+}

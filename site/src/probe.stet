@@ -1,0 +1,46 @@
+// What the air under the pointer is doing, and why.
+import ./air { Cell, thick_cloud }
+import ./column { layer_count }
+import ./hand { Spot }
+import ./sky { column_count, nearest_column }
+import ./weather { Weather }
+
+pub type Motion = rising | level | sinking
+type Look = clear | cloudy | thick
+
+pub data Reading { cell: Cell, motion: Motion }
+
+// It's none below the ground.
+pub fn reading_at(spot: Spot, weather: Weather) -> Reading? {
+  x = nearest_column(spot.x)
+  if spot.meters < F64(weather.terrain.heights[x]) { return none }
+  layer = weather.airflow.layer_at(spot.x, spot.meters).round().to_int_clamped(0, layer_count - 1)
+  streamlines = weather.airflow.streamlines
+  climb = streamlines[min(x + 1, column_count - 1)][layer] - streamlines[max(x - 1, 0)][layer]
+  Reading {
+    cell: weather.sky.columns[x].cells[layer],
+    motion: if climb > 2 { :rising } else if climb < -2 { :sinking } else { :level },
+  }
+}
+
+pub fn Reading.story(self) -> Str {
+  look: Look = if @cell.cloud > thick_cloud {
+    :thick
+  } else if @cell.cloud > 0 {
+    :cloudy
+  } else {
+    :clear
+  }
+
+  story_of(@motion, look)
+}
+
+table story_of(motion: Motion, look: Look) -> Str {
+  _        | :thick  => "The cloud here is thick enough to rain."
+  :rising  | :cloudy => "This air is rising and cooling, so its vapor is turning to cloud."
+  :level   | :cloudy => "This air is level, so it's keeping its cloud."
+  :sinking | :cloudy => "This air is sinking and warming, so its cloud is turning to vapor."
+  :rising  | :clear  => "This air is rising and cooling, but it can still hold its vapor."
+  :level   | :clear  => "This air is level, and can hold all its vapor."
+  :sinking | :clear  => "This air is sinking and warming, so it stays clear."
+}

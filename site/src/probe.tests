@@ -1,0 +1,13 @@
+fn story_at(weather: Weather, x: F64, meters: F64) -> Text? {
+  reading_at(Spot { x, meters }, weather).map(reading => Text(reading.story()))
+}
+
+test "the probe tells the story of the lens from one side to the other" {
+  weather = Weather(:summit)
+  expect story_at(weather, 78, 4400) == story_of(:rising, :clear)
+  expect story_at(weather, 100, 4650) == story_of(:rising, :cloudy)
+  expect story_at(weather, 134, 4700) == story_of(:sinking, :cloudy)
+  expect story_at(weather, 150, 4400) == story_of(:sinking, :clear)
+  expect story_at(weather, 110, 2400) == story_of(:rising, :thick)
+  expect story_at(weather, 124, 1000) is none
+}

@@ -1,0 +1,50 @@
+// The words and numbers along the top of the window.
+import ./probe { Reading }
+import ./sky { Ledger }
+
+pub view Readouts(reading: Reading?, ledger: Ledger?) {
+  <header>
+    <hgroup>
+      <h1>"The Cloud That Stays"</h1>
+      if reading is some(air) {
+        <Probe reading={air}/>
+      } else {
+        <p>"It forms as the air rises, and evaporates as the air sinks."</p>
+      }
+    </hgroup>
+    if ledger is some(water) { <Account ledger={water}/> }
+  </header>
+}
+
+view Probe(reading: Reading) {
+  <p class="story">{reading.story()}</p>
+
+  cell = reading.cell
+
+  <p class="figures">
+    "{cell.height.with_commas()} m · {(F64(cell.temperature()) / 100).to_fixed(1)} °C · "
+    "vapor {cell.vapor.with_commas()} of {cell.capacity().with_commas()} · "
+    "cloud {cell.cloud.with_commas()}"
+  </p>
+}
+
+// Each side is added up by itself, so that a person can see that the two agree.
+view Account(ledger: Ledger) {
+  <section class="account" aria-label="The account of the water">
+    <dl>
+      <Entry label="Vapor" amount={ledger.vapor}/>
+      <Entry label="+ Cloud" amount={ledger.cloud}/>
+      <Entry label="+ Rain" amount={ledger.falling + ledger.fallen}/>
+      <Entry label="=" amount={ledger.vapor + ledger.cloud + ledger.falling + ledger.fallen}/>
+    </dl>
+    <dl>
+      <Entry label="Blew in" amount={ledger.blown_in}/>
+      <Entry label="− Blew out" amount={ledger.blown_out}/>
+      <Entry label="=" amount={ledger.blown_in - ledger.blown_out}/>
+    </dl>
+  </section>
+}
+
+view Entry(label: Str, amount: Int) {
+  <div><dt>{label}</dt><dd>{amount.with_commas()}</dd></div>
+}
