@@ -216,3 +216,16 @@ test "pointing at the lens says why it's there" {
   wait(400ms)
   expect tab.is_visible("This air is sinking and warming, so its cloud is turning to vapor.")
 }
+
+test "the lens turns red at sunset, and is still there under the moon" {
+  set_time_limit(8m)
+  tab = open_world()
+  expect is_white(color(tab, 40, 5600))
+  wait(86s)
+  look(tab)
+  expect is_coral(color(tab, 120, 4370))
+  wait(30s)
+  look(tab)
+  expect is_white(color(tab, 172, 6500)) and color(tab, 118, 7000).b < 80
+  expect color(tab, 118, 5200).g > 100
+}

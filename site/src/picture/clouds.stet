@@ -12,7 +12,7 @@ pub fn vapor_at(at: Vec2, map: MoistureMap, stage: Stage) -> Rgba {
   air = map.at(at)
   threads = noise(vec2((at.x - stage.drift) * 0.022, air.layer * 1.7))
   dampness = smoothstep(0.2, 1, air.dampness)
-  color = (stage.light.colors.shade + stage.light.colors.beam * 0.4 + 0.03) * rgb(0.62, 1, 1.15)
+  color = stage.light.colors.shade * rgb(1.75, 2.4, 2)
   color.with_alpha(dampness * (0.1 + threads * 0.16) + smoothstep(0.72, 1, threads) * 0.035)
 }
 
@@ -73,7 +73,9 @@ fn sunlight_through(at: Vec2, map: MoistureMap, stage: Stage) -> F32 {
 }
 
 pub fn rain_at(at: Vec2, depth: F32, map: MoistureMap, stage: Stage) -> Rgba {
-  heaviness = (1 - exp(map.at(at).rain / -45)) * smoothstep(24, 0, depth)
+  // Looking a little higher too keeps drops from showing above a cloud's scalloped top.
+  rain = min(map.at(at).rain, map.at(at - vec2(0, 3)).rain)
+  heaviness = (1 - exp(rain / -45)) * smoothstep(24, 0, depth)
   if heaviness <= 0 { return transparent }
 
   // Drops fall in slanting lanes, and heavier rain fills more of each lane.

@@ -8,6 +8,7 @@ import ../airflow { smooth }
 import ../sky { column_count }
 import ../slopes { lush }
 import ../world { World }
+import ./moisture { MoistureMap }
 import ./stage { Stage, billows, ridges }
 
 // One column's ground. `height` and `bulk` are in meters, and `slope` is how much `bulk`, which is
@@ -47,20 +48,25 @@ pub fn Land.skyline(self, x: F32, stage: Stage) -> Vec2 {
 // How far a place is below the skyline.
 pub fn Land.depth(self, at: Vec2, stage: Stage) -> F32 { at.y - @skyline(at.x, stage).y }
 
-pub fn Land.color_at(self, at: Vec2, stage: Stage) -> Rgba {
+pub fn Land.color_at(self, at: Vec2, map: MoistureMap, stage: Stage) -> Rgba {
   depth = @depth(at, stage)
-  if depth < -stage.pixel { return transparent }
+  if depth < -stage.pixel or at.y > stage.framing.shore + 3 { return transparent }
 
-  plot = @plot_under(at, depth)
-  tilt = tilt_at(at, plot, stage)
+  tilt = tilt_at(at, @plot_under(at, depth), stage)
   facing = Vec3.of(tilt, 1).normalize_or_zero().dot(Vec3.of(stage.light.toward, 0.22))
-  lit = stage.light.on(
-    surface(at, tilt, @greenness_at(at, depth), stage),
-    smoothstep(-0.1, 1.1, facing),
-  )
+  overhead = @skyline(at.x + (stage.light.toward.x * 0.5 + tilt.x * 0.1) * depth, stage)
+  exposure = smoothstep(-0.1, 1.1, facing)
+    * (1 - cloud_cover(overhead, map) * smoothstep(30, 0, depth) * 0.7)
+  lit = stage.light.on(surface(at, tilt, @greenness_at(at, depth), stage), exposure)
 
   // Even in the shade, a ledge that faces the sky is lighter than a wall.
   (lit * clamp(0.86 - tilt.y * 0.45, 0.65, 1.2)).with_alpha(stage.coverage(depth))
+}
+
+// How much cloud there is just above a place, from 0 to 1.
+fn cloud_cover(at: Vec2, map: MoistureMap) -> F32 {
+  (low, high) = (map.at(at - vec2(0, 6)), map.at(at - vec2(0, 13)))
+  smoothstep(-0.1, 0.2, max(low.excess, high.excess))
 }
 
 // Growth spreads downhill from where the rain lands on the skyline, as the water would.
@@ -98,7 +104,8 @@ fn downhill(at: Vec2) -> Vec2 {
 // Nothing grows high up, where whatever falls lies as snow.
 fn surface(at: Vec2, tilt: Vec2, greenness: F32, stage: Stage) -> Rgb {
   grain = billows(at * vec2(0.5, 0.9))
-  meters = stage.framing.meters(at) + tilt.y * 300 + grain * 400
+  meters =
+    stage.framing.meters(at) + tilt.y * 420 + grain * 300 + noise(at * vec2(0.3, 0.07)) * 500 - 130
   rock = rgb(0.2, 0.17, 0.16).mix(rgb(0.36, 0.31, 0.28), grain)
   snow = smoothstep(0, 90, meters - 2300) * smoothstep(0, 0.1, greenness - grain * 0.7)
   patchiness = (billows(at * vec2(0.11, 0.3)) - 0.5) * 0.4

@@ -25,7 +25,7 @@ pub fn draw(world: World, hand: Hand, canvas: HTMLCanvasElement) {
     pass.camera = stage.framing.camera
     pass.fill(pixel => backdrop.color_at(pixel.position_2d(), stage))
     paint(edit pass, at => clouds.vapor_at(at, map, stage))
-    paint(edit pass, at => land.color_at(at, stage))
+    paint(edit pass, at => land.color_at(at, map, stage))
     trees.draw(edit pass, land, stage)
     paint(edit pass, at => clouds.rain_at(at, land.depth(at, stage), map, stage))
     paint(edit pass, at => clouds.cloud_at(at, land.depth(at, stage), map, stage))
@@ -56,7 +56,7 @@ fn stage_for(world: World, frame: Frame) -> Stage {
   framing = Framing(F32(frame.width) / F32(frame.height))
   Stage {
     framing,
-    light: Daylight(),
+    light: Daylight.after(world.seconds),
     time: F32(world.seconds % 3600.0),
     drift: F32(world.drift() % 131_072.0),
     pixel: framing.camera.size.x / F32(frame.width),
