@@ -229,3 +229,11 @@ test "the lens turns red at sunset, and is still there under the moon" {
   expect is_white(color(tab, 172, 6500)) and color(tab, 118, 7000).b < 80
   expect color(tab, 118, 5200).g > 100
 }
+
+test "a walker in a red jacket is on the skyline, below a snowy summit" {
+  set_time_limit(5m)
+  tab = open_world()
+  expect is_coral(color(tab, 190, 300))
+  snow = color(tab, 124, 2300)
+  expect snow.b > 140 and snow.b > color(tab, 126, 1850).b + 30
+}

@@ -8,6 +8,7 @@ import ../world { World }
 import ./backdrop
 import ./clouds
 import ./daylight { Daylight }
+import ./figure
 import ./guides
 import ./lake
 import ./land { Land }
@@ -29,6 +30,7 @@ pub fn draw(world: World, hand: Hand, canvas: HTMLCanvasElement) {
     trees.draw(edit pass, land, stage)
     paint(edit pass, at => clouds.rain_at(at, land.depth(at, stage), map, stage))
     paint(edit pass, at => clouds.cloud_at(at, land.depth(at, stage), map, stage))
+    figure.draw(edit pass, world.walker, land, stage)
     smoke.draw(edit pass, world.puffs.aloft, world.weather.airflow, stage)
   })
 
