@@ -10,16 +10,20 @@ canvas { position: fixed; inset: 0; width: 100%; height: 100%; touch-action: non
 /* Words float over the picture, and let the pointer through to it. */
 header, footer { position: fixed; pointer-events: none; user-select: none; text-shadow: 0 1px 6px rgb(5 15 35 / 0.65); }
 
-header { inset: 0.9rem 1.25rem auto; display: flex; flex-wrap: wrap; justify-content: space-between; gap: 0.5rem 2rem; }
+header { inset: 0.9rem 1.25rem auto; display: flex; flex-wrap: wrap; justify-content: space-between; align-items: start; gap: 0.5rem 1rem; }
+header hgroup { flex: 1 1 18rem; min-height: 5.75rem; align-content: start; }
 h1 { margin: 0; font: italic 500 1.6rem/1.2 Georgia, "Times New Roman", serif; }
 header p { margin: 0; color: var(--faint); }
 
 header .story { color: white; }
 .figures, .account { font-size: 0.75rem; font-variant-numeric: tabular-nums; }
 
-.account { display: flex; align-items: end; gap: 1.25rem; line-height: 1.35; }
+.account {
+  display: flex; align-items: end; gap: 1rem; padding: 0.35rem 0.7rem; line-height: 1.3;
+  border-radius: 0.6rem; background: rgb(10 22 40 / 0.4);
+}
 .account dl { display: block; margin: 0; }
-.account dl div { display: flex; justify-content: space-between; gap: 0.6rem; min-width: 9.5rem; }
+.account dl div { display: flex; justify-content: space-between; gap: 0.6rem; min-width: min(9.5rem, 38vw); }
 .account dl div:last-child { border-top: 1px solid rgb(255 255 255 / 0.4); font-weight: 700; }
 .account dt, .account dd { margin: 0; font: inherit; color: var(--faint); }
 
@@ -38,4 +42,21 @@ footer { inset: auto 0.5rem 0.75rem; display: grid; justify-items: center; gap: 
 .toolbar button { color: white; }
 .toolbar button[aria-pressed="true"] { color: #10233f; background: #eef5ff; }
 
+.explanation { max-width: min(32rem, 92vw); }
+
 .needs-gpu { position: fixed; inset: 45% 1rem auto; text-align: center; }
+
+@media (max-width: 30rem) {
+  .toolbar { column-gap: 0.2rem; }
+  .toolbar button { padding-inline: 0.5rem; }
+  .wind input { width: 4rem; }
+}
+
+/* A phone on its side has little sky to spare. */
+@media (max-height: 28rem) {
+  header { inset: 0.3rem 0.5rem auto; }
+  h1 { font-size: 1rem; }
+  header p, .hint { font-size: 0.75rem; }
+  .account { font-size: 0.62rem; line-height: 1.1; }
+  .account dl div { min-width: 7rem; }
+}

@@ -1,6 +1,6 @@
 // These open the page on a GPU that's drawn in software. That's slow, so the window is small, and
 // nothing is drawn until a test looks.
-import test_tabs { BrowserTab, TestColor, css, open_blank_tab, wait }
+import test_tabs { BrowserTab, TestColor, css, open_blank_tab, open_tab, wait }
 
 with test_tabs
 
@@ -236,4 +236,36 @@ test "a walker in a red jacket is on the skyline, below a snowy summit" {
   expect is_coral(color(tab, 190, 300))
   snow = color(tab, 124, 2300)
   expect snow.b > 140 and snow.b > color(tab, 126, 1850).b + 30
+}
+
+test "the explanation opens and closes" {
+  tab = open_tab("/")
+  tab.click("Why?")
+  expect tab.has_text(css("dialog"), "The cloud is a place that the air goes through.")
+  tab.click("Back to the hill")
+  expect tab.count(css("dialog")) == 0
+}
+
+test "a puff appears where it's let go" {
+  set_time_limit(5m)
+  tab = open_world()
+  tap_with(tab, "Puffs", 20, 7000)
+  look(tab)
+  puff = color(tab, 32, 7040)
+  expect puff.g > puff.b
+}
+
+test "on a phone the controls fit, and a finger raises a peak" {
+  set_time_limit(5m)
+  tab = open_world()
+  tab.resize(390, 800)
+  for part in [css(".toolbar"), css(".account")] {
+    box = tab.bounding_box(part)
+    expect box.x >= 0 and box.x + box.width <= 390
+  }
+
+  tab.finger_down(css("canvas"), 320, 410)
+  tab.finger_up()
+  look(tab)
+  expect is_ground(tab.color_at(css("canvas"), 320, 470))
 }

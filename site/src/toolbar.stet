@@ -1,6 +1,8 @@
 // The controls along the bottom of the window.
 import icons { Icon }
 import widgets/menus { Menu, MenuItem }
+import widgets/tooltips { Tooltips }
+import ./explanation { Explanation }
 import ./hand { Tool }
 import ./scenes { Scene }
 import ./weather { WindSpeed }
@@ -15,6 +17,8 @@ var chosen_scene: Scene? = none
 pub fn take_chosen_scene() -> Scene? { @chosen_scene.take() }
 
 pub view Toolbar() {
+  var is_explaining = false
+
   <footer>
     <p class="hint" role="status">{@tool.hint}</p>
     <div class="toolbar">
@@ -31,9 +35,12 @@ pub view Toolbar() {
       <div class="tools">
         <SceneMenu/>
         <PauseButton/>
+        <button class="ghost" on.click={@is_explaining = true}>"Why?"</button>
       </div>
     </div>
   </footer>
+  if @is_explaining { <Explanation on.close={@is_explaining = false}/> }
+  <Tooltips/>
 }
 
 view ToolButton(choice: Tool) {
@@ -60,7 +67,12 @@ view SceneMenu() {
 view PauseButton() {
   live label = if @is_paused { "Play" } else { "Pause" }
 
-  <button class="ghost icon" aria-label={@label} on.click={@is_paused = not @is_paused}>
+  <button
+    class="ghost icon"
+    aria-label={@label}
+    data-tip={@label}
+    on.click={@is_paused = not @is_paused}
+  >
     <Icon name={if @is_paused { icons.play } else { icons.pause }}/>
   </button>
 }

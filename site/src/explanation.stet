@@ -1,0 +1,21 @@
+// The answer to the hill walker's question.
+import widgets/dialog { Dialog }
+
+pub view Explanation(on.close) {
+  <Dialog aria-label="Why does the cloud stay?" class="explanation" on.close={on.close()}>
+    <h2>"Why does the cloud stay?"</h2>
+    <p>
+      "The cloud is a place that the air goes through. A mountain lifts the wind, rising air cools, "
+      "and cold air can hold less vapor. So droplets appear at the same spot on the way up, and "
+      "evaporate at the same spot on the way down. Each one is gone in moments, but the shape stays."
+    </p>
+    <h3>"Things to try"</h3>
+    <ul>
+      <li>"Point at each end of a lens, and read what the air is doing there."</li>
+      <li>"Ease the wind. The air bobs behind the summit, and its lenses draw closer together."</li>
+      <li>"Raise a second peak under one of those lenses, and then between two of them."</li>
+      <li>"Raise a high ridge upwind of the forest, and watch it take the forest's rain."</li>
+    </ul>
+    <button class="primary" on.click={on.close()}>"Back to the hill"</button>
+  </Dialog>
+}
