@@ -42,6 +42,7 @@ footer { inset: auto 0.5rem 0.75rem; display: grid; justify-items: center; gap: 
 .toolbar button { color: white; }
 .toolbar button[aria-pressed="true"] { color: #10233f; background: #eef5ff; }
 
+.explanation p { color: inherit; }
 .explanation { max-width: min(32rem, 92vw); }
 
 .needs-gpu { position: fixed; inset: 45% 1rem auto; text-align: center; }

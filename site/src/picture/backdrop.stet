@@ -54,5 +54,6 @@ fn stars(at: Vec2, stage: Stage) -> Rgb {
   star = (square + vec2(noise(square + 40), noise(square + 170)) * 0.7 + 0.15) * 3
   brightness = noise(square).powi(9) * (0.8 + sin(stage.time * 2 + star.x * 9) * 0.2)
   dot = smoothstep(0.14 + stage.pixel * 0.7, 0, (at - star).length())
+    * min(0.2 / stage.pixel, 1).powi(2)
   rgb(0.85, 0.9, 1) * (brightness * dot * smoothstep(800, 3500, stage.framing.meters(at)))
 }

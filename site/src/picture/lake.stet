@@ -2,6 +2,7 @@
 // weather.
 import graphics { Texture }
 import shading { Rgb, Vec2, noise, rgb, saturate, smoothstep, vec2 }
+import ../framing { Framing }
 import ./stage { Stage, billows }
 
 pub fn over(scene: Texture, at: Vec2, stage: Stage) -> Rgb {
@@ -18,9 +19,10 @@ pub fn over(scene: Texture, at: Vec2, stage: Stage) -> Rgb {
   ripple =
     noise(vec2(on_water.x * 0.3 - stage.drift * 0.05, on_water.y * 2.2 + stage.time * 0.6)) - 0.5
 
-  // The reflection is squeezed, so that there's room in it for the clouds.
-  mirrored =
-    vec2(at.x + ripple * 1.6, shore - out * 3.6 + ripple * saturate(out / 4) * (3 + gust * 9) - 0.4)
+  mirrored = vec2(
+    at.x + ripple * 1.6,
+    shore - out * squeeze(stage.framing) + ripple * saturate(out / 4) * (3 + gust * 9) - 0.4,
+  )
   reflection = scene.sample(stage.framing.to_uv(mirrored)).rgb() * rgb(0.46, 0.56, 0.62)
   water = reflection.mix(
     stage.light.colors.shade * rgb(0.3, 0.5, 0.6),
@@ -28,4 +30,11 @@ pub fn over(scene: Texture, at: Vec2, stage: Stage) -> Rgb {
   )
   surf = stage.light.colors.horizon * (smoothstep(0.5, 0, out) * (0.3 + ripple * 0.4))
   land.mix(water + surf, stage.coverage(out))
+}
+
+// The reflection is squeezed, so that there's room in it for the clouds. It stops short of the top
+// of the scene, above which there's nothing to mirror.
+fn squeeze(framing: Framing) -> F32 {
+  above_shore = framing.to_uv(vec2(0, framing.shore)).y
+  0.8 * above_shore / (1 - above_shore)
 }
