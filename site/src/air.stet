@@ -34,6 +34,7 @@ pub fn capacity_at(temperature: Temperature) -> Water {
 pub proof fn higher_air_is_colder_and_holds_less(low: Meters, high: Meters) {
   require low <= high
   claim temperature_at(high) <= temperature_at(low)
+  claim if high >= low + 2 { temperature_at(high) < temperature_at(low) }
   claim capacity_at(temperature_at(high)) <= capacity_at(temperature_at(low))
 }
 
@@ -74,7 +75,8 @@ pub fn Cell.step(edit self, height: Meters, from_above: Water) -> Water {
   claim @water() + result == old @water() + from_above
   claim clouds_lawfully(old self, self)
 
-  // Rain starts nowhere but in thick cloud.
+  // Thick cloud always rains, and thin cloud never does.
+  claim if @cloud > thick_cloud { @rain + result > old @rain + from_above }
   claim if @cloud < thick_cloud { @rain + result <= old @rain + from_above }
 
   @move_to(height)
