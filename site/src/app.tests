@@ -102,10 +102,12 @@ test "a damp layer is paler than the dry air below it" {
   expect color(tab, 165, 3700).g > color(tab, 118, 3800).g + 5
 }
 
-test "rain streaks the windward slope, and not the lee" {
+test "a gray cloud rains on the windward slope, and not on the lee" {
   set_time_limit(5m)
   tab = open_world()
-  expect row(tab, 88, 104, 1100).any(seen => seen.b > 115)
+  cloud = color(tab, 102, 2200)
+  expect cloud.b < cloud.r + 30 and not is_white(cloud)
+  expect row(tab, 88, 104, 900).any(seen => seen.b > 115)
   expect not row(tab, 144, 160, 600).any(seen => seen.b > 115)
 }
 
