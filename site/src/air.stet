@@ -68,12 +68,21 @@ pub spec fn clouds_lawfully(before: Cell, after: Cell) -> Bool {
   after.cloud - before.cloud <= max(before.vapor - after.capacity(), 0)
 }
 
+// Whether a cell kept the rule of rain as it changed. If its new height gave it thick cloud, it
+// lost some of what made that thick, and no more. Otherwise it lost no vapor or cloud at all.
+pub spec fn sheds_lawfully(before: Cell, after: Cell) -> Bool {
+  excess = before.vapor + before.cloud - after.capacity() - thick_cloud
+  shed = before.vapor + before.cloud - after.vapor - after.cloud
+  if excess > 0 { 0 < shed <= excess } else { shed <= 0 }
+}
+
 // Carries the cell to a new height, while `from_above` rains into it. Returns the rain that falls
 // out of it.
 pub fn Cell.step(edit self, height: Meters, from_above: Water) -> Water {
   claim @height == height
   claim @water() + result == old @water() + from_above
   claim clouds_lawfully(old self, self)
+  claim sheds_lawfully(old self, self)
 
   // Thick cloud always rains, and thin cloud never does.
   claim if @cloud > thick_cloud { @rain + result > old @rain + from_above }

@@ -1,6 +1,6 @@
 // A stack of cells, from the ground to the top of the sky. The wind carries it along in one piece,
 // so only rain passes from one of its cells to another.
-import ./air { Cell, Humidity, Meters, Water }
+import ./air { Cell, Humidity, Meters, Water, thick_cloud }
 
 pub const layer_count = 80
 
@@ -18,6 +18,8 @@ pub fn Column.new(heights: Heights, humidities: Humidities) -> Column {
 
 pub spec fn Column.water(self) -> Int { @cells.sum(cell => cell.water()) }
 
+pub spec fn Column.rain(self) -> Int { @cells.sum(cell => cell.rain) }
+
 pub fn Column.count_water(self) -> Int {
   claim result == @water()
 
@@ -28,11 +30,24 @@ pub spec fn clouds_lawfully(before: Column, after: Column) -> Bool {
   every layer in 0..layer_count { air.clouds_lawfully(before.cells[layer], after.cells[layer]) }
 }
 
+pub spec fn sheds_lawfully(before: Column, after: Column) -> Bool {
+  every layer in 0..layer_count { air.sheds_lawfully(before.cells[layer], after.cells[layer]) }
+}
+
+// Whether a column that has no thick cloud made no new rain. Older rain may still be landing.
+pub spec fn rains_only_from_cloud(before: Column, after: Column, rained: Int) -> Bool {
+  if every cell in after.cells { cell.cloud < thick_cloud } {
+    after.rain() + rained <= before.rain()
+  }
+}
+
 // Carries each cell to its new height, and returns the rain that reaches the ground.
 pub fn Column.step(edit self, heights: Heights) -> Water {
   claim @water() + result == old @water()
   claim every layer in 0..layer_count { @cells[layer].height == heights[layer] }
   claim clouds_lawfully(old self, self)
+  claim sheds_lawfully(old self, self)
+  claim rains_only_from_cloud(old self, self, result)
 
   var falling: Water = 0
   for layer in reverse 0..layer_count {
