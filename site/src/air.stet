@@ -88,6 +88,9 @@ pub fn Cell.step(edit self, height: Meters, from_above: Water) -> Water {
   claim if @cloud > thick_cloud { @rain + result > old @rain + from_above }
   claim if @cloud < thick_cloud { @rain + result <= old @rain + from_above }
 
+  // No more rain lingers than leaves.
+  claim @rain <= result
+
   @move_to(height)
   @shed_rain()
   @let_rain_through(from_above)

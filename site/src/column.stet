@@ -18,6 +18,9 @@ pub fn Column.new(heights: Heights, humidities: Humidities) -> Column {
 
 pub spec fn Column.water(self) -> Int { @cells.sum(cell => cell.water()) }
 
+// The water in this layer and all those above it.
+pub spec fn Column.water_from(self, layer: Int) -> Int { @cells[layer..].sum(cell => cell.water()) }
+
 pub spec fn Column.rain(self) -> Int { @cells.sum(cell => cell.rain) }
 
 pub fn Column.count_water(self) -> Int {
@@ -41,6 +44,14 @@ pub spec fn rains_only_from_cloud(before: Column, after: Column, rained: Int) ->
   }
 }
 
+// Whether at least half of the rain in each cell went out through its floor. What goes through a
+// floor is what the cells above it have lost, so this also says that no water climbed.
+pub spec fn rain_has_fallen(before: Column, after: Column) -> Bool {
+  every layer in 0..layer_count {
+    after.cells[layer].rain <= before.water_from(layer) - after.water_from(layer)
+  }
+}
+
 // Carries each cell to its new height, and returns the rain that reaches the ground.
 pub fn Column.step(edit self, heights: Heights) -> Water {
   claim @water() + result == old @water()
@@ -48,6 +59,7 @@ pub fn Column.step(edit self, heights: Heights) -> Water {
   claim clouds_lawfully(old self, self)
   claim sheds_lawfully(old self, self)
   claim rains_only_from_cloud(old self, self, result)
+  claim rain_has_fallen(old self, self)
 
   var falling: Water = 0
   for layer in reverse 0..layer_count {

@@ -1,9 +1,7 @@
 // All the air in the world, and the account of its water. Other modules choose how damp the wind is
 // and how high it's lifted, but only `blow` moves water, so the rules here hold whatever they do.
 import ./air { Water }
-import ./column {
-  Column, Heights, Humidities, clouds_lawfully, layer_count, rains_only_from_cloud, sheds_lawfully,
-}
+import ./column { Column, Heights, Humidities, layer_count }
 
 pub const column_count = 256
 
@@ -46,13 +44,14 @@ pub fn Sky.blow(edit self, take arriving: Column, streamlines: Streamlines) {
   for x in 0..column_count { @fallen[x] += @columns[x].step(streamlines[x]) }
 }
 
-// Whether a column has moved to these heights, made cloud and rain just where it had to, and kept
-// all of its water but what it rained.
+// Whether a column has moved to these heights, made cloud and rain just where it had to, let its
+// rain fall, and kept all of its water but what it rained.
 spec fn has_moved(before: Column, after: Column, heights: Heights, rained: Int) -> Bool {
   (every layer in 0..layer_count { after.cells[layer].height == heights[layer] })
-    and clouds_lawfully(before, after)
-    and sheds_lawfully(before, after)
-    and rains_only_from_cloud(before, after, rained)
+    and column.clouds_lawfully(before, after)
+    and column.sheds_lawfully(before, after)
+    and column.rains_only_from_cloud(before, after, rained)
+    and column.rain_has_fallen(before, after)
     and rained >= 0
     and after.water() + rained == before.water()
 }
