@@ -21,6 +21,10 @@ pub spec fn Column.water(self) -> Int { @cells.sum(cell => cell.water()) }
 // The water in this layer and all those above it.
 pub spec fn Column.water_from(self, layer: Int) -> Int { @cells[layer..].sum(cell => cell.water()) }
 
+pub spec fn Column.vapor(self) -> Int { @cells.sum(cell => cell.vapor) }
+
+pub spec fn Column.cloud(self) -> Int { @cells.sum(cell => cell.cloud) }
+
 pub spec fn Column.rain(self) -> Int { @cells.sum(cell => cell.rain) }
 
 pub fn Column.count_water(self) -> Int {

@@ -63,6 +63,11 @@ pub data Ledger { vapor: Int, cloud: Int, falling: Int, fallen: Int, blown_in: I
 pub fn Sky.ledger(self) -> Ledger {
   claim result.vapor + result.cloud + result.falling + result.fallen
     == result.blown_in - result.blown_out
+  claim result.vapor == @columns.sum(column => column.vapor())
+  claim result.cloud == @columns.sum(column => column.cloud())
+  claim result.falling == @columns.sum(column => column.rain())
+  claim result.fallen == @fallen.sum()
+  claim result.blown_in == @blown_in and result.blown_out == @blown_out
 
   var vapor = 0, cloud = 0, falling = 0
   for x, column in @columns {
