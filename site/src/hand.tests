@@ -1,4 +1,5 @@
 import random
+import ./slopes { lush }
 
 fn tap(edit world: World, tool: Tool, spot: Spot) {
   var hand = Hand { tool }
@@ -28,6 +29,24 @@ test "drying a layer clears its lens, and leaves the one above" {
   tap(edit world, :dry, lens)
   world.advance(3.5)
   expect not is_cloudy(world, lens) and is_cloudy(world, above)
+}
+
+test "a high ridge upwind takes the forest's rain, and the forest slowly browns" {
+  set_time_limit(2m)
+  var world = World(:summit)
+  world.advance(40)
+  expect world.weather.slopes.greenness[80..130].all(green => green > lush * 9 / 10)
+  expect world.weather.slopes.greenness[10..25].all(green => green < lush / 10)
+
+  tap(edit world, :mountain, Spot { x: 45, meters: 3500 })
+  world.advance(5)
+  expect world.weather.slopes.greenness[80..130].all(green => green > lush * 7 / 10)
+
+  rain_on_forest = world.weather.sky.fallen[80..130].sum()
+  world.advance(55)
+  expect world.weather.sky.fallen[80..130].sum() == rain_on_forest
+  expect world.weather.slopes.greenness[80..130].all(green => green < lush / 10)
+  expect world.weather.slopes.greenness[10..25].all(green => green > lush * 9 / 10)
 }
 
 test "a puff starts where it's let go, and more follow while the hand is held" {

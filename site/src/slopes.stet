@@ -14,7 +14,7 @@ const ample_rain = 80
 const growing_steps = 900
 
 // `soaked_up` is how much of the sky's fallen rain each place has already had the good of.
-pub type Slopes { pub readonly greenness: List<Greenness>, soaked_up: List<Water> }
+pub type Slopes { pub readonly greenness: List<Greenness>, pub readonly soaked_up: List<Water> }
   where greenness.size == column_count and soaked_up.size == column_count
 
 pub fn Slopes.new() -> Slopes {
@@ -22,9 +22,20 @@ pub fn Slopes.new() -> Slopes {
 }
 
 pub fn Slopes.step(edit self, sky: Sky) {
+  claim has_grown(old self, self, old @soaked_up, sky.fallen)
+  claim @soaked_up == sky.fallen
+
   for x in 0..column_count {
     @greenness[x] = watered(@greenness[x], sky.fallen[x] - @soaked_up[x])
     @soaked_up[x] = sky.fallen[x]
+  }
+}
+
+// Whether each place grew by the rain that fell on it between two counts, and by no other.
+pub spec fn has_grown(before: Slopes, after: Slopes, had_fallen: [Water], fallen: [Water]) -> Bool {
+  every x in 0..column_count {
+    fallen[x] >= had_fallen[x]
+      and after.greenness[x] == watered(before.greenness[x], fallen[x] - had_fallen[x])
   }
 }
 
@@ -32,6 +43,10 @@ fn watered(greenness: Greenness, rain: Water) -> Greenness {
   claim if rain == 0 { result < greenness or result == 0 }
   claim if rain >= ample_rain { result > greenness or result == lush }
   claim -lush / 500 < result - greenness < lush / 500
+
+  // Lighter rain supports its share of the growth, and the ground heads for that from either side.
+  spec supported = min(rain * lush / ample_rain, lush)
+  claim greenness < result <= supported or supported <= result < greenness or result == greenness == supported
 
   goal = min(rain, ample_rain) * lush / ample_rain
   change = (goal - greenness).abs().ceil_div(growing_steps)

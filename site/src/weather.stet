@@ -23,6 +23,8 @@ pub type Weather {
   pub readonly slopes: Slopes,
   pub readonly steps: Int = 0,
 }
+  // The ground has had the good of all the rain so far, so a step waters it with only its own.
+  claim @slopes.soaked_up == @sky.fallen
 
 // The wind has already crossed the sky once, so the clouds are there from the first picture.
 pub fn Weather.new(scene: Scene) -> Weather {
@@ -50,6 +52,15 @@ pub fn Weather.change_to(edit self, scene: Scene) {
 pub fn Weather.steps_per_second(self) -> F64 { F64(@wind) / 2.0 }
 
 pub fn Weather.step(edit self) {
+  claim slopes.has_grown(old @slopes, @slopes, old @sky.fallen, @sky.fallen)
+
+  // However much rain a place once had, it browns as soon as that stops.
+  claim every x in 0..column_count {
+    if @sky.fallen[x] == (old @sky).fallen[x] {
+      @slopes.greenness[x] < (old @slopes).greenness[x] or @slopes.greenness[x] == 0
+    }
+  }
+
   @airflow.step(@terrain, @steps_per_second() * bob_seconds)
   @dampness.step()
   arriving = Column(List.filled_by(layer_count, resting_height), @dampness.arriving(@steps))
