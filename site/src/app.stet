@@ -6,7 +6,7 @@ import ./hand { Hand }
 import ./picture/picture
 import ./probe { Reading, reading_at }
 import ./readouts { Readouts }
-import ./sky { Ledger }
+import ./sky { Ledger, keeps_account }
 import ./surface { Surface }
 import ./toolbar { Toolbar }
 import ./world { World }
@@ -60,6 +60,8 @@ task play {
 }
 
 fn obey_controls(edit world: World, edit hand: Hand) {
+  claim keeps_account(old world.weather.sky, world.weather.sky)
+
   if toolbar.take_chosen_scene() is some(scene) { world.weather.change_to(scene) }
   world.weather.wind = toolbar.wind
   hand.tool = toolbar.tool

@@ -1,6 +1,8 @@
 // These open the page on a GPU that's drawn in software. That's slow, so the window is small, and
 // nothing is drawn until a test looks.
 import test_tabs { BrowserTab, TestColor, css, open_blank_tab, open_tab, wait }
+import ./scenes { Scene }
+import ./weather { Weather }
 
 with test_tabs
 
@@ -11,12 +13,13 @@ const window_height = 487
 
 fn pixel_of(column: Int, meters: Int) -> (F64, F64) { (F64(column * 3), F64(370 - meters / 20)) }
 
-fn open_world() -> BrowserTab {
+fn open_world(is_paused: Bool = false) -> BrowserTab {
   tab = open_blank_tab()
   tab.add_gpu()
   tab.resize(window_width, window_height)
   tab.set_frame_rate(10)
   tab.visit("/")
+  if is_paused { tab.click("Pause") }
   look(tab)
   tab
 }
@@ -196,15 +199,37 @@ test "a lighter wind brings the lee lens nearer, but not while it's paused" {
   expect is_white(color(tab, 180, 4650)) and is_blue(color(tab, 210, 4650))
 }
 
+fn account(tab: BrowserTab) -> List<Int> {
+  tab.texts(css("dd")).filter_map(text => text.replace(",", "").to_int())
+}
+
 test "the two sides of the account agree" {
   set_time_limit(5m)
   tab = open_world()
   wait(1s)
   expect tab.texts(css("dt")) == ["Vapor", "+ Cloud", "+ Rain", "=", "Blew in", "− Blew out", "="]
-  amounts = tab.texts(css("dd")).filter_map(text => text.replace(",", "").to_int())
-  [vapor, cloud, rain, here, blew_in, blew_out, kept] = amounts else panic("a number is missing")
+  [vapor, cloud, rain, here, blew_in, blew_out, kept] = account(tab) else panic("a number is missing")
   expect vapor + cloud + rain == here and here == kept and kept == blew_in - blew_out
   expect vapor > rain > cloud > 0 and blew_out > 0
+}
+
+test "the account carries on through every scene, and each line shows its own water" {
+  set_time_limit(5m)
+  tab = open_world(is_paused: true)
+  var twin = Weather(:summit)
+  for scene in Scene.all {
+    [_, _, _, _, blew_in, blew_out, _] = account(tab) else panic("a number is missing")
+    tab.click("Scenes")
+    tab.click(scene.title)
+    wait(400ms)
+    expect tab.is_visible("{scene.wind} km/h")
+
+    twin.change_to(scene)
+    Ledger { vapor, cloud, falling, fallen, blown_in, blown_out } = twin.sky.ledger()
+    kept = blown_in - blown_out
+    expect account(tab) == [vapor, cloud, falling + fallen, kept, blown_in, blown_out, kept]
+    expect blown_in > blew_in and blown_out > blew_out
+  }
 }
 
 test "pointing at the lens says why it's there" {

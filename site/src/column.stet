@@ -11,9 +11,13 @@ pub type Humidities = List<Humidity> where it.size == layer_count
 pub type Column { pub readonly cells: List<Cell> } where cells.size == layer_count
 
 pub fn Column.new(heights: Heights, humidities: Humidities) -> Column {
-  claim every cell in result.cells { cell.cloud == 0 and cell.rain == 0 }
+  claim result.is_clear()
 
   Column { cells: List.filled_by(layer_count, layer => Cell(heights[layer], humidities[layer])) }
+}
+
+pub spec fn Column.is_clear(self) -> Bool {
+  every cell in @cells { cell.cloud == 0 and cell.rain == 0 }
 }
 
 pub spec fn Column.water(self) -> Int { @cells.sum(cell => cell.water()) }

@@ -27,7 +27,15 @@ pub type Hand {
 
 pub fn Hand.new() -> Hand { Hand {} }
 
+// A tool shapes the mountains and the wind to come. It never touches the water or what grows.
+spec fn leaves_water_alone(before: World, after: World) -> Bool {
+  identical(after.weather.sky, before.weather.sky)
+    and identical(after.weather.slopes, before.weather.slopes)
+}
+
 pub fn Hand.follow(edit self, touch: Touch, edit world: World) {
+  claim leaves_water_alone(old world, world)
+
   match touch {
     :press(spot) => {
       (@spot, @held, @sketch) = (spot, 0.0, none)
@@ -43,6 +51,8 @@ pub fn Hand.follow(edit self, touch: Touch, edit world: World) {
 
 // Goes on using the tool for this long, if the hand is pressed.
 pub fn Hand.hold(edit self, seconds: F64, edit world: World) {
+  claim leaves_water_alone(old world, world)
+
   (some(spot), some(before)) = (@spot, @held) else return
   held = before + seconds
   @held = held

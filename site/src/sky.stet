@@ -31,17 +31,35 @@ pub fn Sky.new() -> Sky {
 // Moves all the air one place downwind, along the streamlines. `arriving` comes in at one edge, and
 // the last column leaves by the other.
 pub fn Sky.blow(edit self, take arriving: Column, streamlines: Streamlines) {
-  claim @blown_in == old @blown_in + arriving.water()
-  claim @blown_out == old @blown_out + old @columns[column_count - 1].water()
-  claim has_moved(arriving, @columns[0], streamlines[0], @fallen[0] - old @fallen[0])
-  claim every x in 1..column_count {
-    has_moved((old @columns)[x - 1], @columns[x], streamlines[x], @fallen[x] - (old @fallen)[x])
-  }
+  claim has_blown(old self, self, arriving, streamlines)
 
   @blown_out += @columns.remove(column_count - 1).count_water()
   @blown_in += arriving.count_water()
   @columns.insert(0, arriving)
   for x in 0..column_count { @fallen[x] += @columns[x].step(streamlines[x]) }
+}
+
+// Whether every column has moved one place, and the water that crossed each edge has been counted.
+pub spec fn has_blown(before: Sky, after: Sky, arriving: Column, streamlines: Streamlines) -> Bool {
+  after.blown_in == before.blown_in + arriving.water()
+    and after.blown_out == before.blown_out + before.columns[column_count - 1].water()
+    and has_moved(arriving, after.columns[0], streamlines[0], after.fallen[0] - before.fallen[0])
+    and every x in 1..column_count {
+      has_moved(
+        before.columns[x - 1],
+        after.columns[x],
+        streamlines[x],
+        after.fallen[x] - before.fallen[x],
+      )
+    }
+}
+
+// Whether nothing has been struck from the account. Both skies add up, so all the water that was in
+// the first is still in the air, has landed or has blown out.
+pub spec fn keeps_account(before: Sky, after: Sky) -> Bool {
+  after.blown_in >= before.blown_in
+    and after.blown_out >= before.blown_out
+    and every x in 0..column_count { after.fallen[x] >= before.fallen[x] }
 }
 
 // Whether a column has moved to these heights, made cloud and rain just where it had to, let its

@@ -46,7 +46,9 @@ fn watered(greenness: Greenness, rain: Water) -> Greenness {
 
   // Lighter rain supports its share of the growth, and the ground heads for that from either side.
   spec supported = min(rain * lush / ample_rain, lush)
-  claim greenness < result <= supported or supported <= result < greenness or result == greenness == supported
+  claim greenness < result <= supported
+    or supported <= result < greenness
+    or result == greenness == supported
 
   goal = min(rain, ample_rain) * lush / ample_rain
   change = (goal - greenness).abs().ceil_div(growing_steps)

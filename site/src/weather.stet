@@ -4,8 +4,8 @@ import ./airflow { Airflow, resting_height }
 import ./column { Column, layer_count }
 import ./dampness { Dampness }
 import ./scenes { Scene }
-import ./sky { Sky, column_count }
-import ./slopes { Slopes }
+import ./sky { Sky, column_count, has_blown }
+import ./slopes { Slopes, has_grown }
 import ./terrain { Terrain }
 
 // In kilometers an hour.
@@ -25,6 +25,16 @@ pub type Weather {
 }
   // The ground has had the good of all the rain so far, so a step waters it with only its own.
   claim @slopes.soaked_up == @sky.fallen
+  // Whatever changes the weather, such as a new scene, goes on from the same air and ground. Clear
+  // air blows in, the sky moves one place, and the ground grows by the rain that this brings.
+  claim every method {
+    any arriving: Column {
+      arriving.is_clear() and has_blown(old @sky, @sky, arriving, @airflow.streamlines)
+    }
+  }
+  claim every method {
+    has_grown(old @slopes, @slopes, old @sky.fallen, @sky.fallen)
+  }
 
 // The wind has already crossed the sky once, so the clouds are there from the first picture.
 pub fn Weather.new(scene: Scene) -> Weather {
@@ -52,8 +62,6 @@ pub fn Weather.change_to(edit self, scene: Scene) {
 pub fn Weather.steps_per_second(self) -> F64 { F64(@wind) / 2.0 }
 
 pub fn Weather.step(edit self) {
-  claim slopes.has_grown(old @slopes, @slopes, old @sky.fallen, @sky.fallen)
-
   // However much rain a place once had, it browns as soon as that stops.
   claim every x in 0..column_count {
     if @sky.fallen[x] == (old @sky).fallen[x] {

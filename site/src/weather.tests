@@ -56,3 +56,18 @@ test "a stronger wind draws a train of lenses apart" {
   for _ in 0..column_count { weather.step() }
   expect weather.cloud_count(35) == 2
 }
+
+test "a new scene brings its own range and wind to the water and the slopes that were there" {
+  var weather = Weather(:shadow)
+  (scene, before) = (each(Scene.all), copy weather)
+  weather.change_to(scene)
+  expect weather.terrain == Terrain(scene.peaks()) and weather.wind == scene.wind
+  expect weather.dampness.layers == Dampness(scene.bands()).layers
+
+  (was, now) = (before.sky.ledger(), weather.sky.ledger())
+  expect now.blown_in > was.blown_in and now.fallen >= was.fallen > 0
+  expect now.blown_out == was.blown_out + before.sky.columns[column_count - 1].count_water()
+  for x, green in weather.slopes.greenness {
+    expect (green - before.slopes.greenness[x]).abs() < slopes.lush / 500
+  }
+}

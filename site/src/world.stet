@@ -1,6 +1,7 @@
 // Everything that changes as time passes. None of it is kept on the GPU, so it outlasts a lost one.
 import ./puffs { Puffs }
 import ./scenes { Scene }
+import ./sky { keeps_account }
 import ./walker { Walker }
 import ./weather { Weather }
 
@@ -19,6 +20,8 @@ pub fn World.new(scene: Scene) -> World { World { weather: Weather(scene), puffs
 pub fn World.drift(self) -> F64 { F64(@weather.steps) + @part_step }
 
 pub fn World.advance(edit self, seconds: F64) {
+  claim keeps_account(old @weather.sky, @weather.sky)
+
   @seconds += seconds
   @walker.walk(@weather.terrain, @seconds, seconds)
   columns = seconds * @weather.steps_per_second()
