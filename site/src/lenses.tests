@@ -1,0 +1,105 @@
+// These watch every cell of the sky while all of its air is replaced, to see that the clouds stay.
+import ./column { layer_count }
+import ./dampness { Dampness }
+import ./hand { Hand, Spot }
+import ./scenes { Scene }
+import ./sky { column_count }
+import ./weather { Weather, WindSpeed }
+import ./world { World }
+
+// Below this layer the wind comes in patches, so the edges of its rain clouds are meant to wander.
+const lowest_lens = 25
+
+// A brushed layer takes this long to become fully damp, which tapers its first cloud.
+const easing_steps = 40
+
+// What one cell of the sky did. `thickest` is its most cloud, in hundredths of what its air holds.
+data Sighting { x: Int, layer: Int, cloudy_steps: Int = 0, thickest: Int = 0 }
+
+fn Sighting.has_stayed(self) -> Bool { @cloudy_steps == column_count }
+
+fn Sighting.is_wisp(self) -> Bool {
+  @thickest < (if @layer >= lowest_lens { 3 } else { 33 })
+}
+
+// Lets the last change blow through, and then watches the wind cross the sky once more. Returns the
+// cells that ever had cloud.
+fn watch(edit weather: Weather) -> List<Sighting> {
+  for _ in 0..easing_steps + column_count { weather.step() }
+  var cells = List.filled_by(column_count * layer_count, index => Sighting {
+    x: index / layer_count,
+    layer: index % layer_count,
+  })
+
+  for _ in 0..column_count {
+    weather.step()
+    for edit seen in cells {
+      cell = weather.sky.columns[seen.x].cells[seen.layer]
+      if cell.cloud == 0 { continue }
+      seen.cloudy_steps += 1
+      seen.thickest = max(seen.thickest, cell.cloud * 100 / cell.capacity())
+    }
+  }
+
+  cells.filter(seen => seen.cloudy_steps > 0)
+}
+
+// A cell where more than a wisp of cloud came or went.
+fn first_moved(clouds: [Sighting]) -> Sighting? {
+  clouds.first_where(seen => not seen.has_stayed() and not seen.is_wisp())
+}
+
+// An empty sky holds still too, and so does an overcast one. So this also looks for a real lens.
+fn expect_still_lens(edit weather: Weather, summit: Int) {
+  clouds = watch(edit weather)
+  expect first_moved(clouds) == none
+
+  lenses = clouds.filter(seen => seen.layer >= lowest_lens)
+  expect lenses.count(seen => seen.x == summit and seen.has_stayed()) >= 5
+  expect lenses.all(seen => seen.x > 0)
+  expect lenses.count(seen => seen.has_stayed()) > lenses.size * 4 / 5
+}
+
+fn draw(edit world: World, line: [Spot]) {
+  var hand = Hand()
+  for index, spot in line {
+    hand.follow(if index == 0 { :press(spot) } else { :move(spot) }, edit world)
+  }
+}
+
+test "the lenses hold still in every scene, in a light wind, a middling one and a gale" {
+  set_time_limit(3m)
+  var weather = Weather(each(Scene.all.filter(scene => scene != :plain)))
+  weather.wind = each(50, 85, 120)
+  heights = weather.terrain.heights
+  summit = heights.find_where(height => height == heights.max()) else panic("there's no ground")
+  expect_still_lens(edit weather, summit)
+}
+
+const tapped_peak: List<Spot> = [Spot { x: 120, meters: 2500 }]
+const mesa: List<Spot> = [Spot { x: 150, meters: 4200 }, Spot { x: 100, meters: 4200 }]
+
+const saw: List<Spot> =
+  List.filled_by(9, k => Spot { x: F64(75 + k * 15), meters: F64(k % 2 * 3000) })
+
+test "a brushed layer's lens holds still over a drawn peak, mesa or saw" {
+  set_time_limit(3m)
+  var world = World(:plain), hand = Hand()
+  world.weather.dampness = Dampness([])
+  world.weather.wind = each(50, 120)
+  draw(edit world, each(tapped_peak, mesa, saw))
+
+  hand.tool = :damp
+  hand.follow(:press(Spot { x: 0, meters: 4500 }), edit world)
+  expect_still_lens(edit world.weather, 120)
+}
+
+type Scribble = List<(u8, u8)> where 1 <= it.size <= 8
+
+test "no cloud moves over any scribble" (scene: Scene, scribble: Scribble, wind: WindSpeed) {
+  set_time_limit(5m)
+  var world = World(scene)
+  world.weather.wind = wind
+  draw(edit world, scribble.map(((x, height)) => Spot { x: F64(x), meters: F64(height) * 18 }))
+  expect first_moved(watch(edit world.weather)) == none
+}
