@@ -208,7 +208,8 @@ test "the two sides of the account agree" {
   tab = open_world()
   wait(1s)
   expect tab.texts(css("dt")) == ["Vapor", "+ Cloud", "+ Rain", "=", "Blew in", "− Blew out", "="]
-  [vapor, cloud, rain, here, blew_in, blew_out, kept] = account(tab) else panic("a number is missing")
+  [vapor, cloud, rain, here, blew_in, blew_out, kept] =
+    account(tab) else panic("a number is missing")
   expect vapor + cloud + rain == here and here == kept and kept == blew_in - blew_out
   expect vapor > rain > cloud > 0 and blew_out > 0
 }

@@ -78,3 +78,10 @@ pub fn Column.step(edit self, heights: Heights) -> Water {
 
   falling
 }
+
+// What a step makes of a column, for claims to name.
+pub fn Column.carried_to(self, heights: Heights) -> Column {
+  var carried = self
+  _ = carried.step(heights)
+  carried
+}

@@ -32,6 +32,7 @@ pub fn Sky.new() -> Sky {
 // the last column leaves by the other.
 pub fn Sky.blow(edit self, take arriving: Column, streamlines: Streamlines) {
   claim has_blown(old self, self, arriving, streamlines)
+  claim every x in 0..column_count { @columns[x] == (old self).next_at(x, arriving, streamlines) }
 
   @blown_out += @columns.remove(column_count - 1).count_water()
   @blown_in += arriving.count_water()
@@ -72,6 +73,32 @@ spec fn has_moved(before: Column, after: Column, heights: Heights, rained: Int) 
     and column.rain_has_fallen(before, after)
     and rained >= 0
     and after.water() + rained == before.water()
+}
+
+// The air that comes to a place next depends only on the air just upwind, and on how it's lifted.
+spec fn Sky.next_at(self, x: Int, arriving: Column, streamlines: Streamlines) -> Column {
+  (if x == 0 { arriving } else { @columns[x - 1] }).carried_to(streamlines[x])
+}
+
+// Why the cloud stays. Once an even wind has crossed any sky along fixed streamlines, another step
+// moves all of the air, and yet leaves every place exactly as it was. This is proved, and never
+// run.
+pub fn an_even_wind_holds_clouds_still(
+  take sky: Sky,
+  arriving: Column,
+  streamlines: Streamlines,
+) -> Bool {
+  claim result
+
+  for crossed in 0..column_count {
+    invariant every x in 0..crossed { sky.columns[x] == sky.next_at(x, arriving, streamlines) }
+
+    sky.blow(arriving, streamlines)
+  }
+
+  settled = sky.columns
+  sky.blow(arriving, streamlines)
+  sky.columns == settled
 }
 
 // Where the water is. `falling` is rain that hasn't landed yet.
