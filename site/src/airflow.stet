@@ -55,8 +55,21 @@ fn interpolate(position: F64, count: Int, value: fn(Int) -> F64) -> F64 {
   value(first) * (1 - share) + value(first + 1) * share
 }
 
+// Whether the lowest layer is above the ground everywhere, and each other one above the last.
+pub spec fn Airflow.clears(self, terrain: Terrain) -> Bool {
+  every x in 0..column_count { is_stacked(@streamlines[x], terrain.heights[x], layer_count) }
+}
+
+spec fn is_stacked(heights: Heights, ground: Int, count: Int) -> Bool {
+  every layer in 0..count {
+    heights[layer] > (if layer == 0 { ground } else { heights[layer - 1] })
+  }
+}
+
 // Moves each column's bobbing one place downwind. A column goes `wavelength` places in one cycle.
 pub fn Airflow.step(edit self, terrain: Terrain, wavelength: F64) {
+  claim @clears(terrain)
+
   turn = tau / wavelength
   _ = @bobs.pop()
   @bobs.insert(0, Bob { level: F64(terrain.heights[0]) })
@@ -71,9 +84,13 @@ pub fn Airflow.step(edit self, terrain: Terrain, wavelength: F64) {
 // Each layer follows a smoother and lower copy of the one below. The waves are strongest halfway
 // up the sky.
 fn Airflow.trace_streamlines(edit self, terrain: Terrain) {
+  claim @clears(terrain)
+
   var outline = terrain.heights.map(ground => F64(ground))
   waves = @wave_heights(terrain)
   for layer in 0..layer_count {
+    invariant every x in 0..column_count { is_stacked(@streamlines[x], terrain.heights[x], layer) }
+
     rest = F64(resting_height(layer))
     (ground_share, wave_share) = (1.0 / (1.0 + (rest / 2900.0).powi(2)), (rest / 2700.0).sin())
     smooth(edit outline, min(0.25 + F64(layer) * 0.018, 0.72))

@@ -62,6 +62,8 @@ pub fn Weather.change_to(edit self, scene: Scene) {
 pub fn Weather.steps_per_second(self) -> F64 { F64(@wind) / 2.0 }
 
 pub fn Weather.step(edit self) {
+  claim @airflow.clears(@terrain)
+
   // However much rain a place once had, it browns as soon as that stops.
   claim every x in 0..column_count {
     if @sky.fallen[x] == (old @sky).fallen[x] {
