@@ -71,3 +71,30 @@ test "a new scene brings its own range and wind to the water and the slopes that
     expect (green - before.slopes.greenness[x]).abs() < slopes.lush / 500
   }
 }
+
+test "the cap cloud stays on its summit, and off the mountain's feet" {
+  var weather = Weather(:cap)
+  for _ in 0..column_count {
+    weather.step()
+    base = weather.sky.columns[128].cells.first_where(cell => cell.cloud > 0) else panic("no cap")
+    expect 0 < base.height - weather.terrain.heights[128] < 400
+    for x, column in weather.sky.columns {
+      is_capped = column.cells[..30].any(cell => cell.cloud > 0)
+      if 100 <= x <= 140 { expect is_capped }
+      if x < 85 or x > 150 { expect not is_capped }
+    }
+  }
+}
+
+test "the last hill of the rain shadow is dry and browns, though by itself it would be rained on" {
+  var shadowed = Weather(:shadow)
+  for _ in 0..1600 { shadowed.step() }
+  expect shadowed.sky.fallen[160..].sum() == 0
+  expect shadowed.slopes.greenness[160..].all(green => green < slopes.lush / 10)
+  expect [45, 90, 135].all(x => shadowed.slopes.greenness[x] > slopes.lush * 9 / 10)
+
+  var alone = shadowed
+  alone.terrain = Terrain(Scene.shadow.peaks()[3..])
+  for _ in 0..1600 { alone.step() }
+  expect alone.slopes.greenness[190..200].all(green => green > slopes.lush * 3 / 4)
+}
