@@ -62,7 +62,12 @@ task play {
 fn obey_controls(edit world: World, edit hand: Hand) {
   claim keeps_account(old world.weather.sky, world.weather.sky)
 
-  if toolbar.take_chosen_scene() is some(scene) { world.weather.change_to(scene) }
+  if toolbar.take_chosen_scene() is some(scene) {
+    // A drag remembers the range that it began on, and would bring that back.
+    hand.follow(:lift, edit world)
+    world.weather.change_to(scene)
+  }
+
   world.weather.wind = toolbar.wind
   hand.tool = toolbar.tool
   for touch in surface.take_touches() { hand.follow(touch, edit world) }

@@ -183,6 +183,19 @@ test "on the empty plain the mountain is gone, and its lens with it" {
   expect is_blue(color(tab, 124, 2200)) and is_blue(color(tab, 118, 5200))
 }
 
+test "a scene that's chosen in the middle of a drag isn't undone by it" {
+  set_time_limit(5m)
+  tab = open_world()
+  expect is_ground(color(tab, 124, 1000))
+  point(tab, 230, 1000)
+  tab.pointer_down()
+  wait(200ms)
+  tab.press_in("Scenes", "enter")
+  tab.press_in("Empty plain", "enter")
+  look(tab)
+  expect not is_ground(color(tab, 124, 1000)) and is_blue(color(tab, 118, 5200))
+}
+
 test "a lighter wind brings the lee lens nearer, but not while it's paused" {
   set_time_limit(5m)
   tab = open_world()
