@@ -72,6 +72,11 @@ pub fn Column.step(edit self, heights: Heights) -> Water {
   var falling: Water = 0
   for layer in reverse 0..layer_count {
     invariant @cells.sum(cell => cell.water()) + falling == old @water()
+    invariant @cells[..layer] == (old @cells)[..layer]
+    invariant falling == (old self).water_from(layer) - @water_from(layer)
+    invariant every above in layer..layer_count {
+      @cells[above].rain <= (old self).water_from(above) - @water_from(above)
+    }
 
     falling = @cells[layer].step(heights[layer], falling)
   }
