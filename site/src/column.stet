@@ -72,8 +72,12 @@ pub fn Column.step(edit self, heights: Heights) -> Water {
   var falling: Water = 0
   for layer in reverse 0..layer_count {
     invariant @cells.sum(cell => cell.water()) + falling == old @water()
+
+    // What's falling is what the cells above have lost, since those below haven't been touched.
     invariant @cells[..layer] == (old @cells)[..layer]
     invariant falling == (old self).water_from(layer) - @water_from(layer)
+
+    // Each of those above has let its rain fall.
     invariant every above in layer..layer_count {
       @cells[above].rain <= (old self).water_from(above) - @water_from(above)
     }

@@ -54,6 +54,8 @@ pub fn Weather.new(scene: Scene) -> Weather {
 
 // The air that's already here stays, and so does the account of its water.
 pub fn Weather.change_to(edit self, scene: Scene) {
+  claim @airflow.clears(@terrain)
+
   (@terrain, @dampness, @wind) = (Terrain(scene.peaks()), Dampness(scene.bands()), scene.wind)
   @airflow = Airflow(@terrain)
   @step()
