@@ -15,21 +15,28 @@ It's written in Stet, and needs a browser that has WebGPU.
 
 ## The rules
 
-The sky is 256 columns of 80 cells, and its water is counted in whole numbers. These rules are **proved**, for any mountains and any dampness:
+The sky is 256 columns of 80 cells, and its water is counted in whole numbers. These rules are **proved**, for any mountains, dampness and wind:
 
-- **No water is made or lost.** Vapor, cloud and rain exactly equal the water that blew in, less what blew out. Rain counts whether it has landed or is still on its way down. The page shows both sides of this sum.
-- **Cloud forms only where a cell holds more vapor than its temperature allows,** and no more forms than that excess. No cell keeps too much vapor, and no cloud lasts in air that isn't saturated.
-- **The air really goes through.** In each step, every column moves one place downwind, and keeps all of its water but what it rains on that place.
-- **Air cools as it rises,** and higher air never holds more vapor.
-- **Thick cloud sheds rain, and thin cloud doesn't.**
-- **Ground turns browner without rain and greener with plenty,** a little at a time, until it's bare or lush. More rain never leaves it browner. That each place is given its own rain is only tested.
+- **No water is made or lost.** Vapor, cloud and rain exactly equal the water that blew in, less what blew out. Rain counts whether it has landed or is still on its way down.
+- **Each line of the account is what it says:** all the vapor, all the cloud, all the rain, and what crossed each edge. That the page prints each beside its own label is only tested.
+- **A new scene keeps the water and the slopes.** To them it's one more step, under all of these rules. No tool touches either, and neither a control nor the passing of time resets the account. The loop that calls those on each frame is only tested.
+- **Cloud forms only where a cell holds more vapor than its temperature allows,** and no more forms than that excess. The wind arrives clear, no cell keeps too much vapor, and no cloud lasts in air that isn't saturated.
+- **The air really goes through.** In each step, every column moves one place downwind, and keeps all of its water but what it rains on that place. How often a step comes is only tested.
+- **An even wind holds every cloud exactly still,** once it has crossed the sky along a path that doesn't change. The page's wind is a little uneven on purpose, and that its path settles isn't proved, so its own lenses are only tested.
+- **Layers never cross each other or the ground** at the end of a step. Ground that's drawn during a pause waits for the next step to lift them.
+- **Air cools as it rises,** and higher air never holds more vapor. How much it cools, and how much it holds, are only tested.
+- **Thick cloud sheds rain, and nothing else does,** in every cell of the sky. It sheds no more than what makes it thick. A column with no thick cloud makes no new rain, though older rain may still be landing from it.
+- **Rain falls.** In each step, at least half of a cell's rain, less what evaporates, goes down out of it, and no water climbs. How much dry air takes on the way is only tested.
+- **Each place grows by the rain that landed on it in that step.** It turns browner without rain, however much it once had, and greener with plenty, a little at a time, until it's bare or lush. Lighter rain takes it toward a shade between, and more rain never leaves it browner.
 
-The proofs are about steps that finish. A total that outgrew 64 bits would stop the world, and not wrap around.
+The proofs are about steps that finish. These are **checked as it runs**, wherever the compiler can't rule them out, and would stop the world: a total that outgrew 64 bits, a layer that was pushed above 10,000 m, and an index or a number outside its range.
 
 These are **only tested**:
 
-- The lens holds still over the summit, the rain falls mostly to windward, and a plain makes no cloud.
-- The waves stand still, and a stronger wind spreads them out. Layers don't cross each other or the ground.
+- The lenses hold still. Tests watch every cell while all the air is replaced, and no more than a wisp of cloud may come or go. They try the four scenes with mountains in three winds, a brushed layer over a drawn peak, mesa and saw, and generated scribbles in any scene and wind. A wisp is under 3% of the vapor that the cell can hold, or a third in the lowest 25 layers, where showers come in patches.
+- The rain falls mostly to windward, a plain makes no cloud, the cap cloud stays on its summit, and the hill in the rain shadow gets no rain.
+- A high ridge upwind takes the forest's rain, and the forest slowly browns.
+- The waves stand still, and a stronger wind spreads them out. The air and its puffs keep the wind's pace.
 - The vapor that air can hold is near the published figures, from -10 °C to 18 °C.
 - What the tools and controls do, and the words and numbers that the page shows.
 - The picture. Tests look in it for the lenses, the rain cloud, rain, damp layers, puffs, green and brown slopes, pines, snow, the walker, the lake, the sun and the moon. It has only been seen on a software GPU.
@@ -43,7 +50,8 @@ It's all in site/src.
 | | |
 |-|-|
 | air, column, sky, slopes | the proved rules |
-| terrain, airflow, dampness, weather, scenes | what lifts the air, and what it carries in |
+| weather | one step of it all, which is proved to keep those rules |
+| terrain, airflow, dampness, scenes | what lifts the air, and what it carries in |
 | world, puffs, walker | the rest of what moves |
 | hand, sketch, probe | what a pointer does |
 | app, surface, toolbar, readouts, explanation | the page |
