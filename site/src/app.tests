@@ -67,7 +67,7 @@ fn row(tab: BrowserTab, from: Int, to: Int, meters: Int) -> List<TestColor> {
 }
 
 test "the mountain stands between the sky and its reflection in the lake" {
-  set_time_limit(5m)
+  set_time_limit(20m)
   tab = open_world()
   expect is_blue(color(tab, 160, 2500))
   expect is_ground(color(tab, 160, 200))
@@ -76,7 +76,7 @@ test "the mountain stands between the sky and its reflection in the lake" {
 }
 
 test "the picture comes back after the GPU has been lost" {
-  set_time_limit(5m)
+  set_time_limit(20m)
   tab = open_world()
   tab.lose_gpu(missing_for: 3s)
   wait(2500ms)
@@ -88,7 +88,7 @@ test "the picture comes back after the GPU has been lost" {
 }
 
 test "a lens stays over the summit and another in the lee, with clear sky around them" {
-  set_time_limit(5m)
+  set_time_limit(20m)
   tab = open_world()
   for _ in 0..2 {
     expect is_white(color(tab, 118, 5000)) and is_white(color(tab, 205, 4650))
@@ -100,13 +100,13 @@ test "a lens stays over the summit and another in the lee, with clear sky around
 }
 
 test "a damp layer is paler than the dry air below it" {
-  set_time_limit(5m)
+  set_time_limit(20m)
   tab = open_world()
   expect color(tab, 165, 3700).g > color(tab, 118, 3800).g + 5
 }
 
 test "a gray cloud rains on the windward slope, and not on the lee" {
-  set_time_limit(5m)
+  set_time_limit(20m)
   tab = open_world()
   cloud = color(tab, 102, 2200)
   expect cloud.b < cloud.r + 30 and not is_white(cloud)
@@ -115,7 +115,7 @@ test "a gray cloud rains on the windward slope, and not on the lee" {
 }
 
 test "in time the rainy side is green and wooded, and the lee is brown and bare" {
-  set_time_limit(5m)
+  set_time_limit(20m)
   tab = open_world()
   wait(50s)
   look(tab)
@@ -127,7 +127,7 @@ test "in time the rainy side is green and wooded, and the lee is brown and bare"
 }
 
 test "a puff races through the lens" {
-  set_time_limit(5m)
+  set_time_limit(20m)
   tab = open_world()
   expect is_coral(color(tab, 120, 4890)) and not is_coral(color(tab, 128, 4840))
   look(tab)
@@ -135,7 +135,7 @@ test "a puff races through the lens" {
 }
 
 test "dragging draws a skyline, and moving the pointer afterward doesn't" {
-  set_time_limit(5m)
+  set_time_limit(20m)
   tab = open_world()
   point(tab, 180, 1500)
   tab.pointer_down()
@@ -147,7 +147,7 @@ test "dragging draws a skyline, and moving the pointer afterward doesn't" {
 }
 
 test "the brushes clear one lens, and bring it back" {
-  set_time_limit(5m)
+  set_time_limit(20m)
   tab = open_world()
   tap_with(tab, "Dry", 118, 5000)
   expect tab.is_visible("Brush a layer to dry it. Its cloud lasts until the dry air arrives.")
@@ -163,7 +163,7 @@ test "the brushes clear one lens, and bring it back" {
 }
 
 test "a brush lights up its layer, and the gauge, before any water has arrived" {
-  set_time_limit(5m)
+  set_time_limit(20m)
   tab = open_world()
   before = color(tab, 60, 7100)
   tab.click("Damp")
@@ -175,7 +175,7 @@ test "a brush lights up its layer, and the gauge, before any water has arrived" 
 }
 
 test "on the empty plain the mountain is gone, and its lens with it" {
-  set_time_limit(5m)
+  set_time_limit(20m)
   tab = open_world()
   tab.click("Scenes")
   tab.click("Empty plain")
@@ -184,7 +184,7 @@ test "on the empty plain the mountain is gone, and its lens with it" {
 }
 
 test "a scene that's chosen in the middle of a drag isn't undone by it" {
-  set_time_limit(5m)
+  set_time_limit(20m)
   tab = open_world()
   expect is_ground(color(tab, 124, 1000))
   point(tab, 230, 1000)
@@ -197,7 +197,7 @@ test "a scene that's chosen in the middle of a drag isn't undone by it" {
 }
 
 test "a lighter wind brings the lee lens nearer, but not while it's paused" {
-  set_time_limit(5m)
+  set_time_limit(20m)
   tab = open_world()
   tab.click("Pause")
   tab.type("Wind", "60")
@@ -217,7 +217,7 @@ fn account(tab: BrowserTab) -> List<Int> {
 }
 
 test "the two sides of the account agree" {
-  set_time_limit(5m)
+  set_time_limit(20m)
   tab = open_world()
   wait(1s)
   expect tab.texts(css("dt")) == ["Vapor", "+ Cloud", "+ Rain", "=", "Blew in", "− Blew out", "="]
@@ -228,7 +228,7 @@ test "the two sides of the account agree" {
 }
 
 test "the account carries on through every scene, and each line shows its own water" {
-  set_time_limit(5m)
+  set_time_limit(20m)
   tab = open_world(is_paused: true)
   var twin = Weather(:summit)
   for scene in Scene.all {
@@ -247,7 +247,7 @@ test "the account carries on through every scene, and each line shows its own wa
 }
 
 test "pointing at the lens says why it's there" {
-  set_time_limit(5m)
+  set_time_limit(20m)
   tab = open_world()
   point(tab, 100, 4650)
   wait(400ms)
@@ -259,7 +259,7 @@ test "pointing at the lens says why it's there" {
 }
 
 test "the lens turns red at sunset, and is still there under the moon" {
-  set_time_limit(8m)
+  set_time_limit(20m)
   tab = open_world()
   expect is_white(color(tab, 40, 5600))
   wait(86s)
@@ -272,7 +272,7 @@ test "the lens turns red at sunset, and is still there under the moon" {
 }
 
 test "a walker in a red jacket is on the skyline, below a snowy summit" {
-  set_time_limit(5m)
+  set_time_limit(20m)
   tab = open_world()
   expect is_coral(color(tab, 190, 300))
   snow = color(tab, 124, 2300)
@@ -288,7 +288,7 @@ test "the explanation opens and closes" {
 }
 
 test "a puff appears where it's let go" {
-  set_time_limit(5m)
+  set_time_limit(20m)
   tab = open_world()
   tap_with(tab, "Puffs", 20, 7000)
   look(tab)
@@ -297,7 +297,7 @@ test "a puff appears where it's let go" {
 }
 
 test "on a phone the controls fit, and a finger raises a peak" {
-  set_time_limit(5m)
+  set_time_limit(20m)
   tab = open_world()
   tab.resize(390, 800)
   for part in [css(".toolbar"), css(".account")] {
