@@ -98,3 +98,9 @@ test "the last hill of the rain shadow is dry and browns, though by itself it wo
   for _ in 0..1600 { alone.step() }
   expect alone.slopes.greenness[190..200].all(green => green > slopes.lush * 3 / 4)
 }
+
+test "vapor, cloud and fallen rain are all of the water, even while it's raining" {
+  ledger = Weather(:summit).sky.ledger()
+  expect ledger.fallen > 0
+  expect ledger.vapor + ledger.cloud + ledger.fallen == ledger.blown_in - ledger.blown_out
+}
