@@ -106,6 +106,7 @@ pub data Ledger { vapor: Int, cloud: Int, falling: Int, fallen: Int, blown_in: I
 
 // Counts the water afresh, cell by cell.
 pub fn Sky.ledger(self) -> Ledger {
+  claim result.vapor + result.cloud + result.fallen == result.blown_in - result.blown_out
   claim result.vapor + result.cloud + result.falling + result.fallen
     == result.blown_in - result.blown_out
   claim result.vapor == @columns.sum(column => column.vapor())
