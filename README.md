@@ -17,16 +17,16 @@ It's written in Stet, and needs a browser that has WebGPU.
 
 The sky is 256 columns of 80 cells, and its water is counted in whole numbers. These rules are **proved**, for any mountains, dampness and wind:
 
-- **No water is made or lost.** Vapor, cloud and rain exactly equal the water that blew in, less what blew out. Rain counts whether it has landed or is still on its way down.
-- **Each line of the account is what it says:** all the vapor, all the cloud, all the rain, and what crossed each edge. That the page prints each beside its own label is only tested.
+- **No water is made or lost.** Vapor, cloud and fallen rain exactly equal the water that blew in, less what blew out.
+- **Each line of the account is what it says:** all the vapor, all the cloud, all the rain that has landed, and what crossed each edge. That the page prints each beside its own label is only tested.
 - **A new scene keeps the water and the slopes.** To them it's one more step, under all of these rules. No tool touches either, and neither a control nor the passing of time resets the account. The loop that calls those on each frame is only tested.
 - **Cloud forms only where a cell holds more vapor than its temperature allows,** and no more forms than that excess. The wind arrives clear, no cell keeps too much vapor, and no cloud lasts in air that isn't saturated.
 - **The air really goes through.** In each step, every column moves one place downwind, and keeps all of its water but what it rains on that place. How often a step comes is only tested.
 - **An even wind holds every cloud exactly still,** once it has crossed the sky along a path that doesn't change. The page's wind is a little uneven on purpose, and that its path settles isn't proved, so its own lenses are only tested.
 - **Layers never cross each other or the ground** at the end of a step. Ground that's drawn during a pause waits for the next step to lift them.
 - **Air cools as it rises,** and higher air never holds more vapor. How much it cools, and how much it holds, are only tested.
-- **Thick cloud sheds rain, and nothing else does,** in every cell of the sky. It sheds no more than what makes it thick. A column with no thick cloud makes no new rain, though older rain may still be landing from it.
-- **Rain falls.** In each step, at least half of a cell's rain, less what evaporates, goes down out of it, and no water climbs. How much dry air takes on the way is only tested.
+- **Thick cloud sheds rain, and nothing else does,** in every cell of the sky. It sheds no more than what makes it thick. No rain lands where there's no thick cloud overhead.
+- **Rain falls.** All of it that doesn't evaporate lands in the step that it's shed, and no water climbs. How much dry air takes on the way is only tested.
 - **Each place grows by the rain that landed on it in that step.** It turns browner without rain, however much it once had, and greener with plenty, a little at a time, until it's bare or lush. Lighter rain takes it toward a shade between, and more rain never leaves it browner.
 
 The proofs are about steps that finish. These are **checked as it runs**, wherever the compiler can't rule them out, and would stop the world: a total that outgrew 64 bits, a layer that was pushed above 10,000 m, and an index or a number outside its range.

@@ -38,7 +38,7 @@ pub proof fn higher_air_is_colder_and_holds_less(low: Meters, high: Meters) {
   claim capacity_at(temperature_at(high)) <= capacity_at(temperature_at(low))
 }
 
-// `rain` is the water that's on its way down through the cell.
+// `rain` is what fell through the cell's floor in its last step. The cell doesn't hold that water.
 pub type Cell {
   pub readonly height: Meters,
   pub readonly vapor: Water,
@@ -60,7 +60,7 @@ pub fn Cell.temperature(self) -> Temperature { temperature_at(@height) }
 
 pub fn Cell.capacity(self) -> Water { capacity_at(@temperature()) }
 
-pub spec fn Cell.water(self) -> Int { @vapor + @cloud + @rain }
+pub spec fn Cell.water(self) -> Int { @vapor + @cloud }
 
 // Whether a cell kept the rule of clouds as it changed: it gained cloud only if it had held more
 // vapor than its new temperature allows, and it gained no more than that excess.
@@ -79,21 +79,19 @@ pub spec fn sheds_lawfully(before: Cell, after: Cell) -> Bool {
 // Carries the cell to a new height, while `from_above` rains into it. Returns the rain that falls
 // out of it.
 pub fn Cell.step(edit self, height: Meters, from_above: Water) -> Water {
-  claim @height == height
+  claim @height == height and @rain == result
   claim @water() + result == old @water() + from_above
   claim clouds_lawfully(old self, self)
   claim sheds_lawfully(old self, self)
 
   // Thick cloud always rains, and thin cloud never does.
-  claim if @cloud > thick_cloud { @rain + result > old @rain + from_above }
-  claim if @cloud < thick_cloud { @rain + result <= old @rain + from_above }
-
-  // No more rain lingers than leaves.
-  claim @rain <= result
+  claim if @cloud > thick_cloud { result > from_above }
+  claim if @cloud < thick_cloud { result <= from_above }
 
   @move_to(height)
-  @shed_rain()
-  @let_rain_through(from_above)
+  drops = @shed_rain()
+  @rain = @let_rain_through(from_above + drops)
+  @rain
 }
 
 // Vapor that no longer fits condenses, and droplets evaporate if there's room for them again.
@@ -106,20 +104,17 @@ fn Cell.move_to(edit self, height: Meters) {
   @cloud = held - @vapor
 }
 
-fn Cell.shed_rain(edit self) {
-  if @cloud <= thick_cloud { return }
+fn Cell.shed_rain(edit self) -> Water {
+  if @cloud <= thick_cloud { return 0 }
   drops = (@cloud - thick_cloud).ceil_div(6)
   @cloud -= drops
-  @rain += drops
+  drops
 }
 
-// A third of the rain lingers in each cell, so it falls about two cells in a step. A little of it
-// evaporates in dry air, which is why a light shower may never reach the ground.
-fn Cell.let_rain_through(edit self, from_above: Water) -> Water {
-  falling = @rain + from_above
+// A little of the rain evaporates in dry air, so a light shower may never reach the ground.
+fn Cell.let_rain_through(edit self, falling: Water) -> Water {
   if falling == 0 { return 0 }
   evaporated = min(falling, (@capacity() - @vapor) / 400)
   @vapor += evaporated
-  @rain = (falling - evaporated) / 3
-  falling - evaporated - @rain
+  falling - evaporated
 }

@@ -31,5 +31,5 @@ test "thick cloud rains until it's thin, and so comes down drier than it went up
 test "dry air takes up a light shower, and saturated air takes none of it" {
   var dry = Cell(0, 100), saturated = Cell(0, 1000)
   expect dry.step(0, 30) == 0 and dry.rain == 0
-  expect saturated.step(0, 30) == 20 and saturated.rain == 10
+  expect saturated.step(0, 30) == 30 and saturated.rain == 30
 }

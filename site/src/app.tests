@@ -239,9 +239,9 @@ test "the account carries on through every scene, and each line shows its own wa
     expect tab.is_visible("{scene.wind} km/h")
 
     twin.change_to(scene)
-    Ledger { vapor, cloud, falling, fallen, blown_in, blown_out } = twin.sky.ledger()
+    Ledger { vapor, cloud, fallen, blown_in, blown_out } = twin.sky.ledger()
     kept = blown_in - blown_out
-    expect account(tab) == [vapor, cloud, falling + fallen, kept, blown_in, blown_out, kept]
+    expect account(tab) == [vapor, cloud, fallen, kept, blown_in, blown_out, kept]
     expect blown_in > blew_in and blown_out > blew_out
   }
 }

@@ -29,12 +29,10 @@ pub spec fn Column.vapor(self) -> Int { @cells.sum(cell => cell.vapor) }
 
 pub spec fn Column.cloud(self) -> Int { @cells.sum(cell => cell.cloud) }
 
-pub spec fn Column.rain(self) -> Int { @cells.sum(cell => cell.rain) }
-
 pub fn Column.count_water(self) -> Int {
   claim result == @water()
 
-  @cells.sum(cell => cell.vapor + cell.cloud + cell.rain)
+  @cells.sum(cell => cell.vapor + cell.cloud)
 }
 
 pub spec fn clouds_lawfully(before: Column, after: Column) -> Bool {
@@ -45,18 +43,16 @@ pub spec fn sheds_lawfully(before: Column, after: Column) -> Bool {
   every layer in 0..layer_count { air.sheds_lawfully(before.cells[layer], after.cells[layer]) }
 }
 
-// Whether a column that has no thick cloud made no new rain. Older rain may still be landing.
-pub spec fn rains_only_from_cloud(before: Column, after: Column, rained: Int) -> Bool {
-  if every cell in after.cells { cell.cloud < thick_cloud } {
-    after.rain() + rained <= before.rain()
-  }
+// Whether the ground stayed dry, if there's no thick cloud over it.
+pub spec fn rains_only_from_cloud(after: Column, rained: Int) -> Bool {
+  if every cell in after.cells { cell.cloud < thick_cloud } { rained == 0 }
 }
 
-// Whether at least half of the rain in each cell went out through its floor. What goes through a
-// floor is what the cells above it have lost, so this also says that no water climbed.
+// Whether the rain through each cell's floor is just what the cells above that floor have lost.
+// Rain is never negative, so this also says that no water climbed.
 pub spec fn rain_has_fallen(before: Column, after: Column) -> Bool {
   every layer in 0..layer_count {
-    after.cells[layer].rain <= before.water_from(layer) - after.water_from(layer)
+    after.cells[layer].rain == before.water_from(layer) - after.water_from(layer)
   }
 }
 
@@ -66,7 +62,7 @@ pub fn Column.step(edit self, heights: Heights) -> Water {
   claim every layer in 0..layer_count { @cells[layer].height == heights[layer] }
   claim clouds_lawfully(old self, self)
   claim sheds_lawfully(old self, self)
-  claim rains_only_from_cloud(old self, self, result)
+  claim rains_only_from_cloud(self, result)
   claim rain_has_fallen(old self, self)
 
   var falling: Water = 0
@@ -79,7 +75,7 @@ pub fn Column.step(edit self, heights: Heights) -> Water {
 
     // Each of those above has let its rain fall.
     invariant every above in layer..layer_count {
-      @cells[above].rain <= (old self).water_from(above) - @water_from(above)
+      @cells[above].rain == (old self).water_from(above) - @water_from(above)
     }
 
     falling = @cells[layer].step(heights[layer], falling)

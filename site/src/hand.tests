@@ -35,18 +35,18 @@ test "a high ridge upwind takes the forest's rain, and the forest slowly browns"
   set_time_limit(2m)
   var world = World(:summit)
   world.advance(40)
-  expect world.weather.slopes.greenness[80..130].all(green => green > lush * 9 / 10)
-  expect world.weather.slopes.greenness[10..25].all(green => green < lush / 10)
+  expect world.weather.slopes.greenness[77..127].all(green => green > lush * 9 / 10)
+  expect world.weather.slopes.greenness[7..22].all(green => green < lush / 10)
 
   tap(edit world, :mountain, Spot { x: 45, meters: 3500 })
   world.advance(5)
-  expect world.weather.slopes.greenness[80..130].all(green => green > lush * 7 / 10)
+  expect world.weather.slopes.greenness[77..127].all(green => green > lush * 7 / 10)
 
-  rain_on_forest = world.weather.sky.fallen[80..130].sum()
+  rain_on_forest = world.weather.sky.fallen[77..127].sum()
   world.advance(55)
-  expect world.weather.sky.fallen[80..130].sum() == rain_on_forest
-  expect world.weather.slopes.greenness[80..130].all(green => green < lush / 10)
-  expect world.weather.slopes.greenness[10..25].all(green => green > lush * 9 / 10)
+  expect world.weather.sky.fallen[77..127].sum() == rain_on_forest
+  expect world.weather.slopes.greenness[77..127].all(green => green < lush / 10)
+  expect world.weather.slopes.greenness[7..22].all(green => green > lush * 9 / 10)
 }
 
 test "a puff starts where it's let go, and more follow while the hand is held" {
@@ -79,7 +79,6 @@ test "the water adds up through a long session of scribbling" {
     world.advance(0.3)
 
     ledger = world.weather.sky.ledger()
-    expect ledger.vapor + ledger.cloud + ledger.falling + ledger.fallen
-      == ledger.blown_in - ledger.blown_out
+    expect ledger.vapor + ledger.cloud + ledger.fallen == ledger.blown_in - ledger.blown_out
   }
 }

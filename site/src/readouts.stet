@@ -34,8 +34,8 @@ view Account(ledger: Ledger) {
     <dl>
       <Entry label="Vapor" amount={ledger.vapor}/>
       <Entry label="+ Cloud" amount={ledger.cloud}/>
-      <Entry label="+ Rain" amount={ledger.falling + ledger.fallen}/>
-      <Entry label="=" amount={ledger.vapor + ledger.cloud + ledger.falling + ledger.fallen}/>
+      <Entry label="+ Rain" amount={ledger.fallen}/>
+      <Entry label="=" amount={ledger.vapor + ledger.cloud + ledger.fallen}/>
     </dl>
     <dl>
       <Entry label="Blew in" amount={ledger.blown_in}/>

@@ -69,7 +69,7 @@ spec fn has_moved(before: Column, after: Column, heights: Heights, rained: Int) 
   (every layer in 0..layer_count { after.cells[layer].height == heights[layer] })
     and column.clouds_lawfully(before, after)
     and column.sheds_lawfully(before, after)
-    and column.rains_only_from_cloud(before, after, rained)
+    and column.rains_only_from_cloud(after, rained)
     and column.rain_has_fallen(before, after)
     and rained >= 0
     and after.water() + rained == before.water()
@@ -101,41 +101,29 @@ pub fn an_even_wind_holds_clouds_still(
   sky.columns == settled
 }
 
-// Where the water is. `falling` is rain that hasn't landed yet.
-pub data Ledger { vapor: Int, cloud: Int, falling: Int, fallen: Int, blown_in: Int, blown_out: Int }
+// Where the water is. `fallen` is the rain that has landed.
+pub data Ledger { vapor: Int, cloud: Int, fallen: Int, blown_in: Int, blown_out: Int }
 
 // Counts the water afresh, cell by cell.
 pub fn Sky.ledger(self) -> Ledger {
   claim result.vapor + result.cloud + result.fallen == result.blown_in - result.blown_out
-  claim result.vapor + result.cloud + result.falling + result.fallen
-    == result.blown_in - result.blown_out
   claim result.vapor == @columns.sum(column => column.vapor())
   claim result.cloud == @columns.sum(column => column.cloud())
-  claim result.falling == @columns.sum(column => column.rain())
   claim result.fallen == @fallen.sum()
   claim result.blown_in == @blown_in and result.blown_out == @blown_out
 
-  var vapor = 0, cloud = 0, falling = 0
+  var vapor = 0, cloud = 0
   for x, column in @columns {
-    invariant vapor + cloud + falling == @columns[..x].sum(counted => counted.water())
+    invariant vapor + cloud == @columns[..x].sum(counted => counted.water())
 
-    spec upwind = vapor + cloud + falling
+    spec upwind = vapor + cloud
     for layer, cell in column.cells {
-      invariant vapor + cloud + falling
-        == upwind + column.cells[..layer].sum(below => below.water())
+      invariant vapor + cloud == upwind + column.cells[..layer].sum(below => below.water())
 
       vapor += cell.vapor
       cloud += cell.cloud
-      falling += cell.rain
     }
   }
 
-  Ledger {
-    vapor,
-    cloud,
-    falling,
-    fallen: @fallen.sum(),
-    blown_in: @blown_in,
-    blown_out: @blown_out,
-  }
+  Ledger { vapor, cloud, fallen: @fallen.sum(), blown_in: @blown_in, blown_out: @blown_out }
 }

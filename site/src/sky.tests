@@ -27,7 +27,7 @@ test "a cloud stays over the high ground while the air goes through it" {
   ledger = sky.ledger()
   expect ledger.blown_in == 300 * wind_of(900).count_water()
   expect ledger.blown_out == (300 - column_count) * wind_of(900).count_water()
-  expect ledger.vapor > ledger.cloud > 0 and ledger.falling == 0 and ledger.fallen == 0
+  expect ledger.vapor > ledger.cloud > 0 and ledger.fallen == 0
 }
 
 test "thick cloud rains on the high ground, and not upwind of it" {
@@ -35,5 +35,5 @@ test "thick cloud rains on the high ground, and not upwind of it" {
   streamlines = over_plateau(2000)
   for _ in 0..130 { sky.blow(wind_of(900), streamlines) }
   expect sky.fallen[..100].sum() == 0 and sky.fallen[100..120].all(rain => rain > 0)
-  expect sky.ledger().falling > 0 and sky.ledger().fallen == sky.fallen.sum()
+  expect sky.ledger().fallen == sky.fallen.sum()
 }

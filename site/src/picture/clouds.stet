@@ -27,7 +27,7 @@ pub fn cloud_at(at: Vec2, depth: F32, map: MoistureMap, stage: Stage) -> Rgba {
   exposure = saturate(
     (sunlight_through(at - vec2(0, grain.dent), map, stage) + 0.12) * (1 + grain.relief) - 0.08
   )
-  gloom = 1 - exp(air.rain / -90)
+  gloom = 1 - exp(air.rain / -180)
   lit = stage.light.on(white, 0.03 + exposure * 0.9) * (1 - gloom * 0.6 * (1 - exposure))
   opacity = 1 - exp(max(air.excess - grain.wear, 0) * -grain.crispness)
   lit.with_alpha(opacity * smoothstep(6, -1, depth))
@@ -75,7 +75,7 @@ fn sunlight_through(at: Vec2, map: MoistureMap, stage: Stage) -> F32 {
 pub fn rain_at(at: Vec2, depth: F32, map: MoistureMap, stage: Stage) -> Rgba {
   // Looking a little higher too keeps drops from showing above a cloud's scalloped top.
   rain = min(map.at(at).rain, map.at(at - vec2(0, 3)).rain)
-  heaviness = (1 - exp(rain / -45)) * smoothstep(24, 0, depth)
+  heaviness = (1 - exp(rain / -90)) * smoothstep(24, 0, depth)
   if heaviness <= 0 { return transparent }
 
   // Drops fall in slanting lanes, and heavier rain fills more of each lane.

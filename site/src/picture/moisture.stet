@@ -11,7 +11,7 @@ import ../sky { Sky, column_count }
 
 // `excess` is how much more the air holds than would saturate it, as a share of that, so it's
 // positive just where there's cloud. `dampness` is the humidity that it would have if it weren't
-// lifted, from 0 to 1, and `rain` is in units of water.
+// lifted, from 0 to 1, and `rain` is the water that falls through it in a step.
 pub data Moisture { layer: F32, excess: F32, dampness: F32, rain: F32 }
 
 pub type MoistureMap { texture: Texture, framing: Framing }
