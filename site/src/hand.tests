@@ -12,6 +12,13 @@ fn is_cloudy(world: World, spot: Spot) -> Bool {
   column.cells[layer_under(spot, world).round().to_int_clamped()].cloud > 0
 }
 
+test "a tap on the lake leaves the summit standing" {
+  var world = World(:summit)
+  summit = world.weather.terrain.heights[124]
+  tap(edit world, :mountain, Spot { x: 124, meters: -1500 })
+  expect world.weather.terrain.heights[124] == summit
+}
+
 test "a brushed layer makes no cloud until its water has blown in" {
   var world = World(:summit)
   spot = Spot { x: 120, meters: 7100 }
