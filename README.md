@@ -2,7 +2,7 @@
 
 A gale blows over a mountain, and a lens of cloud stands still in it. Colored puffs race in at one end of the lens and out of the other. Lower down, thick cloud rains, and the slopes slowly turn green or brown. A day lasts four minutes, and a hill walker crosses whatever range is there.
 
-- **Mountain:** drag to draw a skyline, or tap to raise a peak.
+- **Mountain:** drag to draw a skyline, or tap to raise a peak. Only a drag lowers the ground. There are no sheer cliffs, so a narrow valley is partly filled.
 - **Damp** and **Dry:** brush a layer of the wind. The change blows in from the left, so it takes a few seconds to arrive.
 - **Puffs:** let colored smoke go, and follow it through a cloud.
 - Point at the air to read what it's doing. Change the wind to move the lenses in the lee, pause, or pick one of five scenes.

@@ -1,5 +1,6 @@
 // A skyline that a person is drawing. The ground follows the line wherever it has been drawn, and
 // slopes away from its two ends to meet what was there before. So a single tap makes a whole peak.
+// Only a drag lowers the ground.
 import shading { noise, vec2 }
 import ./sky { column_count, nearest_column }
 import ./terrain { Elevation, Terrain, highest_summit, weathered }
@@ -7,8 +8,20 @@ import ./terrain { Elevation, Terrain, highest_summit, weathered }
 // No face is steeper than this many meters in a column.
 const steepest = 170
 
+// A finger slips as it taps. It takes more columns or meters than these to make a drag.
+const slip_across = 5
+const slip_up_or_down = 200.0
+
 // `line` has a height for each column from `first` to `last`, and `pen` is the latest of them.
-pub type Sketch { before: Terrain, line: List<F64>, first: Int, last: Int, pen: Int }
+// `tap` is the column and the height at which the pen came down, until it's dragged away.
+pub type Sketch {
+  before: Terrain,
+  line: List<F64>,
+  first: Int,
+  last: Int,
+  pen: Int,
+  tap: (Int, F64)?,
+}
 
 pub fn Sketch.new(before: Terrain, x: F64, meters: F64) -> Sketch {
   pen = nearest_column(x)
@@ -18,6 +31,7 @@ pub fn Sketch.new(before: Terrain, x: F64, meters: F64) -> Sketch {
     first: pen,
     last: pen,
     pen,
+    tap: (pen, within_reach(meters)),
   }
 }
 
@@ -30,6 +44,9 @@ pub fn Sketch.draw_to(edit self, x: F64, meters: F64) {
 
   @line[to] = end
   (@first, @last, @pen) = (min(@first, to), max(@last, to), to)
+  if @tap is some((column, height)) {
+    if (to - column).abs() > slip_across or (end - height).abs() > slip_up_or_down { @tap = none }
+  }
 }
 
 pub fn Sketch.terrain(self) -> Terrain {
@@ -43,7 +60,9 @@ fn Sketch.height_at(self, x: Int) -> Elevation {
   distance = F64((x - end).abs())
   foot_of_peak = @line[end] * ((distance / 26).pow(1.25) * -1).exp()
   side_of_valley = @line[end] + distance * 30 + distance * distance * 4
-  max(min(@before.heights[x], weathered(x, side_of_valley)), weathered(x, foot_of_peak))
+  var ground = @before.heights[x]
+  if @tap is none { ground = min(ground, weathered(x, side_of_valley)) }
+  max(ground, weathered(x, foot_of_peak))
 }
 
 fn prop_up_cliffs(edit heights: [Elevation]) {
