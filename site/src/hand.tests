@@ -7,6 +7,13 @@ fn tap(edit world: World, tool: Tool, spot: Spot) {
   hand.follow(:lift, edit world)
 }
 
+// The browser reports a quick stroke as a single move.
+fn flick(edit world: World, tool: Tool, from: Spot, to: Spot) {
+  var hand = Hand { tool }
+  hand.follow(:press(from), edit world)
+  hand.follow(:move(to), edit world)
+}
+
 fn is_cloudy(world: World, spot: Spot) -> Bool {
   column = world.weather.sky.columns[spot.x.to_int_clamped()]
   column.cells[layer_under(spot, world).round().to_int_clamped()].cloud > 0
@@ -36,6 +43,13 @@ test "drying a layer clears its lens, and leaves the one above" {
   tap(edit world, :dry, lens)
   world.advance(3.5)
   expect not is_cloudy(world, lens) and is_cloudy(world, above)
+}
+
+test "a quick stroke down the sky dries the lenses on its way" {
+  var world = World(:summit)
+  flick(edit world, :dry, Spot { x: 120, meters: 7000 }, Spot { x: 120, meters: 3500 })
+  world.advance(3.5)
+  expect not is_cloudy(world, Spot { x: 120, meters: 4900 })
 }
 
 test "a high ridge upwind takes the forest's rain, and the forest slowly browns" {
