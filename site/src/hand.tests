@@ -1,4 +1,6 @@
 import random
+import ./dampness { Dampness, driest }
+import ./scenes { Scene }
 import ./slopes { lush }
 
 fn tap(edit world: World, tool: Tool, spot: Spot) {
@@ -86,6 +88,35 @@ test "a puff starts where it's let go, and more follow while the hand is held" {
 // Some of these are outside the window, where a drag can go.
 fn any_spot(edit rng: random.Rng) -> Spot {
   Spot { x: rng.float() * 400 - 70, meters: rng.float() * 14_000 - 3000 }
+}
+
+test "a brush reaches all the air along any stroke, and none that's far above or below it" {
+  set_time_limit(2m)
+  var world = World(each(Scene.all)), rng = random.new(2)
+  tool = each(Tool.damp, Tool.dry)
+  before =
+    Dampness(if tool == :damp { [] } else { [Band { layer: 40, reach: 900, humidity: 900 }] })
+  for _ in 0..100 {
+    world.weather.dampness = before
+    (from, to) = (any_spot(edit rng), any_spot(edit rng))
+    flick(edit world, tool, from, to)
+
+    crossed = List.filled_by(101, percent => {
+      x = from.x + (to.x - from.x) * F64(percent) / 100
+      meters = from.meters + (to.meters - from.meters) * F64(percent) / 100
+      layer_under(Spot { x, meters }, world).round().to_int_clamped()
+    })
+
+    for layer, humidity in world.weather.dampness.layers {
+      if crossed.has(layer) {
+        expect if tool == :damp { humidity >= 850 } else { humidity == driest }
+      }
+
+      if crossed.all(other => (other - layer).abs() > 14) {
+        expect humidity == before.layers[layer]
+      }
+    }
+  }
 }
 
 test "the water adds up through a long session of scribbling" {
