@@ -16,6 +16,7 @@ pub data Spot { x: F64, meters: F64 }
 pub type Touch = press(Spot) | move(Spot) | lift | leave
 
 const seconds_between_puffs = 0.14
+const meters_between_dabs = 25.0
 
 // `held` is how many seconds the hand has been pressed for, if it is.
 pub type Hand {
@@ -41,7 +42,10 @@ pub fn Hand.follow(edit self, touch: Touch, edit world: World) {
       (@spot, @held, @sketch) = (spot, 0.0, none)
       if @tool == :smoke { let_puff_go(spot, edit world) }
     }
-    :move(spot) => @spot = spot
+    :move(spot) => {
+      @brush_toward(spot, edit world)
+      @spot = spot
+    }
     :lift => @held = none
     :leave => (@spot, @held) = (none, none)
   }
@@ -58,8 +62,7 @@ pub fn Hand.hold(edit self, seconds: F64, edit world: World) {
   @held = held
   match @tool {
     :mountain => @draw_skyline(spot, edit world)
-    :damp => world.weather.dampness.moisten(brush(layer_under(spot, world), held))
-    :dry => world.weather.dampness.dry(brush(layer_under(spot, world), held))
+    :damp | :dry => dab(@tool, spot, held, edit world)
     :smoke => if held % seconds_between_puffs < seconds { let_puff_go(spot, edit world) }
   }
 }
@@ -69,6 +72,26 @@ fn Hand.draw_skyline(edit self, spot: Spot, edit world: World) {
   sketch.draw_to(spot.x, spot.meters)
   world.weather.terrain = sketch.terrain()
   @sketch = sketch
+}
+
+// A quick stroke can cross many layers in one move.
+fn Hand.brush_toward(self, to: Spot, edit world: World) {
+  (some(from), some(held)) = (@spot, @held) else return
+  (across, up) = (to.x - from.x, to.meters - from.meters)
+  dabs = max(across.abs(), up.abs() / meters_between_dabs).ceil().to_int_clamped()
+  for done in 1..dabs {
+    share = F64(done) / F64(dabs)
+    spot = Spot { x: from.x + across * share, meters: from.meters + up * share }
+    dab(@tool, spot, held, edit world)
+  }
+}
+
+fn dab(tool: Tool, spot: Spot, held: F64, edit world: World) {
+  match tool {
+    :damp => world.weather.dampness.moisten(brush(layer_under(spot, world), held))
+    :dry => world.weather.dampness.dry(brush(layer_under(spot, world), held))
+    :mountain | :smoke => {}
+  }
 }
 
 // A brush gets wider and stronger for the first two seconds that it's held.
