@@ -13,12 +13,18 @@ const window_height = 487
 
 fn pixel_of(column: Int, meters: Int) -> (F64, F64) { (F64(column * 3), F64(370 - meters / 20)) }
 
-fn open_world(is_paused: Bool = false) -> BrowserTab {
+fn open_undrawn() -> BrowserTab {
   tab = open_blank_tab()
   tab.add_gpu()
   tab.resize(window_width, window_height)
   tab.set_frame_rate(10)
   tab.visit("/")
+  tab.set_gpu_drawing(false)
+  tab
+}
+
+fn open_world(is_paused: Bool = false) -> BrowserTab {
+  tab = open_undrawn()
   if is_paused { tab.click("Pause") }
   look(tab)
   tab
@@ -194,6 +200,26 @@ test "a scene that's chosen in the middle of a drag isn't undone by it" {
   tab.press_in("Empty plain", "enter")
   look(tab)
   expect not is_ground(color(tab, 124, 1000)) and is_blue(color(tab, 118, 5200))
+}
+
+// The probe has nothing to say of a place that's underground.
+fn is_buried(tab: BrowserTab, column: Int, meters: Int) -> Bool {
+  point(tab, column, meters)
+  wait(400ms)
+  tab.count(css(".figures")) == 0
+}
+
+test "picking Mountain in the middle of a brush stroke raises no mountain" {
+  set_time_limit(20m)
+  tab = open_undrawn()
+  tab.click("Damp")
+  point(tab, 200, 5000)
+  tab.pointer_down()
+  wait(200ms)
+  tab.press_in("Mountain", "enter")
+  wait(200ms)
+  tab.pointer_up()
+  expect is_buried(tab, 124, 2000) and not is_buried(tab, 200, 2000)
 }
 
 test "a lighter wind brings the lee lens nearer, but not while it's paused" {
