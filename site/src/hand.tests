@@ -85,6 +85,18 @@ test "a puff starts where it's let go, and more follow while the hand is held" {
   expect world.puffs.aloft.size == before + 8
 }
 
+test "a stroke goes on only as long as the tool that began it is in hand" {
+  (first, next) = (each(Tool.all), each(Tool.all))
+  var world = World(:summit), hand = Hand { tool: first }
+  hand.follow(:press(Spot { x: 30, meters: 1000 }), edit world)
+  before = copy world
+
+  hand.tool = next
+  hand.follow(:move(Spot { x: 200, meters: 7000 }), edit world)
+  hand.hold(1, edit world)
+  expect (world == before) == (next != first)
+}
+
 // Some of these are outside the window, where a drag can go.
 fn any_spot(edit rng: random.Rng) -> Spot {
   Spot { x: rng.float() * 400 - 70, meters: rng.float() * 14_000 - 3000 }
