@@ -5,7 +5,7 @@ A gale blows over a mountain, and a lens of cloud stands still in it. Colored pu
 - **Mountain:** drag to draw a skyline, or tap to raise a peak. Only a drag lowers the ground. There are no sheer cliffs, so a narrow valley is partly filled.
 - **Damp** and **Dry:** brush a layer of the wind. The change blows in from the left, so it takes a few seconds to arrive.
 - **Puffs:** let colored smoke go, and follow it through a cloud.
-- Point at the air to read what it's doing. Change the wind to move the lenses in the lee, pause, or pick one of five scenes.
+- Point at the air to read what it's doing. Change the wind to move the lenses in the lee, pause, or pick one of five scenes. Picking a scene or another tool ends a drag.
 
 It's written in Stet, and needs a browser that has WebGPU.
 

@@ -69,7 +69,7 @@ fn obey_controls(edit world: World, edit hand: Hand) {
   }
 
   world.weather.wind = toolbar.wind
-  hand.tool = toolbar.tool
+  hand.pick(toolbar.tool)
   for touch in surface.take_touches() { hand.follow(touch, edit world) }
 }
 

@@ -20,13 +20,18 @@ const meters_between_dabs = 25.0
 
 // `held` is how many seconds the hand has been pressed for, if it is.
 pub type Hand {
-  pub tool: Tool = :mountain,
+  pub readonly tool: Tool = :mountain,
   pub readonly spot: Spot? = none,
   pub readonly held: F64? = none,
   sketch: Sketch? = none,
 }
 
 pub fn Hand.new() -> Hand { Hand {} }
+
+// A stroke ends with its tool, or a brush that's held in the sky would turn into a mountain.
+pub fn Hand.pick(edit self, tool: Tool) {
+  if tool != @tool { (@tool, @held) = (tool, none) }
+}
 
 // A tool shapes the mountains and the wind to come. It never touches the water or what grows.
 spec fn leaves_water_alone(before: World, after: World) -> Bool {

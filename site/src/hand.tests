@@ -91,7 +91,7 @@ test "a stroke goes on only as long as the tool that began it is in hand" {
   hand.follow(:press(Spot { x: 30, meters: 1000 }), edit world)
   before = copy world
 
-  hand.tool = next
+  hand.pick(next)
   hand.follow(:move(Spot { x: 200, meters: 7000 }), edit world)
   hand.hold(1, edit world)
   expect (world == before) == (next != first)
