@@ -1,3 +1,5 @@
+import ./terrain { Terrain }
+
 fn story_at(weather: Weather, x: F64, meters: F64) -> Text? {
   reading_at(Spot { x, meters }, weather).map(reading => Text(reading.story()))
 }
@@ -10,4 +12,11 @@ test "the probe tells the story of the lens from one side to the other" {
   expect story_at(weather, 150, 4400) == story_of(:sinking, :clear)
   expect story_at(weather, 110, 2400) == story_of(:rising, :thick)
   expect story_at(weather, 124, 1000) is none
+}
+
+test "the probe reads no air where there's none: above the sky, or where ground was just dug out" {
+  var weather = Weather(:summit)
+  weather.terrain = Terrain([])
+  expect story_at(weather, 120, 300) == none
+  expect story_at(weather, 20, 10_500) == none
 }
