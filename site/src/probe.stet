@@ -1,5 +1,5 @@
 // What the air under the pointer is doing, and why.
-import ./air { Cell, thick_cloud }
+import ./air { Cell, ceiling, thick_cloud }
 import ./column { layer_count }
 import ./hand { Spot }
 import ./sky { column_count, nearest_column }
@@ -10,8 +10,19 @@ type Look = clear | cloudy | thick
 
 pub data Reading { cell: Cell, motion: Motion }
 
-// It's none below the ground.
+// In meters. Layers are stretched apart in a wave, but never so far that a place is out of reach.
+const reach = 150
+
+fn height_of(spot: Spot) -> Int { spot.meters.round().to_int_clamped(-1, 2 * ceiling) }
+
 pub fn reading_at(spot: Spot, weather: Weather) -> Reading? {
+  // It reads the air that's at the pointer, and is none just if that's underground or there's none.
+  spec cells = weather.sky.columns[nearest_column(spot.x)].cells
+  spec near = cells.filter(cell => (cell.height - height_of(spot)).abs() <= reach)
+  spec is_buried = height_of(spot) < weather.terrain.heights[nearest_column(spot.x)]
+  claim if result is some(reading) { near.has(reading.cell) }
+  claim (result is none) == (is_buried or near.is_empty())
+
   x = nearest_column(spot.x)
   if spot.meters < F64(weather.terrain.heights[x]) { return none }
   layer = weather.airflow.layer_at(spot.x, spot.meters).round().to_int_clamped(0, layer_count - 1)
