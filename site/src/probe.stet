@@ -1,6 +1,6 @@
 // What the air under the pointer is doing, and why.
 import ./air { Cell, ceiling, thick_cloud }
-import ./column { layer_count }
+import ./column { Column, layer_count }
 import ./hand { Spot }
 import ./sky { column_count, nearest_column }
 import ./weather { Weather }
@@ -10,7 +10,7 @@ type Look = clear | cloudy | thick
 
 pub data Reading { cell: Cell, motion: Motion }
 
-// In meters. Layers are stretched apart in a wave, but never so far that a place is out of reach.
+// In meters. This is more than a layer is deep, since a wave stretches the layers apart.
 const reach = 150
 
 fn height_of(spot: Spot) -> Int { spot.meters.round().to_int_clamped(-1, 2 * ceiling) }
@@ -23,15 +23,23 @@ pub fn reading_at(spot: Spot, weather: Weather) -> Reading? {
   claim if result is some(reading) { near.has(reading.cell) }
   claim (result is none) == (is_buried or near.is_empty())
 
-  x = nearest_column(spot.x)
-  if spot.meters < F64(weather.terrain.heights[x]) { return none }
-  layer = weather.airflow.layer_at(spot.x, spot.meters).round().to_int_clamped(0, layer_count - 1)
+  (x, height) = (nearest_column(spot.x), height_of(spot))
+  if height < weather.terrain.heights[x] { return none }
+  layer = nearest_layer(weather.sky.columns[x], height)
+  nearest = weather.sky.columns[x].cells[layer]
+  if (nearest.height - height).abs() > reach { return none }
+
   streamlines = weather.airflow.streamlines
   climb = streamlines[min(x + 1, column_count - 1)][layer] - streamlines[max(x - 1, 0)][layer]
   Reading {
-    cell: weather.sky.columns[x].cells[layer],
+    cell: nearest,
     motion: if climb > 2 { :rising } else if climb < -2 { :sinking } else { :level },
   }
+}
+
+fn nearest_layer(column: Column, height: Int) -> Int {
+  layers = List.filled_by(layer_count, layer => layer)
+  layers.min_by(layer => (column.cells[layer].height - height).abs()) else panic("there's no air")
 }
 
 pub fn Reading.story(self) -> Str {

@@ -1,3 +1,4 @@
+import ./sketch { Sketch }
 import ./terrain { Terrain }
 
 fn story_at(weather: Weather, x: F64, meters: F64) -> Text? {
@@ -19,4 +20,18 @@ test "the probe reads no air where there's none: above the sky, or where ground 
   weather.terrain = Terrain([])
   expect story_at(weather, 120, 300) == none
   expect story_at(weather, 20, 10_500) == none
+}
+
+test "there's a reading all the way from the ground to the top of the sky, over the roughest range" {
+  var weather = Weather(:plain), saw = Sketch(Terrain([]), 0, 0)
+  tooth = each(1, 15, 30, 72)
+  for k in 1..=column_count / tooth { saw.draw_to(F64(k * tooth), F64(k % 2 * 4200)) }
+  (weather.terrain, weather.wind) = (saw.terrain(), each(50, 120))
+  for _ in 0..column_count { weather.step() }
+
+  for x, ground in weather.terrain.heights {
+    for meters in ground..7800 by 20 {
+      expect reading_at(Spot { x: F64(x), meters: F64(meters) }, weather) is not none
+    }
+  }
 }
