@@ -284,6 +284,18 @@ test "pointing at the lens says why it's there" {
   expect tab.is_visible("This air is sinking and warming, so its cloud is turning to vapor.")
 }
 
+test "air that's barely freezing reads as zero degrees, with no minus sign" {
+  set_time_limit(20m)
+  columns = Weather(:summit).sky.columns
+  x = columns.find_where(column => column.cells.any(cell => -5 < cell.temperature() < 0))
+    else panic("no air is barely freezing")
+
+  tab = open_undrawn()
+  point(tab, x, 2780)
+  wait(400ms)
+  expect tab.has_text(css(".figures"), "· 0.0 °C ·")
+}
+
 test "the lens turns red at sunset, and is still there under the moon" {
   set_time_limit(20m)
   tab = open_world()
