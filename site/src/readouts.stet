@@ -2,6 +2,8 @@
 import ./probe { Reading }
 import ./sky { Ledger }
 
+type Degrees = Decimal(1)
+
 pub view Readouts(reading: Reading?, ledger: Ledger?) {
   <header>
     <hgroup>
@@ -20,9 +22,10 @@ view Probe(reading: Reading) {
   <p class="story">{reading.story()}</p>
 
   cell = reading.cell
+  degrees = Degrees.units(cell.temperature()).div(10, :half_up)
 
   <p class="figures">
-    "{cell.height.with_commas()} m · {(F64(cell.temperature()) / 100).to_fixed(1)} °C · "
+    "{cell.height.with_commas()} m · {degrees} °C · "
     "vapor {cell.vapor.with_commas()} of {cell.capacity().with_commas()} · "
     "cloud {cell.cloud.with_commas()}"
   </p>
