@@ -222,6 +222,22 @@ test "picking Mountain in the middle of a brush stroke raises no mountain" {
   expect is_buried(tab, 124, 2000) and not is_buried(tab, 200, 2000)
 }
 
+fn flatten_range(tab: BrowserTab) {
+  point(tab, 1, 0)
+  tab.pointer_down()
+  point(tab, 254, 0)
+  tab.pointer_up()
+}
+
+test "a summit that's flattened during a pause leaves clear sky, and not a pillar of cloud" {
+  set_time_limit(20m)
+  tab = open_undrawn()
+  tab.click("Pause")
+  flatten_range(tab)
+  look(tab)
+  expect is_blue(color(tab, 120, 1900))
+}
+
 test "a lighter wind brings the lee lens nearer, but not while it's paused" {
   set_time_limit(20m)
   tab = open_world()
