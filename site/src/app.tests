@@ -1,6 +1,7 @@
 // These open the page on a GPU that's drawn in software. That's slow, so the window is small, and
 // nothing is drawn until a test looks.
 import test_tabs { BrowserTab, TestColor, css, open_blank_tab, open_tab, wait }
+import ./air { thick_cloud }
 import ./scenes { Scene }
 import ./weather { Weather }
 
@@ -64,6 +65,8 @@ fn is_green(seen: TestColor) -> Bool { seen.g > seen.r + 10 and seen.g > seen.b 
 fn is_ground(seen: TestColor) -> Bool { seen.g > seen.b + 10 }
 
 fn is_coral(seen: TestColor) -> Bool { seen.r > seen.g + 80 }
+
+fn is_gray(seen: TestColor) -> Bool { (seen.b - seen.r).abs() < 40 and seen.g < seen.r + 20 }
 
 fn is_white(seen: TestColor) -> Bool { min(seen.r, min(seen.g, seen.b)) > 170 }
 
@@ -236,6 +239,31 @@ test "a summit that's flattened during a pause leaves clear sky, and not a pilla
   flatten_range(tab)
   look(tab)
   expect is_blue(color(tab, 120, 1900))
+}
+
+test "with no ground to hide it, the picture has cloud only where the cells do" {
+  set_time_limit(20m)
+  scene = each(Scene.summit, Scene.cap, Scene.shadow)
+  tab = open_undrawn()
+  tab.click("Pause")
+  tab.click("Scenes")
+  tab.click(scene.title)
+  flatten_range(tab)
+  look(tab)
+
+  var twin = Weather(:summit)
+  twin.change_to(scene)
+  for x in 110..=140 by 10 {
+    for meters in 1800..=3400 by 400 {
+      cells = twin.sky.columns[x].cells
+      around = cells.filter(cell => (cell.height - meters).abs() < 400)
+      if around.all(cell => cell.cloud == 0) {
+        expect not is_gray(color(tab, x, meters))
+      } else if meters > cells[0].height and around.all(cell => cell.cloud > thick_cloud / 2) {
+        expect is_gray(color(tab, x, meters))
+      }
+    }
+  }
 }
 
 test "a lighter wind brings the lee lens nearer, but not while it's paused" {
