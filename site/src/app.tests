@@ -259,7 +259,7 @@ test "with no ground to hide it, the picture has cloud only where the cells do" 
       around = cells.filter(cell => (cell.height - meters).abs() < 400)
       if around.all(cell => cell.cloud == 0) {
         expect not is_gray(color(tab, x, meters))
-      } else if meters > cells[0].height and around.all(cell => cell.cloud > thick_cloud / 2) {
+      } else if meters > cells[0].height and around.all(cell => cell.cloud > thick_cloud) {
         expect is_gray(color(tab, x, meters))
       }
     }

@@ -16,7 +16,7 @@ pub fn vapor_at(at: Vec2, map: MoistureMap, stage: Stage) -> Rgba {
   color.with_alpha(dampness * (0.1 + threads * 0.16) + smoothstep(0.72, 1, threads) * 0.035)
 }
 
-// `depth` is how far the place is below the skyline. Mist spills a little way over it.
+// `depth` is how far the place is below the air. Mist spills a little way past that.
 pub fn cloud_at(at: Vec2, depth: F32, map: MoistureMap, stage: Stage) -> Rgba {
   air = map.at(at)
   if air.excess <= 0 or depth > 6 { return transparent }

@@ -4,7 +4,7 @@ import gpu
 import shading {
   Rgb, Rgba, Vec2, Vec3, clamp, noise, rgb, saturate, sign, smoothstep, transparent, vec2,
 }
-import ../airflow { smooth }
+import ../airflow { layer_depth, smooth }
 import ../sky { column_count }
 import ../slopes { lush }
 import ../world { World }
@@ -13,7 +13,8 @@ import ./stage { Stage, billows, ridges }
 
 // One column's ground. `height` and `bulk` are in meters, and `slope` is how much `bulk`, which is
 // a smoother height, rises toward the next column. `greenness` runs from 0 to 1.
-pub data Plot { height: F32, bulk: F32, slope: F32, greenness: F32 }
+// `air_floor` is the height at which the air begins, give or take a layer.
+pub data Plot { height: F32, bulk: F32, slope: F32, greenness: F32, air_floor: F32 }
 pub Plot is vector
 
 pub type Land { plots: gpu.Buffer<Plot> } where plots.size == column_count
@@ -29,6 +30,7 @@ pub fn Land.new(world: World) -> Land {
     bulk: F32(bulk[x]),
     slope: F32(bulk[min(x + 1, column_count - 1)] - bulk[max(x - 1, 0)]) / 2,
     greenness: F32(greenness[x]),
+    air_floor: F32(world.weather.sky.columns[x].cells[0].height - layer_depth),
   })
 
   Land { plots: gpu.Buffer.of(plots) }
@@ -47,6 +49,12 @@ pub fn Land.skyline(self, x: F32, stage: Stage) -> Vec2 {
 
 // How far a place is below the skyline.
 pub fn Land.depth(self, at: Vec2, stage: Stage) -> F32 { at.y - @skyline(at.x, stage).y }
+
+// How far a place is below the air. That ends at the skyline, unless the ground has been lowered
+// during a pause.
+pub fn Land.depth_below_air(self, at: Vec2, stage: Stage) -> F32 {
+  max(@depth(at, stage), at.y - stage.framing.place(at.x, @at(at.x).air_floor).y)
+}
 
 pub fn Land.color_at(self, at: Vec2, map: MoistureMap, stage: Stage) -> Rgba {
   depth = @depth(at, stage)
