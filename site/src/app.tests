@@ -392,3 +392,20 @@ test "on a phone the controls fit, and a finger raises a peak" {
   look(tab)
   expect is_ground(tab.color_at(css("canvas"), 320, 470))
 }
+
+test "with only a keyboard, a person can reach the sky, read the lens and raise a peak" {
+  set_time_limit(20m)
+  tab = open_undrawn()
+  expect not tab.is_visible(css(".keys"))
+  tab.press("tab")
+  expect tab.is_focused(css("canvas"))
+  wait(400ms)
+  expect tab.is_visible(css(".keys"))
+  expect tab.is_visible("This air is sinking and warming, so its cloud is turning to vapor.")
+
+  for _ in 0..14 { tab.press("right") }
+  marker = tab.bounding_box(css(".marker"))
+  expect (marker.x + marker.width / 2 - pixel_of(199, 0).0).abs() < 2
+  tab.press("space")
+  expect is_buried(tab, 199, 3500) and not is_buried(tab, 160, 3500)
+}
