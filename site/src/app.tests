@@ -1,7 +1,9 @@
 // These open the page on a GPU that's drawn in software. That's slow, so the window is small, and
 // nothing is drawn until a test looks.
+import random
 import test_tabs { BrowserTab, TestColor, css, open_blank_tab, open_tab, wait }
 import ./air { thick_cloud }
+import ./hand { Tool }
 import ./scenes { Scene }
 import ./weather { Weather }
 
@@ -408,4 +410,51 @@ test "with only a keyboard, a person can reach the sky, read the lens and raise 
   expect (marker.x + marker.width / 2 - pixel_of(199, 0).0).abs() < 2
   tab.press("space")
   expect is_buried(tab, 199, 3500) and not is_buried(tab, 160, 3500)
+}
+
+test "each tool does just the same under the keys as under the mouse" {
+  set_time_limit(20m)
+  tool = each(Tool.all)
+  (mouse, keys) = (open_undrawn(), open_undrawn())
+  for tab in [mouse, keys] {
+    tab.resize(500, 400)
+    tab.click(tool.label)
+  }
+
+  // A key moves the marker a fiftieth of the way across the window.
+  var x = 250.0, y = 120.0, rng = random.new(Int(tool))
+  mouse.point_at(css("canvas"), x, y)
+  keys.focus(css("canvas"))
+  mouse.pointer_down()
+  keys.key_down("space")
+  for moves in 1..=12 {
+    (key, across, down) = [("left", -10.0, 0.0), ("down", 0.0, 8.0)][rng.below(2)]
+    (x, y) = (x + across, y + down)
+    mouse.point_at(css("canvas"), x, y)
+    keys.press(key)
+    wait(200ms)
+    if moves < 8 { keys.key_repeat("space") }
+    if moves == 8 {
+      mouse.pointer_up()
+      keys.key_up("space")
+    }
+  }
+
+  expect keys.count(css(".figures")) == 1
+  expect keys.texts(css("header")) == mouse.texts(css("header"))
+}
+
+// The readouts can't show a puff.
+test "a key lets a puff go at the marker" {
+  set_time_limit(20m)
+  tab = open_world(is_paused: true)
+  expect is_blue(color(tab, 51, 4480))
+  tab.click("Puffs")
+  for _ in 0..15 { tab.press_in(css("canvas"), "left") }
+  tab.press("enter")
+  tab.press("tab")
+  expect not tab.is_visible(css(".marker"))
+  look(tab)
+  puff = color(tab, 51, 4480)
+  expect puff.g > puff.r + 40 and puff.g > puff.b
 }
