@@ -6,6 +6,7 @@ A gale blows over a mountain, and a lens of cloud stands still in it. Colored pu
 - **Damp** and **Dry:** brush a layer of the wind. The change blows in from the left, so it takes a few seconds to arrive.
 - **Puffs:** let colored smoke go, and follow it through a cloud.
 - Point at the air to read what it's doing. Change the wind to move the lenses in the lee, pause, or pick one of five scenes. Picking a scene or another tool ends a drag.
+- With a keyboard, Tab to the picture. The arrow keys move a ring, and Space or Enter works as the mouse's button does.
 
 It's written in Stet, and needs a browser that has WebGPU.
 
@@ -57,4 +58,4 @@ It's all in site/src.
 | app, surface, toolbar, readouts, explanation | the page |
 | picture/ | the shaders, starting from picture.stet |
 
-The page uses Stet's look, icons, menus, dialog and tooltips. It leaves out extra/data_table, since the account of the water is two sums with nothing to sort or filter, and widgets/shortcuts, since it has no shortcuts. Drawing takes a mouse or a finger.
+The page uses Stet's look, icons, menus, dialog and tooltips. It leaves out extra/data_table, since the account of the water is two sums with nothing to sort or filter, and widgets/shortcuts, since it has no shortcuts.

@@ -6,6 +6,10 @@
 html, body { height: 100%; overflow: hidden; background: #0c1a30; }
 main { color: white; }
 canvas { position: fixed; inset: 0; width: 100%; height: 100%; touch-action: none; cursor: crosshair; }
+.marker {
+  position: fixed; width: 1.25rem; height: 1.25rem; translate: -50% -50%; pointer-events: none;
+  border: 2px solid white; border-radius: 50%; box-shadow: 0 0 0 2px #10233f;
+}
 
 /* Words float over the picture, and let the pointer through to it. */
 header, footer { position: fixed; pointer-events: none; user-select: none; text-shadow: 0 1px 6px rgb(5 15 35 / 0.65); }
@@ -29,6 +33,7 @@ header .story { color: white; }
 
 footer { inset: auto 0.5rem 0.75rem; display: grid; justify-items: center; gap: 0.4rem; }
 .hint { margin: 0; text-align: center; }
+.keys { display: block; }
 
 .toolbar {
   display: flex; flex-wrap: wrap; justify-content: center; align-items: center; gap: 0.25rem 0.9rem;

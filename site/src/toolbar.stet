@@ -5,6 +5,7 @@ import widgets/tooltips { Tooltips }
 import ./explanation { Explanation }
 import ./hand { Tool }
 import ./scenes { Scene }
+import ./surface
 import ./weather { WindSpeed }
 
 pub var tool = Tool.mountain
@@ -20,7 +21,12 @@ pub view Toolbar() {
   var is_explaining = false
 
   <footer>
-    <p class="hint" role="status">{@tool.hint}</p>
+    <p class="hint" role="status">
+      {@tool.hint}
+      if surface.is_using_keys {
+        <span class="keys">"The arrow keys move the ring. Press Space to tap, or hold it to drag."</span>
+      }
+    </p>
     <div class="toolbar">
       <div class="tools" role="group" aria-label="Tools">
         for choice in Tool.all {
