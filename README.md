@@ -14,6 +14,15 @@ It's written in Stet, and needs a browser that has WebGPU.
     stet prove    # proves the rules
     stet test     # takes a few minutes, since it draws the page on a software GPU
 
+## Open questions
+
+The spec doesn't settle these.
+
+- **Should a drawing be kept?** A reload or a new scene discards the drawn range and the brushed layers, with no warning and no undo. They could be saved in the browser, and offered as a sixth scene.
+- **Should there be a tool that only looks?** A finger can't hover, so it reads the air only while it uses a tool, and Mountain raises a peak there. Puffs does no harm.
+- **Should drawing move the air during a pause?** The air waits for Play, so new ground hides it, and lowered ground leaves a gap beneath it. Each stroke could take one step, as a new scene does.
+- **Should a skyline be followed exactly?** No face is steeper than 170 m in a column, so a valley between peaks of 3,000 m, 30 columns apart, stops at about 1,000 m.
+
 ## The rules
 
 The sky is 256 columns of 80 cells, and its water is counted in whole numbers. These rules are **proved**, for any mountains, dampness and wind:
@@ -29,6 +38,7 @@ The sky is 256 columns of 80 cells, and its water is counted in whole numbers. T
 - **Thick cloud sheds rain, and nothing else does,** in every cell of the sky. It sheds no more than what makes it thick. No rain lands where there's no thick cloud overhead.
 - **Rain falls.** All of it that doesn't evaporate lands in the step that it's shed, and no water climbs. How much dry air takes on the way is only tested.
 - **Each place grows by the rain that landed on it in that step.** It turns browner without rain, however much it once had, and greener with plenty, a little at a time, until it's bare or lush. Lighter rain takes it toward a shade between, and more rain never leaves it browner.
+- **Pointing reads a cell that's near the pointer,** and reads nothing just if that's underground or no cell is near. Turning a pixel into a place, and whether the air is called rising or sinking, are only tested.
 
 The proofs are about steps that finish. These are **checked as it runs**, wherever the compiler can't rule them out, and would stop the world: a total that outgrew 64 bits, a layer that was pushed above 10,000 m, and an index or a number outside its range.
 
@@ -39,10 +49,11 @@ These are **only tested**:
 - A high ridge upwind takes the forest's rain, and the forest slowly browns.
 - The waves stand still, and a stronger wind spreads them out. The air and its puffs keep the wind's pace.
 - The vapor that air can hold is near the published figures, from -10 °C to 18 °C.
-- What the tools and controls do, and the words and numbers that the page shows.
-- The picture. Tests look in it for the lenses, the rain cloud, rain, damp layers, puffs, green and brown slopes, pines, snow, the walker, the lake, the sun and the moon. It has only been seen on a software GPU.
+- A tap never lowers the ground, a brush reaches all the air along its stroke, and the keys do what the mouse does.
+- What else the tools and controls do, and the words and numbers that the page shows.
+- The picture. Tests look in it for the lenses, the rain cloud, rain, damp layers, puffs, green and brown slopes, pines, snow, the walker, the lake, the sun and the moon, and compare its cloud with the cells around three summits. It has only been seen on a software GPU.
 
-It isn't a forecast. Temperature depends on height alone, every layer moves at one speed, and the waves come from a spring, not from the equations of a fluid. The lake, the snow and the daylight are scenery. The picture wears a cloud's edges away for looks, and spreads green a little way from where the rain lands.
+It isn't a forecast. Temperature depends on height alone, every layer moves at one speed, rain lands straight below its cloud, and the waves come from a spring, not from the equations of a fluid. The lake, the snow and the daylight are scenery. The picture wears a cloud's edges away for looks, lets mist spill a little over the skyline, and spreads green a little way from where the rain lands.
 
 ## The code
 
