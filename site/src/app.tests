@@ -359,7 +359,7 @@ test "a walker in a red jacket is on the skyline, below a snowy summit" {
   set_time_limit(20m)
   tab = open_world()
   expect is_coral(color(tab, 190, 300))
-  snow = color(tab, 124, 2300)
+  snow = color(tab, 126, 2200)
   expect snow.b > 140 and snow.b > color(tab, 126, 1850).b + 30
 }
 
