@@ -24,7 +24,9 @@ pub view Toolbar() {
     <p class="hint" role="status">
       {@tool.hint}
       if surface.is_using_keys {
-        <span class="keys">"The arrow keys move the ring. Press Space to tap, or hold it to drag."</span>
+        <span class="keys">
+          "The arrow keys move the ring. Press Space to tap, or hold it to drag."
+        </span>
       }
     </p>
     <div class="toolbar">
