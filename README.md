@@ -2,10 +2,11 @@
 
 A gale blows over a mountain, and a lens of cloud stands still in it. Colored puffs race in at one end of the lens and out of the other. Lower down, thick cloud rains, and the slopes slowly turn green or brown. A day lasts four minutes, and a hill walker crosses whatever range is there.
 
-- **Mountain:** drag to draw a skyline, or tap to raise a peak. Only a drag lowers the ground. There are no sheer cliffs, so a narrow valley is partly filled.
+- **Mountain:** drag to draw a skyline, or tap to raise a peak. Only a drag lowers the ground.
 - **Damp** and **Dry:** brush a layer of the wind. The change blows in from the left, so it takes a few seconds to arrive.
 - **Puffs:** let colored smoke go, and follow it through a cloud.
-- Point at the air to read what it's doing. Change the wind to move the lenses in the lee, pause, or pick one of five scenes. Picking a scene or another tool ends a drag.
+- **Look:** press to pin a place, and drag to move the pin, which stops at the two ends of the sky. The page reads the air in the pin's gold ring, and reads nothing while that's underground or has no air near. The pin lasts until another tool is picked.
+- Without a pin, point at the air to read what it's doing. Change the wind to move the lenses in the lee, pause, or pick one of five scenes. Picking a scene or another tool ends a drag. Touches and choices take effect in the order in which they're made.
 - With a keyboard, Tab to the picture. The arrow keys move a ring, and Space or Enter works as the mouse's button does.
 
 It's written in Stet, and needs a browser that has WebGPU.
@@ -14,14 +15,20 @@ It's written in Stet, and needs a browser that has WebGPU.
     stet prove    # proves the rules
     stet test     # takes a few minutes, since it draws the page on a software GPU
 
-## Open questions
+## My range
 
-The spec doesn't settle these.
+Whenever a stroke or a tap with Mountain, Damp or Dry ends, however it ends, the ground, the brushed layers and the wind are kept in the browser as **My range**. It's then the sixth entry under Scenes, and the page opens on it. A change of wind is kept too, while My range is the one showing.
 
-- **Should a drawing be kept?** A reload or a new scene discards the drawn range and the brushed layers, with no warning and no undo. They could be saved in the browser, and offered as a sixth scene.
-- **Should there be a tool that only looks?** A finger can't hover, so it reads the air only while it uses a tool, and Mountain raises a peak there. Puffs does no harm.
-- **Should drawing move the air during a pause?** The air waits for Play, so new ground hides it, and lowered ground leaves a gap beneath it. Each stroke could take one step, as a new scene does.
-- **Should a skyline be followed exactly?** No face is steeper than 170 m in a column, so a valley between peaks of 3,000 m, 30 columns apart, stops at about 1,000 m.
+- **There's one My range, and drawing on another scene replaces it,** with no undo. Merely picking a scene, or changing its wind, doesn't.
+- Water and greenness aren't kept, so each visit starts its own account.
+- If what was kept is damaged, or outside the limits of ground (0 to 4,200 m), dampness (14% to 96%) or wind (50 to 120 km/h), all of it is ignored, and the page opens on Lone summit.
+- If the browser refuses to keep it, My range still lasts for this visit.
+- Tabs share it. After a drawing in one tab, another goes on showing what it had, as it would a scene, until My range is picked there.
+
+## Limits
+
+- **A pause stays a pause.** Air doesn't follow new ground until Play, so raised ground hides it, and lowered ground leaves a gap beneath it.
+- **Narrow valleys stay partly filled.** No face is steeper than 170 m in a column, so a valley between peaks of 3,000 m, 30 columns apart, stops at about 1,000 m.
 
 ## The rules
 
