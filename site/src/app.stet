@@ -3,12 +3,14 @@ import browser
 import gpu
 import graphics
 import ./hand { Hand }
+import ./inbox
 import ./picture/picture
 import ./probe { Reading, reading_at }
 import ./readouts { Readouts }
-import ./sky { Ledger, keeps_account }
+import ./sky { Ledger }
 import ./surface { Surface }
 import ./toolbar { Toolbar }
+import ./visit { Visit }
 import ./world { World }
 
 // Numbers that changed on every frame would be a blur.
@@ -32,7 +34,7 @@ task find_gpu {
 }
 
 task play {
-  var world = World(:summit), hand = Hand()
+  var visit = Visit()
   var last_frame = await Window.next_frame(), next_readout = 0.0
   loop {
     now = await Window.next_frame()
@@ -40,37 +42,20 @@ task play {
     // A hidden tab gets no frames, so the gap is limited.
     seconds = min(now - last_frame, 100.0) / 1000.0
     last_frame = now
-    obey_controls(edit world, edit hand)
+    visit.obey_all(inbox.take_all())
     if @has_gpu != true { continue }
     canvas = surface.canvas else continue
 
-    if not toolbar.is_paused {
-      hand.hold(seconds, edit world)
-      world.advance(seconds)
-    }
+    if not toolbar.is_paused { visit.advance(seconds) }
 
     if now >= next_readout {
-      update_readouts(world, hand)
+      update_readouts(visit.world, visit.hand)
       next_readout = now + milliseconds_between_readouts
     }
 
     graphics.resize_to_display(canvas, most_pixels: 2_500_000)
-    picture.draw(world, hand, canvas)
+    picture.draw(visit.world, visit.hand, canvas)
   }
-}
-
-fn obey_controls(edit world: World, edit hand: Hand) {
-  claim keeps_account(old world.weather.sky, world.weather.sky)
-
-  if toolbar.take_chosen_scene() is some(scene) {
-    // A drag remembers the range that it began on, and would bring that back.
-    hand.follow(:lift, edit world)
-    world.weather.change_to(scene)
-  }
-
-  world.weather.wind = toolbar.wind
-  hand.pick(toolbar.tool)
-  for touch in surface.take_touches() { hand.follow(touch, edit world) }
 }
 
 fn update_readouts(world: World, hand: Hand) {

@@ -4,6 +4,7 @@ import page
 import shading { vec2 }
 import ./framing { Framing }
 import ./hand { Spot, Touch }
+import ./inbox
 
 type Source = pointer(id: Int) | keyboard
 
@@ -14,16 +15,11 @@ const marker_step = 2
 
 pub var canvas: HTMLCanvasElement? = none
 
-// These wait for the next frame, so that even the quickest tap counts.
-var touches: List<Touch> = []
-
 // While one source is down, any other is ignored, or the line would zigzag between the two.
 var pressed_by: Source? = none
 
 var marker = Marker {}
 pub var is_using_keys = false
-
-pub fn take_touches() -> List<Touch> { replace(edit @touches, []) }
 
 fn hear(source: Source, touch: Touch) {
   if @pressed_by is some(other) and other != source { return }
@@ -33,7 +29,7 @@ fn hear(source: Source, touch: Touch) {
     :move(_) => {}
   }
 
-  @touches.push(touch)
+  inbox.send(:touch(touch))
 }
 
 fn hear_key_down(event: KeyEvent) {

@@ -4,18 +4,29 @@ import widgets/menus { Menu, MenuItem }
 import widgets/tooltips { Tooltips }
 import ./explanation { Explanation }
 import ./hand { Tool }
+import ./inbox
 import ./scenes { Scene }
 import ./surface
 import ./weather { WindSpeed }
 
-pub var tool = Tool.mountain
-pub var wind: WindSpeed = Scene.summit.wind
+var tool = Tool.mountain
+var wind: WindSpeed = Scene.summit.wind
 pub var is_paused = false
 
-// This waits for the next frame.
-var chosen_scene: Scene? = none
+fn pick(tool: Tool) {
+  @tool = tool
+  inbox.send(:pick(tool))
+}
 
-pub fn take_chosen_scene() -> Scene? { @chosen_scene.take() }
+fn set_wind(wind: WindSpeed) {
+  @wind = wind
+  inbox.send(:set_wind(wind))
+}
+
+fn show(scene: Scene) {
+  @wind = scene.wind
+  inbox.send(:show(scene))
+}
 
 pub view Toolbar() {
   var is_explaining = false
@@ -37,7 +48,15 @@ pub view Toolbar() {
       </div>
       <label class="wind">
         "Wind"
-        <input type="range" aria-label="Wind" min="50" max="120" step="5" value={edit @wind}/>
+        <input
+          type="range"
+          aria-label="Wind"
+          min="50"
+          max="120"
+          step="5"
+          value={@wind}
+          on.input={set_wind(value)}
+        />
         <span>"{@wind} km/h"</span>
       </label>
       <div class="tools">
@@ -52,7 +71,7 @@ pub view Toolbar() {
 }
 
 view ToolButton(choice: Tool) {
-  <button class="ghost" aria-pressed={@tool == choice} on.click={@tool = choice}>
+  <button class="ghost" aria-pressed={@tool == choice} on.click={pick(choice)}>
     match choice {
       :mountain => <Icon name={icons.mountain}/>
       :damp => <Icon name={icons.droplets}/>
@@ -67,7 +86,7 @@ view SceneMenu() {
   <Menu class="ghost">
     view label() { <Icon name={icons.map}/> "Scenes" }
     for scene in Scene.all {
-      <MenuItem on.click={(@chosen_scene, @wind) = (scene, scene.wind)}>{scene.title}</MenuItem>
+      <MenuItem on.click={show(scene)}>{scene.title}</MenuItem>
     }
   </Menu>
 }
