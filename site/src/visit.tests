@@ -1,3 +1,4 @@
+import random
 import ./hand { Spot }
 
 fn tap(x: F64, meters: F64) -> List<Input> { [:touch(:press(Spot { x, meters })), :touch(:lift)] }
@@ -10,4 +11,31 @@ test "a tap with Damp dampens a layer, however soon Mountain is picked" {
   visit.obey_all(tap(20, 7000) + [:pick(:mountain)])
   expect visit.world.weather.terrain.heights[20] == before.terrain.heights[20]
   expect visit.world.weather.dampness.layers[69] > before.dampness.layers[69] + 500
+}
+
+// Some of these places are outside the window, where a drag can go.
+fn any_input(edit rng: random.Rng) -> Input {
+  spot = Spot { x: rng.float() * 400 - 70, meters: rng.float() * 14_000 - 3000 }
+  match rng.below(12) {
+    0..=2 => :touch(:press(spot))
+    3 | 4 => :touch(:move(spot))
+    5 => :touch(:lift)
+    6 => :touch(:leave)
+    7 | 8 => :pick(Tool.all[rng.below(Tool.all.size)])
+    9 => :set_wind(50 + rng.below(71))
+    else => :show(Scene.all[rng.below(Scene.all.size)])
+  }
+}
+
+test "touches and choices before one picture do what they would with a picture after each" {
+  set_time_limit(2m)
+  var hurried = Visit(), rng = random.new(3)
+  for _ in 0..200 {
+    var patient = copy hurried
+    inputs = List.filled_by(2 + rng.below(5), _ => any_input(edit rng))
+    hurried.obey_all(inputs)
+    for input in inputs { patient.obey_all([input]) }
+    is_same = hurried == patient
+    expect is_same
+  }
 }
