@@ -22,8 +22,7 @@ pub fn Visit.advance(edit self, seconds: F64) {
 pub fn Visit.obey_all(edit self, inputs: [Input]) {
   claim keeps_account(old @world.weather.sky, @world.weather.sky)
 
-  for input in inputs.filter(input => input is not :touch(_)) { @obey(input) }
-  for input in inputs.filter(input => input is :touch(_)) { @obey(input) }
+  for input in inputs { @obey(input) }
 }
 
 fn Visit.obey(edit self, input: Input) {
