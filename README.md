@@ -7,7 +7,7 @@ A gale blows over a mountain, and a lens of cloud stands still in it. Colored pu
 - **Puffs:** let colored smoke go, and follow it through a cloud.
 - **Look:** press to pin a place, and drag to move the pin, which stops at the two ends of the sky. The page reads the air in the pin's gold ring, and reads nothing while that's underground or has no air near. The pin lasts until another tool is picked.
 - Without a pin, point at the air to read what it's doing. Change the wind to move the lenses in the lee, pause, or pick one of five scenes. Picking a scene or another tool ends a drag. Touches and choices take effect in the order in which they're made.
-- With a keyboard, Tab to the picture. The arrow keys move a ring, and Space or Enter works as the mouse's button does.
+- With a keyboard, Tab to the picture. The arrow keys move a white ring, and Space or Enter works as the mouse's button does.
 
 It's written in Stet, and needs a browser that has WebGPU.
 

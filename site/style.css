@@ -40,7 +40,7 @@ footer { inset: auto 0.5rem 0.75rem; display: grid; justify-items: center; gap: 
   padding: 0.35rem; border-radius: 0.9rem; background: var(--glass); backdrop-filter: blur(10px);
   pointer-events: auto; text-shadow: none;
 }
-.tools { display: flex; gap: 0.15rem; }
+.tools { display: flex; flex-wrap: wrap; justify-content: center; gap: 0.15rem; }
 .wind { display: flex; align-items: center; gap: 0.5rem; }
 .wind input { width: 6.5rem; }
 .wind span { width: 4.4em; white-space: nowrap; font-variant-numeric: tabular-nums; }
@@ -54,7 +54,7 @@ footer { inset: auto 0.5rem 0.75rem; display: grid; justify-items: center; gap: 
 
 @media (max-width: 30rem) {
   .toolbar { column-gap: 0.2rem; }
-  .toolbar button { padding-inline: 0.5rem; }
+  .toolbar button { padding-inline: 0.4rem; gap: 0.2rem; }
   .wind input { width: 4rem; }
 }
 

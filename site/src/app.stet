@@ -60,7 +60,7 @@ task play {
 
 fn update_readouts(world: World, hand: Hand) {
   @ledger = world.weather.sky.ledger()
-  @reading = if hand.spot is some(spot) { reading_at(spot, world.weather) } else { none }
+  @reading = if hand.watched() is some(spot) { reading_at(spot, world.weather) } else { none }
 }
 
 view Page() {

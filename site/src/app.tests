@@ -1,7 +1,7 @@
 // These open the page on a GPU that's drawn in software. That's slow, so the window is small, and
 // nothing is drawn until a test looks.
 import random
-import test_tabs { BrowserTab, TestColor, css, open_blank_tab, open_tab, wait }
+import test_tabs { BrowserTab, TestColor, css, open_blank_tab, open_tab, role, wait }
 import ./air { thick_cloud }
 import ./hand { Tool }
 import ./scenes { Scene }
@@ -367,6 +367,7 @@ test "the explanation opens and closes" {
   tab = open_tab("/")
   tab.click("Why?")
   expect tab.has_text(css("dialog"), "The cloud is a place that the air goes through.")
+  expect tab.has_text(css("dialog"), "Click, tap or press Space to set the pin")
   tab.click("Back to the hill")
   expect tab.count(css("dialog")) == 0
 }
@@ -388,6 +389,15 @@ test "on a phone the controls fit, and a finger raises a peak" {
     box = tab.bounding_box(part)
     expect box.x >= 0 and box.x + box.width <= 390
   }
+
+  controls = tab.bounding_boxes(css(".toolbar button, .toolbar input, .wind span"))
+  expect controls.size == 10 and controls[..5].all(tool => tool.y == controls[0].y)
+  for index, box in controls {
+    expect box.x >= 8 and box.x + box.width <= 382 and box.y + box.height <= 800
+    expect not controls[..index].any(other => other.overlaps(box))
+  }
+
+  expect not tab.overflows_horizontally(css("html, footer, .toolbar, .toolbar button"))
 
   tab.finger_down(css("canvas"), 320, 410)
   tab.finger_up()
@@ -457,4 +467,72 @@ test "a key lets a puff go at the marker" {
   look(tab)
   puff = color(tab, 51, 4480)
   expect puff.g > puff.r + 40 and puff.g > puff.b
+}
+
+fn pick_scene(tab: BrowserTab, title: Str) {
+  tab.click("Scenes")
+  tab.click(title)
+}
+
+fn scene_titles(tab: BrowserTab) -> List<Text> {
+  tab.click("Scenes")
+  titles = tab.texts(role(:menuitem))
+  tab.press("escape")
+  titles
+}
+
+fn is_gold(seen: TestColor) -> Bool { seen.r > 230 and seen.g > 200 and seen.b < 100 }
+
+// Whether there's gold on both sides of a place, and none at the place itself, as a puff would
+// have.
+fn has_ring(tab: BrowserTab, column: Int, meters: Int) -> Bool {
+  look(tab)
+  (x, y) = pixel_of(column, meters)
+  [-8.0, 0.0, 7.0].map(off => is_gold(tab.color_at(css("canvas"), x + off, y)))
+    == [true, false, true]
+}
+
+test "a finger pins the lens with Look, and the reading stays while the world goes on untouched" {
+  set_time_limit(20m)
+  (tab, untouched) = (open_undrawn(), open_undrawn())
+  expect tab.texts(css("[aria-pressed=true]")) == ["Mountain"]
+  tab.tap("Look")
+  expect tab.has_text(css(".hint"), "Click, tap or press Space to pin a place")
+  (x, y) = pixel_of(100, 4650)
+  tab.finger_down(css("canvas"), x, y)
+  tab.finger_up()
+  wait(5s)
+  expect tab.is_visible("This air is rising and cooling, so its vapor is turning to cloud.")
+  expect account(tab).size == 7 and account(tab) == account(untouched)
+  expect has_ring(tab, 100, 4650)
+  expect scene_titles(tab).size == 5 and tab.stored_keys(:local).is_empty()
+}
+
+test "a pin's reading follows a change of wind and outlasts a pause, until another tool is picked" {
+  set_time_limit(20m)
+  tab = open_undrawn()
+  tap_with(tab, "Look", 210, 4650)
+  wait(300ms)
+  expect tab.is_visible("This air is sinking and warming, so its cloud is turning to vapor.")
+  tab.hover("Wind")
+  tab.type("Wind", "60")
+  wait(15s)
+  expect tab.is_visible("This air is sinking and warming, so it stays clear.")
+
+  tab.click("Pause")
+  expect has_ring(tab, 210, 4650) and tab.count(css(".figures")) == 1
+  tab.click("Puffs")
+  expect not has_ring(tab, 210, 4650) and tab.count(css(".figures")) == 0
+}
+
+test "a pin inside the summit reads nothing, until a new scene brings air there" {
+  set_time_limit(20m)
+  tab = open_undrawn()
+  tap_with(tab, "Look", 124, 1000)
+  point(tab, 100, 4650)
+  wait(400ms)
+  expect tab.count(css(".figures")) == 0
+  pick_scene(tab, "Empty plain")
+  wait(400ms)
+  expect tab.is_visible("This air is level, and can hold all its vapor.")
 }

@@ -11,7 +11,10 @@ pub view Explanation(on.close) {
     </p>
     <h3>"Things to try"</h3>
     <ul>
-      <li>"Point at each end of a lens, and read what the air is doing there."</li>
+      <li>
+        "Pick Look, and pin each end of a lens to read what the air is doing there. Click, tap or "
+        "press Space to set the pin, and drag to move it. It stays until you pick another tool."
+      </li>
       <li>"Ease the wind. The air bobs behind the summit, and its lenses draw closer together."</li>
       <li>"Raise a second peak under one of those lenses, and then between two of them."</li>
       <li>"Raise a high ridge upwind of the forest, and watch it take the forest's rain."</li>

@@ -1,6 +1,7 @@
 // What a person does to the world with a mouse or a finger.
 import ./dampness { Band }
 import ./sketch { Sketch }
+import ./sky { column_count }
 import ./world { World }
 
 pub table Tool | label: Str | hint: Str {
@@ -8,6 +9,7 @@ pub table Tool | label: Str | hint: Str {
   damp         | "Damp"     | "Brush a layer, and watch it blow in. High ones make lenses, and low ones rain."
   dry          | "Dry"      | "Brush a layer to dry it. Its cloud lasts until the dry air arrives."
   smoke        | "Puffs"    | "Let puffs go upwind of a cloud, and follow them through it."
+  look         | "Look"     | "Click, tap or press Space to pin a place and read its air. Drag to move the pin."
 }
 
 // A place in the world. `x` is in columns.
@@ -18,19 +20,28 @@ pub type Touch = press(Spot) | move(Spot) | lift | leave
 const seconds_between_puffs = 0.14
 const meters_between_dabs = 25.0
 
-// `held` is how many seconds the hand has been pressed for, if it is.
+// `held` is how many seconds the hand has been pressed for, if it is. `pin` is where Look left it.
 pub type Hand {
   pub readonly tool: Tool = :mountain,
   pub readonly spot: Spot? = none,
   pub readonly held: F64? = none,
+  pub readonly pin: Spot? = none,
   sketch: Sketch? = none,
 }
+  claim @pin is none or @tool == :look
 
 pub fn Hand.new() -> Hand { Hand {} }
 
 // A stroke ends with its tool, or a brush that's held in the sky would turn into a mountain.
 pub fn Hand.pick(edit self, tool: Tool) {
-  if tool != @tool { (@tool, @held) = (tool, none) }
+  claim @tool == tool and identical(@pin, if tool == old @tool { old @pin } else { none })
+
+  if tool != @tool { (@tool, @held, @pin) = (tool, none, none) }
+}
+
+// The place whose air the page reads.
+pub fn Hand.watched(self) -> Spot? {
+  if @pin is some(pin) { pin } else { @spot }
 }
 
 // A tool shapes the mountains and the wind to come. It never touches the water or what grows.
@@ -41,6 +52,16 @@ spec fn leaves_water_alone(before: World, after: World) -> Bool {
 
 pub fn Hand.follow(edit self, touch: Touch, edit world: World) {
   claim leaves_water_alone(old world, world)
+  claim if @tool == :look { identical(world, old world) }
+  claim @tool == old @tool
+
+  // With Look, a press or a drag puts the pin there, and nothing else moves it.
+  claim match touch {
+    :press(spot) if @tool == :look => identical(@pin, some(within_sky(spot)))
+    :move(spot) if @tool == :look and old @held is not none =>
+      identical(@pin, some(within_sky(spot)))
+    else => identical(@pin, old @pin)
+  }
 
   match touch {
     :press(spot) => {
@@ -61,6 +82,7 @@ pub fn Hand.follow(edit self, touch: Touch, edit world: World) {
 // Goes on using the tool for this long, if the hand is pressed.
 pub fn Hand.hold(edit self, seconds: F64, edit world: World) {
   claim leaves_water_alone(old world, world)
+  claim if @tool == :look { identical(world, old world) }
 
   (some(spot), some(before)) = (@spot, @held) else return
   held = before + seconds
@@ -69,8 +91,12 @@ pub fn Hand.hold(edit self, seconds: F64, edit world: World) {
     :mountain => @draw_skyline(spot, edit world)
     :damp | :dry => dab(@tool, spot, held, edit world)
     :smoke => if held % seconds_between_puffs < seconds { let_puff_go(spot, edit world) }
+    :look => @pin = within_sky(spot)
   }
 }
+
+// A drag can go past the sides of the window, and there's no air out there to read.
+fn within_sky(spot: Spot) -> Spot { Spot { ..spot, x: spot.x.clamp(0, F64(column_count - 1)) } }
 
 fn Hand.draw_skyline(edit self, spot: Spot, edit world: World) {
   var sketch = @sketch.take() else Sketch(world.weather.terrain, spot.x, spot.meters)
@@ -95,7 +121,7 @@ fn dab(tool: Tool, spot: Spot, held: F64, edit world: World) {
   match tool {
     :damp => world.weather.dampness.moisten(brush(layer_under(spot, world), held))
     :dry => world.weather.dampness.dry(brush(layer_under(spot, world), held))
-    :mountain | :smoke => {}
+    :mountain | :smoke | :look => {}
   }
 }
 

@@ -92,9 +92,32 @@ test "a stroke goes on only as long as the tool that began it is in hand" {
   before = copy world
 
   hand.pick(next)
-  hand.follow(:move(Spot { x: 200, meters: 7000 }), edit world)
+  end = Spot { x: 200, meters: 7000 }
+  hand.follow(:move(end), edit world)
   hand.hold(1, edit world)
-  expect (world == before) == (next != first)
+  expect (world == before) == (next != first or next == :look)
+  expect hand.pin == (if next == first and next == :look { end } else { none })
+}
+
+test "Look watches the pointer until there's a pin, and then the pin until another tool is picked" {
+  var world = World(:summit), hand = Hand { tool: :look }
+  (lens, lee) = (Spot { x: 100, meters: 4650 }, Spot { x: 210, meters: 4000 })
+  hand.follow(:move(lens), edit world)
+  expect hand.pin is none and hand.watched() == lens
+
+  hand.follow(:press(lee), edit world)
+  hand.follow(:move(Spot { x: 300, meters: 3000 }), edit world)
+  expect hand.watched() == Spot { x: 255, meters: 3000 }
+  hand.follow(:move(lee), edit world)
+  hand.follow(each(Touch.lift, Touch.leave), edit world)
+  hand.follow(:move(lens), edit world)
+  hand.hold(1, edit world)
+  hand.pick(:look)
+  expect hand.watched() == lee
+
+  hand.pick(:smoke)
+  hand.pick(:look)
+  expect hand.watched() == lens
 }
 
 // Some of these are outside the window, where a drag can go.

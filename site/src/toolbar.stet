@@ -36,7 +36,7 @@ pub view Toolbar() {
       {@tool.hint}
       if surface.is_using_keys {
         <span class="keys">
-          "The arrow keys move the ring. Press Space to tap, or hold it to drag."
+          "The arrow keys move the white ring. Press Space to tap, or hold it to drag."
         </span>
       }
     </p>
@@ -77,6 +77,7 @@ view ToolButton(choice: Tool) {
       :damp => <Icon name={icons.droplets}/>
       :dry => <Icon name={icons.droplet_off}/>
       :smoke => <Icon name={icons.wind}/>
+      :look => <Icon name={icons.eye}/>
     }
     {choice.label}
   </button>

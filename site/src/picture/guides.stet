@@ -6,7 +6,7 @@ import shading { Quad, Rgb, Rgba, Vec2, abs, exp, fract, rgb, smoothstep, step, 
 import ../airflow { layer_depth, resting_height }
 import ../column { layer_count }
 import ../dampness { Dampness }
-import ../hand { Hand, Tool, layer_under }
+import ../hand { Hand, Spot, Tool, layer_under }
 import ../terrain { highest_summit }
 import ../world { World }
 import ./moisture { MoistureMap }
@@ -16,9 +16,15 @@ table color_of(tool: Tool) -> Rgb {
   :damp               => rgb(0.3, 0.9, 1)
   :dry                => rgb(1, 0.6, 0.2)
   :mountain or :smoke => white
+  :look               => rgb(1, 0.75, 0.05)
 }
 
 pub fn draw(edit pass: RenderPass, hand: Hand, world: World, map: MoistureMap, stage: Stage) {
+  if hand.tool == :look {
+    if hand.pin is some(pin) { draw_pin(edit pass, pin, stage) }
+    return
+  }
+
   is_brush = hand.tool is :damp | :dry
   if is_brush { draw_gauge(edit pass, world.weather.dampness, stage) }
   spot = hand.spot else return
@@ -34,6 +40,26 @@ pub fn draw(edit pass: RenderPass, hand: Hand, world: World, map: MoistureMap, s
     at = pixel.position_2d()
     color.with_alpha(streamline(at, abs(map.at(at).layer - layer), glow, stage))
   })
+}
+
+// A hollow ring with a dark edge, so that it shows on cloud and on sky, and isn't taken for a puff.
+fn draw_pin(edit pass: RenderPass, pin: Spot, stage: Stage) {
+  center = stage.framing.place(F32(pin.x), F32(pin.meters))
+
+  // A column is tiny on a phone, so this goes by the window's longer side.
+  radius = max(stage.framing.camera.size.x, stage.framing.camera.size.y) / 100
+  color = color_of(:look)
+  pass.draw_quads(
+    gpu.Buffer.of([Quad.square(center, radius * 2)]),
+    :alpha,
+    quad => quad,
+    (pixel, _) => {
+      off_ring = abs((pixel.position_2d() - center).length() - radius)
+      (color * stage.coverage(radius * 0.17 - off_ring)).with_alpha(
+        stage.coverage(radius * 0.28 - off_ring)
+      )
+    },
+  )
 }
 
 // A bar at the upwind edge for each layer, as long as the layer is damp.
