@@ -253,8 +253,8 @@ test "with no ground to hide it, the picture has cloud only where the cells do" 
   flatten_range(tab)
   look(tab)
 
-  var twin = Weather(:summit)
-  twin.change_to(scene)
+  var twin = Weather(Scene.summit.landscape())
+  twin.change_to(scene.landscape())
   for x in 110..=140 by 10 {
     for meters in 1800..=3400 by 400 {
       cells = twin.sky.columns[x].cells
@@ -302,7 +302,7 @@ test "the two sides of the account agree" {
 test "the account carries on through every scene, and each line shows its own water" {
   set_time_limit(20m)
   tab = open_world(is_paused: true)
-  var twin = Weather(:summit)
+  var twin = Weather(Scene.summit.landscape())
   for scene in Scene.all {
     [_, _, _, _, blew_in, blew_out, _] = account(tab) else panic("a number is missing")
     tab.click("Scenes")
@@ -310,7 +310,7 @@ test "the account carries on through every scene, and each line shows its own wa
     wait(400ms)
     expect tab.is_visible("{scene.wind} km/h")
 
-    twin.change_to(scene)
+    twin.change_to(scene.landscape())
     Ledger { vapor, cloud, fallen, blown_in, blown_out } = twin.sky.ledger()
     kept = blown_in - blown_out
     expect account(tab) == [vapor, cloud, fallen, kept, blown_in, blown_out, kept]
@@ -332,7 +332,7 @@ test "pointing at the lens says why it's there" {
 
 test "air that's barely freezing reads as zero degrees, with no minus sign" {
   set_time_limit(20m)
-  columns = Weather(:summit).sky.columns
+  columns = Weather(Scene.summit.landscape()).sky.columns
   x = columns.find_where(column => column.cells.any(cell => -5 < cell.temperature() < 0))
     else panic("no air is barely freezing")
 

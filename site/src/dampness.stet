@@ -7,18 +7,25 @@ import ./column { Humidities, layer_count }
 pub const driest = 140
 pub const dampest = 960
 
+pub type Moisture = Int where driest <= it <= dampest
+pub type Layers = List<Moisture> where it.size == layer_count
+
 // `layers` is what has been brushed. `eased` follows it a little behind, so that a new cloud
 // arrives with a tapered nose.
-pub type Dampness { pub readonly layers: Humidities, eased: List<F32> }
+pub type Dampness { pub readonly layers: Layers, eased: List<F32> }
 
 // A band is dampest at `layer`, and fades over `reach` layers on either side.
 pub data Band { layer: F64, reach: F64, humidity: F64 }
 
 pub fn Dampness.new(bands: [Band]) -> Dampness {
-  var dampness = Dampness { layers: List.filled(layer_count, driest), eased: [] }
+  var dampness = Dampness.settled(List.filled(layer_count, driest))
   for band in bands { dampness.moisten(band) }
-  dampness.eased = dampness.layers.map(humidity => F32(humidity))
-  dampness
+  Dampness.settled(dampness.layers)
+}
+
+// A wind that has had these layers all along.
+pub fn Dampness.settled(layers: Layers) -> Dampness {
+  Dampness { layers, eased: layers.map(humidity => F32(humidity)) }
 }
 
 fn Band.humidity_at(self, layer: Int) -> F64 {

@@ -22,14 +22,14 @@ fn is_cloudy(world: World, spot: Spot) -> Bool {
 }
 
 test "a tap on the lake leaves the summit standing" {
-  var world = World(:summit)
+  var world = World(Scene.summit.landscape())
   summit = world.weather.terrain.heights[124]
   tap(edit world, :mountain, Spot { x: 124, meters: -1500 })
   expect world.weather.terrain.heights[124] == summit
 }
 
 test "a brushed layer makes no cloud until its water has blown in" {
-  var world = World(:summit)
+  var world = World(Scene.summit.landscape())
   spot = Spot { x: 120, meters: 7100 }
   tap(edit world, :damp, spot)
   world.advance(2.9)
@@ -39,7 +39,7 @@ test "a brushed layer makes no cloud until its water has blown in" {
 }
 
 test "drying a layer clears its lens, and leaves the one above" {
-  var world = World(:summit)
+  var world = World(Scene.summit.landscape())
   (lens, above) = (Spot { x: 120, meters: 4900 }, Spot { x: 120, meters: 6150 })
   expect is_cloudy(world, lens)
   tap(edit world, :dry, lens)
@@ -48,7 +48,7 @@ test "drying a layer clears its lens, and leaves the one above" {
 }
 
 test "a quick stroke down the sky dries the lenses on its way" {
-  var world = World(:summit)
+  var world = World(Scene.summit.landscape())
   flick(edit world, :dry, Spot { x: 120, meters: 7000 }, Spot { x: 120, meters: 3500 })
   world.advance(3.5)
   expect not is_cloudy(world, Spot { x: 120, meters: 4900 })
@@ -56,7 +56,7 @@ test "a quick stroke down the sky dries the lenses on its way" {
 
 test "a high ridge upwind takes the forest's rain, and the forest slowly browns" {
   set_time_limit(2m)
-  var world = World(:summit)
+  var world = World(Scene.summit.landscape())
   world.advance(40)
   expect world.weather.slopes.greenness[77..127].all(green => green > lush * 9 / 10)
   expect world.weather.slopes.greenness[7..22].all(green => green < lush / 10)
@@ -73,7 +73,7 @@ test "a high ridge upwind takes the forest's rain, and the forest slowly browns"
 }
 
 test "a puff starts where it's let go, and more follow while the hand is held" {
-  var world = World(:summit), hand = Hand { tool: :smoke }
+  var world = World(Scene.summit.landscape()), hand = Hand { tool: :smoke }
   before = world.puffs.aloft.size
   hand.follow(:press(Spot { x: 110, meters: 4000 }), edit world)
   puff = world.puffs.aloft[before]
@@ -87,7 +87,7 @@ test "a puff starts where it's let go, and more follow while the hand is held" {
 
 test "a stroke goes on only as long as the tool that began it is in hand" {
   (first, next) = (each(Tool.all), each(Tool.all))
-  var world = World(:summit), hand = Hand { tool: first }
+  var world = World(Scene.summit.landscape()), hand = Hand { tool: first }
   hand.follow(:press(Spot { x: 30, meters: 1000 }), edit world)
   before = copy world
 
@@ -100,7 +100,7 @@ test "a stroke goes on only as long as the tool that began it is in hand" {
 }
 
 test "Look watches the pointer until there's a pin, and then the pin until another tool is picked" {
-  var world = World(:summit), hand = Hand { tool: :look }
+  var world = World(Scene.summit.landscape()), hand = Hand { tool: :look }
   (lens, lee) = (Spot { x: 100, meters: 4650 }, Spot { x: 210, meters: 4000 })
   hand.follow(:move(lens), edit world)
   expect hand.pin is none and hand.watched() == lens
@@ -127,7 +127,7 @@ fn any_spot(edit rng: random.Rng) -> Spot {
 
 test "a brush reaches all the air along any stroke, and none that's far above or below it" {
   set_time_limit(2m)
-  var world = World(each(Scene.all)), rng = random.new(2)
+  var world = World(each(Scene.all).landscape()), rng = random.new(2)
   tool = each(Tool.damp, Tool.dry)
   before =
     Dampness(if tool == :damp { [] } else { [Band { layer: 40, reach: 900, humidity: 900 }] })
@@ -156,7 +156,7 @@ test "a brush reaches all the air along any stroke, and none that's far above or
 
 test "the water adds up through a long session of scribbling" {
   set_time_limit(2m)
-  var world = World(:summit), rng = random.new(1)
+  var world = World(Scene.summit.landscape()), rng = random.new(1)
   for _ in 0..150 {
     var hand = Hand { tool: Tool.all[rng.below(Tool.all.size)] }
     hand.follow(:press(any_spot(edit rng)), edit world)

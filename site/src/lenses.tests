@@ -69,7 +69,7 @@ fn draw(edit world: World, line: [Spot]) {
 
 test "the lenses hold still in every scene, in a light wind, a middling one and a gale" {
   set_time_limit(3m)
-  var weather = Weather(each(Scene.all.filter(scene => scene != :plain)))
+  var weather = Weather(each(Scene.all.filter(scene => scene != :plain)).landscape())
   weather.wind = each(50, 85, 120)
   heights = weather.terrain.heights
   summit = heights.find_where(height => height == heights.max()) else panic("there's no ground")
@@ -84,7 +84,7 @@ const saw: List<Spot> =
 
 test "a brushed layer's lens holds still over a drawn peak, mesa or saw" {
   set_time_limit(3m)
-  var world = World(:plain), hand = Hand()
+  var world = World(Scene.plain.landscape()), hand = Hand()
   world.weather.dampness = Dampness([])
   world.weather.wind = each(50, 120)
   draw(edit world, each(tapped_peak, mesa, saw))
@@ -98,7 +98,7 @@ type Scribble = List<(u8, u8)> where 1 <= it.size <= 8
 
 test "no cloud moves over any scribble" (scene: Scene, scribble: Scribble, wind: WindSpeed) {
   set_time_limit(5m)
-  var world = World(scene)
+  var world = World(scene.landscape())
   world.weather.wind = wind
   draw(edit world, scribble.map(((x, height)) => Spot { x: F64(x), meters: F64(height) * 18 }))
   expect first_moved(watch(edit world.weather)) == none

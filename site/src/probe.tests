@@ -1,3 +1,4 @@
+import ./scenes { Scene }
 import ./sketch { Sketch }
 import ./terrain { Terrain }
 
@@ -6,7 +7,7 @@ fn story_at(weather: Weather, x: F64, meters: F64) -> Text? {
 }
 
 test "the probe tells the story of the lens from one side to the other" {
-  weather = Weather(:summit)
+  weather = Weather(Scene.summit.landscape())
   expect story_at(weather, 78, 4400) == story_of(:rising, :clear)
   expect story_at(weather, 100, 4650) == story_of(:rising, :cloudy)
   expect story_at(weather, 134, 4700) == story_of(:sinking, :cloudy)
@@ -16,14 +17,14 @@ test "the probe tells the story of the lens from one side to the other" {
 }
 
 test "the probe reads no air where there's none: above the sky, or where ground was just dug out" {
-  var weather = Weather(:summit)
+  var weather = Weather(Scene.summit.landscape())
   weather.terrain = Terrain([])
   expect story_at(weather, 120, 300) == none
   expect story_at(weather, 20, 10_500) == none
 }
 
 test "there's a reading all the way from the ground to the top of the sky, over the roughest range" {
-  var weather = Weather(:plain), saw = Sketch(Terrain([]), 0, 0)
+  var weather = Weather(Scene.plain.landscape()), saw = Sketch(Terrain([]), 0, 0)
   tooth = each(1, 15, 30, 72)
   for k in 1..=column_count / tooth { saw.draw_to(F64(k * tooth), F64(k % 2 * 4200)) }
   (weather.terrain, weather.wind) = (saw.terrain(), each(50, 120))

@@ -1,6 +1,7 @@
 // The landscapes that a person can start from.
-import ./dampness { Band }
-import ./terrain { Peak }
+import ./dampness { Band, Dampness }
+import ./landscape { Landscape }
+import ./terrain { Peak, Terrain }
 import ./weather { WindSpeed }
 
 pub table Scene | title: Str       | wind: WindSpeed {
@@ -9,6 +10,10 @@ pub table Scene | title: Str       | wind: WindSpeed {
   cap           | "Cap cloud"      | 100
   shadow        | "Rain shadow"    | 70
   plain         | "Empty plain"    | 80
+}
+
+pub fn Scene.landscape(self) -> Landscape {
+  Landscape { terrain: Terrain(@peaks()), layers: Dampness(@bands()).layers, wind: @wind }
 }
 
 pub fn Scene.peaks(self) -> List<Peak> {

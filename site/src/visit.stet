@@ -10,7 +10,9 @@ pub type Input = touch(Touch) | pick(Tool) | set_wind(WindSpeed) | show(Scene)
 
 pub type Visit { pub readonly world: World, pub readonly hand: Hand }
 
-pub fn Visit.new() -> Visit { Visit { world: World(:summit), hand: Hand() } }
+pub fn Visit.new() -> Visit {
+  Visit { world: World(Scene.summit.landscape()), hand: Hand() }
+}
 
 pub fn Visit.advance(edit self, seconds: F64) {
   claim keeps_account(old @world.weather.sky, @world.weather.sky)
@@ -35,7 +37,7 @@ fn Visit.obey(edit self, input: Input) {
     :show(scene) => {
       // A drag remembers the range that it began on, and would bring that back.
       @hand.follow(:lift, edit @world)
-      @world.weather.change_to(scene)
+      @world.weather.change_to(scene.landscape())
     }
   }
 }

@@ -3,7 +3,7 @@
 import ./airflow { Airflow, resting_height }
 import ./column { Column, layer_count }
 import ./dampness { Dampness }
-import ./scenes { Scene }
+import ./landscape { Landscape }
 import ./sky { Sky, column_count, has_blown }
 import ./slopes { Slopes, has_grown }
 import ./terrain { Terrain }
@@ -37,13 +37,14 @@ pub type Weather {
   }
 
 // The wind has already crossed the sky once, so the clouds are there from the first picture.
-pub fn Weather.new(scene: Scene) -> Weather {
-  terrain = Terrain(scene.peaks())
+pub fn Weather.new(landscape: Landscape) -> Weather {
+  claim result.landscape() == landscape
+
   var weather = Weather {
-    terrain,
-    dampness: Dampness(scene.bands()),
-    wind: scene.wind,
-    airflow: Airflow(terrain),
+    terrain: landscape.terrain,
+    dampness: Dampness.settled(landscape.layers),
+    wind: landscape.wind,
+    airflow: Airflow(landscape.terrain),
     sky: Sky(),
     slopes: Slopes(),
   }
@@ -52,11 +53,17 @@ pub fn Weather.new(scene: Scene) -> Weather {
   weather
 }
 
-// The air that's already here stays, and so does the account of its water.
-pub fn Weather.change_to(edit self, scene: Scene) {
-  claim @airflow.clears(@terrain)
+pub fn Weather.landscape(self) -> Landscape {
+  Landscape { terrain: @terrain, layers: @dampness.layers, wind: @wind }
+}
 
-  (@terrain, @dampness, @wind) = (Terrain(scene.peaks()), Dampness(scene.bands()), scene.wind)
+// The air that's already here stays, and so does the account of its water.
+pub fn Weather.change_to(edit self, landscape: Landscape) {
+  claim @airflow.clears(@terrain)
+  claim @landscape() == landscape
+
+  (@terrain, @wind) = (landscape.terrain, landscape.wind)
+  @dampness = Dampness.settled(landscape.layers)
   @airflow = Airflow(@terrain)
   @step()
 }
@@ -65,6 +72,7 @@ pub fn Weather.steps_per_second(self) -> F64 { F64(@wind) / 2.0 }
 
 pub fn Weather.step(edit self) {
   claim @airflow.clears(@terrain)
+  claim @landscape() == old @landscape()
 
   // However much rain a place once had, it browns as soon as that stops.
   claim every x in 0..column_count {

@@ -1,3 +1,5 @@
+import ./scenes { Scene }
+
 // Where the first cloud in a layer begins and ends.
 fn Weather.first_cloud(self, layer: Int) -> (Int, Int) {
   is_cloudy = @sky.columns.map(column => column.cells[layer].cloud > 0)
@@ -6,7 +8,7 @@ fn Weather.first_cloud(self, layer: Int) -> (Int, Int) {
 }
 
 test "the lens holds still over the summit while all the air in the sky is replaced" {
-  var weather = Weather(:summit)
+  var weather = Weather(Scene.summit.landscape())
   (start, end) = weather.first_cloud(42)
   expect 80 < start < 110 and 134 < end < 160
   for _ in 0..column_count {
@@ -17,13 +19,13 @@ test "the lens holds still over the summit while all the air in the sky is repla
 }
 
 test "the windward side gets most of the rain, and the rest blows just over the crest" {
-  fallen = Weather(:summit).sky.fallen
+  fallen = Weather(Scene.summit.landscape()).sky.fallen
   expect fallen[..124].sum() > 3 * fallen[124..].sum()
   expect fallen[140..].sum() == 0
 }
 
 test "over a plain, even the dampest wind makes no cloud" {
-  var weather = Weather(:summit)
+  var weather = Weather(Scene.summit.landscape())
   weather.terrain = Terrain([])
   weather.dampness = Dampness([dampness.Band { layer: 40.0, reach: 900.0, humidity: 1000.0 }])
   for _ in 0..column_count { weather.step() }
@@ -31,7 +33,7 @@ test "over a plain, even the dampest wind makes no cloud" {
 }
 
 test "the windward slope slowly turns green, and the lee brown" {
-  var weather = Weather(:summit)
+  var weather = Weather(Scene.summit.landscape())
   expect weather.slopes.greenness.all(green => slopes.lush / 3 < green < slopes.lush * 2 / 3)
   for _ in 0..1600 { weather.step() }
   expect weather.slopes.greenness[100] > slopes.lush * 9 / 10
@@ -50,7 +52,7 @@ fn Weather.cloud_count(self, layer: Int) -> Int {
 }
 
 test "a stronger wind draws a train of lenses apart" {
-  var weather = Weather(:waves)
+  var weather = Weather(Scene.waves.landscape())
   expect weather.cloud_count(35) == 4
   weather.wind = 120
   for _ in 0..column_count { weather.step() }
@@ -58,9 +60,9 @@ test "a stronger wind draws a train of lenses apart" {
 }
 
 test "a new scene brings its own range and wind to the water and the slopes that were there" {
-  var weather = Weather(:shadow)
+  var weather = Weather(Scene.shadow.landscape())
   (scene, before) = (each(Scene.all), copy weather)
-  weather.change_to(scene)
+  weather.change_to(scene.landscape())
   expect weather.terrain == Terrain(scene.peaks()) and weather.wind == scene.wind
   expect weather.dampness.layers == Dampness(scene.bands()).layers
 
@@ -73,7 +75,7 @@ test "a new scene brings its own range and wind to the water and the slopes that
 }
 
 test "the cap cloud stays on its summit, and off the mountain's feet" {
-  var weather = Weather(:cap)
+  var weather = Weather(Scene.cap.landscape())
   for _ in 0..column_count {
     weather.step()
     base = weather.sky.columns[128].cells.first_where(cell => cell.cloud > 0) else panic("no cap")
@@ -87,7 +89,7 @@ test "the cap cloud stays on its summit, and off the mountain's feet" {
 }
 
 test "the last hill of the rain shadow is dry and browns, though by itself it would be rained on" {
-  var shadowed = Weather(:shadow)
+  var shadowed = Weather(Scene.shadow.landscape())
   for _ in 0..1600 { shadowed.step() }
   expect shadowed.sky.fallen[160..].sum() == 0
   expect shadowed.slopes.greenness[160..].all(green => green < slopes.lush / 10)
@@ -100,7 +102,7 @@ test "the last hill of the rain shadow is dry and browns, though by itself it wo
 }
 
 test "vapor, cloud and fallen rain are all of the water, even while it's raining" {
-  ledger = Weather(:summit).sky.ledger()
+  ledger = Weather(Scene.summit.landscape()).sky.ledger()
   expect ledger.fallen > 0
   expect ledger.vapor + ledger.cloud + ledger.fallen == ledger.blown_in - ledger.blown_out
 }

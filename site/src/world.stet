@@ -1,6 +1,6 @@
 // Everything that changes as time passes. None of it is kept on the GPU, so it outlasts a lost one.
+import ./landscape { Landscape }
 import ./puffs { Puffs }
-import ./scenes { Scene }
 import ./sky { keeps_account }
 import ./walker { Walker }
 import ./weather { Weather }
@@ -14,13 +14,16 @@ pub type World {
   part_step: F64 = 0.0,
 }
 
-pub fn World.new(scene: Scene) -> World { World { weather: Weather(scene), puffs: Puffs() } }
+pub fn World.new(landscape: Landscape) -> World {
+  World { weather: Weather(landscape), puffs: Puffs() }
+}
 
 // How many columns the air has traveled.
 pub fn World.drift(self) -> F64 { F64(@weather.steps) + @part_step }
 
 pub fn World.advance(edit self, seconds: F64) {
   claim keeps_account(old @weather.sky, @weather.sky)
+  claim @weather.landscape() == old @weather.landscape()
 
   @seconds += seconds
   @walker.walk(@weather.terrain, @seconds, seconds)

@@ -1,5 +1,7 @@
+import ./scenes { Scene }
+
 test "the air and its puffs keep the wind's pace, at any frame rate" {
-  var world = World(:plain)
+  var world = World(Scene.plain.landscape())
   (wind, columns) = each((50, 50), (120, 120))
   world.weather.wind = wind
   world.puffs.let_go(10, 70)
