@@ -43,6 +43,7 @@ task play {
     seconds = min(now - last_frame, 100.0) / 1000.0
     last_frame = now
     visit.obey_all(inbox.take_all())
+    toolbar.keep_up_with(visit)
     if @has_gpu != true { continue }
     canvas = surface.canvas else continue
 

@@ -536,3 +536,21 @@ test "a pin inside the summit reads nothing, until a new scene brings air there"
   wait(400ms)
   expect tab.is_visible("This air is level, and can hold all its vapor.")
 }
+
+test "My range joins the scenes, and picking it brings back its ground and wind but no old water" {
+  set_time_limit(20m)
+  tab = open_undrawn()
+  tap_with(tab, "Mountain", 200, 3000)
+  tab.type("Wind", "100")
+  expect scene_titles(tab) == Scene.all.map(scene => Text(scene.title)) + ["My range"]
+
+  pick_scene(tab, "Cap cloud")
+  tab.type("Wind", "50")
+  expect not is_buried(tab, 200, 2500)
+  [_, _, _, _, was_in, was_out, _] = account(tab) else panic("a number is missing")
+
+  pick_scene(tab, "My range")
+  expect is_buried(tab, 200, 2500) and tab.is_visible("100 km/h") and tab.value("Wind") == "100"
+  [_, _, _, here, blew_in, blew_out, kept] = account(tab) else panic("a number is missing")
+  expect blew_in > was_in and blew_out > was_out and here == kept
+}

@@ -39,6 +39,9 @@ pub fn Hand.pick(edit self, tool: Tool) {
   if tool != @tool { (@tool, @held, @pin) = (tool, none, none) }
 }
 
+// Whether a stroke that changes the ground or the layers is under way.
+pub fn Hand.is_drawing(self) -> Bool { @held is not none and @tool is :mountain | :damp | :dry }
+
 // The place whose air the page reads.
 pub fn Hand.watched(self) -> Spot? {
   if @pin is some(pin) { pin } else { @spot }

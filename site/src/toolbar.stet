@@ -7,10 +7,12 @@ import ./hand { Tool }
 import ./inbox
 import ./scenes { Scene }
 import ./surface
+import ./visit { Visit }
 import ./weather { WindSpeed }
 
 var tool = Tool.mountain
 var wind: WindSpeed = Scene.summit.wind
+var has_my_range = false
 pub var is_paused = false
 
 fn pick(tool: Tool) {
@@ -23,9 +25,9 @@ fn set_wind(wind: WindSpeed) {
   inbox.send(:set_wind(wind))
 }
 
-fn show(scene: Scene) {
-  @wind = scene.wind
-  inbox.send(:show(scene))
+// A scene brings its own wind, and a stroke adds one to the menu.
+pub fn keep_up_with(visit: Visit) {
+  (@wind, @has_my_range) = (visit.world.weather.wind, visit.my_range is not none)
 }
 
 pub view Toolbar() {
@@ -87,7 +89,10 @@ view SceneMenu() {
   <Menu class="ghost">
     view label() { <Icon name={icons.map}/> "Scenes" }
     for scene in Scene.all {
-      <MenuItem on.click={show(scene)}>{scene.title}</MenuItem>
+      <MenuItem on.click={inbox.send(:show(scene))}>{scene.title}</MenuItem>
+    }
+    if @has_my_range {
+      <MenuItem on.click={inbox.send(:show_my_range)}>"My range"</MenuItem>
     }
   </Menu>
 }

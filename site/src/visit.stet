@@ -1,21 +1,34 @@
-// One person's time on the page: the world, and all that they do to it.
+// One person's time on the page: the world, all that they do to it, and the range that they drew.
 import ./hand { Hand, Tool, Touch }
+import ./landscape { Landscape }
 import ./scenes { Scene }
 import ./sky { keeps_account }
 import ./weather { WindSpeed }
 import ./world { World }
 
 // A touch on the picture, or a choice among the controls.
-pub type Input = touch(Touch) | pick(Tool) | set_wind(WindSpeed) | show(Scene)
+pub type Input = touch(Touch) | pick(Tool) | set_wind(WindSpeed) | show(Scene) | show_my_range
 
-pub type Visit { pub readonly world: World, pub readonly hand: Hand }
+// A scene can look just like My range, so `is_showing_mine` can't be told from the ground.
+pub type Visit {
+  pub readonly world: World,
+  pub readonly hand: Hand,
+  pub readonly my_range: Landscape? = none,
+  is_showing_mine: Bool = false,
+}
+  claim if @is_showing_mine {
+    @my_range is some(mine) and (@hand.is_drawing() or mine.is_drawn_like(@showing()))
+  }
 
 pub fn Visit.new() -> Visit {
   Visit { world: World(Scene.summit.landscape()), hand: Hand() }
 }
 
+fn Visit.showing(self) -> Landscape { @world.weather.landscape() }
+
 pub fn Visit.advance(edit self, seconds: F64) {
   claim keeps_account(old @world.weather.sky, @world.weather.sky)
+  claim @my_range == old @my_range
 
   @hand.hold(seconds, edit @world)
   @world.advance(seconds)
@@ -27,17 +40,73 @@ pub fn Visit.obey_all(edit self, inputs: [Input]) {
   for input in inputs { @obey(input) }
 }
 
+// A press begins another stroke, even if the last one was never lifted.
+spec fn ends_stroke(input: Input, before: Hand, after: Hand) -> Bool {
+  before.is_drawing() and (not after.is_drawing() or input is :touch(:press(_)))
+}
+
 fn Visit.obey(edit self, input: Input) {
   claim keeps_account(old @world.weather.sky, @world.weather.sky)
 
-  match input {
-    :touch(touch) => @hand.follow(touch, edit @world)
-    :pick(tool) => @hand.pick(tool)
-    :set_wind(wind) => @world.weather.wind = wind
-    :show(scene) => {
-      // A drag remembers the range that it began on, and would bring that back.
-      @hand.follow(:lift, edit @world)
-      @world.weather.change_to(scene.landscape())
+  // However a stroke ends, what it left becomes My range.
+  claim if ends_stroke(input, old @hand, @hand) { @my_range == old @showing() }
+
+  // Nothing else changes My range, but for its wind while it's showing.
+  claim if not ends_stroke(input, old @hand, @hand) {
+    match (input, old @my_range) {
+      (:set_wind(wind), some(mine)) if old @is_showing_mine => {
+        @my_range == Landscape { ..mine, wind }
+      }
+      else => @my_range == old @my_range
     }
   }
+
+  claim if input is :set_wind(wind) { @showing() == Landscape { ..old @showing(), wind } }
+  claim match input {
+    :show(scene) => @showing() == scene.landscape() and not @is_showing_mine
+    :show_my_range if @my_range is some(mine) => @showing() == mine and @is_showing_mine
+    else => @is_showing_mine == (old @is_showing_mine or ends_stroke(input, old @hand, @hand))
+  }
+
+  // Looking does no harm, to the world or to what's kept.
+  claim if old @hand.tool == :look and input is :touch(_) | :pick(_) {
+    identical(@world, old @world) and @my_range == old @my_range
+  }
+
+  match input {
+    :touch(touch) => {
+      if touch is not :move(_) { @end_stroke() }
+      @hand.follow(touch, edit @world)
+    }
+    :pick(tool) => {
+      if tool != @hand.tool { @end_stroke() }
+      @hand.pick(tool)
+    }
+    :set_wind(wind) => {
+      @world.weather.wind = wind
+      if @is_showing_mine and @my_range is some(mine) { @keep(Landscape { ..mine, wind }) }
+    }
+    :show(scene) => {
+      // A drag remembers the range that it began on, and would bring that back.
+      @end_stroke()
+      @world.weather.change_to(scene.landscape())
+      @is_showing_mine = false
+    }
+    :show_my_range => {
+      @end_stroke()
+      @world.weather.change_to(@my_range else return)
+      @is_showing_mine = true
+    }
+  }
+}
+
+fn Visit.end_stroke(edit self) {
+  if @hand.is_drawing() { @keep(@showing()) }
+  @hand.follow(:lift, edit @world)
+}
+
+fn Visit.keep(edit self, range: Landscape) {
+  proved require @hand.is_drawing() or range.is_drawn_like(@showing())
+
+  (@my_range, @is_showing_mine) = (range, true)
 }

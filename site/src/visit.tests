@@ -39,3 +39,48 @@ test "touches and choices before one picture do what they would with a picture a
     expect is_same
   }
 }
+
+test "a stroke is kept when it ends, however it ends, and only if its tool draws" {
+  set_time_limit(2m)
+  var visit = Visit()
+  tool = each(Tool.all)
+  visit.obey_all([:show(:cap), :pick(tool), :touch(:press(Spot { x: 30, meters: 6000 }))])
+  visit.obey_all([:touch(:move(Spot { x: 60, meters: 4000 })), :set_wind(65), :pick(tool)])
+  visit.advance(0.5)
+  expect visit.my_range is none
+
+  drawn = visit.showing()
+  endings: List<Input> = [
+    :touch(:lift),
+    :touch(:leave),
+    :touch(:press(Spot { x: 200, meters: 2000 })),
+    :pick(if tool == :look { :damp } else { :look }),
+    :show(:plain),
+    :show_my_range,
+  ]
+
+  for ending in endings {
+    var ended = copy visit
+    ended.obey_all([ending])
+    expect ended.my_range == (if tool is :smoke | :look { none } else { drawn })
+  }
+}
+
+test "My range follows the wind only while it's showing, even beside a scene that looks the same" {
+  var visit = Visit()
+  visit.obey_all(tap(124, -1500) + [:set_wind(100)])
+  mine = Landscape { ..Scene.summit.landscape(), wind: 100 }
+  expect visit.my_range == mine
+
+  visit.obey_all([:show(:summit), :set_wind(50), :show_my_range])
+  expect visit.showing() == mine
+  visit.obey_all([:set_wind(120)])
+  expect visit.my_range?.wind == 120
+}
+
+test "drawing on another scene replaces My range" {
+  var visit = Visit()
+  visit.obey_all(tap(200, 3000) + [:show(:plain), :pick(:dry)] + tap(20, 3900))
+  mine = visit.my_range else panic("nothing was kept")
+  expect mine.terrain.heights.all(height => height == 0) and mine.layers[38] == 140
+}
