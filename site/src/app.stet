@@ -2,8 +2,10 @@
 import browser
 import gpu
 import graphics
+import storage
 import ./hand { Hand }
 import ./inbox
+import ./landscape { Landscape }
 import ./picture/picture
 import ./probe { Reading, reading_at }
 import ./readouts { Readouts }
@@ -15,6 +17,9 @@ import ./world { World }
 
 // Numbers that changed on every frame would be a blur.
 const milliseconds_between_readouts = 200.0
+
+// If the browser won't save it, the visit still has it, and a notice at each stroke would only nag.
+live saved_range = storage.slot<Landscape?>("my-range", none, shows_notice: false)
 
 var has_gpu: Bool? = none
 var reading: Reading? = none
@@ -34,7 +39,8 @@ task find_gpu {
 }
 
 task play {
-  var visit = Visit()
+  var visit = Visit(@saved_range.value)
+  toolbar.keep_up_with(visit)
   var last_frame = await Window.next_frame(), next_readout = 0.0
   loop {
     now = await Window.next_frame()
@@ -43,6 +49,7 @@ task play {
     seconds = min(now - last_frame, 100.0) / 1000.0
     last_frame = now
     visit.obey_all(inbox.take_all())
+    if visit.take_unsaved() is some(range) { @saved_range.set(range) }
     toolbar.keep_up_with(visit)
     if @has_gpu != true { continue }
     canvas = surface.canvas else continue

@@ -1,10 +1,12 @@
 // These open the page on a GPU that's drawn in software. That's slow, so the window is small, and
 // nothing is drawn until a test looks.
+import json
 import random
 import test_tabs { BrowserTab, TestColor, css, open_blank_tab, open_tab, role, wait }
 import ./air { thick_cloud }
 import ./hand { Tool }
 import ./scenes { Scene }
+import ./terrain { Terrain }
 import ./weather { Weather }
 
 with test_tabs
@@ -553,4 +555,78 @@ test "My range joins the scenes, and picking it brings back its ground and wind 
   expect is_buried(tab, 200, 2500) and tab.is_visible("100 km/h") and tab.value("Wind") == "100"
   [_, _, _, here, blew_in, blew_out, kept] = account(tab) else panic("a number is missing")
   expect blew_in > was_in and blew_out > was_out and here == kept
+}
+
+fn saved(tab: BrowserTab) -> Landscape {
+  json.try_decode<Landscape>(tab.stored(:local, "my-range") else panic("nothing is saved"))
+    else panic("what's saved can't be read")
+}
+
+// Whether the page has just opened on this landscape, with its clouds standing and a new account.
+fn has_opened_on(tab: BrowserTab, landscape: Landscape) -> Bool {
+  Ledger { vapor, cloud, fallen, blown_in, blown_out } = Weather(landscape).sky.ledger()
+  kept = blown_in - blown_out
+  account(tab) == [vapor, cloud, fallen, kept, blown_in, blown_out, kept]
+    and tab.is_visible("{landscape.wind} km/h")
+}
+
+test "a reload brings back every height, every layer and the wind, and so does picking My range" {
+  set_time_limit(20m)
+  tab = open_undrawn()
+  tap_with(tab, "Mountain", 200, 3000)
+  tap_with(tab, "Damp", 20, 7000)
+  tab.type("Wind", "100")
+  mine = saved(tab)
+  expect (mine.terrain.heights[200] - 3000).abs() < 115 and mine.layers[69] > 850
+  expect mine.wind == 100
+
+  tab.reload()
+  tab.set_gpu_drawing(false)
+  expect has_opened_on(tab, mine) and scene_titles(tab).size == 6
+
+  pick_scene(tab, "Cap cloud")
+  tab.type("Wind", "50")
+  expect saved(tab) == mine
+
+  // A tap on the lake changes nothing, so it saves just what's showing.
+  pick_scene(tab, "My range")
+  tab.store(:local, "my-range", none)
+  tap_with(tab, "Mountain", 1, -100)
+  expect saved(tab) == mine
+}
+
+test "what was kept is all ignored if it's nonsense, or if one height is too great" {
+  set_time_limit(20m)
+  tab = open_undrawn()
+  highest = Landscape {
+    ..Scene.cap.landscape(),
+    terrain: Terrain { heights: List.filled(256, 4200) },
+  }
+
+  tab.store(:local, "my-range", json.encode(highest))
+  tab.reload()
+  tab.set_gpu_drawing(false)
+  expect has_opened_on(tab, highest)
+
+  for damaged in [Text("nonsense"), json.encode(highest).replace("[4200,", "[4201,")] {
+    tab.store(:local, "my-range", damaged)
+    tab.reload()
+    tab.set_gpu_drawing(false)
+    expect has_opened_on(tab, Scene.summit.landscape()) and scene_titles(tab).size == 5
+  }
+}
+
+test "with the browser's storage full, My range lasts for the visit, even if an older one is saved" {
+  set_time_limit(20m)
+  tab = open_undrawn()
+  if each(false, true) { tap_with(tab, "Mountain", 30, 1500) }
+  before = tab.stored(:local, "my-range")
+  tab.set_storage_full(true)
+  tap_with(tab, "Mountain", 200, 3000)
+  pick_scene(tab, "Empty plain")
+  expect not is_buried(tab, 200, 2500)
+  tab.hide()
+  tab.show()
+  pick_scene(tab, "My range")
+  expect is_buried(tab, 200, 2500) and tab.stored(:local, "my-range") == before
 }

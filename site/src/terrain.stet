@@ -1,4 +1,5 @@
 // The mountain range, in profile.
+import json { Json }
 import shading { noise, vec2 }
 import ./sky { column_count }
 
@@ -8,6 +9,7 @@ pub const highest_summit = 4200
 pub type Elevation = Int where 0 <= it <= highest_summit
 
 pub data Terrain { heights: List<Elevation> } where heights.size == column_count
+pub Terrain is Json
 
 // `x` and `half_width` are measured in columns, and `height` in meters.
 pub data Peak { x: F64, height: F64, half_width: F64 }

@@ -13,22 +13,40 @@ pub type Input = touch(Touch) | pick(Tool) | set_wind(WindSpeed) | show(Scene) |
 pub type Visit {
   pub readonly world: World,
   pub readonly hand: Hand,
-  pub readonly my_range: Landscape? = none,
-  is_showing_mine: Bool = false,
+  pub readonly my_range: Landscape?,
+  is_showing_mine: Bool,
+  is_unsaved: Bool = false,
 }
   claim if @is_showing_mine {
     @my_range is some(mine) and (@hand.is_drawing() or mine.is_drawn_like(@showing()))
   }
 
-pub fn Visit.new() -> Visit {
-  Visit { world: World(Scene.summit.landscape()), hand: Hand() }
+// `kept` is the range from an earlier visit, if there is one.
+pub fn Visit.new(kept: Landscape?) -> Visit {
+  claim result.showing() == (kept else Scene.summit.landscape())
+  claim result.my_range == kept and result.is_showing_mine == (kept is not none)
+
+  Visit {
+    world: World(kept else Scene.summit.landscape()),
+    hand: Hand(),
+    my_range: kept,
+    is_showing_mine: kept is not none,
+  }
+}
+
+// Gives My range if it has been kept anew since the last call, so that the browser can save it.
+pub fn Visit.take_unsaved(edit self) -> Landscape? {
+  claim result == (if old @is_unsaved { @my_range } else { none })
+  claim identical(self, Visit { ..old self, is_unsaved: false })
+
+  if replace(edit @is_unsaved, false) { @my_range } else { none }
 }
 
 fn Visit.showing(self) -> Landscape { @world.weather.landscape() }
 
 pub fn Visit.advance(edit self, seconds: F64) {
   claim keeps_account(old @world.weather.sky, @world.weather.sky)
-  claim @my_range == old @my_range
+  claim @my_range == old @my_range and @is_unsaved == old @is_unsaved
 
   @hand.hold(seconds, edit @world)
   @world.advance(seconds)
@@ -49,15 +67,15 @@ fn Visit.obey(edit self, input: Input) {
   claim keeps_account(old @world.weather.sky, @world.weather.sky)
 
   // However a stroke ends, what it left becomes My range.
-  claim if ends_stroke(input, old @hand, @hand) { @my_range == old @showing() }
+  claim if ends_stroke(input, old @hand, @hand) { @my_range == old @showing() and @is_unsaved }
 
   // Nothing else changes My range, but for its wind while it's showing.
   claim if not ends_stroke(input, old @hand, @hand) {
     match (input, old @my_range) {
       (:set_wind(wind), some(mine)) if old @is_showing_mine => {
-        @my_range == Landscape { ..mine, wind }
+        @my_range == Landscape { ..mine, wind } and @is_unsaved
       }
-      else => @my_range == old @my_range
+      else => @my_range == old @my_range and @is_unsaved == old @is_unsaved
     }
   }
 
@@ -70,7 +88,7 @@ fn Visit.obey(edit self, input: Input) {
 
   // Looking does no harm, to the world or to what's kept.
   claim if old @hand.tool == :look and input is :touch(_) | :pick(_) {
-    identical(@world, old @world) and @my_range == old @my_range
+    identical(@world, old @world) and @my_range == old @my_range and @is_unsaved == old @is_unsaved
   }
 
   match input {
@@ -108,5 +126,5 @@ fn Visit.end_stroke(edit self) {
 fn Visit.keep(edit self, range: Landscape) {
   proved require @hand.is_drawing() or range.is_drawn_like(@showing())
 
-  (@my_range, @is_showing_mine) = (range, true)
+  (@my_range, @is_showing_mine, @is_unsaved) = (range, true, true)
 }

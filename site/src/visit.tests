@@ -4,7 +4,7 @@ import ./hand { Spot }
 fn tap(x: F64, meters: F64) -> List<Input> { [:touch(:press(Spot { x, meters })), :touch(:lift)] }
 
 test "a tap with Damp dampens a layer, however soon Mountain is picked" {
-  var visit = Visit()
+  var visit = Visit(none)
   visit.obey_all([:pick(:damp)])
   before = copy visit.world.weather
 
@@ -29,7 +29,7 @@ fn any_input(edit rng: random.Rng) -> Input {
 
 test "touches and choices before one picture do what they would with a picture after each" {
   set_time_limit(2m)
-  var hurried = Visit(), rng = random.new(3)
+  var hurried = Visit(none), rng = random.new(3)
   for _ in 0..200 {
     var patient = copy hurried
     inputs = List.filled_by(2 + rng.below(5), _ => any_input(edit rng))
@@ -42,7 +42,7 @@ test "touches and choices before one picture do what they would with a picture a
 
 test "a stroke is kept when it ends, however it ends, and only if its tool draws" {
   set_time_limit(2m)
-  var visit = Visit()
+  var visit = Visit(none)
   tool = each(Tool.all)
   visit.obey_all([:show(:cap), :pick(tool), :touch(:press(Spot { x: 30, meters: 6000 }))])
   visit.obey_all([:touch(:move(Spot { x: 60, meters: 4000 })), :set_wind(65), :pick(tool)])
@@ -67,7 +67,7 @@ test "a stroke is kept when it ends, however it ends, and only if its tool draws
 }
 
 test "My range follows the wind only while it's showing, even beside a scene that looks the same" {
-  var visit = Visit()
+  var visit = Visit(none)
   visit.obey_all(tap(124, -1500) + [:set_wind(100)])
   mine = Landscape { ..Scene.summit.landscape(), wind: 100 }
   expect visit.my_range == mine
@@ -79,7 +79,7 @@ test "My range follows the wind only while it's showing, even beside a scene tha
 }
 
 test "drawing on another scene replaces My range" {
-  var visit = Visit()
+  var visit = Visit(none)
   visit.obey_all(tap(200, 3000) + [:show(:plain), :pick(:dry)] + tap(20, 3900))
   mine = visit.my_range else panic("nothing was kept")
   expect mine.terrain.heights.all(height => height == 0) and mine.layers[38] == 140
