@@ -41,16 +41,13 @@ task find_gpu {
 task play {
   var visit = Visit(@saved_range.value)
   toolbar.keep_up_with(visit)
-  var last_frame = await Window.next_frame(), next_readout = 0.0
+  var last_frame = await obey_until_frame(edit visit), next_readout = 0.0
   loop {
-    now = await Window.next_frame()
+    now = await obey_until_frame(edit visit)
 
     // A hidden tab gets no frames, so the gap is limited.
     seconds = min(now - last_frame, 100.0) / 1000.0
     last_frame = now
-    visit.obey_all(inbox.take_all())
-    if visit.take_unsaved() is some(range) { @saved_range.set(range) }
-    toolbar.keep_up_with(visit)
     if @has_gpu != true { continue }
     canvas = surface.canvas else continue
 
@@ -63,6 +60,25 @@ task play {
 
     graphics.resize_to_display(canvas, most_pixels: 2_500_000)
     picture.draw(visit.world, visit.hand, canvas)
+  }
+}
+
+// Touches and choices don't wait for the frame, since a page that's hidden or closing gets no more,
+// and a stroke would go unsaved. Returns the frame's time.
+fn obey_until_frame(edit visit: Visit) -> F64 {
+  loop {
+    frame = await race(
+      () => some(await Window.next_frame()),
+      () => {
+        await inbox.wait_for_any()
+        none
+      },
+    )
+
+    visit.obey_all(inbox.take_all())
+    if visit.take_unsaved() is some(range) { @saved_range.set(range) }
+    toolbar.keep_up_with(visit)
+    if frame is some(now) { return now }
   }
 }
 

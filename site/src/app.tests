@@ -630,3 +630,20 @@ test "with the browser's storage full, My range lasts for the visit, even if an 
   pick_scene(tab, "My range")
   expect is_buried(tab, 200, 2500) and tab.stored(:local, "my-range") == before
 }
+
+type Interruption = reload | close | phone_call
+
+test "a stroke is saved even if it ends with the page, or the touch is interrupted" {
+  set_time_limit(20m)
+  tab = open_undrawn()
+  (x, y) = pixel_of(200, 3000)
+  tab.finger_down(css("canvas"), x, y)
+  expect tab.stored(:local, "my-range") is none
+  match each(Interruption.all) {
+    :reload => tab.reload()
+    :close => tab.close()
+    :phone_call => tab.cancel_touch()
+  }
+
+  expect saved(open_blank_tab()).terrain.heights[200] > 2800
+}

@@ -32,6 +32,14 @@ fn hear(source: Source, touch: Touch) {
   inbox.send(:touch(touch))
 }
 
+// Leaving the page ends a stroke, though the browser reports no lift.
+task hear_page_close {
+  loop {
+    await Window.wait_for(["pagehide"])
+    if @pressed_by is some(source) { hear(source, :leave) }
+  }
+}
+
 fn hear_key_down(event: KeyEvent) {
   if event.ctrl or event.alt or event.meta { return }
   match event.key {
