@@ -19,7 +19,12 @@ import ./world { World }
 const milliseconds_between_readouts = 200.0
 
 // If the browser won't save it, the visit still has it, and a notice at each stroke would only nag.
-live saved_range = storage.slot<Landscape?>("my-range", none, shows_notice: false)
+live saved_range = storage.slot<Landscape?>(
+  "my-range",
+  none,
+  shows_notice: false,
+  on.outside_change: hear_other_tab(),
+)
 
 var has_gpu: Bool? = none
 var reading: Reading? = none
@@ -80,6 +85,10 @@ fn obey_until_frame(edit visit: Visit) -> F64 {
     toolbar.keep_up_with(visit)
     if frame is some(now) { return now }
   }
+}
+
+fn hear_other_tab() {
+  if @saved_range.value is some(range) { inbox.send(:kept_elsewhere(range)) }
 }
 
 fn update_readouts(world: World, hand: Hand) {

@@ -647,3 +647,34 @@ test "a stroke is saved even if it ends with the page, or the touch is interrupt
 
   expect saved(open_blank_tab()).terrain.heights[200] > 2800
 }
+
+test "two tabs share one My range, and a change of wind in one never undoes the other's drawing" {
+  set_time_limit(20m)
+  (first, second) = (open_undrawn(), open_undrawn())
+  tap_with(first, "Mountain", 30, 1500)
+  pick_scene(second, "My range")
+  second.type("Wind", "60")
+  first.type("Wind", "70")
+  expect saved(first).wind == 70
+
+  tap_with(second, "Mountain", 200, 3000)
+  newer = saved(second)
+  first.type("Wind", "120")
+  expect saved(first) == newer and not is_buried(first, 200, 2500)
+  pick_scene(first, "My range")
+  expect is_buried(first, 200, 2500) and first.is_visible("60 km/h")
+}
+
+test "the keys set a pin and drag it, and it stays when they move on" {
+  set_time_limit(20m)
+  tab = open_undrawn()
+  tab.press_in("Look", "enter")
+  tab.focus(css("canvas"))
+  tab.key_down("space")
+  for _ in 0..5 { tab.press("left") }
+  tab.key_up("space")
+  for _ in 0..5 { tab.press("right") }
+  tab.press("tab")
+  wait(400ms)
+  expect tab.is_visible("This air is rising and cooling, so its vapor is turning to cloud.")
+}

@@ -6,8 +6,14 @@ import ./sky { keeps_account }
 import ./weather { WindSpeed }
 import ./world { World }
 
-// A touch on the picture, or a choice among the controls.
-pub type Input = touch(Touch) | pick(Tool) | set_wind(WindSpeed) | show(Scene) | show_my_range
+// A touch on the picture, a choice among the controls, or a range that another tab has saved.
+pub type Input =
+  | touch(Touch)
+  | pick(Tool)
+  | set_wind(WindSpeed)
+  | show(Scene)
+  | show_my_range
+  | kept_elsewhere(Landscape)
 
 // A scene can look just like My range, so `is_showing_mine` can't be told from the ground.
 pub type Visit {
@@ -69,12 +75,13 @@ fn Visit.obey(edit self, input: Input) {
   // However a stroke ends, what it left becomes My range.
   claim if ends_stroke(input, old @hand, @hand) { @my_range == old @showing() and @is_unsaved }
 
-  // Nothing else changes My range, but for its wind while it's showing.
+  // Nothing else changes My range, but for its wind while it's showing, and another tab.
   claim if not ends_stroke(input, old @hand, @hand) {
     match (input, old @my_range) {
       (:set_wind(wind), some(mine)) if old @is_showing_mine => {
         @my_range == Landscape { ..mine, wind } and @is_unsaved
       }
+      (:kept_elsewhere(range), _) => @my_range == range and @is_unsaved == old @is_unsaved
       else => @my_range == old @my_range and @is_unsaved == old @is_unsaved
     }
   }
@@ -83,6 +90,7 @@ fn Visit.obey(edit self, input: Input) {
   claim match input {
     :show(scene) => @showing() == scene.landscape() and not @is_showing_mine
     :show_my_range if @my_range is some(mine) => @showing() == mine and @is_showing_mine
+    :kept_elsewhere(_) => identical(@world, old @world)
     else => @is_showing_mine == (old @is_showing_mine or ends_stroke(input, old @hand, @hand))
   }
 
@@ -114,6 +122,11 @@ fn Visit.obey(edit self, input: Input) {
       @end_stroke()
       @world.weather.change_to(@my_range else return)
       @is_showing_mine = true
+    }
+    :kept_elsewhere(range) => {
+      // Or else the next change of wind would put the older drawing back.
+      if not range.is_drawn_like(@showing()) { @is_showing_mine = false }
+      @my_range = range
     }
   }
 }

@@ -23,6 +23,7 @@ fn any_input(edit rng: random.Rng) -> Input {
     6 => :touch(:leave)
     7 | 8 => :pick(Tool.all[rng.below(Tool.all.size)])
     9 => :set_wind(50 + rng.below(71))
+    10 => :show_my_range
     else => :show(Scene.all[rng.below(Scene.all.size)])
   }
 }
