@@ -94,6 +94,9 @@ fn Visit.obey(edit self, input: Input) {
     else => @is_showing_mine == (old @is_showing_mine or ends_stroke(input, old @hand, @hand))
   }
 
+  // A pin lasts through a change of wind or scene.
+  claim if input is not :touch(_) | :pick(_) { identical(@hand.pin, old @hand.pin) }
+
   // Looking does no harm, to the world or to what's kept.
   claim if old @hand.tool == :look and input is :touch(_) | :pick(_) {
     identical(@world, old @world) and @my_range == old @my_range and @is_unsaved == old @is_unsaved

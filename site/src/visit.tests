@@ -1,5 +1,6 @@
 import random
 import ./hand { Spot }
+import ./terrain { Terrain }
 
 fn tap(x: F64, meters: F64) -> List<Input> { [:touch(:press(Spot { x, meters })), :touch(:lift)] }
 
@@ -84,4 +85,23 @@ test "drawing on another scene replaces My range" {
   visit.obey_all(tap(200, 3000) + [:show(:plain), :pick(:dry)] + tap(20, 3900))
   mine = visit.my_range else panic("nothing was kept")
   expect mine.terrain.heights.all(height => height == 0) and mine.layers[38] == 140
+}
+
+// No tool can draw these cliffs, but they're within the limits of what's read back.
+test "a visit opens and goes on, over the harshest ranges that could have been kept" {
+  set_time_limit(2m)
+  width = each(1, 30, 72, 256)
+  kept = Landscape {
+    terrain: Terrain {
+      heights: List.filled_by(256, x => if x / width % 2 == 0 { 4200 } else { 0 }),
+    },
+    layers: List.filled(80, 960),
+    wind: each(50, 120),
+  }
+
+  var visit = Visit(kept)
+  expect visit.world.weather.sky.ledger().cloud > 0 or width == 256
+  for _ in 0..40 { visit.advance(0.1) }
+  visit.obey_all([:show(:plain), :show_my_range])
+  expect visit.showing() == kept and visit.take_unsaved() is none
 }
