@@ -11,6 +11,9 @@ canvas { position: fixed; inset: 0; width: 100%; height: 100%; touch-action: non
   border: 2px solid white; border-radius: 50%; box-shadow: 0 0 0 2px #10233f;
 }
 
+/* With Look it goes around the pin's ring, which it would otherwise hide. */
+.marker.wide { width: calc(2.6vmax + 0.5rem); height: calc(2.6vmax + 0.5rem); }
+
 /* Words float over the picture, and let the pointer through to it. */
 header, footer { position: fixed; pointer-events: none; user-select: none; text-shadow: 0 1px 6px rgb(5 15 35 / 0.65); }
 

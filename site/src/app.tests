@@ -673,6 +673,9 @@ test "the keys set a pin and drag it, and it stays when they move on" {
   tab.key_down("space")
   for _ in 0..5 { tab.press("left") }
   tab.key_up("space")
+
+  // The pin's ring is 20 pixels across, and has to show inside the marker's 2 of border.
+  expect tab.bounding_box(css(".marker")).width >= 24
   for _ in 0..5 { tab.press("right") }
   tab.press("tab")
   wait(400ms)

@@ -5,6 +5,7 @@ import shading { vec2 }
 import ./framing { Framing }
 import ./hand { Spot, Touch }
 import ./inbox
+import ./toolbar
 
 type Source = pointer(id: Int) | keyboard
 
@@ -104,6 +105,11 @@ pub view Surface() {
     on.blur={put_marker_away()}
   ></canvas>
   if @is_using_keys {
-    <div class="marker" style.left="{@marker.across}%" style.top="{@marker.down}%"></div>
+    <div
+      class="marker"
+      class.wide={toolbar.tool == :look}
+      style.left="{@marker.across}%"
+      style.top="{@marker.down}%"
+    ></div>
   }
 }

@@ -10,7 +10,7 @@ import ./surface
 import ./visit { Visit }
 import ./weather { WindSpeed }
 
-var tool = Tool.mountain
+pub var tool = Tool.mountain
 var wind: WindSpeed = Scene.summit.wind
 var has_my_range = false
 pub var is_paused = false
