@@ -13,7 +13,7 @@ It's written in Stet, and needs a browser that has WebGPU.
 
     stet run      # serves it at http://127.0.0.1:8080
     stet prove    # proves the rules
-    stet test     # takes a few minutes, since it draws the page on a software GPU
+    stet test     # takes about a quarter of an hour, since it draws the page on a software GPU
 
 ## My range
 
@@ -36,7 +36,7 @@ The sky is 256 columns of 80 cells, and its water is counted in whole numbers. T
 
 - **No water is made or lost.** Vapor, cloud and fallen rain exactly equal the water that blew in, less what blew out.
 - **Each line of the account is what it says:** all the vapor, all the cloud, all the rain that has landed, and what crossed each edge. That the page prints each beside its own label is only tested.
-- **A new scene keeps the water and the slopes.** To them it's one more step, under all of these rules. No tool touches either, and neither a control nor the passing of time resets the account. The loop that calls those on each frame is only tested.
+- **A new scene keeps the water and the slopes.** To them it's one more step, under all of these rules. No tool touches either, and neither a control nor the passing of time resets the account. That goes for picking My range too. The loop that calls those is only tested.
 - **Cloud forms only where a cell holds more vapor than its temperature allows,** and no more forms than that excess. The wind arrives clear, no cell keeps too much vapor, and no cloud lasts in air that isn't saturated.
 - **The air really goes through.** In each step, every column moves one place downwind, and keeps all of its water but what it rains on that place. How often a step comes is only tested.
 - **An even wind holds every cloud exactly still,** once it has crossed the sky along a path that doesn't change. The page's wind is a little uneven on purpose, and that its path settles isn't proved, so its own lenses are only tested.
@@ -46,6 +46,9 @@ The sky is 256 columns of 80 cells, and its water is counted in whole numbers. T
 - **Rain falls.** All of it that doesn't evaporate lands in the step that it's shed, and no water climbs. How much dry air takes on the way is only tested.
 - **Each place grows by the rain that landed on it in that step.** It turns browner without rain, however much it once had, and greener with plenty, a little at a time, until it's bare or lush. Lighter rain takes it toward a shade between, and more rain never leaves it browner.
 - **Pointing reads a cell that's near the pointer,** and reads nothing just if that's underground or no cell is near. Turning a pixel into a place, and whether the air is called rising or sinking, are only tested.
+- **Looking changes nothing in the world, and nothing that's kept.** With Look, a press or a drag puts the pin there. No wind or scene moves it, and picking another tool removes it. That the page reads the pinned place, and draws its ring there, is only tested.
+- **However a stroke with Mountain, Damp or Dry ends, what it left becomes My range.** Nothing else changes that, but a change of wind while it's showing, and a save in another tab. Which of the browser's events end a stroke is only tested.
+- **My range comes back exactly:** every height, every layer and the wind, whether it's picked or the page opens on it. Its saved text reads back as the same range. Passing that text to the browser and back is only tested.
 
 The proofs are about steps that finish. These are **checked as it runs**, wherever the compiler can't rule them out, and would stop the world: a total that outgrew 64 bits, a layer that was pushed above 10,000 m, and an index or a number outside its range.
 
@@ -57,6 +60,8 @@ These are **only tested**:
 - The waves stand still, and a stronger wind spreads them out. The air and its puffs keep the wind's pace.
 - The vapor that air can hold is near the published figures, from -10 °C to 18 °C.
 - A tap never lowers the ground, a brush reaches all the air along its stroke, and the keys do what the mouse does.
+- Touches and choices take effect in order, whenever the pictures come. That's tested without a browser, since a test's browser draws after every step.
+- A saved range that's damaged or out of limits is ignored. My range outlasts a full storage, is saved if the page closes during a stroke, and is shared by two tabs.
 - What else the tools and controls do, and the words and numbers that the page shows.
 - The picture. Tests look in it for the lenses, the rain cloud, rain, damp layers, puffs, green and brown slopes, pines, snow, the walker, the lake, the sun and the moon, and compare its cloud with the cells around three summits. It has only been seen on a software GPU.
 
@@ -64,16 +69,18 @@ It isn't a forecast. Temperature depends on height alone, every layer moves at o
 
 ## The code
 
-It's all in site/src.
+It's all in site/src. saved/ records the form in which My range is saved, and `stet accept` writes it.
 
 | | |
 |-|-|
 | air, column, sky, slopes | the proved rules |
 | weather | one step of it all, which is proved to keep those rules |
-| terrain, airflow, dampness, scenes | what lifts the air, and what it carries in |
+| terrain, airflow, dampness | what lifts the air, and what it carries in |
+| landscape, scenes | the ground, layers and wind that a scene sets, and that My range saves |
 | world, puffs, walker | the rest of what moves |
 | hand, sketch, probe | what a pointer does |
-| app, surface, toolbar, readouts, explanation | the page |
+| visit | what each touch and choice does, and when My range is kept |
+| app, inbox, surface, toolbar, readouts, explanation | the page |
 | picture/ | the shaders, starting from picture.stet |
 
 The page uses Stet's look, icons, menus, dialog and tooltips. It leaves out extra/data_table, since the account of the water is two sums with nothing to sort or filter, and widgets/shortcuts, since it has no shortcuts.

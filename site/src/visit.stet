@@ -98,6 +98,7 @@ fn Visit.obey(edit self, input: Input) {
   claim if input is not :touch(_) | :pick(_) { identical(@hand.pin, old @hand.pin) }
 
   // Looking does no harm, to the world or to what's kept.
+  claim if input is :pick(_) { identical(@world, old @world) }
   claim if old @hand.tool == :look and input is :touch(_) | :pick(_) {
     identical(@world, old @world) and @my_range == old @my_range and @is_unsaved == old @is_unsaved
   }
