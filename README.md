@@ -6,7 +6,8 @@ A gale blows over a mountain, and a lens of cloud stands still in it. Colored pu
 - **Damp** and **Dry:** brush a layer of the wind. The change blows in from the left, so it takes a few seconds to arrive.
 - **Puffs:** let colored smoke go, and follow it through a cloud.
 - **Look:** press to pin a place, and drag to move the pin, which stops at the two ends of the sky. The page reads the air in the pin's gold ring, and reads nothing while that's underground or has no air near. The pin lasts until another tool is picked.
-- Without a pin, point at the air to read what it's doing. Change the wind to move the lenses in the lee, pause, or pick one of five scenes. Picking a scene or another tool ends a drag. Touches and choices take effect in the order in which they're made.
+- Without a pin, point at the air to read what it's doing. Change the wind to move the lenses in the lee, pause, or pick one of six scenes. Picking a scene or another tool ends a drag. Touches and choices take effect in the order in which they're made.
+- **Temperature** sets the air on the plain, in whole degrees from 0 to 30 °C. Each scene brings its own: 5 °C for Winter hill, and 18 °C for the rest.
 - With a keyboard, Tab to the picture. The arrow keys move a white ring, and Space or Enter works as the mouse's button does.
 
 It's written in Stet, and needs a browser that has WebGPU.
@@ -15,13 +16,28 @@ It's written in Stet, and needs a browser that has WebGPU.
     stet prove    # proves the rules
     stet test     # takes about a quarter of an hour, since it draws the page on a software GPU
 
+## The freezing level and the snow
+
+Air cools by 6.5 degrees for each kilometer that it rises, so there's a height at which it reaches 0 °C. That's the **freezing level**: 2,770 m on a day of 18 °C, and 770 m on one of 5 °C. A faint line follows it across the sky, and marks at the right edge give each 1,000 m.
+
+- **A new temperature blows in from the left,** and air keeps the warmth that it came with. So the line has a step in it until the change has crossed the sky. Its label is for the arriving wind, to the nearest 10 m, and changes at once.
+- Each layer arrives clear, and as near to saturation as it was brushed, so a cold day brings less water.
+- **What lands where the lowest air is at or below 0 °C lies there as snow.** Elsewhere it's rain. What falls through freezing air is drawn as flakes, even if it lands as rain.
+- **Snow melts where the lowest air is above 0 °C,** gradually, and faster in warmer air. Ten minutes' snowfall is gone within a minute once that air is at 10 °C or more. Meltwater counts as rain in that same place, and waters it.
+- While snow lies on a place and none melts, it neither greens nor browns.
+- Snow stays in its column when the ground is redrawn or a scene is picked. The ground is white about where it lies, and whiter where it's deeper.
+
+A reading gives vapor and cloud in mg/m³. The account adds those figures up over all the cells, and counts snow and rain in the same measure. Its Snow is what's lying now, and its Rain is all that has landed or melted.
+
 ## My range
 
-Whenever a stroke or a tap with Mountain, Damp or Dry ends, however it ends, the ground, the brushed layers and the wind are kept in the browser as **My range**. It's then the sixth entry under Scenes, and the page opens on it. A change of wind is kept too, while My range is the one showing.
+Whenever a stroke or a tap with Mountain, Damp or Dry ends, however it ends, the ground, the brushed layers, the wind and the temperature are kept in the browser as **My range**. It's then the last entry under Scenes, and the page opens on it. A change of wind or temperature is kept too, while My range is the one showing.
 
-- **There's one My range, and drawing on another scene replaces it,** with no undo. Merely picking a scene, or changing its wind, doesn't.
-- Water and greenness aren't kept, so each visit starts its own account.
-- If what was kept is damaged, or outside the limits of ground (0 to 4,200 m), dampness (14% to 96%) or wind (50 to 120 km/h), all of it is ignored, and the page opens on Lone summit.
+- **There's one My range, and drawing on another scene replaces it,** with no undo. Merely picking a scene, or changing its wind or temperature, doesn't.
+- A stroke that leaves the ground and the layers as they were, such as a tap on the lake with Mountain, keeps nothing.
+- Water, snow and greenness aren't kept, so each visit starts its own account.
+- If what was kept is damaged, or outside the limits of ground (0 to 4,200 m), dampness (14% to 96%), wind (50 to 120 km/h) or temperature (0 to 30 °C), all of it is ignored, and the page opens on Lone summit.
+- A range that was kept before there was a temperature opens at 18 °C.
 - If the browser refuses to keep it, My range still lasts for this visit.
 - Tabs share it. After a drawing in one tab, another goes on showing what it had, as it would a scene, until My range is picked there.
 
