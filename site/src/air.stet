@@ -2,12 +2,16 @@
 // rounding.
 
 pub const ceiling = 10_000
+pub const warmest = 30
 
 // A height above the plain.
 pub type Meters = Int where 0 <= it <= ceiling
 
 // Hundredths of a degree Celsius.
-pub type Temperature = Int where -5000 <= it <= 2000
+pub type Temperature = Int where -6500 <= it <= 3000
+
+// The temperature that air would have on the plain, in whole degrees Celsius.
+pub type Warmth = Int where 0 <= it <= warmest
 
 // How near air is to being saturated, in thousandths.
 pub type Humidity = Int where 0 <= it <= 1000
@@ -18,45 +22,63 @@ pub type Water = Int where it >= 0
 // Cloud has to be thicker than this before its droplets merge into rain.
 pub const thick_cloud = 900
 
-// Air is 18 °C on the plain, and cools by 6.5 degrees for each kilometer that it rises.
-pub fn temperature_at(height: Meters) -> Temperature { 1800 - height * 65 / 100 }
+// Air cools by 6.5 degrees for each kilometer that it rises.
+pub fn temperature_at(height: Meters, warmth: Warmth) -> Temperature {
+  warmth * 100 - height * 65 / 100
+}
+
+// Air this cold holds only ten units, and colder air holds the same. The curve below would come to
+// nothing at -60 °C, and then rise again.
+const end_of_curve = -4700
 
 // The most vapor that air can hold. This fourth power is close to the real curve, which gives
 // 4.85 grams in a cubic meter at freezing, and about twice that at 10 °C.
 pub fn capacity_at(temperature: Temperature) -> Water {
   claim result > 0
 
-  warmth = temperature + 6000
-  square = warmth * warmth / 10_000
+  base = max(temperature, end_of_curve) + 6000
+  square = base * base / 10_000
   square * square / 2672
 }
 
-pub proof fn higher_air_is_colder_and_holds_less(low: Meters, high: Meters) {
+pub proof fn colder_air_never_holds_more(colder: Temperature, warmer: Temperature) {
+  require colder <= warmer
+  claim capacity_at(colder) <= capacity_at(warmer)
+}
+
+pub proof fn higher_air_is_colder_and_holds_less(low: Meters, high: Meters, warmth: Warmth) {
   require low <= high
-  claim temperature_at(high) <= temperature_at(low)
-  claim if high >= low + 2 { temperature_at(high) < temperature_at(low) }
-  claim capacity_at(temperature_at(high)) <= capacity_at(temperature_at(low))
+  claim temperature_at(high, warmth) <= temperature_at(low, warmth)
+  claim if high >= low + 2 { temperature_at(high, warmth) < temperature_at(low, warmth) }
+  claim capacity_at(temperature_at(high, warmth)) <= capacity_at(temperature_at(low, warmth))
+
+  colder_air_never_holds_more(temperature_at(high, warmth), temperature_at(low, warmth))
 }
 
 // `rain` is what fell through the cell's floor in its last step. The cell doesn't hold that water.
 pub type Cell {
   pub readonly height: Meters,
+  pub readonly warmth: Warmth,
   pub readonly vapor: Water,
   pub readonly cloud: Water = 0,
   pub readonly rain: Water = 0,
 }
   // No cell keeps more vapor than its temperature allows, and cloud lasts only in saturated air.
-  claim @vapor <= capacity_at(temperature_at(@height))
-  claim @cloud == 0 or @vapor == capacity_at(temperature_at(@height))
+  claim @vapor <= capacity_at(temperature_at(@height, @warmth))
+  claim @cloud == 0 or @vapor == capacity_at(temperature_at(@height, @warmth))
 
 // Clear air, as it is before it reaches the mountains.
-pub fn Cell.new(height: Meters, humidity: Humidity) -> Cell {
-  claim result.height == height and result.cloud == 0 and result.rain == 0
+pub fn Cell.new(height: Meters, humidity: Humidity, warmth: Warmth) -> Cell {
+  claim result.height == height and result.warmth == warmth
+  claim result.cloud == 0 and result.rain == 0
 
-  Cell { height, vapor: capacity_at(temperature_at(height)) * humidity / 1000 }
+  // On any day it's as near to saturation as was asked, to within one unit.
+  claim result.vapor * 1000 <= result.capacity() * humidity < (result.vapor + 1) * 1000
+
+  Cell { height, warmth, vapor: capacity_at(temperature_at(height, warmth)) * humidity / 1000 }
 }
 
-pub fn Cell.temperature(self) -> Temperature { temperature_at(@height) }
+pub fn Cell.temperature(self) -> Temperature { temperature_at(@height, @warmth) }
 
 pub fn Cell.capacity(self) -> Water { capacity_at(@temperature()) }
 
@@ -79,7 +101,7 @@ pub spec fn sheds_lawfully(before: Cell, after: Cell) -> Bool {
 // Carries the cell to a new height, while `from_above` rains into it. Returns the rain that falls
 // out of it.
 pub fn Cell.step(edit self, height: Meters, from_above: Water) -> Water {
-  claim @height == height and @rain == result
+  claim @height == height and @warmth == old @warmth and @rain == result
   claim @water() + result == old @water() + from_above
   claim clouds_lawfully(old self, self)
   claim sheds_lawfully(old self, self)
@@ -100,7 +122,7 @@ fn Cell.move_to(edit self, height: Meters) {
 
   held = @vapor + @cloud
   @height = height
-  @vapor = min(held, capacity_at(temperature_at(height)))
+  @vapor = min(held, capacity_at(temperature_at(height, @warmth)))
   @cloud = held - @vapor
 }
 

@@ -1,6 +1,6 @@
 // A stack of cells, from the ground to the top of the sky. The wind carries it along in one piece,
 // so only rain passes from one of its cells to another.
-import ./air { Cell, Humidity, Meters, Water, thick_cloud }
+import ./air { Cell, Humidity, Meters, Warmth, Water, thick_cloud }
 
 pub const layer_count = 80
 
@@ -10,10 +10,16 @@ pub type Humidities = List<Humidity> where it.size == layer_count
 
 pub type Column { pub readonly cells: List<Cell> } where cells.size == layer_count
 
-pub fn Column.new(heights: Heights, humidities: Humidities) -> Column {
-  claim result.is_clear()
+pub fn Column.new(heights: Heights, humidities: Humidities, warmth: Warmth) -> Column {
+  claim result.is_clear() and result.has_warmth(warmth)
 
-  Column { cells: List.filled_by(layer_count, layer => Cell(heights[layer], humidities[layer])) }
+  Column {
+    cells: List.filled_by(layer_count, layer => Cell(heights[layer], humidities[layer], warmth)),
+  }
+}
+
+pub spec fn Column.has_warmth(self, warmth: Warmth) -> Bool {
+  every cell in @cells { cell.warmth == warmth }
 }
 
 pub spec fn Column.is_clear(self) -> Bool {
@@ -33,6 +39,10 @@ pub fn Column.count_water(self) -> Int {
   claim result == @water()
 
   @cells.sum(cell => cell.vapor + cell.cloud)
+}
+
+pub spec fn keeps_warmth(before: Column, after: Column) -> Bool {
+  every layer in 0..layer_count { after.cells[layer].warmth == before.cells[layer].warmth }
 }
 
 pub spec fn clouds_lawfully(before: Column, after: Column) -> Bool {
@@ -60,6 +70,7 @@ pub spec fn rain_has_fallen(before: Column, after: Column) -> Bool {
 pub fn Column.step(edit self, heights: Heights) -> Water {
   claim @water() + result == old @water()
   claim every layer in 0..layer_count { @cells[layer].height == heights[layer] }
+  claim keeps_warmth(old self, self)
   claim clouds_lawfully(old self, self)
   claim sheds_lawfully(old self, self)
   claim rains_only_from_cloud(self, result)

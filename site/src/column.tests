@@ -4,7 +4,7 @@ fn heights_with(lifted_layer: Int, lift: Int) -> Heights {
 
 test "all of a shower from the top of the sky lands, if the air below is saturated" {
   top = layer_count - 1
-  var column = Column(heights_with(top, 0), List.filled(layer_count, 1000)), landed = 0
+  var column = Column(heights_with(top, 0), List.filled(layer_count, 1000), 18), landed = 0
   before = column.cells[top].vapor
   for _ in 0..200 { landed += column.step(heights_with(top, 2000)) }
 
@@ -14,7 +14,7 @@ test "all of a shower from the top of the sky lands, if the air below is saturat
 }
 
 test "dry air on the way down takes some of a heavy shower, but not all of it" {
-  var column = Column(heights_with(5, 0), List.filled(layer_count, 700)), landed = 0
+  var column = Column(heights_with(5, 0), List.filled(layer_count, 700), 18), landed = 0
   before = column.cells
   for _ in 0..200 { landed += column.step(heights_with(5, 4000)) }
 

@@ -1,19 +1,25 @@
 // The landscapes that a person can start from.
+import ./air { Warmth }
 import ./dampness { Band, Dampness }
 import ./landscape { Landscape }
 import ./terrain { Peak, Terrain }
 import ./weather { WindSpeed }
 
-pub table Scene | title: Str       | wind: WindSpeed {
-  summit        | "Lone summit"    | 80
-  waves         | "Train of waves" | 55
-  cap           | "Cap cloud"      | 100
-  shadow        | "Rain shadow"    | 70
-  plain         | "Empty plain"    | 80
+pub table Scene | title: Str       | wind: WindSpeed | temperature: Warmth {
+  summit        | "Lone summit"    | 80              | 18
+  waves         | "Train of waves" | 55              | 18
+  cap           | "Cap cloud"      | 100             | 18
+  shadow        | "Rain shadow"    | 70              | 18
+  plain         | "Empty plain"    | 80              | 18
 }
 
 pub fn Scene.landscape(self) -> Landscape {
-  Landscape { terrain: Terrain(@peaks()), layers: Dampness(@bands()).layers, wind: @wind }
+  Landscape {
+    terrain: Terrain(@peaks()),
+    layers: Dampness(@bands()).layers,
+    wind: @wind,
+    temperature: @temperature,
+  }
 }
 
 pub fn Scene.peaks(self) -> List<Peak> {

@@ -24,7 +24,7 @@ pub type Sky {
 pub fn Sky.new() -> Sky {
   claim result.blown_in == 0 and result.blown_out == 0
 
-  dry = Column(List.filled(layer_count, 0), List.filled(layer_count, 0))
+  dry = Column(List.filled(layer_count, 0), List.filled(layer_count, 0), 0)
   Sky { columns: List.filled(column_count, dry), fallen: List.filled(column_count, 0) }
 }
 
@@ -63,10 +63,11 @@ pub spec fn keeps_account(before: Sky, after: Sky) -> Bool {
     and every x in 0..column_count { after.fallen[x] >= before.fallen[x] }
 }
 
-// Whether a column has moved to these heights, made cloud and rain just where it had to, let its
-// rain fall, and kept all of its water but what it rained.
+// Whether a column has moved to these heights with the warmth that it had, made cloud and rain just
+// where it had to, let its rain fall, and kept all of its water but what it rained.
 spec fn has_moved(before: Column, after: Column, heights: Heights, rained: Int) -> Bool {
   (every layer in 0..layer_count { after.cells[layer].height == heights[layer] })
+    and column.keeps_warmth(before, after)
     and column.clouds_lawfully(before, after)
     and column.sheds_lawfully(before, after)
     and column.rains_only_from_cloud(after, rained)

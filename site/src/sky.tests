@@ -10,7 +10,7 @@ fn over_plateau(lift: Lift) -> Streamlines {
 }
 
 fn wind_of(humidity: Humidity) -> Column {
-  Column(lifted_by(0), List.filled(layer_count, humidity))
+  Column(lifted_by(0), List.filled(layer_count, humidity), 18)
 }
 
 fn Sky.is_cloudy_at(self, x: Int) -> Bool { @columns[x].cells.any(cell => cell.cloud > 0) }

@@ -1,5 +1,6 @@
 // The mountains, the wind and the water, which move on together in steps. In each step, the air
 // travels one column.
+import ./air { Warmth }
 import ./airflow { Airflow, resting_height }
 import ./column { Column, layer_count }
 import ./dampness { Dampness }
@@ -14,10 +15,12 @@ pub type WindSpeed = Int where 50 <= it <= 120
 // Lifted air bobs at the same pace in any wind, so a stronger one draws the waves out.
 const bob_seconds = 2.4
 
+// `temperature` is that of the wind to come. The air that's already here has its own.
 pub type Weather {
   pub terrain: Terrain,
   pub dampness: Dampness,
   pub wind: WindSpeed,
+  pub temperature: Warmth,
   pub readonly airflow: Airflow,
   pub readonly sky: Sky,
   pub readonly slopes: Slopes,
@@ -44,6 +47,7 @@ pub fn Weather.new(landscape: Landscape) -> Weather {
     terrain: landscape.terrain,
     dampness: Dampness.settled(landscape.layers),
     wind: landscape.wind,
+    temperature: landscape.temperature,
     airflow: Airflow(landscape.terrain),
     sky: Sky(),
     slopes: Slopes(),
@@ -54,7 +58,7 @@ pub fn Weather.new(landscape: Landscape) -> Weather {
 }
 
 pub fn Weather.landscape(self) -> Landscape {
-  Landscape { terrain: @terrain, layers: @dampness.layers, wind: @wind }
+  Landscape { terrain: @terrain, layers: @dampness.layers, wind: @wind, temperature: @temperature }
 }
 
 // The air that's already here stays, and so does the account of its water.
@@ -62,7 +66,7 @@ pub fn Weather.change_to(edit self, landscape: Landscape) {
   claim @airflow.clears(@terrain)
   claim @landscape() == landscape
 
-  (@terrain, @wind) = (landscape.terrain, landscape.wind)
+  (@terrain, @wind, @temperature) = (landscape.terrain, landscape.wind, landscape.temperature)
   @dampness = Dampness.settled(landscape.layers)
   @airflow = Airflow(@terrain)
   @step()
@@ -73,6 +77,7 @@ pub fn Weather.steps_per_second(self) -> F64 { F64(@wind) / 2.0 }
 pub fn Weather.step(edit self) {
   claim @airflow.clears(@terrain)
   claim @landscape() == old @landscape()
+  claim @sky.columns[0].has_warmth(@temperature)
 
   // However much rain a place once had, it browns as soon as that stops.
   claim every x in 0..column_count {
@@ -83,7 +88,8 @@ pub fn Weather.step(edit self) {
 
   @airflow.step(@terrain, @steps_per_second() * bob_seconds)
   @dampness.step()
-  arriving = Column(List.filled_by(layer_count, resting_height), @dampness.arriving(@steps))
+  arriving =
+    Column(List.filled_by(layer_count, resting_height), @dampness.arriving(@steps), @temperature)
   @sky.blow(arriving, @airflow.streamlines)
   @slopes.step(@sky)
   @steps += 1

@@ -64,6 +64,7 @@ test "a new scene brings its own range and wind to the water and the slopes that
   (scene, before) = (each(Scene.all), copy weather)
   weather.change_to(scene.landscape())
   expect weather.terrain == Terrain(scene.peaks()) and weather.wind == scene.wind
+  expect weather.temperature == scene.temperature
   expect weather.dampness.layers == Dampness(scene.bands()).layers
 
   (was, now) = (before.sky.ledger(), weather.sky.ledger())
@@ -105,4 +106,39 @@ test "vapor, cloud and fallen rain are all of the water, even while it's raining
   ledger = Weather(Scene.summit.landscape()).sky.ledger()
   expect ledger.fallen > 0
   expect ledger.vapor + ledger.cloud + ledger.fallen == ledger.blown_in - ledger.blown_out
+}
+
+// These figures are from before the temperature could be chosen.
+test "at a steady 18 °C, the water is what it always was" {
+  ledger = Weather(Scene.summit.landscape()).sky.ledger()
+  expect (ledger.vapor, ledger.cloud, ledger.fallen) == (40_768_027, 1_468_777, 8_700_770)
+}
+
+test "a new temperature blows in from the left, and air keeps the warmth that it came with" {
+  var weather = Weather(Scene.summit.landscape())
+  weather.temperature = each(0, 8, 30)
+  for _ in 0..100 { weather.step() }
+  for x, column in weather.sky.columns {
+    on_plain = if x < 100 { F64(weather.temperature) } else { 18.0 }
+    for cell in column.cells {
+      expect (F64(cell.temperature()) / 100 - (on_plain - F64(cell.height) * 0.0065)).abs() < 0.01
+    }
+  }
+}
+
+test "on any day, each layer arrives clear, and as near to saturation as it was brushed" {
+  var weather = Weather(Scene.plain.landscape())
+  for temperature in 0..=30 {
+    weather.temperature = temperature
+    weather.step()
+
+    // The wind's sheets are within 4% of what was brushed, and only the low layers have patches.
+    for layer in 25..layer_count {
+      cell = weather.sky.columns[0].cells[layer]
+      brushed = cell.capacity() * weather.dampness.layers[layer] / 1000
+      expect (cell.vapor - brushed).abs() <= brushed / 20 + 1
+    }
+
+    expect weather.sky.ledger().cloud == 0
+  }
 }

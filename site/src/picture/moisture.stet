@@ -3,7 +3,7 @@
 import gpu
 import graphics { Frame, Texture }
 import shading { Rgba, Vec2, Vec4, rgba }
-import ../air { capacity_at, temperature_at }
+import ../air { capacity_at, temperature_at, warmest }
 import ../airflow { layer_depth }
 import ../column { layer_count }
 import ../framing { Framing }
@@ -16,10 +16,13 @@ pub data Moisture { layer: F32, excess: F32, dampness: F32, rain: F32 }
 
 pub type MoistureMap { texture: Texture, framing: Framing }
 
-const resting_capacities: List<F32> = List.filled_by(
-  layer_count,
-  layer => F32(capacity_at(temperature_at(airflow.resting_height(layer)))),
-)
+// For each warmth, what each layer holds where nothing lifts it.
+const resting_capacities: List<List<F32>> = List.filled_by(warmest + 1, warmth => {
+  List.filled_by(
+    layer_count,
+    layer => F32(capacity_at(temperature_at(airflow.resting_height(layer), warmth))),
+  )
+})
 
 pub fn MoistureMap.new(edit frame: Frame, sky: Sky, framing: Framing) -> MoistureMap {
   numbers = gpu.Buffer.of(pack(sky))
@@ -54,7 +57,7 @@ fn pack(sky: Sky) -> List<F32> {
       (first, held) = (4 * (x * layer_count + layer), F32(cell.vapor + cell.cloud))
       numbers[first] = F32(cell.height)
       numbers[first + 1] = held / F32(cell.capacity()) - 1
-      numbers[first + 2] = held / resting_capacities[layer]
+      numbers[first + 2] = held / resting_capacities[cell.warmth][layer]
       numbers[first + 3] = F32(cell.rain)
     }
   }
