@@ -45,6 +45,7 @@ Whenever a stroke or a tap with Mountain, Damp or Dry ends, however it ends, the
 
 - **A pause stays a pause.** Air doesn't follow new ground until Play, so raised ground hides it, and lowered ground leaves a gap beneath it.
 - **Narrow valleys stay partly filled.** No face is steeper than 170 m in a column, so a valley between peaks of 3,000 m, 30 columns apart, stops at about 1,000 m.
+- **The coldest air makes no cloud.** Water is counted in whole mg/m³, and air below -47 °C holds 10 of them, however cold it gets. So at 0 °C, a layer that's brushed above about 7,000 m makes no lens.
 
 ## The rules
 

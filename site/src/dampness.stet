@@ -1,11 +1,17 @@
 // How damp each layer of the wind is as it arrives.
 import shading { noise, random, vec2 }
+import ./air { Warmth, temperature_at }
+import ./airflow { resting_height }
 import ./column { Humidities, layer_count }
 
 // These are in thousandths of saturation. The wind always arrives clear, so it takes a mountain to
 // make a cloud.
 pub const driest = 140
 pub const dampest = 960
+
+// Air that's colder than this holds so few units of water that one more or less would make a cloud
+// flicker, so it has no patches. At 18 °C, no layer is this cold.
+const coldest_patch = -3400
 
 pub type Moisture = Int where driest <= it <= dampest
 pub type Layers = List<Moisture> where it.size == layer_count
@@ -53,11 +59,12 @@ pub fn Dampness.step(edit self) {
 
 // The wind is never quite even. It comes in thin sheets, which give a lens its rims, and near the
 // ground it comes in patches too, which make showers.
-pub fn Dampness.arriving(self, step: Int) -> Humidities {
+pub fn Dampness.arriving(self, step: Int, warmth: Warmth) -> Humidities {
   List.filled_by(layer_count, layer => {
     sheet = (random(layer + 7) - 0.5) * 0.02 + (F32(layer) * 2.1).cos() * 0.022
     patch = noise(vec2(F32(step % 1_000_000) * 0.035, F32(layer) * 0.3)) - 0.5
-    patchiness = 0.01 + (F32(layer) / -9.0).exp() * 0.3
+    is_even = temperature_at(resting_height(layer), warmth) < coldest_patch
+    patchiness: F32 = if is_even { 0 } else { 0.01 + (F32(layer) / -9.0).exp() * 0.3 }
     (@eased[layer] * (1.0 + sheet + patch * patchiness)).to_int_clamped(0, dampest)
   })
 }

@@ -1,7 +1,9 @@
 // These watch every cell of the sky while all of its air is replaced, to see that the clouds stay.
+import ./air { Warmth }
 import ./column { layer_count }
 import ./dampness { Dampness }
 import ./hand { Hand, Spot }
+import ./landscape { Landscape }
 import ./scenes { Scene }
 import ./sky { column_count }
 import ./weather { Weather, WindSpeed }
@@ -50,14 +52,19 @@ fn first_moved(clouds: [Sighting]) -> Sighting? {
 }
 
 // An empty sky holds still too, and so does an overcast one. So this also looks for a real lens.
-fn expect_still_lens(edit weather: Weather, summit: Int) {
+fn expect_still_lens(edit weather: Weather, summit: Int, layers_deep: Int = 5) {
   clouds = watch(edit weather)
   expect first_moved(clouds) == none
 
   lenses = clouds.filter(seen => seen.layer >= lowest_lens)
-  expect lenses.count(seen => seen.x == summit and seen.has_stayed()) >= 5
+  expect lenses.count(seen => seen.x == summit and seen.has_stayed()) >= layers_deep
   expect lenses.all(seen => seen.x > 0)
   expect lenses.count(seen => seen.has_stayed()) > lenses.size * 4 / 5
+}
+
+fn Weather.highest_column(self) -> Int {
+  heights = @terrain.heights
+  heights.find_where(height => height == heights.max()) else panic("there's no ground")
 }
 
 fn draw(edit world: World, line: [Spot]) {
@@ -71,9 +78,30 @@ test "the lenses hold still in every scene, in a light wind, a middling one and 
   set_time_limit(3m)
   var weather = Weather(each(Scene.all.filter(scene => scene != :plain)).landscape())
   weather.wind = each(50, 85, 120)
-  heights = weather.terrain.heights
-  summit = heights.find_where(height => height == heights.max()) else panic("there's no ground")
-  expect_still_lens(edit weather, summit)
+  expect_still_lens(edit weather, weather.highest_column())
+}
+
+test "the lenses hold still in every scene, on the coldest day, a cool one and the warmest" {
+  set_time_limit(3m)
+  var weather = Weather(each(Scene.all.filter(scene => scene != :plain)).landscape())
+
+  // Warm air has to rise further to be saturated, so its lenses are thinner.
+  (temperature, layers_deep) = each((0, 5), (10, 5), (30, 2))
+  weather.temperature = temperature
+  expect_still_lens(edit weather, weather.highest_column(), layers_deep: layers_deep)
+}
+
+test "no cloud flickers in the coldest air, which holds only a few units of water" {
+  set_time_limit(3m)
+  var weather = Weather(Landscape {
+    ..Scene.cap.landscape(),
+    layers: List.filled(layer_count, each(700, 900)),
+    temperature: each(0, 3, 8),
+  })
+
+  clouds = watch(edit weather)
+  expect first_moved(clouds) == none
+  expect clouds.any(seen => seen.layer > 60 and seen.has_stayed())
 }
 
 const tapped_peak: List<Spot> = [Spot { x: 120, meters: 2500 }]
@@ -96,10 +124,15 @@ test "a brushed layer's lens holds still over a drawn peak, mesa or saw" {
 
 type Scribble = List<(u8, u8)> where 1 <= it.size <= 8
 
-test "no cloud moves over any scribble" (scene: Scene, scribble: Scribble, wind: WindSpeed) {
+test "no cloud moves over any scribble, on any day" (
+  scene: Scene,
+  scribble: Scribble,
+  wind: WindSpeed,
+  temperature: Warmth,
+) {
   set_time_limit(5m)
   var world = World(scene.landscape())
-  world.weather.wind = wind
+  (world.weather.wind, world.weather.temperature) = (wind, temperature)
   draw(edit world, scribble.map(((x, height)) => Spot { x: F64(x), meters: F64(height) * 18 }))
   expect first_moved(watch(edit world.weather)) == none
 }

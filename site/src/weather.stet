@@ -88,8 +88,11 @@ pub fn Weather.step(edit self) {
 
   @airflow.step(@terrain, @steps_per_second() * bob_seconds)
   @dampness.step()
-  arriving =
-    Column(List.filled_by(layer_count, resting_height), @dampness.arriving(@steps), @temperature)
+  arriving = Column(
+    List.filled_by(layer_count, resting_height),
+    @dampness.arriving(@steps, @temperature),
+    @temperature,
+  )
   @sky.blow(arriving, @airflow.streamlines)
   @slopes.step(@sky)
   @steps += 1
