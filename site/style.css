@@ -44,9 +44,12 @@ footer { inset: auto 0.5rem 0.75rem; display: grid; justify-items: center; gap: 
   pointer-events: auto; text-shadow: none;
 }
 .tools { display: flex; flex-wrap: wrap; justify-content: center; gap: 0.15rem; }
-.wind { display: flex; align-items: center; gap: 0.5rem; }
-.wind input { width: 6.5rem; }
-.wind span { width: 4.4em; white-space: nowrap; font-variant-numeric: tabular-nums; }
+.sliders { display: flex; flex-wrap: wrap; justify-content: center; gap: 0.25rem 0.7rem; }
+.sliders label { display: flex; align-items: center; gap: 0.4rem; }
+.sliders input { width: 5.5rem; }
+.sliders span { white-space: nowrap; font-variant-numeric: tabular-nums; }
+.wind span { width: 4.4em; }
+.temperature span { width: 2.7em; }
 .toolbar button { color: white; }
 .toolbar button[aria-pressed="true"] { color: #10233f; background: #eef5ff; }
 
@@ -58,7 +61,9 @@ footer { inset: auto 0.5rem 0.75rem; display: grid; justify-items: center; gap: 
 @media (max-width: 30rem) {
   .toolbar { column-gap: 0.2rem; }
   .toolbar button { padding-inline: 0.4rem; gap: 0.2rem; }
-  .wind input { width: 4rem; }
+  .sliders { column-gap: 0.4rem; }
+  .sliders label { gap: 0.25rem; font-size: 0.75rem; }
+  .sliders input { width: 4.5rem; }
 }
 
 /* A phone on its side has little sky to spare. */

@@ -392,8 +392,8 @@ test "on a phone the controls fit, and a finger raises a peak" {
     expect box.x >= 0 and box.x + box.width <= 390
   }
 
-  controls = tab.bounding_boxes(css(".toolbar button, .toolbar input, .wind span"))
-  expect controls.size == 10 and controls[..5].all(tool => tool.y == controls[0].y)
+  controls = tab.bounding_boxes(css(".toolbar button, .toolbar input, .sliders span"))
+  expect controls.size == 12 and controls[..5].all(tool => tool.y == controls[0].y)
   for index, box in controls {
     expect box.x >= 8 and box.x + box.width <= 382 and box.y + box.height <= 800
     expect not controls[..index].any(other => other.overlaps(box))
@@ -562,23 +562,31 @@ fn saved(tab: BrowserTab) -> Landscape {
     else panic("what's saved can't be read")
 }
 
+fn reload_with(tab: BrowserTab, kept: Str) {
+  tab.store(:local, "my-range", kept)
+  tab.reload()
+  tab.set_gpu_drawing(false)
+}
+
 // Whether the page has just opened on this landscape, with its clouds standing and a new account.
 fn has_opened_on(tab: BrowserTab, landscape: Landscape) -> Bool {
   Ledger { vapor, cloud, fallen, blown_in, blown_out } = Weather(landscape).sky.ledger()
   kept = blown_in - blown_out
   account(tab) == [vapor, cloud, fallen, kept, blown_in, blown_out, kept]
     and tab.is_visible("{landscape.wind} km/h")
+    and tab.is_visible("{landscape.temperature} °C")
 }
 
-test "a reload brings back every height, every layer and the wind, and so does picking My range" {
+test "a reload brings back every height, every layer and the day, and so does picking My range" {
   set_time_limit(20m)
   tab = open_undrawn()
   tap_with(tab, "Mountain", 200, 3000)
   tap_with(tab, "Damp", 20, 7000)
   tab.type("Wind", "100")
+  tab.type("Temperature", "7")
   mine = saved(tab)
   expect (mine.terrain.heights[200] - 3000).abs() < 115 and mine.layers[69] > 850
-  expect mine.wind == 100
+  expect mine.wind == 100 and mine.temperature == 7
 
   tab.reload()
   tab.set_gpu_drawing(false)
@@ -603,17 +611,29 @@ test "what was kept is all ignored if it's nonsense, or if one height is too gre
     terrain: Terrain { heights: List.filled(256, 4200) },
   }
 
-  tab.store(:local, "my-range", json.encode(highest))
-  tab.reload()
-  tab.set_gpu_drawing(false)
+  reload_with(tab, json.encode(highest))
   expect has_opened_on(tab, highest)
 
   for damaged in [Text("nonsense"), json.encode(highest).replace("[4200,", "[4201,")] {
-    tab.store(:local, "my-range", damaged)
-    tab.reload()
-    tab.set_gpu_drawing(false)
+    reload_with(tab, damaged)
     expect has_opened_on(tab, Scene.summit.landscape()) and scene_titles(tab).size == 5
   }
+}
+
+test "a range from before there was a temperature opens whole at 18 °C, and one at 31 °C doesn't" {
+  set_time_limit(20m)
+  tab = open_undrawn()
+  kept = Landscape { ..Scene.shadow.landscape(), wind: 100, temperature: 18 }
+  (terrain, layers) = (json.encode(kept.terrain), json.encode(kept.layers))
+  parts = `{"terrain":` + terrain + `,"layers":` + layers + `,"wind":100`
+  reload_with(tab, parts + "}")
+  expect has_opened_on(tab, kept) and scene_titles(tab).has("My range")
+
+  reload_with(tab, parts + `,"temperature":30}`)
+  expect has_opened_on(tab, Landscape { ..kept, temperature: 30 })
+
+  reload_with(tab, parts + `,"temperature":31}`)
+  expect has_opened_on(tab, Scene.summit.landscape()) and scene_titles(tab).size == 5
 }
 
 test "with the browser's storage full, My range lasts for the visit, even if an older one is saved" {

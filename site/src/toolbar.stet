@@ -2,6 +2,7 @@
 import icons { Icon }
 import widgets/menus { Menu, MenuItem }
 import widgets/tooltips { Tooltips }
+import ./air { Warmth }
 import ./explanation { Explanation }
 import ./hand { Tool }
 import ./inbox
@@ -12,6 +13,7 @@ import ./weather { WindSpeed }
 
 pub var tool = Tool.mountain
 var wind: WindSpeed = Scene.summit.wind
+pub var temperature: Warmth = Scene.summit.temperature
 var has_my_range = false
 pub var is_paused = false
 
@@ -25,9 +27,15 @@ fn set_wind(wind: WindSpeed) {
   inbox.send(:set_wind(wind))
 }
 
-// A scene brings its own wind, and a stroke adds one to the menu.
+fn set_temperature(temperature: Warmth) {
+  @temperature = temperature
+  inbox.send(:set_temperature(temperature))
+}
+
+// A scene brings its own wind and temperature, and a stroke adds one to the menu.
 pub fn keep_up_with(visit: Visit) {
-  (@wind, @has_my_range) = (visit.world.weather.wind, visit.my_range is not none)
+  (@wind, @temperature) = (visit.world.weather.wind, visit.world.weather.temperature)
+  @has_my_range = visit.my_range is not none
 }
 
 pub view Toolbar() {
@@ -48,19 +56,7 @@ pub view Toolbar() {
           <ToolButton choice={choice}/>
         }
       </div>
-      <label class="wind">
-        "Wind"
-        <input
-          type="range"
-          aria-label="Wind"
-          min="50"
-          max="120"
-          step="5"
-          value={@wind}
-          on.input={set_wind(value)}
-        />
-        <span>"{@wind} km/h"</span>
-      </label>
+      <Sliders/>
       <div class="tools">
         <SceneMenu/>
         <PauseButton/>
@@ -83,6 +79,36 @@ view ToolButton(choice: Tool) {
     }
     {choice.label}
   </button>
+}
+
+view Sliders() {
+  <div class="sliders">
+    <label class="wind">
+      "Wind"
+      <input
+        type="range"
+        aria-label="Wind"
+        min="50"
+        max="120"
+        step="5"
+        value={@wind}
+        on.input={set_wind(value)}
+      />
+      <span>"{@wind} km/h"</span>
+    </label>
+    <label class="temperature">
+      "Temperature"
+      <input
+        type="range"
+        aria-label="Temperature"
+        min="0"
+        max="30"
+        value={@temperature}
+        on.input={set_temperature(value)}
+      />
+      <span>"{@temperature} °C"</span>
+    </label>
+  </div>
 }
 
 view SceneMenu() {

@@ -1,4 +1,5 @@
 // One person's time on the page: the world, all that they do to it, and the range that they drew.
+import ./air { Warmth }
 import ./hand { Hand, Tool, Touch }
 import ./landscape { Landscape }
 import ./scenes { Scene }
@@ -11,6 +12,7 @@ pub type Input =
   | touch(Touch)
   | pick(Tool)
   | set_wind(WindSpeed)
+  | set_temperature(Warmth)
   | show(Scene)
   | show_my_range
   | kept_elsewhere(Landscape)
@@ -75,11 +77,15 @@ fn Visit.obey(edit self, input: Input) {
   // However a stroke ends, what it left becomes My range.
   claim if ends_stroke(input, old @hand, @hand) { @my_range == old @showing() and @is_unsaved }
 
-  // Nothing else changes My range, but for its wind while it's showing, and another tab.
+  // Nothing else changes My range, but for its wind or temperature while it's showing, and another
+  // tab.
   claim if not ends_stroke(input, old @hand, @hand) {
     match (input, old @my_range) {
       (:set_wind(wind), some(mine)) if old @is_showing_mine => {
         @my_range == Landscape { ..mine, wind } and @is_unsaved
+      }
+      (:set_temperature(temperature), some(mine)) if old @is_showing_mine => {
+        @my_range == Landscape { ..mine, temperature } and @is_unsaved
       }
       (:kept_elsewhere(range), _) => @my_range == range and @is_unsaved == old @is_unsaved
       else => @my_range == old @my_range and @is_unsaved == old @is_unsaved
@@ -87,6 +93,11 @@ fn Visit.obey(edit self, input: Input) {
   }
 
   claim if input is :set_wind(wind) { @showing() == Landscape { ..old @showing(), wind } }
+  claim if input is :set_temperature(temperature) {
+    @showing() == Landscape { ..old @showing(), temperature }
+      and identical(@world.weather.sky, old @world.weather.sky)
+  }
+
   claim match input {
     :show(scene) => @showing() == scene.landscape() and not @is_showing_mine
     :show_my_range if @my_range is some(mine) => @showing() == mine and @is_showing_mine
@@ -94,7 +105,7 @@ fn Visit.obey(edit self, input: Input) {
     else => @is_showing_mine == (old @is_showing_mine or ends_stroke(input, old @hand, @hand))
   }
 
-  // A pin lasts through a change of wind or scene.
+  // A pin lasts through a change of wind, temperature or scene.
   claim if input is not :touch(_) | :pick(_) { identical(@hand.pin, old @hand.pin) }
 
   // Looking does no harm, to the world or to what's kept.
@@ -115,6 +126,10 @@ fn Visit.obey(edit self, input: Input) {
     :set_wind(wind) => {
       @world.weather.wind = wind
       if @is_showing_mine and @my_range is some(mine) { @keep(Landscape { ..mine, wind }) }
+    }
+    :set_temperature(temperature) => {
+      @world.weather.temperature = temperature
+      if @is_showing_mine and @my_range is some(mine) { @keep(Landscape { ..mine, temperature }) }
     }
     :show(scene) => {
       // A drag remembers the range that it began on, and would bring that back.

@@ -17,14 +17,15 @@ test "a tap with Damp dampens a layer, however soon Mountain is picked" {
 // Some of these places are outside the window, where a drag can go.
 fn any_input(edit rng: random.Rng) -> Input {
   spot = Spot { x: rng.float() * 400 - 70, meters: rng.float() * 14_000 - 3000 }
-  match rng.below(12) {
+  match rng.below(13) {
     0..=2 => :touch(:press(spot))
     3 | 4 => :touch(:move(spot))
     5 => :touch(:lift)
     6 => :touch(:leave)
     7 | 8 => :pick(Tool.all[rng.below(Tool.all.size)])
     9 => :set_wind(50 + rng.below(71))
-    10 => :show_my_range
+    10 => :set_temperature(rng.below(31))
+    11 => :show_my_range
     else => :show(Scene.all[rng.below(Scene.all.size)])
   }
 }
@@ -80,6 +81,21 @@ test "My range follows the wind only while it's showing, even beside a scene tha
   expect visit.my_range?.wind == 120
 }
 
+test "My range keeps the temperature that it was drawn in, and follows it only while it's showing" {
+  var visit = Visit(none)
+  visit.obey_all([:set_temperature(25)])
+  expect visit.take_unsaved() is none
+  visit.obey_all(tap(200, 3000))
+  expect visit.take_unsaved()?.temperature == 25
+  visit.obey_all([:set_temperature(5)])
+  expect visit.take_unsaved()?.temperature == 5
+
+  visit.obey_all([:show(:cap)])
+  expect visit.showing().temperature == 18
+  visit.obey_all([:set_temperature(30), :show_my_range])
+  expect visit.showing().temperature == 5 and visit.take_unsaved() is none
+}
+
 test "drawing on another scene replaces My range" {
   var visit = Visit(none)
   visit.obey_all(tap(200, 3000) + [:show(:plain), :pick(:dry)] + tap(20, 3900))
@@ -97,6 +113,7 @@ test "a visit opens and goes on, over the harshest ranges that could have been k
     },
     layers: List.filled(80, 960),
     wind: each(50, 120),
+    temperature: each(0, 18, 30),
   }
 
   var visit = Visit(kept)
