@@ -27,6 +27,8 @@ pub fn temperature_at(height: Meters, warmth: Warmth) -> Temperature {
   warmth * 100 - height * 65 / 100
 }
 
+pub fn is_freezing(temperature: Temperature) -> Bool { temperature <= 0 }
+
 // Air this cold holds only ten units, and colder air holds the same. The curve below would come to
 // nothing at -60 °C, and then rise again.
 const end_of_curve = -4700

@@ -294,11 +294,12 @@ test "the two sides of the account agree" {
   set_time_limit(20m)
   tab = open_world()
   wait(1s)
-  expect tab.texts(css("dt")) == ["Vapor", "+ Cloud", "+ Rain", "=", "Blew in", "− Blew out", "="]
-  [vapor, cloud, rain, here, blew_in, blew_out, kept] =
+  expect tab.texts(css("dt"))
+    == ["Vapor", "+ Cloud", "+ Snow", "+ Rain", "=", "Blew in", "− Blew out", "="]
+  [vapor, cloud, snow, rain, here, blew_in, blew_out, kept] =
     account(tab) else panic("a number is missing")
-  expect vapor + cloud + rain == here and here == kept and kept == blew_in - blew_out
-  expect vapor > rain > cloud > 0 and blew_out > 0
+  expect vapor + cloud + snow + rain == here and here == kept and kept == blew_in - blew_out
+  expect vapor > rain > cloud > snow > 0 and blew_out > 0
 }
 
 test "the account carries on through every scene, and each line shows its own water" {
@@ -306,16 +307,16 @@ test "the account carries on through every scene, and each line shows its own wa
   tab = open_world(is_paused: true)
   var twin = Weather(Scene.summit.landscape())
   for scene in Scene.all {
-    [_, _, _, _, blew_in, blew_out, _] = account(tab) else panic("a number is missing")
+    [_, _, _, _, _, blew_in, blew_out, _] = account(tab) else panic("a number is missing")
     tab.click("Scenes")
     tab.click(scene.title)
     wait(400ms)
     expect tab.is_visible("{scene.wind} km/h")
 
     twin.change_to(scene.landscape())
-    Ledger { vapor, cloud, fallen, blown_in, blown_out } = twin.sky.ledger()
+    Ledger { vapor, cloud, lying, fallen, blown_in, blown_out } = twin.sky.ledger()
     kept = blown_in - blown_out
-    expect account(tab) == [vapor, cloud, fallen, kept, blown_in, blown_out, kept]
+    expect account(tab) == [vapor, cloud, lying, fallen, kept, blown_in, blown_out, kept]
     expect blown_in > blew_in and blown_out > blew_out
   }
 }
@@ -505,7 +506,7 @@ test "a finger pins the lens with Look, and the reading stays while the world go
   tab.finger_up()
   wait(5s)
   expect tab.is_visible("This air is rising and cooling, so its vapor is turning to cloud.")
-  expect account(tab).size == 7 and account(tab) == account(untouched)
+  expect account(tab).size == 8 and account(tab) == account(untouched)
   expect has_ring(tab, 100, 4650)
   expect scene_titles(tab).size == 5 and tab.stored_keys(:local).is_empty()
 }
@@ -549,11 +550,11 @@ test "My range joins the scenes, and picking it brings back its ground and wind 
   pick_scene(tab, "Cap cloud")
   tab.type("Wind", "50")
   expect not is_buried(tab, 200, 2500)
-  [_, _, _, _, was_in, was_out, _] = account(tab) else panic("a number is missing")
+  [_, _, _, _, _, was_in, was_out, _] = account(tab) else panic("a number is missing")
 
   pick_scene(tab, "My range")
   expect is_buried(tab, 200, 2500) and tab.is_visible("100 km/h") and tab.value("Wind") == "100"
-  [_, _, _, here, blew_in, blew_out, kept] = account(tab) else panic("a number is missing")
+  [_, _, _, _, here, blew_in, blew_out, kept] = account(tab) else panic("a number is missing")
   expect blew_in > was_in and blew_out > was_out and here == kept
 }
 
@@ -570,9 +571,9 @@ fn reload_with(tab: BrowserTab, kept: Str) {
 
 // Whether the page has just opened on this landscape, with its clouds standing and a new account.
 fn has_opened_on(tab: BrowserTab, landscape: Landscape) -> Bool {
-  Ledger { vapor, cloud, fallen, blown_in, blown_out } = Weather(landscape).sky.ledger()
+  Ledger { vapor, cloud, lying, fallen, blown_in, blown_out } = Weather(landscape).sky.ledger()
   kept = blown_in - blown_out
-  account(tab) == [vapor, cloud, fallen, kept, blown_in, blown_out, kept]
+  account(tab) == [vapor, cloud, lying, fallen, kept, blown_in, blown_out, kept]
     and tab.is_visible("{landscape.wind} km/h")
     and tab.is_visible("{landscape.temperature} °C")
 }

@@ -54,22 +54,29 @@ test "a quick stroke down the sky dries the lenses on its way" {
   expect not is_cloudy(world, Spot { x: 120, meters: 4900 })
 }
 
+// How green each place in Lone summit's forest is. Snow lies on the four that are left out.
+fn forest(world: World) -> List<Int> {
+  world.weather.slopes.greenness[77..122] + world.weather.slopes.greenness[126..127]
+}
+
 test "a high ridge upwind takes the forest's rain, and the forest slowly browns" {
   set_time_limit(2m)
   var world = World(Scene.summit.landscape())
   world.advance(40)
-  expect world.weather.slopes.greenness[77..127].all(green => green > lush * 9 / 10)
+  summit = copy world.weather.slopes.greenness[122..126]
+  expect forest(world).all(green => green > lush * 9 / 10)
   expect world.weather.slopes.greenness[7..22].all(green => green < lush / 10)
 
   tap(edit world, :mountain, Spot { x: 45, meters: 3500 })
   world.advance(5)
-  expect world.weather.slopes.greenness[77..127].all(green => green > lush * 7 / 10)
+  expect forest(world).all(green => green > lush * 7 / 10)
 
   rain_on_forest = world.weather.sky.fallen[77..127].sum()
   world.advance(55)
   expect world.weather.sky.fallen[77..127].sum() == rain_on_forest
-  expect world.weather.slopes.greenness[77..127].all(green => green < lush / 10)
+  expect forest(world).all(green => green < lush / 10)
   expect world.weather.slopes.greenness[7..22].all(green => green > lush * 9 / 10)
+  expect world.weather.slopes.greenness[122..126] == summit
 }
 
 test "a puff starts where it's let go, and more follow while the hand is held" {
@@ -163,9 +170,11 @@ test "the water adds up through a long session of scribbling" {
     hand.follow(:move(any_spot(edit rng)), edit world)
     hand.hold(rng.float() * 3, edit world)
     world.weather.wind = 50 + rng.below(71)
+    world.weather.temperature = rng.below(31)
     world.advance(0.3)
 
     ledger = world.weather.sky.ledger()
-    expect ledger.vapor + ledger.cloud + ledger.fallen == ledger.blown_in - ledger.blown_out
+    expect ledger.vapor + ledger.cloud + ledger.lying + ledger.fallen
+      == ledger.blown_in - ledger.blown_out
   }
 }

@@ -37,8 +37,9 @@ view Account(ledger: Ledger) {
     <dl>
       <Entry label="Vapor" amount={ledger.vapor}/>
       <Entry label="+ Cloud" amount={ledger.cloud}/>
+      <Entry label="+ Snow" amount={ledger.lying}/>
       <Entry label="+ Rain" amount={ledger.fallen}/>
-      <Entry label="=" amount={ledger.vapor + ledger.cloud + ledger.fallen}/>
+      <Entry label="=" amount={ledger.vapor + ledger.cloud + ledger.lying + ledger.fallen}/>
     </dl>
     <dl>
       <Entry label="Blew in" amount={ledger.blown_in}/>

@@ -2,6 +2,7 @@
 // and how high it's lifted, but only `blow` moves water, so the rules here hold whatever they do.
 import ./air { Water }
 import ./column { Column, Heights, Humidities, layer_count }
+import ./snow
 
 pub const column_count = 256
 
@@ -10,22 +11,29 @@ pub fn nearest_column(x: F64) -> Int { x.round().to_int_clamped(0, column_count 
 // The height of each layer at each place, from upwind to downwind.
 pub type Streamlines = List<Heights> where it.size == column_count
 
-// `fallen` is all the rain that has ever reached the ground at each place.
+// `fallen` is all the rain that each place has ever had, meltwater included. `lying` is the snow
+// that's on it now.
 pub type Sky {
   pub readonly columns: List<Column>,
   pub readonly fallen: List<Water>,
+  pub readonly lying: List<Water>,
   pub readonly blown_in: Int = 0,
   pub readonly blown_out: Int = 0,
-} where columns.size == column_count and fallen.size == column_count
+} where columns.size == column_count and fallen.size == column_count and lying.size == column_count
   // No water is ever made or lost.
-  claim @columns.sum(column => column.water()) + @fallen.sum() == @blown_in - @blown_out
+  claim @columns.sum(column => column.water()) + @lying.sum() + @fallen.sum()
+    == @blown_in - @blown_out
 
 // A sky with no water in it at all, so that every drop has to blow in.
 pub fn Sky.new() -> Sky {
   claim result.blown_in == 0 and result.blown_out == 0
 
   dry = Column(List.filled(layer_count, 0), List.filled(layer_count, 0), 0)
-  Sky { columns: List.filled(column_count, dry), fallen: List.filled(column_count, 0) }
+  Sky {
+    columns: List.filled(column_count, dry),
+    fallen: List.filled(column_count, 0),
+    lying: List.filled(column_count, 0),
+  }
 }
 
 // Moves all the air one place downwind, along the streamlines. `arriving` comes in at one edge, and
@@ -37,22 +45,45 @@ pub fn Sky.blow(edit self, take arriving: Column, streamlines: Streamlines) {
   @blown_out += @columns.remove(column_count - 1).count_water()
   @blown_in += arriving.count_water()
   @columns.insert(0, arriving)
-  for x in 0..column_count { @fallen[x] += @columns[x].step(streamlines[x]) }
+  for x in 0..column_count {
+    landed = @columns[x].step(streamlines[x])
+    left = snow.after_step(@lying[x], landed, @columns[x].cells[0].temperature())
+    @fallen[x] += @lying[x] + landed - left
+    @lying[x] = left
+  }
 }
 
 // Whether every column has moved one place, and the water that crossed each edge has been counted.
 pub spec fn has_blown(before: Sky, after: Sky, arriving: Column, streamlines: Streamlines) -> Bool {
   after.blown_in == before.blown_in + arriving.water()
     and after.blown_out == before.blown_out + before.columns[column_count - 1].water()
-    and has_moved(arriving, after.columns[0], streamlines[0], after.fallen[0] - before.fallen[0])
+    and has_moved(arriving, after.columns[0], streamlines[0], landed_at(0, before, after))
     and every x in 1..column_count {
       has_moved(
         before.columns[x - 1],
         after.columns[x],
         streamlines[x],
-        after.fallen[x] - before.fallen[x],
+        landed_at(x, before, after),
       )
     }
+    and every x in 0..column_count { snows_lawfully(x, before, after) }
+}
+
+// What came down on a place, as rain or as snow. Melting only turns one into the other.
+spec fn landed_at(x: Int, before: Sky, after: Sky) -> Int {
+  after.fallen[x] + after.lying[x] - before.fallen[x] - before.lying[x]
+}
+
+// Whether a place kept the rule of snow. If its lowest air is freezing, all that landed is snow,
+// and none melted. Otherwise it's all rain, and some of any snow that lay there melted.
+spec fn snows_lawfully(x: Int, before: Sky, after: Sky) -> Bool {
+  air = after.columns[x].cells[0].temperature()
+  if air <= 0 {
+    after.fallen[x] == before.fallen[x]
+  } else {
+    (after.lying[x] < before.lying[x] or after.lying[x] == before.lying[x] == 0)
+      and after.lying[x] == snow.after_step(before.lying[x], 0, air)
+  }
 }
 
 // Whether nothing has been struck from the account. Both skies add up, so all the water that was in
@@ -60,7 +91,9 @@ pub spec fn has_blown(before: Sky, after: Sky, arriving: Column, streamlines: St
 pub spec fn keeps_account(before: Sky, after: Sky) -> Bool {
   after.blown_in >= before.blown_in
     and after.blown_out >= before.blown_out
-    and every x in 0..column_count { after.fallen[x] >= before.fallen[x] }
+    and every x in 0..column_count {
+      after.fallen[x] >= before.fallen[x] and landed_at(x, before, after) >= 0
+    }
 }
 
 // Whether a column has moved to these heights with the warmth that it had, made cloud and rain just
@@ -102,15 +135,16 @@ pub fn an_even_wind_holds_clouds_still(
   sky.columns == settled
 }
 
-// Where the water is. `fallen` is the rain that has landed.
-pub data Ledger { vapor: Int, cloud: Int, fallen: Int, blown_in: Int, blown_out: Int }
+// Where the water is. `lying` is the snow, and `fallen` is the rain that has landed or melted.
+pub data Ledger { vapor: Int, cloud: Int, lying: Int, fallen: Int, blown_in: Int, blown_out: Int }
 
 // Counts the water afresh, cell by cell.
 pub fn Sky.ledger(self) -> Ledger {
-  claim result.vapor + result.cloud + result.fallen == result.blown_in - result.blown_out
+  claim result.vapor + result.cloud + result.lying + result.fallen
+    == result.blown_in - result.blown_out
   claim result.vapor == @columns.sum(column => column.vapor())
   claim result.cloud == @columns.sum(column => column.cloud())
-  claim result.fallen == @fallen.sum()
+  claim result.lying == @lying.sum() and result.fallen == @fallen.sum()
   claim result.blown_in == @blown_in and result.blown_out == @blown_out
 
   var vapor = 0, cloud = 0
@@ -126,5 +160,12 @@ pub fn Sky.ledger(self) -> Ledger {
     }
   }
 
-  Ledger { vapor, cloud, fallen: @fallen.sum(), blown_in: @blown_in, blown_out: @blown_out }
+  Ledger {
+    vapor,
+    cloud,
+    lying: @lying.sum(),
+    fallen: @fallen.sum(),
+    blown_in: @blown_in,
+    blown_out: @blown_out,
+  }
 }

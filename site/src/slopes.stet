@@ -22,20 +22,28 @@ pub fn Slopes.new() -> Slopes {
 }
 
 pub fn Slopes.step(edit self, sky: Sky) {
-  claim has_grown(old self, self, old @soaked_up, sky.fallen)
+  claim has_grown(old self, self, old @soaked_up, sky)
   claim @soaked_up == sky.fallen
 
   for x in 0..column_count {
-    @greenness[x] = watered(@greenness[x], sky.fallen[x] - @soaked_up[x])
+    rain = sky.fallen[x] - @soaked_up[x]
+
+    // Meltwater counts as rain, so snow with no rain is snow that isn't melting.
+    if sky.lying[x] == 0 or rain > 0 { @greenness[x] = watered(@greenness[x], rain) }
     @soaked_up[x] = sky.fallen[x]
   }
 }
 
-// Whether each place grew by the rain that fell on it between two counts, and by no other.
-pub spec fn has_grown(before: Slopes, after: Slopes, had_fallen: [Water], fallen: [Water]) -> Bool {
+// Whether each place grew by the rain that it has had since an earlier count, and by no other, or
+// else slept under its snow.
+pub spec fn has_grown(before: Slopes, after: Slopes, had_fallen: [Water], sky: Sky) -> Bool {
   every x in 0..column_count {
-    fallen[x] >= had_fallen[x]
-      and after.greenness[x] == watered(before.greenness[x], fallen[x] - had_fallen[x])
+    if sky.lying[x] > 0 and sky.fallen[x] == had_fallen[x] {
+      after.greenness[x] == before.greenness[x]
+    } else {
+      sky.fallen[x] >= had_fallen[x]
+        and after.greenness[x] == watered(before.greenness[x], sky.fallen[x] - had_fallen[x])
+    }
   }
 }
 

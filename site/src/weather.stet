@@ -35,9 +35,7 @@ pub type Weather {
       arriving.is_clear() and has_blown(old @sky, @sky, arriving, @airflow.streamlines)
     }
   }
-  claim every method {
-    has_grown(old @slopes, @slopes, old @sky.fallen, @sky.fallen)
-  }
+  claim every method { has_grown(old @slopes, @slopes, old @sky.fallen, @sky) }
 
 // The wind has already crossed the sky once, so the clouds are there from the first picture.
 pub fn Weather.new(landscape: Landscape) -> Weather {
@@ -79,10 +77,17 @@ pub fn Weather.step(edit self) {
   claim @landscape() == old @landscape()
   claim @sky.columns[0].has_warmth(@temperature)
 
-  // However much rain a place once had, it browns as soon as that stops.
+  // However much rain a place once had, it browns as soon as that stops, unless it's under snow.
   claim every x in 0..column_count {
-    if @sky.fallen[x] == (old @sky).fallen[x] {
+    if @sky.fallen[x] == (old @sky).fallen[x] and @sky.lying[x] == 0 {
       @slopes.greenness[x] < (old @slopes).greenness[x] or @slopes.greenness[x] == 0
+    }
+  }
+
+  // While snow lies on a place and none melts, it neither greens nor browns.
+  claim every x in 0..column_count {
+    if @sky.lying[x] > 0 and @sky.lying[x] >= (old @sky).lying[x] {
+      @slopes.greenness[x] == (old @slopes).greenness[x]
     }
   }
 

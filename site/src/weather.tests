@@ -94,7 +94,8 @@ test "the last hill of the rain shadow is dry and browns, though by itself it wo
   for _ in 0..1600 { shadowed.step() }
   expect shadowed.sky.fallen[160..].sum() == 0
   expect shadowed.slopes.greenness[160..].all(green => green < slopes.lush / 10)
-  expect [45, 90, 135].all(x => shadowed.slopes.greenness[x] > slopes.lush * 9 / 10)
+  expect [45, 90, 130].all(x => shadowed.slopes.greenness[x] > slopes.lush * 9 / 10)
+  expect shadowed.sky.lying[135] > 0
 
   var alone = shadowed
   alone.terrain = Terrain(Scene.shadow.peaks()[3..])
@@ -102,16 +103,18 @@ test "the last hill of the rain shadow is dry and browns, though by itself it wo
   expect alone.slopes.greenness[190..200].all(green => green > slopes.lush * 3 / 4)
 }
 
-test "vapor, cloud and fallen rain are all of the water, even while it's raining" {
+test "vapor, cloud, snow and rain are all of the water, even while it's raining" {
   ledger = Weather(Scene.summit.landscape()).sky.ledger()
-  expect ledger.fallen > 0
-  expect ledger.vapor + ledger.cloud + ledger.fallen == ledger.blown_in - ledger.blown_out
+  expect ledger.fallen > 0 and ledger.lying > 0
+  expect ledger.vapor + ledger.cloud + ledger.lying + ledger.fallen
+    == ledger.blown_in - ledger.blown_out
 }
 
 // These figures are from before the temperature could be chosen.
 test "at a steady 18 °C, the water is what it always was" {
   ledger = Weather(Scene.summit.landscape()).sky.ledger()
-  expect (ledger.vapor, ledger.cloud, ledger.fallen) == (40_768_027, 1_468_777, 8_700_770)
+  expect (ledger.vapor, ledger.cloud, ledger.lying + ledger.fallen)
+    == (40_768_027, 1_468_777, 8_700_770)
 }
 
 test "a new temperature blows in from the left, and air keeps the warmth that it came with" {
@@ -141,4 +144,47 @@ test "on any day, each layer arrives clear, and as near to saturation as it was 
 
     expect weather.sky.ledger().cloud == 0
   }
+}
+
+fn Weather.snowy_columns(self) -> List<Int> {
+  List.filled_by(column_count, x => x).filter(x => @sky.lying[x] > 0)
+}
+
+expect Weather(Scene.summit.landscape()).snowy_columns() == [122, 123, 124, 125]
+
+test "only snow lands on Cap cloud's summit, and only rain below the freezing level" {
+  sky = Weather(Scene.cap.landscape()).sky
+  expect sky.lying[128] > 0 and sky.fallen[128] == 0
+  for x, column in sky.columns {
+    if column.cells[0].height < 2770 { expect sky.lying[x] == 0 }
+  }
+}
+
+fn snowed_under() -> Weather {
+  Weather(Landscape { ..Scene.summit.landscape(), temperature: 0 })
+}
+
+test "ground that's under snow neither greens nor browns, but bare frozen ground browns" {
+  var weather = snowed_under()
+  before = copy weather
+  for _ in 0..100 { weather.step() }
+  expect weather.sky.lying[110] > before.sky.lying[110] and weather.sky.fallen.sum() == 0
+  expect weather.slopes.greenness[110] == before.slopes.greenness[110]
+  expect weather.sky.lying[160] == 0
+  expect weather.slopes.greenness[160] < before.slopes.greenness[160]
+}
+
+test "snow stays in its column as the ground goes, and then melts there and waters it" {
+  var weather = snowed_under()
+  before = copy weather
+  weather.change_to(Scene.plain.landscape())
+  expect weather.sky.lying == before.sky.lying
+
+  // The warm air takes 110 steps to come.
+  for _ in 0..150 { weather.step() }
+  expect 0 < weather.sky.lying[110] < before.sky.lying[110]
+  expect weather.slopes.greenness[110] > before.slopes.greenness[110]
+
+  for _ in 0..column_count { weather.step() }
+  expect weather.snowy_columns().is_empty() and weather.sky.fallen == before.sky.lying
 }
