@@ -597,11 +597,30 @@ test "a reload brings back every height, every layer and the day, and so does pi
   tab.type("Wind", "50")
   expect saved(tab) == mine
 
-  // A tap on the lake changes nothing, so it saves just what's showing.
+  // Each stroke saves what's showing, and changes only the ground or only the layers.
   pick_scene(tab, "My range")
-  tab.store(:local, "my-range", none)
-  tap_with(tab, "Mountain", 1, -100)
-  expect saved(tab) == mine
+  tap_with(tab, "Dry", 20, 7000)
+  expect saved(tab) != mine and Landscape { ..saved(tab), layers: mine.layers } == mine
+  reload_with(tab, json.encode(mine))
+  pick_scene(tab, "Cap cloud")
+  pick_scene(tab, "My range")
+  tap_with(tab, "Mountain", 20, 3000)
+  expect saved(tab) != mine and Landscape { ..saved(tab), terrain: mine.terrain } == mine
+}
+
+test "a tap on another scene's lake leaves My range as it was, with its temperature" {
+  set_time_limit(20m)
+  tab = open_undrawn()
+  tap_with(tab, "Mountain", 200, 3000)
+  tab.type("Temperature", "5")
+  pick_scene(tab, "Cap cloud")
+  expect tab.value("Temperature") == "18" and tab.is_visible("18 °C")
+  tap_with(tab, "Mountain", 1, -700)
+
+  tab.reload()
+  tab.set_gpu_drawing(false)
+  expect is_buried(tab, 200, 2500) and tab.value("Temperature") == "5"
+  expect scene_titles(tab).size == 6
 }
 
 test "what was kept is all ignored if it's nonsense, or if one height is too great" {

@@ -12,6 +12,8 @@ pub table Tool | label: Str | hint: Str {
   look         | "Look"     | "Click, tap or press Space to pin a place and read its air. Drag to move the pin."
 }
 
+pub fn Tool.draws(self) -> Bool { self is :mountain | :damp | :dry }
+
 // A place in the world. `x` is in columns.
 pub data Spot { x: F64, meters: F64 }
 
@@ -40,7 +42,7 @@ pub fn Hand.pick(edit self, tool: Tool) {
 }
 
 // Whether a stroke that changes the ground or the layers is under way.
-pub fn Hand.is_drawing(self) -> Bool { @held is not none and @tool is :mountain | :damp | :dry }
+pub fn Hand.is_drawing(self) -> Bool { @held is not none and @tool.draws() }
 
 // The place whose air the page reads.
 pub fn Hand.watched(self) -> Spot? {

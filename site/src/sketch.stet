@@ -51,7 +51,9 @@ pub fn Sketch.draw_to(edit self, x: F64, meters: F64) {
 
 pub fn Sketch.terrain(self) -> Terrain {
   var heights = List.filled_by(column_count, x => @height_at(x))
-  prop_up_cliffs(edit heights)
+
+  // A scene can have a cliff of its own, which a tap that raises nothing has to leave alone.
+  if heights != @before.heights { prop_up_cliffs(edit heights) }
   Terrain { heights }
 }
 

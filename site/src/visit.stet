@@ -18,16 +18,17 @@ pub type Input =
   | kept_elsewhere(Landscape)
 
 // A scene can look just like My range, so `is_showing_mine` can't be told from the ground.
+// `before_stroke` is what was showing when the stroke that's under way began.
 pub type Visit {
   pub readonly world: World,
   pub readonly hand: Hand,
   pub readonly my_range: Landscape?,
   is_showing_mine: Bool,
   is_unsaved: Bool = false,
+  before_stroke: Landscape? = none,
 }
-  claim if @is_showing_mine {
-    @my_range is some(mine) and (@hand.is_drawing() or mine.is_drawn_like(@showing()))
-  }
+  claim (@before_stroke is not none) == @hand.is_drawing()
+  claim if @is_showing_mine { @my_range is some(mine) and mine.is_drawn_like(@finished()) }
 
 // `kept` is the range from an earlier visit, if there is one.
 pub fn Visit.new(kept: Landscape?) -> Visit {
@@ -52,9 +53,13 @@ pub fn Visit.take_unsaved(edit self) -> Landscape? {
 
 fn Visit.showing(self) -> Landscape { @world.weather.landscape() }
 
+// What's showing, without any stroke that's under way.
+fn Visit.finished(self) -> Landscape { @before_stroke else @showing() }
+
 pub fn Visit.advance(edit self, seconds: F64) {
   claim keeps_account(old @world.weather.sky, @world.weather.sky)
   claim @my_range == old @my_range and @is_unsaved == old @is_unsaved
+  claim @finished().is_drawn_like(old @finished())
 
   @hand.hold(seconds, edit @world)
   @world.advance(seconds)
@@ -71,15 +76,27 @@ spec fn ends_stroke(input: Input, before: Hand, after: Hand) -> Bool {
   before.is_drawing() and (not after.is_drawing() or input is :touch(:press(_)))
 }
 
+// Whether a stroke ends, and leaves the ground or the layers other than as it found them.
+spec fn ends_drawing(input: Input, before: Visit, after: Hand) -> Bool {
+  ends_stroke(input, before.hand, after)
+    and (before.showing().terrain != before.finished().terrain
+      or before.showing().layers != before.finished().layers)
+}
+
 fn Visit.obey(edit self, input: Input) {
   claim keeps_account(old @world.weather.sky, @world.weather.sky)
 
-  // However a stroke ends, what it left becomes My range.
-  claim if ends_stroke(input, old @hand, @hand) { @my_range == old @showing() and @is_unsaved }
+  // A stroke is judged against what was showing just before its press.
+  claim if @hand.is_drawing() {
+    @before_stroke == (if input is :touch(:press(_)) { old @showing() } else { old @before_stroke })
+  }
+
+  // However a stroke that changed something ends, what it left becomes My range.
+  claim if ends_drawing(input, old self, @hand) { @my_range == old @showing() and @is_unsaved }
 
   // Nothing else changes My range, but for its wind or temperature while it's showing, and another
   // tab.
-  claim if not ends_stroke(input, old @hand, @hand) {
+  claim if not ends_drawing(input, old self, @hand) {
     match (input, old @my_range) {
       (:set_wind(wind), some(mine)) if old @is_showing_mine => {
         @my_range == Landscape { ..mine, wind } and @is_unsaved
@@ -102,7 +119,7 @@ fn Visit.obey(edit self, input: Input) {
     :show(scene) => @showing() == scene.landscape() and not @is_showing_mine
     :show_my_range if @my_range is some(mine) => @showing() == mine and @is_showing_mine
     :kept_elsewhere(_) => identical(@world, old @world)
-    else => @is_showing_mine == (old @is_showing_mine or ends_stroke(input, old @hand, @hand))
+    else => @is_showing_mine == (old @is_showing_mine or ends_drawing(input, old self, @hand))
   }
 
   // A pin lasts through a change of wind, temperature or scene.
@@ -117,6 +134,7 @@ fn Visit.obey(edit self, input: Input) {
   match input {
     :touch(touch) => {
       if touch is not :move(_) { @end_stroke() }
+      if touch is :press(_) and @hand.tool.draws() { @before_stroke = @showing() }
       @hand.follow(touch, edit @world)
     }
     :pick(tool) => {
@@ -144,19 +162,23 @@ fn Visit.obey(edit self, input: Input) {
     }
     :kept_elsewhere(range) => {
       // Or else the next change of wind would put the older drawing back.
-      if not range.is_drawn_like(@showing()) { @is_showing_mine = false }
+      if not range.is_drawn_like(@finished()) { @is_showing_mine = false }
       @my_range = range
     }
   }
 }
 
 fn Visit.end_stroke(edit self) {
-  if @hand.is_drawing() { @keep(@showing()) }
+  (before, after) = (@finished(), @showing())
   @hand.follow(:lift, edit @world)
+  @before_stroke = none
+  if not after.is_drawn_like(before) {
+    (@my_range, @is_showing_mine, @is_unsaved) = (after, true, true)
+  }
 }
 
 fn Visit.keep(edit self, range: Landscape) {
-  proved require @hand.is_drawing() or range.is_drawn_like(@showing())
+  proved require range.is_drawn_like(@finished())
 
   (@my_range, @is_showing_mine, @is_unsaved) = (range, true, true)
 }

@@ -70,8 +70,8 @@ test "a stroke is kept when it ends, however it ends, and only if its tool draws
 }
 
 test "My range follows the wind only while it's showing, even beside a scene that looks the same" {
-  var visit = Visit(none)
-  visit.obey_all(tap(124, -1500) + [:set_wind(100)])
+  var visit = Visit(Scene.summit.landscape())
+  visit.obey_all([:set_wind(100)])
   mine = Landscape { ..Scene.summit.landscape(), wind: 100 }
   expect visit.my_range == mine
 
@@ -94,6 +94,32 @@ test "My range keeps the temperature that it was drawn in, and follows it only w
   expect visit.showing().temperature == 18
   visit.obey_all([:set_temperature(30), :show_my_range])
   expect visit.showing().temperature == 5 and visit.take_unsaved() is none
+}
+
+test "a tap on the lake costs no drawing, on any scene" {
+  var visit = Visit(none)
+  visit.obey_all(tap(200, 3000))
+  mine = visit.take_unsaved() else panic("nothing was kept")
+
+  scene = each(Scene.all)
+  visit.obey_all([:show(scene)] + tap(100, -1500))
+  expect visit.showing() == scene.landscape()
+  visit.obey_all([:set_wind(120), :set_temperature(3)])
+  expect visit.my_range == mine and visit.take_unsaved() is none
+}
+
+test "a stroke that ends as it began keeps nothing, even if the day changed on the way" {
+  var visit = Visit(none)
+  (tool, start) = each((Tool.mountain, 1000.0), (Tool.dry, 7500.0))
+  visit.obey_all([:show(:plain), :pick(tool), :touch(:press(Spot { x: 30, meters: start }))])
+  visit.advance(0.5)
+  expect visit.showing().is_drawn_like(Scene.plain.landscape()) == (tool == :dry)
+
+  // The peak is dragged back down to the plain, and the top of the sky was dry already.
+  visit.obey_all([:set_wind(65), :set_temperature(3)])
+  if tool == :mountain { visit.obey_all([:touch(:move(Spot { x: 30, meters: 0 }))]) }
+  visit.obey_all([:touch(:lift)])
+  expect visit.my_range is none and visit.take_unsaved() is none
 }
 
 test "drawing on another scene replaces My range" {
