@@ -508,7 +508,7 @@ test "a finger pins the lens with Look, and the reading stays while the world go
   expect tab.is_visible("This air is rising and cooling, so its vapor is turning to cloud.")
   expect account(tab).size == 8 and account(tab) == account(untouched)
   expect has_ring(tab, 100, 4650)
-  expect scene_titles(tab).size == 5 and tab.stored_keys(:local).is_empty()
+  expect scene_titles(tab).size == 6 and tab.stored_keys(:local).is_empty()
 }
 
 test "a pin's reading follows a change of wind and outlasts a pause, until another tool is picked" {
@@ -591,7 +591,7 @@ test "a reload brings back every height, every layer and the day, and so does pi
 
   tab.reload()
   tab.set_gpu_drawing(false)
-  expect has_opened_on(tab, mine) and scene_titles(tab).size == 6
+  expect has_opened_on(tab, mine) and scene_titles(tab).size == 7
 
   pick_scene(tab, "Cap cloud")
   tab.type("Wind", "50")
@@ -620,7 +620,7 @@ test "a tap on another scene's lake leaves My range as it was, with its temperat
   tab.reload()
   tab.set_gpu_drawing(false)
   expect is_buried(tab, 200, 2500) and tab.value("Temperature") == "5"
-  expect scene_titles(tab).size == 6
+  expect scene_titles(tab).size == 7
 }
 
 test "what was kept is all ignored if it's nonsense, or if one height is too great" {
@@ -636,7 +636,7 @@ test "what was kept is all ignored if it's nonsense, or if one height is too gre
 
   for damaged in [Text("nonsense"), json.encode(highest).replace("[4200,", "[4201,")] {
     reload_with(tab, damaged)
-    expect has_opened_on(tab, Scene.summit.landscape()) and scene_titles(tab).size == 5
+    expect has_opened_on(tab, Scene.summit.landscape()) and scene_titles(tab).size == 6
   }
 }
 
@@ -653,7 +653,7 @@ test "a range from before there was a temperature opens whole at 18 °C, and one
   expect has_opened_on(tab, Landscape { ..kept, temperature: 30 })
 
   reload_with(tab, parts + `,"temperature":31}`)
-  expect has_opened_on(tab, Scene.summit.landscape()) and scene_titles(tab).size == 5
+  expect has_opened_on(tab, Scene.summit.landscape()) and scene_titles(tab).size == 6
 }
 
 test "with the browser's storage full, My range lasts for the visit, even if an older one is saved" {

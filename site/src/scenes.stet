@@ -11,6 +11,7 @@ pub table Scene | title: Str       | wind: WindSpeed | temperature: Warmth {
   cap           | "Cap cloud"      | 100             | 18
   shadow        | "Rain shadow"    | 70              | 18
   plain         | "Empty plain"    | 80              | 18
+  winter | "Winter hill" | 70 | 5
 }
 
 pub fn Scene.landscape(self) -> Landscape {
@@ -32,6 +33,7 @@ pub fn Scene.peaks(self) -> List<Peak> {
     :cap => [peak(128, 3500, 27)]
     :shadow => [peak(52, 1300, 20), peak(98, 2000, 16), peak(140, 3100, 16), peak(200, 1400, 16)]
     :plain => []
+    :winter => [peak(128, 1350, 19)]
   }
 }
 
@@ -42,6 +44,7 @@ pub fn Scene.bands(self) -> List<Band> {
     :cap => [band(20, 22, 680), band(42, 9, 750), band(54, 6, 810)]
     :shadow => [band(8, 13, 1000), band(51, 9, 850)]
     :plain => [band(6, 8, 900), band(39, 11, 890)]
+    :winter => [band(5, 9, 1000), band(33, 14, 930)]
   }
 }
 

@@ -188,3 +188,16 @@ test "snow stays in its column as the ground goes, and then melts there and wate
   for _ in 0..column_count { weather.step() }
   expect weather.snowy_columns().is_empty() and weather.sky.fallen == before.sky.lying
 }
+
+test "Winter hill has snow falling on its top, and a lens above with clear air between" {
+  weather = Weather(Scene.winter.landscape())
+  expect ((weather.terrain.heights.max() else 0) - 1350).abs() < 50
+  snowy = weather.snowy_columns()
+  expect [115, 120, 125].all(x => snowy.has(x) and weather.sky.columns[x].cells[0].rain > 0)
+  expect snowy.all(x => 100 < x < 140)
+
+  over_summit = weather.sky.columns[128].cells
+  expect over_summit[20].cloud == 0 and over_summit[33].cloud > 0
+  (start, end) = weather.first_cloud(33)
+  expect 80 < start < 120 and 136 < end < 176
+}
