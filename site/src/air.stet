@@ -29,6 +29,13 @@ pub fn temperature_at(height: Meters, warmth: Warmth) -> Temperature {
 
 pub fn is_freezing(temperature: Temperature) -> Bool { temperature <= 0 }
 
+// The lowest height at which air of this warmth is freezing.
+pub fn freezing_level(warmth: Warmth) -> Meters {
+  claim every height: Meters { (temperature_at(height, warmth) <= 0) == (height >= result) }
+
+  (warmth * 10_000).ceil_div(65)
+}
+
 // Air this cold holds only ten units, and colder air holds the same. The curve below would come to
 // nothing at -60 °C, and then rise again.
 const end_of_curve = -4700

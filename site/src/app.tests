@@ -2,7 +2,7 @@
 // nothing is drawn until a test looks.
 import json
 import random
-import test_tabs { BrowserTab, TestColor, css, open_blank_tab, open_tab, role, wait }
+import test_tabs { BrowserTab, TestColor, becomes_true, css, open_blank_tab, open_tab, role, wait }
 import ./air { thick_cloud }
 import ./hand { Tool }
 import ./scenes { Scene }
@@ -362,7 +362,7 @@ test "a walker in a red jacket is on the skyline, below a snowy summit" {
   set_time_limit(20m)
   tab = open_world()
   expect is_coral(color(tab, 190, 300))
-  snow = color(tab, 126, 2200)
+  snow = color(tab, 123, 2500)
   expect snow.b > 140 and snow.b > color(tab, 126, 1850).b + 30
 }
 
@@ -720,4 +720,101 @@ test "the keys set a pin and drag it, and it stays when they move on" {
   tab.press("tab")
   wait(400ms)
   expect tab.is_visible("This air is rising and cooling, so its vapor is turning to cloud.")
+}
+
+// Checks that the two sides agree, and returns the lines of the first.
+fn water(tab: BrowserTab) -> Ledger {
+  [vapor, cloud, lying, fallen, here, blown_in, blown_out, kept] =
+    account(tab) else panic("a number is missing")
+  expect vapor + cloud + lying + fallen == here and here == kept and kept == blown_in - blown_out
+  Ledger { vapor, cloud, lying, fallen, blown_in, blown_out }
+}
+
+test "cold air blows in to the pin and turns its rain to snow, and a hot day melts all of that" {
+  set_time_limit(20m)
+  tab = open_undrawn()
+  tap_with(tab, "Look", 110, 2100)
+  wait(300ms)
+  expect tab.has_text(css(".figures"), "2,071 m · 4.5 °C")
+  expect tab.is_visible("The cloud here is thick enough to rain.")
+
+  tab.type("Temperature", "8")
+  wait(1s)
+  expect tab.has_text(css(".figures"), "2,071 m · 4.5 °C")
+  wait(9s)
+  expect tab.has_text(css(".figures"), "2,071 m · -5.5 °C · vapor 3,310 of 3,310")
+  expect tab.is_visible("The cloud here is thick enough to snow.")
+
+  wait(60s)
+  look(tab)
+  snowy = [(104, 1250), (110, 1500), (116, 1700), (122, 2200)]
+  expect snowy.all(((x, meters)) => is_white(color(tab, x, meters)))
+  expect is_brown(color(tab, 60, 300)) and is_brown(color(tab, 160, 500))
+
+  tab.type("Temperature", "30")
+  expect becomes_true(70s, () => water(tab).lying == 0)
+  look(tab)
+  expect not snowy.any(((x, meters)) => is_white(color(tab, x, meters)))
+}
+
+test "snow piles up at 0 °C, stays when the mountain goes, and then melts into rain" {
+  set_time_limit(20m)
+  tab = open_undrawn()
+  tab.type("Temperature", "0")
+  wait(20s)
+  before = water(tab)
+  wait(10s)
+  tab.click("Pause")
+  wait(400ms)
+  frozen = water(tab)
+  expect frozen.lying > before.lying and frozen.fallen == before.fallen
+
+  pick_scene(tab, "Empty plain")
+  wait(400ms)
+  lay = water(tab).lying
+  expect lay >= frozen.lying
+
+  // The first hill had only a dusting, and the valley behind it and the lee had none.
+  look(tab)
+  (deep, thin) = (color(tab, 110, -100), color(tab, 42, -100))
+  bare = [color(tab, 60, -100), color(tab, 160, -100)]
+  expect is_white(deep) and deep.b > thin.b + 20
+  expect bare.all(seen => is_ground(seen) and thin.b > seen.b + 20)
+
+  tab.click("Play")
+  expect becomes_true(70s, () => water(tab).lying == 0)
+  expect water(tab).fallen >= frozen.fallen + lay
+}
+
+test "over the plain, no change of temperature makes cloud, rain or snow" {
+  set_time_limit(20m)
+  tab = open_undrawn()
+  pick_scene(tab, "Empty plain")
+  wait(10s)
+  before = water(tab)
+  for (temperature, fifths_of_a_second) in [("30", 10), ("0", 10), ("30", 50)] {
+    tab.type("Temperature", temperature)
+    for _ in 0..fifths_of_a_second {
+      wait(200ms)
+      now = water(tab)
+      expect now.cloud == 0 and now.lying + now.fallen == before.lying + before.fallen
+    }
+  }
+}
+
+// With the ground gone, what falls shows against the sky. No raindrop is as bright as a flake.
+test "what falls through freezing air is drawn as flakes, and not otherwise" {
+  set_time_limit(20m)
+  temperature = each(0, 18)
+  tab = open_undrawn()
+  tab.type("Temperature", "{temperature}")
+  wait(5s)
+  tab.click("Pause")
+  flatten_range(tab)
+  look(tab)
+
+  // Heavy snow has a flake about every six pixels.
+  (x, y) = pixel_of(112, 1200)
+  seen = List.filled_by(36, k => tab.color_at(css("canvas"), x + F64(k % 6), y + F64(k / 6)))
+  expect seen.any(pixel => pixel.r > 215) == (temperature == 0)
 }

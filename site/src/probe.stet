@@ -1,12 +1,12 @@
 // What the air under the pointer is doing, and why.
-import ./air { Cell, ceiling, thick_cloud }
+import ./air { Cell, ceiling, is_freezing, thick_cloud }
 import ./column { Column, layer_count }
 import ./hand { Spot }
 import ./sky { column_count, nearest_column }
 import ./weather { Weather }
 
 pub type Motion = rising | level | sinking
-type Look = clear | cloudy | thick
+type Look = clear | cloudy | raining | snowing
 
 pub data Reading { cell: Cell, motion: Motion }
 
@@ -44,7 +44,7 @@ fn nearest_layer(column: Column, height: Int) -> Int {
 
 pub fn Reading.story(self) -> Str {
   look: Look = if @cell.cloud > thick_cloud {
-    :thick
+    if is_freezing(@cell.temperature()) { :snowing } else { :raining }
   } else if @cell.cloud > 0 {
     :cloudy
   } else {
@@ -55,11 +55,12 @@ pub fn Reading.story(self) -> Str {
 }
 
 table story_of(motion: Motion, look: Look) -> Str {
-  _        | :thick  => "The cloud here is thick enough to rain."
-  :rising  | :cloudy => "This air is rising and cooling, so its vapor is turning to cloud."
-  :level   | :cloudy => "This air is level, so it's keeping its cloud."
-  :sinking | :cloudy => "This air is sinking and warming, so its cloud is turning to vapor."
-  :rising  | :clear  => "This air is rising and cooling, but it can still hold its vapor."
-  :level   | :clear  => "This air is level, and can hold all its vapor."
-  :sinking | :clear  => "This air is sinking and warming, so it stays clear."
+  _        | :raining => "The cloud here is thick enough to rain."
+  _        | :snowing => "The cloud here is thick enough to snow."
+  :rising  | :cloudy  => "This air is rising and cooling, so its vapor is turning to cloud."
+  :level   | :cloudy  => "This air is level, so it's keeping its cloud."
+  :sinking | :cloudy  => "This air is sinking and warming, so its cloud is turning to vapor."
+  :rising  | :clear   => "This air is rising and cooling, but it can still hold its vapor."
+  :level   | :clear   => "This air is level, and can hold all its vapor."
+  :sinking | :clear   => "This air is sinking and warming, so it stays clear."
 }

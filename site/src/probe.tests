@@ -12,7 +12,8 @@ test "the probe tells the story of the lens from one side to the other" {
   expect story_at(weather, 100, 4650) == story_of(:rising, :cloudy)
   expect story_at(weather, 134, 4700) == story_of(:sinking, :cloudy)
   expect story_at(weather, 150, 4400) == story_of(:sinking, :clear)
-  expect story_at(weather, 110, 2400) == story_of(:rising, :thick)
+  expect story_at(weather, 110, 2400) == story_of(:rising, :raining)
+  expect story_at(weather, 118, 2900) == "The cloud here is thick enough to snow."
   expect story_at(weather, 124, 1000) is none
 }
 

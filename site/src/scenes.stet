@@ -11,7 +11,7 @@ pub table Scene | title: Str       | wind: WindSpeed | temperature: Warmth {
   cap           | "Cap cloud"      | 100             | 18
   shadow        | "Rain shadow"    | 70              | 18
   plain         | "Empty plain"    | 80              | 18
-  winter | "Winter hill" | 70 | 5
+  winter        | "Winter hill"    | 70              | 5
 }
 
 pub fn Scene.landscape(self) -> Landscape {

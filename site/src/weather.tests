@@ -152,6 +152,13 @@ fn Weather.snowy_columns(self) -> List<Int> {
 
 expect Weather(Scene.summit.landscape()).snowy_columns() == [122, 123, 124, 125]
 
+test "ten seconds after 8 °C is set, snow lies high on the windward side, and not low or in the lee" {
+  var weather = Weather(Scene.summit.landscape())
+  weather.temperature = 8
+  for _ in 0..400 { weather.step() }
+  expect weather.sky.lying[110] > 0 and weather.sky.lying[60] == 0 and weather.sky.lying[160] == 0
+}
+
 test "only snow lands on Cap cloud's summit, and only rain below the freezing level" {
   sky = Weather(Scene.cap.landscape()).sky
   expect sky.lying[128] > 0 and sky.fallen[128] == 0

@@ -1,5 +1,5 @@
-// The water in the air: damp layers, cloud and rain. Their grain travels with the wind, while their
-// outlines are wherever the weather has them.
+// The water in the air: damp layers, cloud, rain and snow. Their grain travels with the wind, while
+// their outlines are wherever the weather has them.
 import shading {
   Rgb, Rgba, Vec2, abs, cos, exp, floor, fract, mix, noise, rgb, saturate, smoothstep, transparent,
   vec2, white,
@@ -72,11 +72,12 @@ fn sunlight_through(at: Vec2, map: MoistureMap, stage: Stage) -> F32 {
   exp(-cloud)
 }
 
-pub fn rain_at(at: Vec2, depth: F32, map: MoistureMap, stage: Stage) -> Rgba {
+pub fn rain_at(at: Vec2, depth: F32, is_freezing: Bool, map: MoistureMap, stage: Stage) -> Rgba {
   // Looking a little higher too keeps drops from showing above a cloud's scalloped top.
   rain = min(map.at(at).rain, map.at(at - vec2(0, 3)).rain)
   heaviness = (1 - exp(rain / -90)) * smoothstep(24, 0, depth)
   if heaviness <= 0 { return transparent }
+  if is_freezing { return flakes_at(at, depth, heaviness, stage) }
 
   // Drops fall in slanting lanes, and heavier rain fills more of each lane.
   across = (at.x - at.y * 0.4) * 1.9
@@ -86,4 +87,21 @@ pub fn rain_at(at: Vec2, depth: F32, map: MoistureMap, stage: Stage) -> Rgba {
   curtain = stage.light.colors.shade * 0.55
   curtain.mix(stage.light.on(rgb(0.8, 0.95, 1.1), 0.45), drop)
     .with_alpha(heaviness * 0.4 * smoothstep(8, -2, depth) + drop * 0.4)
+}
+
+// Each square of a sinking grid has a flake that sways in it, and heavier snow shows more of them.
+fn flakes_at(at: Vec2, depth: F32, heaviness: F32, stage: Stage) -> Rgba {
+  // A column is tiny on a phone, and a flake has to be more than a pixel.
+  side = max(2, stage.pixel * 5)
+  place = vec2(at.x - at.y * 0.5, at.y - stage.time * 4) / side
+  square = place.map(floor)
+  sway = cos(stage.time * 2 + noise(square) * 20) * 0.1
+  center = square + vec2(noise(square + 40) + sway, noise(square + 170)) * 0.5 + 0.25
+  off_center = place - center
+  distance = vec2(off_center.x + off_center.y * 0.5, off_center.y).length()
+  share = heaviness * smoothstep(14, 6, depth)
+  flake = smoothstep(0.22, 0.1, distance) * smoothstep(0, 0.15, share - noise(square + 90) * 0.9)
+  veil = stage.light.colors.shade * 1.2
+  veil.mix(stage.light.on(white, 0.9), flake)
+    .with_alpha(max(heaviness * 0.2 * smoothstep(8, -2, depth), flake * 0.95))
 }

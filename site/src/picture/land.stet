@@ -2,19 +2,32 @@
 // up here.
 import gpu
 import shading {
-  Rgb, Rgba, Vec2, Vec3, clamp, noise, rgb, saturate, sign, smoothstep, transparent, vec2,
+  Rgb, Rgba, Vec2, Vec3, clamp, mix, noise, rgb, saturate, sign, smoothstep, transparent, vec2,
 }
+import ../air { Water, freezing_level }
 import ../airflow { layer_depth, smooth }
 import ../sky { column_count }
 import ../slopes { lush }
+import ../terrain { Elevation }
 import ../world { World }
 import ./moisture { MoistureMap }
 import ./stage { Stage, billows, ridges }
 
 // One column's ground. `height` and `bulk` are in meters, and `slope` is how much `bulk`, which is
 // a smoother height, rises toward the next column. `greenness` runs from 0 to 1.
-// `air_floor` is the height at which the air begins, give or take a layer.
-pub data Plot { height: F32, bulk: F32, slope: F32, greenness: F32, air_floor: F32 }
+// `air_floor` is the height at which the air begins, give or take a layer. `snow` runs from 0 to 1,
+// and `snow_line` is how far down the mountain that patch of it reaches.
+pub data Plot {
+  height: F32,
+  bulk: F32,
+  slope: F32,
+  greenness: F32,
+  air_floor: F32,
+  snow: F32,
+  snow_line: F32,
+  freezing_level: F32,
+}
+
 pub Plot is vector
 
 pub type Land { plots: gpu.Buffer<Plot> } where plots.size == column_count
@@ -25,15 +38,38 @@ pub fn Land.new(world: World) -> Land {
   smooth(edit bulk, 0.55)
   var greenness = world.weather.slopes.greenness.map(green => F64(green) / F64(lush))
   smooth(edit greenness, 0.7)
+  snow = world.weather.sky.lying.map(whiteness)
+  lines = snow_lines(heights, snow)
   plots = List.filled_by(column_count, x => Plot {
     height: F32(heights[x]),
     bulk: F32(bulk[x]),
     slope: F32(bulk[min(x + 1, column_count - 1)] - bulk[max(x - 1, 0)]) / 2,
     greenness: F32(greenness[x]),
     air_floor: F32(world.weather.sky.columns[x].cells[0].height - layer_depth),
+    snow: snow[x],
+    snow_line: lines[x],
+    freezing_level: F32(freezing_level(world.weather.sky.columns[x].cells[0].warmth)),
   })
 
   Land { plots: gpu.Buffer.of(plots) }
+}
+
+// A few seconds' snow shows, and an hour's is still a little whiter than a minute's.
+fn whiteness(snow: Water) -> F32 { F32(snow).sqrt() / (F32(snow).sqrt() + 200) }
+
+// A patch of snow reaches down to the lowest ground in it. Thin snow counts for less, so that the
+// line doesn't jump as a patch grows or melts.
+fn snow_lines(heights: [Elevation], snow: [F32]) -> List<F32> {
+  var lines = heights.map(height => F32(height))
+  for x in 1..column_count {
+    lines[x] -= max(lines[x] - lines[x - 1], 0) * saturate(snow[x - 1] * 2)
+  }
+
+  for x in reverse 1..column_count {
+    lines[x - 1] -= max(lines[x - 1] - lines[x], 0) * saturate(snow[x] * 2)
+  }
+
+  lines
 }
 
 pub fn Land.at(self, x: F32) -> Plot {
@@ -56,6 +92,13 @@ pub fn Land.depth_below_air(self, at: Vec2, stage: Stage) -> F32 {
   max(@depth(at, stage), at.y - stage.framing.place(at.x, @at(at.x).air_floor).y)
 }
 
+// Whether what falls past a place is snow. In front of the slopes, it's whatever the lowest air
+// brought down.
+pub fn Land.is_freezing(self, at: Vec2, stage: Stage) -> Bool {
+  plot = @at(at.x)
+  max(stage.framing.meters(at), plot.air_floor + layer_depth) >= plot.freezing_level
+}
+
 pub fn Land.color_at(self, at: Vec2, map: MoistureMap, stage: Stage) -> Rgba {
   depth = @depth(at, stage)
   if depth < -stage.pixel or at.y > stage.framing.shore + 3 { return transparent }
@@ -65,7 +108,14 @@ pub fn Land.color_at(self, at: Vec2, map: MoistureMap, stage: Stage) -> Rgba {
   overhead = @skyline(at.x + (stage.light.toward.x * 0.5 + tilt.x * 0.1) * depth, stage)
   exposure = smoothstep(-0.1, 1.1, facing)
     * (1 - cloud_cover(overhead, map) * smoothstep(30, 0, depth) * 0.7)
-  lit = stage.light.on(surface(at, tilt, @greenness_at(at, depth), stage), exposure)
+  ground = surface(at, tilt, @greenness_at(at, depth), stage)
+  snow = @snow_at(at, depth, tilt, stage)
+
+  // Snow scatters light into its own shadows.
+  lit = stage.light.on(
+    ground.mix(rgb(0.95, 0.97, 1), snow),
+    mix(exposure, 0.45 + exposure * 0.55, snow),
+  )
 
   // Even in the shade, a ledge that faces the sky is lighter than a wall.
   (lit * clamp(0.86 - tilt.y * 0.45, 0.65, 1.2)).with_alpha(stage.coverage(depth))
@@ -83,6 +133,19 @@ pub fn Land.greenness_at(self, at: Vec2, depth: F32) -> F32 {
   uphill = clamp(@at(at.x).slope / 20, -0.3, 1) * min(depth * 0.25, 4)
   x = at.x + uphill + (billows(at * vec2(0.035, 0.2)) - 0.36) * spread * 4
   (@at(x - spread).greenness + @at(x).greenness + @at(x + spread).greenness) / 3
+}
+
+// How white a place is, from 0 to 1. Snow shows on the face below the columns that it lies on, and
+// a little past its line, since mist often hides the skyline itself.
+fn Land.snow_at(self, at: Vec2, depth: F32, tilt: Vec2, stage: Stage) -> F32 {
+  grain = billows(at * vec2(0.5, 0.9))
+  x = at.x + (ridges(at * vec2(0.12, 0.16)) - 0.62) * min(depth * 1.2, 9)
+  spread = min(depth * 0.25, 1.8)
+  (left, right) = (@at(x - spread), @at(x + spread))
+  line = stage.framing.place(x, min(left.snow_line, right.snow_line)).y
+  below_line = at.y - line - tilt.y * 4 + (grain + noise(at * vec2(0.3, 0.07))) * 4
+  cover = max(left.snow, right.snow) * smoothstep(15, 10, below_line)
+  smoothstep(0, 0.45, cover - grain * 0.4) * (0.6 + cover * 0.4)
 }
 
 // A ridge wanders from side to side as it runs down toward the viewer.
@@ -109,17 +172,14 @@ fn downhill(at: Vec2) -> Vec2 {
   vec2(here - ridges(at + vec2(0.02, 0)), here - ridges(at + vec2(0, 0.02))) / 0.02
 }
 
-// Nothing grows high up, where whatever falls lies as snow.
+// Nothing grows high up.
 fn surface(at: Vec2, tilt: Vec2, greenness: F32, stage: Stage) -> Rgb {
   grain = billows(at * vec2(0.5, 0.9))
   meters =
     stage.framing.meters(at) + tilt.y * 420 + grain * 300 + noise(at * vec2(0.3, 0.07)) * 500 - 130
   rock = rgb(0.2, 0.17, 0.16).mix(rgb(0.36, 0.31, 0.28), grain)
-  snow = smoothstep(0, 90, meters - 2300) * smoothstep(0, 0.1, greenness - grain * 0.7)
   patchiness = (billows(at * vec2(0.11, 0.3)) - 0.5) * 0.4
-  ground_cover(greenness + patchiness, grain)
-    .mix(rock, smoothstep(1650, 2000, meters))
-    .mix(rgb(0.95, 0.97, 1), snow)
+  ground_cover(greenness + patchiness, grain).mix(rock, smoothstep(1650, 2000, meters))
 }
 
 fn ground_cover(greenness: F32, grain: F32) -> Rgb {
