@@ -15,9 +15,14 @@ canvas { position: fixed; inset: 0; width: 100%; height: 100%; touch-action: non
 .marker.wide { width: calc(2.6vmax + 0.5rem); height: calc(2.6vmax + 0.5rem); }
 
 /* Words float over the picture, and let the pointer through to it. */
-header, footer { position: fixed; pointer-events: none; user-select: none; text-shadow: 0 1px 6px rgb(5 15 35 / 0.65); }
+header, footer, .freezing-level, .marks span { position: fixed; pointer-events: none; user-select: none; text-shadow: 0 1px 6px rgb(5 15 35 / 0.65); }
 
-header { inset: 0.9rem 1.25rem auto; display: flex; flex-wrap: wrap; justify-content: space-between; align-items: start; gap: 0.5rem 1rem; }
+.freezing-level { left: 0.5rem; margin: 0; translate: 0 -100%; font-size: 0.75rem; color: #dff4ff; }
+.marks span { right: 0; translate: 0 -50%; display: flex; align-items: center; gap: 0.2rem; font-size: 0.65rem; color: var(--faint); }
+.marks span::after { content: ""; width: 0.4rem; border-top: 1px solid; }
+
+/* The header keeps clear of the marks. */
+header { inset: 0.9rem 3.5rem auto 1.25rem; display: flex; flex-wrap: wrap; justify-content: space-between; align-items: start; gap: 0.5rem 1rem; }
 header hgroup { flex: 1 1 18rem; min-height: 5.75rem; align-content: start; }
 h1 { margin: 0; font: italic 500 1.6rem/1.2 Georgia, "Times New Roman", serif; }
 header p { margin: 0; color: var(--faint); }
@@ -68,7 +73,7 @@ footer { inset: auto 0.5rem 0.75rem; display: grid; justify-items: center; gap: 
 
 /* A phone on its side has little sky to spare. */
 @media (max-height: 28rem) {
-  header { inset: 0.3rem 0.5rem auto; }
+  header { inset: 0.3rem 3.5rem auto 0.5rem; }
   h1 { font-size: 1rem; }
   header p, .hint { font-size: 0.75rem; }
   .account { font-size: 0.62rem; line-height: 1.1; }

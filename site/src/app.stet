@@ -3,6 +3,7 @@ import browser
 import gpu
 import graphics
 import storage
+import ./altitudes { Altitudes }
 import ./hand { Hand }
 import ./inbox
 import ./landscape { Landscape }
@@ -99,6 +100,7 @@ fn update_readouts(world: World, hand: Hand) {
 view Page() {
   <main class="dark">
     <Surface/>
+    <Altitudes temperature={toolbar.temperature}/>
     <Readouts reading={@reading} ledger={@ledger}/>
     <Toolbar/>
     if @has_gpu == false { <p class="needs-gpu">"This page needs WebGPU."</p> }

@@ -730,6 +730,44 @@ fn water(tab: BrowserTab) -> Ledger {
   Ledger { vapor, cloud, lying, fallen, blown_in, blown_out }
 }
 
+test "the page opens at 18 °C, with the water that it always had, and some of that as snow" {
+  set_time_limit(20m)
+  tab = open_undrawn()
+  expect tab.value("Temperature") == "18" and tab.is_visible("Freezing level 2,770 m")
+  Ledger { vapor, cloud, lying, fallen, .. } = water(tab)
+  expect (vapor, cloud, lying + fallen) == (40_768_027, 1_468_777, 8_700_770) and lying > 0
+}
+
+fn has_line(tab: BrowserTab, column: Int, meters: Int) -> Bool {
+  (on, above, below) =
+    (color(tab, column, meters), color(tab, column, meters + 80), color(tab, column, meters - 80))
+  on.g > max(above.g, below.g) + 15
+}
+
+test "the freezing line follows the air that's there, and its label the air that's arriving" {
+  set_time_limit(20m)
+  tab = open_undrawn()
+  tab.type("Temperature", "13")
+  wait(2s)
+  look(tab)
+  expect has_line(tab, 20, 2000) and not has_line(tab, 20, 2780)
+  expect has_line(tab, 230, 2780) and not has_line(tab, 230, 2000)
+
+  label = tab.bounding_box(css(".freezing-level", text: "Freezing level 2,000 m"))
+  expect (label.y + label.height - pixel_of(0, 2000).1).abs() < 2
+}
+
+test "there's a mark at the right edge for each 1,000 m, at that height" {
+  set_time_limit(20m)
+  tab = open_undrawn()
+  expect tab.texts(css(".marks span")) == List.filled_by(7, k => "{k + 1},000 m")
+  for k, box in tab.bounding_boxes(css(".marks span")) {
+    expect (box.y + box.height / 2 - pixel_of(255, (k + 1) * 1000).1).abs() < 2
+    expect box.x + box.width == F64(window_width)
+    expect not box.overlaps(tab.bounding_box(css("header")))
+  }
+}
+
 test "cold air blows in to the pin and turns its rain to snow, and a hot day melts all of that" {
   set_time_limit(20m)
   tab = open_undrawn()
@@ -739,6 +777,7 @@ test "cold air blows in to the pin and turns its rain to snow, and a hot day mel
   expect tab.is_visible("The cloud here is thick enough to rain.")
 
   tab.type("Temperature", "8")
+  expect tab.is_visible("Freezing level 1,230 m")
   wait(1s)
   expect tab.has_text(css(".figures"), "2,071 m · 4.5 °C")
   wait(9s)
@@ -752,6 +791,7 @@ test "cold air blows in to the pin and turns its rain to snow, and a hot day mel
   expect is_brown(color(tab, 60, 300)) and is_brown(color(tab, 160, 500))
 
   tab.type("Temperature", "30")
+  expect tab.is_visible("Freezing level 4,620 m")
   expect becomes_true(70s, () => water(tab).lying == 0)
   look(tab)
   expect not snowy.any(((x, meters)) => is_white(color(tab, x, meters)))

@@ -1,5 +1,5 @@
-// Marks that show what a tool will do. A brushed layer takes a few seconds to blow in, so without
-// them a touch would seem to do nothing.
+// The freezing line, and marks that show what a tool will do. A brushed layer takes a few seconds
+// to blow in, so without them a touch would seem to do nothing.
 import gpu
 import graphics { RenderPass }
 import shading { Quad, Rgb, Rgba, Vec2, abs, exp, fract, rgb, smoothstep, step, vec2, white }
@@ -9,6 +9,7 @@ import ../dampness { Dampness }
 import ../hand { Hand, Spot, Tool, layer_under }
 import ../terrain { highest_summit }
 import ../world { World }
+import ./land { Land }
 import ./moisture { MoistureMap }
 import ./stage { Stage }
 
@@ -79,6 +80,15 @@ fn draw_gauge(edit pass: RenderPass, dampness: Dampness, stage: Stage) {
       smoothstep(0.42, 0.2, abs(pixel.uv.y - 0.5)) * pixel.uv.x.powi(7) * 0.8
     ),
   )
+}
+
+// It goes on across the mountains, to show where a walker would meet it.
+pub fn freezing_line(at: Vec2, land: Land, stage: Stage) -> Rgba {
+  // Where a new temperature has got to, the line climbs or drops within one column.
+  here = stage.framing.place(0, land.at(at.x - stage.pixel / 2).freezing_level).y
+  next = stage.framing.place(0, land.at(at.x + stage.pixel / 2).freezing_level).y
+  off_line = abs(at.y - at.y.clamp(min(here, next), max(here, next)))
+  rgb(0.6, 0.9, 1).with_alpha(stage.coverage(max(0.12, stage.pixel * 0.6) - off_line) * 0.35)
 }
 
 fn height_limit(at: Vec2, stage: Stage) -> Rgba {

@@ -40,6 +40,7 @@ pub fn draw(world: World, hand: Hand, canvas: HTMLCanvasElement) {
   frame.render_to_screen(black, (edit pass) => {
     pass.camera = stage.framing.camera
     draw_with_lake(edit pass, scene, stage)
+    paint(edit pass, at => guides.freezing_line(at, land, stage))
     guides.draw(edit pass, hand, world, map, stage)
   })
 }
