@@ -17,7 +17,10 @@ canvas { position: fixed; inset: 0; width: 100%; height: 100%; touch-action: non
 /* Words float over the picture, and let the pointer through to it. */
 header, footer, .freezing-level, .marks span { position: fixed; pointer-events: none; user-select: none; text-shadow: 0 1px 6px rgb(5 15 35 / 0.65); }
 
-.freezing-level { left: 0.5rem; margin: 0; translate: 0 -100%; font-size: 0.75rem; color: #dff4ff; }
+.freezing-level {
+  left: 0; margin: 0; padding-inline: 0.5rem; translate: 0 -100%; font-size: 0.75rem; color: #dff4ff;
+  border-radius: 0 0.4rem 0 0; background: rgb(10 22 40 / 0.3);
+}
 .marks span { right: 0; translate: 0 -50%; display: flex; align-items: center; gap: 0.2rem; font-size: 0.65rem; color: var(--faint); }
 .marks span::after { content: ""; width: 0.4rem; border-top: 1px solid; }
 
@@ -28,16 +31,28 @@ h1 { margin: 0; font: italic 500 1.6rem/1.2 Georgia, "Times New Roman", serif; }
 header p { margin: 0; color: var(--faint); }
 
 header .story { color: white; }
-.figures, .account { font-size: 0.75rem; font-variant-numeric: tabular-nums; }
+.figures { font-size: 0.75rem; }
+.figures span { white-space: nowrap; }
+.figures, .account { font-variant-numeric: tabular-nums; }
 
 .account {
-  display: flex; align-items: end; gap: 1rem; padding: 0.35rem 0.7rem; line-height: 1.3;
-  border-radius: 0.6rem; background: rgb(10 22 40 / 0.4);
+  display: grid; grid-template: 1fr auto / auto auto; column-gap: 0.9rem; padding: 0.35rem 0.6rem;
+  font-size: 0.68rem; line-height: 1.25; border-radius: 0.6rem; background: rgb(10 22 40 / 0.4);
 }
+.account p { grid-area: 1 / 2; contain: inline-size; font-size: inherit; font-style: italic; }
 .account dl { display: block; margin: 0; }
-.account dl div { display: flex; justify-content: space-between; gap: 0.6rem; min-width: min(9.5rem, 38vw); }
+.account dl:first-of-type { grid-area: 1 / 1 / 3; align-self: end; }
+.account dl div { display: flex; justify-content: space-between; gap: 0.6rem; min-width: min(8.75rem, 36vw); }
 .account dl div:last-child { border-top: 1px solid rgb(255 255 255 / 0.4); font-weight: 700; }
 .account dt, .account dd { margin: 0; font: inherit; color: var(--faint); }
+
+/* Where there's room, each sum is one line, so that the account ends above the highest lenses. */
+@media (min-width: 66rem) {
+  .account { display: block; font-size: 0.75rem; }
+  .account dl { display: flex; gap: 0.4rem; }
+  .account dl div { min-width: 0; gap: 0.3rem; }
+  .account dl div:last-child { margin-left: auto; border: none; }
+}
 
 footer { inset: auto 0.5rem 0.75rem; display: grid; justify-items: center; gap: 0.4rem; }
 .hint { margin: 0; text-align: center; }
@@ -58,12 +73,15 @@ footer { inset: auto 0.5rem 0.75rem; display: grid; justify-items: center; gap: 
 .toolbar button { color: white; }
 .toolbar button[aria-pressed="true"] { color: #10233f; background: #eef5ff; }
 
+.explanation h2 { outline: none; }
 .explanation p { color: inherit; }
 .explanation { max-width: min(32rem, 92vw); }
 
 .needs-gpu { position: fixed; inset: 45% 1rem auto; text-align: center; }
 
 @media (max-width: 30rem) {
+  header { left: 0.5rem; row-gap: 0.25rem; }
+  header hgroup { min-height: 6.75rem; }
   .toolbar { column-gap: 0.2rem; }
   .toolbar button { padding-inline: 0.4rem; gap: 0.2rem; }
   .sliders { column-gap: 0.4rem; }
@@ -77,5 +95,5 @@ footer { inset: auto 0.5rem 0.75rem; display: grid; justify-items: center; gap: 
   h1 { font-size: 1rem; }
   header p, .hint { font-size: 0.75rem; }
   .account { font-size: 0.62rem; line-height: 1.1; }
-  .account dl div { min-width: 7rem; }
+  .account dl div { min-width: 8rem; }
 }

@@ -299,6 +299,7 @@ test "the two sides of the account agree" {
   [vapor, cloud, snow, rain, here, blew_in, blew_out, kept] =
     account(tab) else panic("a number is missing")
   expect vapor + cloud + snow + rain == here and here == kept and kept == blew_in - blew_out
+  expect tab.is_visible("All the water so far, as each cell's mg/m³ added up")
   expect vapor > rain > cloud > snow > 0 and blew_out > 0
 }
 
@@ -327,7 +328,8 @@ test "pointing at the lens says why it's there" {
   point(tab, 100, 4650)
   wait(400ms)
   expect tab.is_visible("This air is rising and cooling, so its vapor is turning to cloud.")
-  expect tab.texts(css(".figures")) == ["4,634 m · -12.1 °C · vapor 1,966 of 1,966 · cloud 208"]
+  expect tab.texts(css(".figures"))
+    == ["4,634 m · -12.1 °C · vapor 1,966 of 1,966 mg/m³ · cloud 208 mg/m³"]
   point(tab, 134, 4700)
   wait(400ms)
   expect tab.is_visible("This air is sinking and warming, so its cloud is turning to vapor.")
@@ -371,8 +373,17 @@ test "the explanation opens and closes" {
   tab.click("Why?")
   expect tab.has_text(css("dialog"), "The cloud is a place that the air goes through.")
   expect tab.has_text(css("dialog"), "Click, tap or press Space to set the pin")
+  expect tab.has_text(css("dialog"), "The faint line is the freezing level")
   tab.click("Back to the hill")
   expect tab.count(css("dialog")) == 0
+}
+
+test "on a small phone, the explanation opens at its beginning" {
+  set_time_limit(20m)
+  tab = open_tab("/")
+  tab.resize(375, 667)
+  tab.click("Why?")
+  expect tab.bounding_box(css("dialog h2")).y > tab.bounding_box(css("dialog")).y
 }
 
 test "a puff appears where it's let go" {
@@ -384,10 +395,7 @@ test "a puff appears where it's let go" {
   expect puff.g > puff.b
 }
 
-test "on a phone the controls fit, and a finger raises a peak" {
-  set_time_limit(20m)
-  tab = open_world()
-  tab.resize(390, 800)
+fn expect_all_to_fit_a_phone(tab: BrowserTab) {
   for part in [css(".toolbar"), css(".account")] {
     box = tab.bounding_box(part)
     expect box.x >= 0 and box.x + box.width <= 390
@@ -401,6 +409,13 @@ test "on a phone the controls fit, and a finger raises a peak" {
   }
 
   expect not tab.overflows_horizontally(css("html, footer, .toolbar, .toolbar button"))
+}
+
+test "on a phone the controls fit, and a finger raises a peak" {
+  set_time_limit(20m)
+  tab = open_world()
+  tab.resize(390, 800)
+  expect_all_to_fit_a_phone(tab)
 
   tab.finger_down(css("canvas"), 320, 410)
   tab.finger_up()
@@ -857,4 +872,35 @@ test "what falls through freezing air is drawn as flakes, and not otherwise" {
   (x, y) = pixel_of(112, 1200)
   seen = List.filled_by(36, k => tab.color_at(css("canvas"), x + F64(k % 6), y + F64(k / 6)))
   expect seen.any(pixel => pixel.r > 215) == (temperature == 0)
+}
+
+test "on a phone, Winter hill is white near its top on the windward side, under a lens" {
+  set_time_limit(20m)
+  tab = open_undrawn()
+  tab.resize(390, 800)
+  pick_scene(tab, "Winter hill")
+  wait(20s)
+  look(tab)
+  expect tab.is_visible("Freezing level 770 m") and tab.is_visible("5 °C")
+  expect_all_to_fit_a_phone(tab)
+
+  // Here the summit is 196 pixels across and 445 down, and the plain is 507 down.
+  canvas = css("canvas")
+  expect is_white(tab.color_at(canvas, 186, 466))
+  expect is_ground(tab.color_at(canvas, 214, 470)) and is_ground(tab.color_at(canvas, 180, 500))
+  expect is_white(tab.color_at(canvas, 188, 322))
+  expect [(188.0, 385.0), (188.0, 270.0), (250.0, 322.0)].all(
+    ((x, y)) => is_blue(tab.color_at(canvas, x, y))
+  )
+}
+
+test "at 1100 by 660, the account ends above the upper lens in the lee" {
+  set_time_limit(20m)
+  tab = open_undrawn()
+  tab.resize(1100, 660)
+  look(tab)
+  box = tab.bounding_box(css(".account"))
+  expect box.y + box.height < 76
+  expect is_blue(tab.color_at(css("canvas"), 885, 76))
+  expect is_white(tab.color_at(css("canvas"), 885, 88))
 }

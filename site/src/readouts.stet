@@ -26,14 +26,15 @@ view Probe(reading: Reading) {
 
   <p class="figures">
     "{cell.height.with_commas()} m · {degrees} °C · "
-    "vapor {cell.vapor.with_commas()} of {cell.capacity().with_commas()} · "
-    "cloud {cell.cloud.with_commas()}"
+    "vapor {cell.vapor.with_commas()} of {cell.capacity().with_commas()} mg/m³ · "
+    <span>"cloud {cell.cloud.with_commas()} mg/m³"</span>
   </p>
 }
 
 // Each side is added up by itself, so that a person can see that the two agree.
 view Account(ledger: Ledger) {
   <section class="account" aria-label="The account of the water">
+    <p>"All the water so far, as each cell's mg/m³ added up"</p>
     <dl>
       <Entry label="Vapor" amount={ledger.vapor}/>
       <Entry label="+ Cloud" amount={ledger.cloud}/>
