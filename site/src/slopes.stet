@@ -29,7 +29,8 @@ pub fn Slopes.step(edit self, sky: Sky) {
     rain = sky.fallen[x] - @soaked_up[x]
 
     // Meltwater counts as rain, so snow with no rain is snow that isn't melting.
-    if sky.lying[x] == 0 or rain > 0 { @greenness[x] = watered(@greenness[x], rain) }
+    is_asleep = sky.lying[x] > 0 and rain == 0
+    if not is_asleep { @greenness[x] = watered(@greenness[x], rain) }
     @soaked_up[x] = sky.fallen[x]
   }
 }

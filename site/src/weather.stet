@@ -63,6 +63,7 @@ pub fn Weather.landscape(self) -> Landscape {
 pub fn Weather.change_to(edit self, landscape: Landscape) {
   claim @airflow.clears(@terrain)
   claim @landscape() == landscape
+  claim @sky.columns[0].has_warmth(landscape.temperature)
 
   (@terrain, @wind, @temperature) = (landscape.terrain, landscape.wind, landscape.temperature)
   @dampness = Dampness.settled(landscape.layers)
