@@ -14,7 +14,7 @@ It's written in Stet, and needs a browser that has WebGPU.
 
     stet run      # serves it at http://127.0.0.1:8080
     stet prove    # proves the rules
-    stet test     # takes about a quarter of an hour, since it draws the page on a software GPU
+    stet test     # takes about twenty minutes, since it draws the page on a software GPU
 
 ## The freezing level and the snow
 
@@ -43,46 +43,49 @@ Whenever a stroke or a tap with Mountain, Damp or Dry ends, however it ends, the
 
 ## Limits
 
-- **A pause stays a pause.** Air doesn't follow new ground until Play, so raised ground hides it, and lowered ground leaves a gap beneath it.
+- **A pause stays a pause.** Air doesn't follow new ground until Play, so raised ground hides it, and lowered ground leaves a gap beneath it. A new temperature waits for Play too. Picking a scene takes one step, in which a little snow can melt.
 - **Narrow valleys stay partly filled.** No face is steeper than 170 m in a column, so a valley between peaks of 3,000 m, 30 columns apart, stops at about 1,000 m.
 - **The coldest air makes no cloud.** Water is counted in whole mg/m³, and air below -47 °C holds 10 of them, however cold it gets. So at 0 °C, a layer that's brushed above about 7,000 m makes no lens.
 
 ## The rules
 
-The sky is 256 columns of 80 cells, and its water is counted in whole numbers. These rules are **proved**, for any mountains, dampness and wind:
+The sky is 256 columns of 80 cells, and its water is counted in whole numbers. These rules are **proved**, for any mountains, dampness, wind and changes of temperature:
 
-- **No water is made or lost.** Vapor, cloud and fallen rain exactly equal the water that blew in, less what blew out.
-- **Each line of the account is what it says:** all the vapor, all the cloud, all the rain that has landed, and what crossed each edge. That the page prints each beside its own label is only tested.
-- **A new scene keeps the water and the slopes.** To them it's one more step, under all of these rules. No tool touches either, and neither a control nor the passing of time resets the account. That goes for picking My range too. The loop that calls those is only tested.
+- **No water is made or lost.** Vapor, cloud, lying snow and rain exactly equal the water that blew in, less what blew out.
+- **Each line of the account is what it says:** all the vapor, all the cloud, all the snow that's lying, all the rain that has landed or melted, and what crossed each edge. That the page prints each beside its own label is only tested.
+- **A new scene keeps the water, the snow and the slopes.** To them it's one more step, under all of these rules. No tool touches them, and neither a control nor the passing of time resets the account. That goes for picking My range too. The loop that calls those is only tested.
 - **Cloud forms only where a cell holds more vapor than its temperature allows,** and no more forms than that excess. The wind arrives clear, no cell keeps too much vapor, and no cloud lasts in air that isn't saturated.
-- **The air really goes through.** In each step, every column moves one place downwind, and keeps all of its water but what it rains on that place. How often a step comes is only tested.
+- **The air really goes through.** In each step, every column moves one place downwind, and keeps its warmth, and all of its water but what lands on that place. How often a step comes is only tested.
 - **An even wind holds every cloud exactly still,** once it has crossed the sky along a path that doesn't change. The page's wind is a little uneven on purpose, and that its path settles isn't proved, so its own lenses are only tested.
 - **Layers never cross each other or the ground** at the end of a step. Ground that's drawn during a pause waits for the next step to lift them.
-- **Air cools as it rises,** and higher air never holds more vapor. How much it cools, and how much it holds, are only tested.
-- **Thick cloud sheds rain, and nothing else does,** in every cell of the sky. It sheds no more than what makes it thick. No rain lands where there's no thick cloud overhead.
+- **Air cools as it rises, and colder air never holds more vapor.** The wind arrives at the temperature that's set. How much air cools, how much it holds, and that a layer arrives as damp as it was brushed, are only tested.
+- **The freezing level is the lowest height at which air is at or below 0 °C,** and its label's figure is that of 6.5 degrees a kilometer, to the nearest 10 m. Drawing the line and placing the label are only tested.
+- **Thick cloud sheds rain, and nothing else does,** in every cell of the sky. It sheds no more than what makes it thick. Nothing lands, as rain or as snow, where there's no thick cloud overhead.
 - **Rain falls.** All of it that doesn't evaporate lands in the step that it's shed, and no water climbs. How much dry air takes on the way is only tested.
-- **Each place grows by the rain that landed on it in that step.** It turns browner without rain, however much it once had, and greener with plenty, a little at a time, until it's bare or lush. Lighter rain takes it toward a shade between, and more rain never leaves it browner.
+- **Snow comes only from what lands in freezing air, and goes only by melting in air above freezing.** Where the lowest air is at or below 0 °C, all that lands lies, and none melts. Elsewhere it's all rain, and some of any snow melts in every step, into rain on that same place. A step melts no more than 3% of it and 301 units, and warmer air never melts less. That warmer air is faster, and that ten minutes' snowfall is gone in a minute, are only tested.
+- **Each place grows by the rain and meltwater that it had in that step.** While snow lies on it and none melts, it doesn't change. Otherwise it turns browner without rain, however much it once had, and greener with plenty, a little at a time, until it's bare or lush. Lighter rain takes it toward a shade between, and more rain never leaves it browner.
 - **Pointing reads a cell that's near the pointer,** and reads nothing just if that's underground or no cell is near. Turning a pixel into a place, and whether the air is called rising or sinking, are only tested.
-- **Looking changes nothing in the world, and nothing that's kept.** With Look, a press or a drag puts the pin there. No wind or scene moves it, and picking another tool removes it. That the page reads the pinned place, and draws its ring there, is only tested.
-- **However a stroke with Mountain, Damp or Dry ends, what it left becomes My range.** Nothing else changes that, but a change of wind while it's showing, and a save in another tab. Which of the browser's events end a stroke is only tested.
-- **My range comes back exactly:** every height, every layer and the wind, whether it's picked or the page opens on it. Its saved text reads back as the same range. Passing that text to the browser and back is only tested.
+- **Looking changes nothing in the world, and nothing that's kept.** With Look, a press or a drag puts the pin there. No wind, temperature or scene moves it, and picking another tool removes it. That the page reads the pinned place, and draws its ring there, is only tested.
+- **However a stroke with Mountain, Damp or Dry ends, what it left becomes My range, unless it left the ground and the layers as they were.** Nothing else changes that, but a change of wind or temperature while it's showing, and a save in another tab. Which of the browser's events end a stroke, and that a tap on the lake changes no ground, are only tested.
+- **My range comes back exactly:** every height, every layer, the wind and the temperature, whether it's picked or the page opens on it. Its saved text reads back as the same range. Passing that text to the browser and back is only tested.
 
 The proofs are about steps that finish. These are **checked as it runs**, wherever the compiler can't rule them out, and would stop the world: a total that outgrew 64 bits, a layer that was pushed above 10,000 m, and an index or a number outside its range.
 
 These are **only tested**:
 
-- The lenses hold still. Tests watch every cell while all the air is replaced, and no more than a wisp of cloud may come or go. They try the four scenes with mountains in three winds, a brushed layer over a drawn peak, mesa and saw, and generated scribbles in any scene and wind. A wisp is under 3% of the vapor that the cell can hold, or a third in the lowest 25 layers, where showers come in patches.
+- The lenses hold still. Tests watch every cell while all the air is replaced, and no more than a wisp of cloud may come or go. They try the five scenes with mountains in three winds and at three temperatures, a damp sky on the coldest days, a brushed layer over a drawn peak, mesa and saw, and generated scribbles in any scene, wind and temperature. A wisp is under 3% of the vapor that the cell can hold, or a third in the lowest 25 layers, where showers come in patches.
 - The rain falls mostly to windward, a plain makes no cloud, the cap cloud stays on its summit, and the hill in the rain shadow gets no rain.
+- At a steady 18 °C, Lone summit opens with the water that it had before there was a slider, and has snow on its top four columns. Winter hill has snow on its windward top, under a lens.
 - A high ridge upwind takes the forest's rain, and the forest slowly browns.
 - The waves stand still, and a stronger wind spreads them out. The air and its puffs keep the wind's pace.
 - The vapor that air can hold is near the published figures, from -10 °C to 18 °C.
 - A tap never lowers the ground, a brush reaches all the air along its stroke, and the keys do what the mouse does.
 - Touches and choices take effect in order, whenever the pictures come. That's tested without a browser, since a test's browser draws after every step.
-- A saved range that's damaged or out of limits is ignored. My range outlasts a full storage, is saved if the page closes during a stroke, and is shared by two tabs.
+- A saved range that's damaged or out of limits is ignored, and one with no temperature opens at 18 °C. My range outlasts a full storage, is saved if the page closes during a stroke, and is shared by two tabs.
 - What else the tools and controls do, and the words and numbers that the page shows.
-- The picture. Tests look in it for the lenses, the rain cloud, rain, damp layers, puffs, green and brown slopes, pines, snow, the walker, the lake, the sun and the moon, and compare its cloud with the cells around three summits. It has only been seen on a software GPU.
+- The picture. Tests look in it for the lenses, the rain cloud, rain, flakes, the freezing line, damp layers, puffs, green and brown slopes, pines, snow, the walker, the lake, the sun and the moon, and compare its cloud with the cells around three summits. It has only been seen on a software GPU.
 
-It isn't a forecast. Temperature depends on height alone, every layer moves at one speed, rain lands straight below its cloud, and the waves come from a spring, not from the equations of a fluid. The lake, the snow and the daylight are scenery. The picture wears a cloud's edges away for looks, lets mist spill a little over the skyline, and spreads green a little way from where the rain lands.
+It isn't a forecast. Temperature depends only on height and on the warmth that the air came with, every layer moves at one speed, rain and snow land straight below their cloud, and the waves come from a spring, not from the equations of a fluid. Deep snow melts faster than thin snow, so that any drift goes in time, and a stronger wind melts it sooner. The lake and the daylight are scenery. The picture wears a cloud's edges away for looks, lets mist spill a little over the skyline, and spreads green a little way from where the rain lands. It paints snow a few columns to each side of where that lies, and some hundreds of meters down the face, so it can show below the freezing line.
 
 ## The code
 
@@ -90,14 +93,14 @@ It's all in site/src. saved/ records the form in which My range is saved, and `s
 
 | | |
 |-|-|
-| air, column, sky, slopes | the proved rules |
+| air, column, snow, sky, slopes | the proved rules |
 | weather | one step of it all, which is proved to keep those rules |
 | terrain, airflow, dampness | what lifts the air, and what it carries in |
-| landscape, scenes | the ground, layers and wind that a scene sets, and that My range saves |
+| landscape, scenes | the ground, layers, wind and temperature that a scene sets, and that My range saves |
 | world, puffs, walker | the rest of what moves |
 | hand, sketch, probe | what a pointer does |
 | visit | what each touch and choice does, and when My range is kept |
-| app, inbox, surface, toolbar, readouts, explanation | the page |
+| app, inbox, surface, toolbar, readouts, altitudes, explanation | the page |
 | picture/ | the shaders, starting from picture.stet |
 
 The page uses Stet's look, icons, menus, dialog and tooltips. It leaves out extra/data_table, since the account of the water is two sums with nothing to sort or filter, and widgets/shortcuts, since it has no shortcuts.
