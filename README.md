@@ -16,6 +16,14 @@ It's written in Stet, and needs a browser that has WebGPU.
     stet prove    # proves the rules
     stet test     # takes about twenty minutes, since it draws the page on a software GPU
 
+## Picking a scene
+
+When a scene or My range is picked, the next picture has the sky that the page would open on: its own air from edge to edge, with its clouds standing and its rain or snow falling. That goes for a pause too, and for the scene that's already showing.
+
+- **All the old air goes at once,** and its puffs with it. The account carries on: the old air's water counts as blown out, and the new air's as blown in.
+- **A pick changes the air, and not what's on the ground.** Lying snow, fallen rain and greenness stay just as they were. So the last scene's snow still has to melt, and the new one's still has to settle, and in a pause both wait for Play.
+- No time passes. The sun, the walker and the pin stay where they are.
+
 ## The freezing level and the snow
 
 Air cools by 6.5 degrees for each kilometer that it rises, so there's a height at which it reaches 0 °C. That's the **freezing level**: 2,770 m on a day of 18 °C, and 770 m on one of 5 °C. A faint line follows it across the sky, and marks at the right edge give each 1,000 m.
@@ -26,6 +34,7 @@ Air cools by 6.5 degrees for each kilometer that it rises, so there's a height a
 - **Snow melts where the lowest air is above 0 °C,** gradually, and faster in warmer air. Ten minutes' snowfall is gone within a minute once that air is at 10 °C or more. Meltwater counts as rain in that same place, and waters it.
 - While snow lies on a place and none melts, it neither greens nor browns.
 - Snow stays in its column when the ground is redrawn or a scene is picked. The ground is white about where it lies, and whiter where it's deeper.
+- **Snow that lies in freezing air is painted no more than 300 m below the line.** Snow that's melting shows wherever it lies.
 
 A reading gives vapor and cloud in mg/m³. The account adds those figures up over all the cells, and counts snow and rain in the same measure. Its Snow is what's lying now, and its Rain is all that has landed or melted.
 
@@ -43,7 +52,7 @@ Whenever a stroke or a tap with Mountain, Damp or Dry ends, however it ends, the
 
 ## Limits
 
-- **A pause stays a pause.** Air doesn't follow new ground until Play, so raised ground hides it, and lowered ground leaves a gap beneath it. A new temperature waits for Play too. Picking a scene takes one step, in which a little snow can melt.
+- **A pause stays a pause.** Air doesn't follow new ground until Play, so raised ground hides it, and lowered ground leaves a gap beneath it. A new temperature waits for Play too, unless a scene brings it.
 - **Narrow valleys stay partly filled.** No face is steeper than 170 m in a column, so a valley between peaks of 3,000 m, 30 columns apart, stops at about 1,000 m.
 - **The coldest air makes no cloud.** Water is counted in whole mg/m³, and air below -47 °C holds 10 of them, however cold it gets. So at 0 °C, a layer that's brushed above about 7,000 m makes no lens.
 
