@@ -24,23 +24,28 @@ fn Sighting.is_wisp(self) -> Bool {
   @thickest < (if @layer >= lowest_lens { 3 } else { 33 })
 }
 
-// Lets the last change blow through, and then watches the wind cross the sky once more. Returns the
-// cells that ever had cloud.
+// Lets the last change blow through, and then watches.
 fn watch(edit weather: Weather) -> List<Sighting> {
   for _ in 0..easing_steps + column_count { weather.step() }
+  watch_from_now(edit weather)
+}
+
+// Watches the wind cross the sky once. Returns the cells that ever had cloud.
+fn watch_from_now(edit weather: Weather) -> List<Sighting> {
   var cells = List.filled_by(column_count * layer_count, index => Sighting {
     x: index / layer_count,
     layer: index % layer_count,
   })
 
   for _ in 0..column_count {
-    weather.step()
     for edit seen in cells {
       cell = weather.sky.columns[seen.x].cells[seen.layer]
       if cell.cloud == 0 { continue }
       seen.cloudy_steps += 1
       seen.thickest = max(seen.thickest, cell.cloud * 100 / cell.capacity())
     }
+
+    weather.step()
   }
 
   cells.filter(seen => seen.cloudy_steps > 0)
@@ -52,8 +57,7 @@ fn first_moved(clouds: [Sighting]) -> Sighting? {
 }
 
 // An empty sky holds still too, and so does an overcast one. So this also looks for a real lens.
-fn expect_still_lens(edit weather: Weather, summit: Int, layers_deep: Int = 5) {
-  clouds = watch(edit weather)
+fn expect_still_lens(clouds: [Sighting], summit: Int, layers_deep: Int = 5) {
   expect first_moved(clouds) == none
 
   lenses = clouds.filter(seen => seen.layer >= lowest_lens)
@@ -78,7 +82,7 @@ test "the lenses hold still in every scene, in a light wind, a middling one and 
   set_time_limit(3m)
   var weather = Weather(each(Scene.all.filter(scene => scene != :plain)).landscape())
   weather.wind = each(50, 85, 120)
-  expect_still_lens(edit weather, weather.highest_column())
+  expect_still_lens(watch(edit weather), weather.highest_column())
 }
 
 test "the lenses hold still in every scene, on the coldest day, a cool one and the warmest" {
@@ -88,7 +92,14 @@ test "the lenses hold still in every scene, on the coldest day, a cool one and t
   // Warm air has to rise further to be saturated, so its lenses are thinner.
   (temperature, layers_deep) = each((0, 5), (10, 5), (30, 2))
   weather.temperature = temperature
-  expect_still_lens(edit weather, weather.highest_column(), layers_deep: layers_deep)
+  expect_still_lens(watch(edit weather), weather.highest_column(), layers_deep: layers_deep)
+}
+
+test "a scene's lenses hold still from its first picture" {
+  set_time_limit(3m)
+  var weather = Weather(Scene.winter.landscape())
+  weather.change_to(each(Scene.all.filter(scene => scene != :plain)).landscape())
+  expect_still_lens(watch_from_now(edit weather), weather.highest_column())
 }
 
 test "no cloud flickers in the coldest air, which holds only a few units of water" {
@@ -119,7 +130,7 @@ test "a brushed layer's lens holds still over a drawn peak, mesa or saw" {
 
   hand.pick(:damp)
   hand.follow(:press(Spot { x: 0, meters: 4500 }), edit world)
-  expect_still_lens(edit world.weather, 120)
+  expect_still_lens(watch(edit world.weather), 120)
 }
 
 type Scribble = List<(u8, u8)> where 1 <= it.size <= 8
@@ -135,4 +146,17 @@ test "no cloud moves over any scribble, on any day" (
   (world.weather.wind, world.weather.temperature) = (wind, temperature)
   draw(edit world, scribble.map(((x, height)) => Spot { x: F64(x), meters: F64(height) * 18 }))
   expect first_moved(watch(edit world.weather)) == none
+}
+
+test "no cloud moves from the first picture of any scribble that's picked as My range" (
+  scene: Scene,
+  scribble: Scribble,
+  wind: WindSpeed,
+  temperature: Warmth,
+) {
+  set_time_limit(5m)
+  var world = World(scene.landscape())
+  draw(edit world, scribble.map(((x, height)) => Spot { x: F64(x), meters: F64(height) * 18 }))
+  world.weather.change_to(Landscape { ..world.weather.landscape(), wind, temperature })
+  expect first_moved(watch_from_now(edit world.weather)) == none
 }

@@ -1,5 +1,5 @@
 // All the air in the world, and the account of its water. Other modules choose how damp the wind is
-// and how high it's lifted, but only `blow` moves water, so the rules here hold whatever they do.
+// and how high it's lifted, but only this one moves water, so the rules here hold whatever they do.
 import ./air { Water }
 import ./column { Column, Heights, Humidities, layer_count }
 import ./snow
@@ -51,6 +51,24 @@ pub fn Sky.blow(edit self, take arriving: Column, streamlines: Streamlines) {
     @fallen[x] += @lying[x] + landed - left
     @lying[x] = left
   }
+}
+
+// All the air blows out at once, and another sky's blows in. Nothing on the ground changes.
+pub fn Sky.replace_air(edit self, take other: Sky) {
+  claim identical(@columns, other.columns) and has_swapped_air(old self, self)
+
+  @blown_out += @columns.sum(column => column.count_water())
+  @columns = take other.columns
+  @blown_in += @columns.sum(column => column.count_water())
+}
+
+// Whether all the water of the old air is counted as blown out, and all that of the new air as
+// blown in, while each place keeps the snow and the rain that it had.
+pub spec fn has_swapped_air(before: Sky, after: Sky) -> Bool {
+  after.blown_out == before.blown_out + before.columns.sum(column => column.water())
+    and after.blown_in == before.blown_in + after.columns.sum(column => column.water())
+    and identical(after.lying, before.lying)
+    and identical(after.fallen, before.fallen)
 }
 
 // Whether every column has moved one place, and the water that crossed each edge has been counted.

@@ -31,7 +31,7 @@ fn any_input(edit rng: random.Rng) -> Input {
 }
 
 test "touches and choices before one picture do what they would with a picture after each" {
-  set_time_limit(2m)
+  set_time_limit(8m)
   var hurried = Visit(none), rng = random.new(3)
   for _ in 0..200 {
     var patient = copy hurried

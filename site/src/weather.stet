@@ -5,7 +5,7 @@ import ./airflow { Airflow, resting_height }
 import ./column { Column, layer_count }
 import ./dampness { Dampness }
 import ./landscape { Landscape }
-import ./sky { Sky, column_count, has_blown }
+import ./sky { Sky, column_count, has_blown, has_swapped_air }
 import ./slopes { Slopes, has_grown }
 import ./terrain { Terrain }
 
@@ -28,18 +28,20 @@ pub type Weather {
 }
   // The ground has had the good of all the rain so far, so a step waters it with only its own.
   claim @slopes.soaked_up == @sky.fallen
-  // Whatever changes the weather, such as a new scene, goes on from the same air and ground. Clear
-  // air blows in, the sky moves one place, and the ground grows by the rain that this brings.
-  claim every method {
+  // Apart from a new scene, whatever changes the weather goes on from the same air and ground.
+  // Clear air blows in, the sky moves one place, and the ground grows by the rain that this brings.
+  claim every method except [change_to] {
     any arriving: Column {
       arriving.is_clear() and has_blown(old @sky, @sky, arriving, @airflow.streamlines)
     }
   }
-  claim every method { has_grown(old @slopes, @slopes, old @sky.fallen, @sky) }
+  claim every method except [change_to] { has_grown(old @slopes, @slopes, old @sky.fallen, @sky) }
 
 // The wind has already crossed the sky once, so the clouds are there from the first picture.
 pub fn Weather.new(landscape: Landscape) -> Weather {
   claim result.landscape() == landscape
+  claim result.airflow.clears(result.terrain)
+  claim every column in result.sky.columns { column.has_warmth(landscape.temperature) }
 
   var weather = Weather {
     terrain: landscape.terrain,
@@ -59,16 +61,20 @@ pub fn Weather.landscape(self) -> Landscape {
   Landscape { terrain: @terrain, layers: @dampness.layers, wind: @wind, temperature: @temperature }
 }
 
-// The air that's already here stays, and so does the account of its water.
+// The sky becomes the one that a page would open on. The snow, the slopes and the account stay, so
+// that sky is made apart from them, and nothing that it shed on the way lands here.
 pub fn Weather.change_to(edit self, landscape: Landscape) {
   claim @airflow.clears(@terrain)
   claim @landscape() == landscape
-  claim @sky.columns[0].has_warmth(landscape.temperature)
+  claim identical(@sky.columns, Weather(landscape).sky.columns)
+  claim has_swapped_air(old @sky, @sky) and identical(@slopes, old @slopes)
 
-  (@terrain, @wind, @temperature) = (landscape.terrain, landscape.wind, landscape.temperature)
-  @dampness = Dampness.settled(landscape.layers)
-  @airflow = Airflow(@terrain)
-  @step()
+  // The freezing line is level from edge to edge.
+  claim every column in @sky.columns { column.has_warmth(landscape.temperature) }
+
+  opened = Weather(landscape)
+  @sky.replace_air(opened.sky)
+  self = Weather { ..opened, sky: @sky, slopes: @slopes }
 }
 
 pub fn Weather.steps_per_second(self) -> F64 { F64(@wind) / 2.0 }

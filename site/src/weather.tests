@@ -59,7 +59,7 @@ test "a stronger wind draws a train of lenses apart" {
   expect weather.cloud_count(35) == 2
 }
 
-test "a new scene brings its own range and wind to the water and the slopes that were there" {
+test "a new scene brings its own range, wind and air to the snow and the slopes that were there" {
   var weather = Weather(Scene.shadow.landscape())
   (scene, before) = (each(Scene.all), copy weather)
   weather.change_to(scene.landscape())
@@ -68,10 +68,27 @@ test "a new scene brings its own range and wind to the water and the slopes that
   expect weather.dampness.layers == Dampness(scene.bands()).layers
 
   (was, now) = (before.sky.ledger(), weather.sky.ledger())
-  expect now.blown_in > was.blown_in and now.fallen >= was.fallen > 0
-  expect now.blown_out == was.blown_out + before.sky.columns[column_count - 1].count_water()
-  for x, green in weather.slopes.greenness {
-    expect (green - before.slopes.greenness[x]).abs() < slopes.lush / 500
+  expect now.blown_in == was.blown_in + now.vapor + now.cloud
+  expect now.blown_out == was.blown_out + was.vapor + was.cloud
+  expect was.lying > 0 and weather.sky.lying == before.sky.lying
+  expect was.fallen > 0 and weather.sky.fallen == before.sky.fallen
+  expect weather.slopes == before.slopes
+}
+
+test "a new scene's air is that of a page that opened on it, and goes on in the same way" {
+  var weather = Weather(Scene.winter.landscape())
+  (weather.wind, weather.temperature) = (120, 30)
+  weather.dampness.moisten(dampness.Band { layer: 60, reach: 20, humidity: 1000 })
+  for _ in 0..100 { weather.step() }
+
+  landscape = each(Scene.all).landscape()
+  weather.change_to(landscape)
+  var opened = Weather(landscape)
+  for _ in 0..50 {
+    is_same = weather.sky.columns == opened.sky.columns and weather.airflow == opened.airflow
+    expect is_same
+    weather.step()
+    opened.step()
   }
 }
 
@@ -187,8 +204,7 @@ test "snow stays in its column as the ground goes, and then melts there and wate
   weather.change_to(Scene.plain.landscape())
   expect weather.sky.lying == before.sky.lying
 
-  // The warm air takes 110 steps to come.
-  for _ in 0..150 { weather.step() }
+  for _ in 0..40 { weather.step() }
   expect 0 < weather.sky.lying[110] < before.sky.lying[110]
   expect weather.slopes.greenness[110] > before.slopes.greenness[110]
 
