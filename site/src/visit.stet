@@ -5,7 +5,7 @@ import ./landscape { Landscape }
 import ./scenes { Scene }
 import ./sky { keeps_account }
 import ./weather { WindSpeed }
-import ./world { World }
+import ./world { World, has_new_air }
 
 // A touch on the picture, a choice among the controls, or a range that another tab has saved.
 pub type Input =
@@ -112,7 +112,6 @@ fn Visit.obey(edit self, input: Input) {
   claim if input is :set_wind(wind) { @showing() == Landscape { ..old @showing(), wind } }
   claim if input is :set_temperature(temperature) {
     @showing() == Landscape { ..old @showing(), temperature }
-      and identical(@world.weather.sky, old @world.weather.sky)
   }
 
   claim match input {
@@ -120,6 +119,13 @@ fn Visit.obey(edit self, input: Input) {
     :show_my_range if @my_range is some(mine) => @showing() == mine and @is_showing_mine
     :kept_elsewhere(_) => identical(@world, old @world)
     else => @is_showing_mine == (old @is_showing_mine or ends_drawing(input, old self, @hand))
+  }
+
+  // A pick brings its own air at once, even if it's already showing. Other changes have to blow in.
+  claim match input {
+    :show(scene) => has_new_air(old @world, @world, scene.landscape())
+    :show_my_range if @my_range is some(mine) => has_new_air(old @world, @world, mine)
+    else => identical(@world.weather.sky, old @world.weather.sky)
   }
 
   // A pin lasts through a change of wind, temperature or scene.
@@ -152,12 +158,12 @@ fn Visit.obey(edit self, input: Input) {
     :show(scene) => {
       // A drag remembers the range that it began on, and would bring that back.
       @end_stroke()
-      @world.weather.change_to(scene.landscape())
+      @world.change_to(scene.landscape())
       @is_showing_mine = false
     }
     :show_my_range => {
       @end_stroke()
-      @world.weather.change_to(@my_range else return)
+      @world.change_to(@my_range else return)
       @is_showing_mine = true
     }
     :kept_elsewhere(range) => {

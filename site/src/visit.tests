@@ -129,6 +129,33 @@ test "drawing on another scene replaces My range" {
   expect mine.terrain.heights.all(height => height == 0) and mine.layers[38] == 140
 }
 
+test "a pick leaves no air or puff from before, and moves neither the day nor the walker" {
+  mine = Landscape { ..Scene.cap.landscape(), wind: 55, temperature: 25 }
+  var visit = Visit(mine)
+  visit.obey_all([:show(:winter), :set_temperature(0), :pick(:smoke)])
+  visit.obey_all([:touch(:press(Spot { x: 20, meters: 7000 }))])
+  visit.advance(1.01)
+  before = copy visit.world
+
+  (input, landscape) =
+    each((Input.show(:winter), Scene.winter.landscape()), (Input.show_my_range, mine))
+  visit.obey_all([input])
+  (world, opened) = (visit.world, World(landscape))
+  has_same_air = world.weather.sky.columns == opened.weather.sky.columns
+  expect has_same_air and world.puffs == opened.puffs and world.drift() == opened.drift()
+  expect world.seconds == before.seconds and world.walker == before.walker
+}
+
+test "flipping through the scenes costs no snow and no forest" {
+  var visit = Visit(none)
+  visit.advance(10)
+  before = copy visit.world.weather
+  visit.obey_all(Scene.all.map(scene => Input.show(scene)) + [:show(:summit)])
+  after = visit.world.weather
+  expect before.sky.lying.sum() > 0 and after.sky.lying == before.sky.lying
+  expect after.sky.fallen == before.sky.fallen and after.slopes == before.slopes
+}
+
 // No tool can draw these cliffs, but they're within the limits of what's read back.
 test "a visit opens and goes on, over the harshest ranges that could have been kept" {
   set_time_limit(2m)
