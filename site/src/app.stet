@@ -30,6 +30,7 @@ live saved_range = storage.slot<Landscape?>(
 var has_gpu: Bool? = none
 var reading: Reading? = none
 var ledger: Ledger? = none
+var next_readout = 0.0
 
 // A browser may take its GPU away, as after a long sleep, and then have none for a while.
 task find_gpu {
@@ -47,7 +48,7 @@ task find_gpu {
 task play {
   var visit = Visit(@saved_range.value)
   toolbar.keep_up_with(visit)
-  var last_frame = await obey_until_frame(edit visit), next_readout = 0.0
+  var last_frame = await obey_until_frame(edit visit)
   loop {
     now = await obey_until_frame(edit visit)
 
@@ -59,9 +60,9 @@ task play {
 
     if not toolbar.is_paused { visit.advance(seconds) }
 
-    if now >= next_readout {
+    if now >= @next_readout {
       update_readouts(visit.world, visit.hand)
-      next_readout = now + milliseconds_between_readouts
+      @next_readout = now + milliseconds_between_readouts
     }
 
     graphics.resize_to_display(canvas, most_pixels: 2_500_000)
@@ -81,7 +82,11 @@ fn obey_until_frame(edit visit: Visit) -> F64 {
       },
     )
 
-    visit.obey_all(inbox.take_all())
+    inputs = inbox.take_all()
+    visit.obey_all(inputs)
+
+    // A scene's first picture comes with its own figures.
+    if inputs.any(input => input is :show(_) | :show_my_range) { @next_readout = 0.0 }
     if visit.take_unsaved() is some(range) { @saved_range.set(range) }
     toolbar.keep_up_with(visit)
     if frame is some(now) { return now }
