@@ -364,7 +364,7 @@ test "a walker in a red jacket is on the skyline, below a snowy summit" {
   set_time_limit(20m)
   tab = open_world()
   expect is_coral(color(tab, 190, 300))
-  snow = color(tab, 123, 2500)
+  snow = color(tab, 123, 2580)
   expect snow.b > 140 and snow.b > color(tab, 126, 1850).b + 30
 }
 
@@ -1040,4 +1040,41 @@ test "a slider's change still has to blow in, but picking the same scene undoes 
 
   pause_and_pick(tab, "Empty plain")
   expect tab.has_text(css(".figures"), "950 m · 11.8 °C")
+}
+
+// At 1100 by 660, a column is 4.31 pixels wide, the plain is 501.6 down, and a pixel is 14.75 m high.
+fn wide_color(tab: BrowserTab, column: Int, meters: Int) -> TestColor {
+  tab.color_at(css("canvas"), F64(column) * 1100 / 255, 501.6 - F64(meters) / 14.754)
+}
+
+fn wide_row(tab: BrowserTab, from: Int, to: Int, meters: Int) -> List<TestColor> {
+  List.filled_by((to - from) / 2, k => wide_color(tab, from + 2 * k, meters))
+}
+
+test "Winter hill is white down to 470 m and no further, and its top stays white in a thaw" {
+  set_time_limit(20m)
+  tab = open_on_plain()
+  tab.resize(1100, 660)
+  pick_scene(tab, "Winter hill")
+  wait(20s)
+  look(tab)
+  expect is_white(wide_color(tab, 123, 900)) and is_white(wide_color(tab, 120, 680))
+  expect not [450, 300].any(meters => wide_row(tab, 110, 136, meters).any(is_white))
+
+  tab.type("Temperature", "12")
+  wait(6s)
+  look(tab)
+  expect wide_color(tab, 150, 1846).g > wide_color(tab, 150, 1780).g + 8
+  expect is_white(wide_color(tab, 124, 900))
+}
+
+test "Cap cloud's summit is white, and no ground below 2,470 m is" {
+  set_time_limit(20m)
+  tab = open_on_plain()
+  tab.resize(1100, 660)
+  pick_scene(tab, "Cap cloud")
+  wait(30s)
+  look(tab)
+  expect is_white(wide_color(tab, 126, 3200)) and is_white(wide_color(tab, 121, 2700))
+  expect not [2450, 2300].any(meters => wide_row(tab, 114, 142, meters).any(is_white))
 }

@@ -4,6 +4,7 @@ import shading {
   Rgb, Rgba, Vec2, abs, cos, exp, floor, fract, mix, noise, rgb, saturate, smoothstep, transparent,
   vec2, white,
 }
+import ./land { Land }
 import ./moisture { Moisture, MoistureMap }
 import ./stage { Stage, billows, ridges }
 
@@ -72,12 +73,16 @@ fn sunlight_through(at: Vec2, map: MoistureMap, stage: Stage) -> F32 {
   exp(-cloud)
 }
 
-pub fn rain_at(at: Vec2, depth: F32, is_freezing: Bool, map: MoistureMap, stage: Stage) -> Rgba {
+pub fn rain_at(at: Vec2, land: Land, map: MoistureMap, stage: Stage) -> Rgba {
+  depth = land.depth(at, stage)
+
   // Looking a little higher too keeps drops from showing above a cloud's scalloped top.
   rain = min(map.at(at).rain, map.at(at - vec2(0, 3)).rain)
   heaviness = (1 - exp(rain / -90)) * smoothstep(24, 0, depth)
   if heaviness <= 0 { return transparent }
-  if is_freezing { return flakes_at(at, depth, heaviness, stage) }
+  if land.is_freezing(at, stage) {
+    return flakes_at(at, depth, heaviness * land.flake_share(at, stage), stage)
+  }
 
   // Drops fall in slanting lanes, and heavier rain fills more of each lane.
   across = (at.x - at.y * 0.4) * 1.9

@@ -4,19 +4,22 @@ import gpu
 import shading {
   Rgb, Rgba, Vec2, Vec3, clamp, mix, noise, rgb, saturate, sign, smoothstep, transparent, vec2,
 }
-import ../air { Water, freezing_level }
+import ../air { Cell, Water, freezing_level, is_freezing }
 import ../airflow { layer_depth, smooth }
 import ../sky { column_count }
 import ../slopes { lush }
-import ../terrain { Elevation }
+import ../terrain { Elevation, highest_summit }
 import ../world { World }
 import ./moisture { MoistureMap }
 import ./stage { Stage, billows, ridges }
 
+// Snow is painted this many meters past its line, since mist often hides the skyline itself.
+const snow_reach = 300
+
 // One column's ground. `height` and `bulk` are in meters, and `slope` is how much `bulk`, which is
 // a smoother height, rises toward the next column. `greenness` runs from 0 to 1.
 // `air_floor` is the height at which the air begins, give or take a layer. `snow` runs from 0 to 1,
-// and `snow_line` is how far down the mountain that patch of it reaches.
+// and `snow_floor` is the height below which none of it is painted.
 pub data Plot {
   height: F32,
   bulk: F32,
@@ -24,7 +27,7 @@ pub data Plot {
   greenness: F32,
   air_floor: F32,
   snow: F32,
-  snow_line: F32,
+  snow_floor: F32,
   freezing_level: F32,
 }
 
@@ -40,15 +43,16 @@ pub fn Land.new(world: World) -> Land {
   smooth(edit greenness, 0.7)
   snow = world.weather.sky.lying.map(whiteness)
   lines = snow_lines(heights, snow)
+  lowest_air = world.weather.sky.columns.map(column => column.cells[0])
   plots = List.filled_by(column_count, x => Plot {
     height: F32(heights[x]),
     bulk: F32(bulk[x]),
     slope: F32(bulk[min(x + 1, column_count - 1)] - bulk[max(x - 1, 0)]) / 2,
     greenness: F32(greenness[x]),
-    air_floor: F32(world.weather.sky.columns[x].cells[0].height - layer_depth),
+    air_floor: F32(lowest_air[x].height - layer_depth),
     snow: snow[x],
-    snow_line: lines[x],
-    freezing_level: F32(freezing_level(world.weather.sky.columns[x].cells[0].warmth)),
+    snow_floor: F32(snow_floor(lines[x], heights[x], lowest_air[x])),
+    freezing_level: F32(freezing_level(lowest_air[x].warmth)),
   })
 
   Land { plots: gpu.Buffer.of(plots) }
@@ -59,7 +63,7 @@ fn whiteness(snow: Water) -> F32 { F32(snow).sqrt() / (F32(snow).sqrt() + 200) }
 
 // A patch of snow reaches down to the lowest ground in it. Thin snow counts for less, so that the
 // line doesn't jump as a patch grows or melts.
-fn snow_lines(heights: [Elevation], snow: [F32]) -> List<F32> {
+fn snow_lines(heights: [Elevation], snow: [F32]) -> List<Elevation> {
   var lines = heights.map(height => F32(height))
   for x in 1..column_count {
     lines[x] -= max(lines[x] - lines[x - 1], 0) * saturate(snow[x - 1] * 2)
@@ -69,7 +73,24 @@ fn snow_lines(heights: [Elevation], snow: [F32]) -> List<F32> {
     lines[x - 1] -= max(lines[x - 1] - lines[x], 0) * saturate(snow[x] * 2)
   }
 
-  lines
+  lines.map(line => line.to_int_clamped(0, highest_summit))
+}
+
+// The lowest height at which a column's snow is painted. `line` is that of its patch, and `air` is
+// its lowest. Ground that's dug far out from under that air during a pause still shows its snow.
+fn snow_floor(line: Elevation, ground: Elevation, air: Cell) -> Int {
+  // A walker reads the white as the snow line.
+  claim if air.temperature() <= 0 and ground >= freezing_level(air.warmth) - 300 {
+    result >= freezing_level(air.warmth) - 300
+  }
+
+  // No snow is hidden, and melting snow has its whole reach wherever it lies.
+  claim if line <= ground { result <= ground }
+  claim if air.temperature() > 0 { result == line - 300 }
+
+  level = freezing_level(air.warmth)
+  is_frozen = is_freezing(air.temperature()) and ground >= level - snow_reach
+  (if is_frozen { max(line, level) } else { line }) - snow_reach
 }
 
 pub fn Land.at(self, x: F32) -> Plot {
@@ -97,6 +118,11 @@ pub fn Land.depth_below_air(self, at: Vec2, stage: Stage) -> F32 {
 pub fn Land.is_freezing(self, at: Vec2, stage: Stage) -> Bool {
   plot = @at(at.x)
   max(stage.framing.meters(at), plot.air_floor + layer_depth) >= plot.freezing_level
+}
+
+// From 0 to 1. Flakes in front of the slopes fade out by the height at which the white has to end.
+pub fn Land.flake_share(self, at: Vec2, stage: Stage) -> F32 {
+  smoothstep(-snow_reach, 0, stage.framing.meters(at) - @at(at.x).freezing_level)
 }
 
 pub fn Land.color_at(self, at: Vec2, map: MoistureMap, stage: Stage) -> Rgba {
@@ -135,18 +161,27 @@ pub fn Land.greenness_at(self, at: Vec2, depth: F32) -> F32 {
   (@at(x - spread).greenness + @at(x).greenness + @at(x + spread).greenness) / 3
 }
 
-// How white a place is, from 0 to 1. Snow shows on the face below the columns that it lies on, and
-// a little past its line, since mist often hides the skyline itself.
+// How white a place is, from 0 to 1. Snow shows on the face below the columns that it lies on.
 fn Land.snow_at(self, at: Vec2, depth: F32, tilt: Vec2, stage: Stage) -> F32 {
   grain = billows(at * vec2(0.5, 0.9))
   x = at.x + (ridges(at * vec2(0.12, 0.16)) - 0.62) * min(depth * 1.2, 9)
   spread = min(depth * 0.25, 1.8)
-  (left, right) = (@at(x - spread), @at(x + spread))
-  line = stage.framing.place(x, min(left.snow_line, right.snow_line)).y
-  below_line = at.y - line - tilt.y * 4 + (grain + noise(at * vec2(0.3, 0.07))) * 4
-  cover = max(left.snow, right.snow) * smoothstep(15, 10, below_line)
+
+  // Its lower edge frays upward only, so that it never passes the floor.
+  fray = smoothstep(0.9, 2, grain + noise(at * vec2(0.3, 0.07)) - tilt.y) * 150
+  meters = stage.framing.meters(at) - fray
+  cover = max(@snow_cover(x - spread, meters), @snow_cover(x + spread, meters))
   smoothstep(0, 0.45, cover - grain * 0.4) * (0.6 + cover * 0.4)
 }
+
+// Each column's snow is cut off before it's blended, or it would borrow a bare neighbor's floor.
+fn Land.snow_cover(self, x: F32, meters: F32) -> F32 {
+  left = x.to_int_clamped(0, column_count - 2)
+  (here, next) = (@plots.items()[left], @plots.items()[left + 1])
+  mix(here.snow_cover(meters), next.snow_cover(meters), saturate(x - F32(left)))
+}
+
+fn Plot.snow_cover(self, meters: F32) -> F32 { @snow * smoothstep(0, 80, meters - @snow_floor) }
 
 // A ridge wanders from side to side as it runs down toward the viewer.
 fn Land.plot_under(self, at: Vec2, depth: F32) -> Plot {
