@@ -1042,7 +1042,8 @@ test "a slider's change still has to blow in, but picking the same scene undoes 
   expect tab.has_text(css(".figures"), "950 m · 11.8 °C")
 }
 
-// At 1100 by 660, a column is 4.31 pixels wide, the plain is 501.6 down, and a pixel is 14.75 m high.
+// At 1100 by 660, a column is 4.31 pixels wide, the plain is 501.6 down, and a pixel is 14.75 m
+// high.
 fn wide_color(tab: BrowserTab, column: Int, meters: Int) -> TestColor {
   tab.color_at(css("canvas"), F64(column) * 1100 / 255, 501.6 - F64(meters) / 14.754)
 }
