@@ -14,7 +14,7 @@ It's written in Stet, and needs a browser that has WebGPU.
 
     stet run      # serves it at http://127.0.0.1:8080
     stet prove    # proves the rules
-    stet test     # takes about twenty minutes, since it draws the page on a software GPU
+    stet test     # takes about half an hour, since it draws the page on a software GPU
 
 ## Picking a scene
 
@@ -34,7 +34,7 @@ Air cools by 6.5 degrees for each kilometer that it rises, so there's a height a
 - **Snow melts where the lowest air is above 0 °C,** gradually, and faster in warmer air. Ten minutes' snowfall is gone within a minute once that air is at 10 °C or more. Meltwater counts as rain in that same place, and waters it.
 - While snow lies on a place and none melts, it neither greens nor browns.
 - Snow stays in its column when the ground is redrawn or a scene is picked. The ground is white about where it lies, and whiter where it's deeper.
-- **Snow that lies in freezing air is painted no more than 300 m below the line.** Snow that's melting shows wherever it lies.
+- **Snow that lies in freezing air is painted no more than 300 m below the line.** Flakes in front of the slopes fade out by that height too. Snow that's melting shows wherever it lies, and so does snow whose ground has been dug out from under the air during a pause.
 
 A reading gives vapor and cloud in mg/m³. The account adds those figures up over all the cells, and counts snow and rain in the same measure. Its Snow is what's lying now, and its Rain is all that has landed or melted.
 
@@ -62,8 +62,9 @@ The sky is 256 columns of 80 cells, and its water is counted in whole numbers. T
 
 - **No water is made or lost.** Vapor, cloud, lying snow and rain exactly equal the water that blew in, less what blew out.
 - **Each line of the account is what it says:** all the vapor, all the cloud, all the snow that's lying, all the rain that has landed or melted, and what crossed each edge. That the page prints each beside its own label is only tested.
-- **A new scene keeps the water, the snow and the slopes.** To them it's one more step, under all of these rules. No tool touches them, and neither a control nor the passing of time resets the account. That goes for picking My range too. The loop that calls those is only tested.
-- **Cloud forms only where a cell holds more vapor than its temperature allows,** and no more forms than that excess. The wind arrives clear, no cell keeps too much vapor, and no cloud lasts in air that isn't saturated.
+- **A pick leaves none of the old air.** Every cell and every puff is that of a page that has just opened on the scene or My range, and all the air has its temperature, so the freezing level is the same from edge to edge. The time of day, the walker and the pin don't move. No other touch or choice changes the air that's already there. That the next picture and its figures show the new sky is only tested.
+- **A pick keeps the snow, the fallen rain and the slopes exactly.** The account adds all the old air's water to what blew out, and all the new air's to what blew in. No tool touches the water or the slopes, and neither a control nor the passing of time resets the account. The loop that calls those is only tested.
+- **Cloud forms only where a cell holds more vapor than its temperature allows,** and no more forms than that excess. The wind arrives clear, and a picked scene's clouds were made by the same steps. No cell keeps too much vapor, and no cloud lasts in air that isn't saturated.
 - **The air really goes through.** In each step, every column moves one place downwind, and keeps its warmth, and all of its water but what lands on that place. How often a step comes is only tested.
 - **An even wind holds every cloud exactly still,** once it has crossed the sky along a path that doesn't change. The page's wind is a little uneven on purpose, and that its path settles isn't proved, so its own lenses are only tested.
 - **Layers never cross each other or the ground** at the end of a step. Ground that's drawn during a pause waits for the next step to lift them.
@@ -72,6 +73,7 @@ The sky is 256 columns of 80 cells, and its water is counted in whole numbers. T
 - **Thick cloud sheds rain, and nothing else does,** in every cell of the sky. It sheds no more than what makes it thick. Nothing lands, as rain or as snow, where there's no thick cloud overhead.
 - **Rain falls.** All of it that doesn't evaporate lands in the step that it's shed, and no water climbs. How much dry air takes on the way is only tested.
 - **Snow comes only from what lands in freezing air, and goes only by melting in air above freezing.** Where the lowest air is at or below 0 °C, all that lands lies, and none melts. Elsewhere it's all rain, and some of any snow melts in every step, into rain on that same place. A step melts no more than 3% of it and 301 units, and warmer air never melts less. That warmer air is faster, and that ten minutes' snowfall is gone in a minute, are only tested.
+- **The floor for a column's white is no more than 300 m below the freezing level,** if its lowest air is freezing and its ground isn't below that floor itself. That the picture keeps to the floor, and that melting snow shows, are only tested.
 - **Each place grows by the rain and meltwater that it had in that step.** While snow lies on it and none melts, it doesn't change. Otherwise it turns browner without rain, however much it once had, and greener with plenty, a little at a time, until it's bare or lush. Lighter rain takes it toward a shade between, and more rain never leaves it browner.
 - **Pointing reads a cell that's near the pointer,** and reads nothing just if that's underground or no cell is near. Turning a pixel into a place, and whether the air is called rising or sinking, are only tested.
 - **Looking changes nothing in the world, and nothing that's kept.** With Look, a press or a drag puts the pin there. No wind, temperature or scene moves it, and picking another tool removes it. That the page reads the pinned place, and draws its ring there, is only tested.
@@ -82,7 +84,7 @@ The proofs are about steps that finish. These are **checked as it runs**, wherev
 
 These are **only tested**:
 
-- The lenses hold still. Tests watch every cell while all the air is replaced, and no more than a wisp of cloud may come or go. They try the five scenes with mountains in three winds and at three temperatures, a damp sky on the coldest days, a brushed layer over a drawn peak, mesa and saw, and generated scribbles in any scene, wind and temperature. A wisp is under 3% of the vapor that the cell can hold, or a third in the lowest 25 layers, where showers come in patches.
+- The lenses hold still. Tests watch every cell while all the air is replaced, and no more than a wisp of cloud may come or go. They try the five scenes with mountains in three winds and at three temperatures, a damp sky on the coldest days, a brushed layer over a drawn peak, mesa and saw, and generated scribbles in any scene, wind and temperature. They watch the scenes and the scribbles from the first picture after a pick too. A wisp is under 3% of the vapor that the cell can hold, or a third in the lowest 25 layers, where showers come in patches.
 - The rain falls mostly to windward, a plain makes no cloud, the cap cloud stays on its summit, and the hill in the rain shadow gets no rain.
 - At a steady 18 °C, Lone summit opens with the water that it had before there was a slider, and has snow on its top four columns. Winter hill has snow on its windward top, under a lens.
 - A high ridge upwind takes the forest's rain, and the forest slowly browns.
@@ -94,7 +96,7 @@ These are **only tested**:
 - What else the tools and controls do, and the words and numbers that the page shows.
 - The picture. Tests look in it for the lenses, the rain cloud, rain, flakes, the freezing line, damp layers, puffs, green and brown slopes, pines, snow, the walker, the lake, the sun and the moon, and compare its cloud with the cells around three summits. It has only been seen on a software GPU.
 
-It isn't a forecast. Temperature depends only on height and on the warmth that the air came with, every layer moves at one speed, rain and snow land straight below their cloud, and the waves come from a spring, not from the equations of a fluid. Deep snow melts faster than thin snow, so that any drift goes in time, and a stronger wind melts it sooner. The lake and the daylight are scenery. The picture wears a cloud's edges away for looks, lets mist spill a little over the skyline, and spreads green a little way from where the rain lands. It paints snow a few columns to each side of where that lies, and some hundreds of meters down the face, so it can show below the freezing line.
+It isn't a forecast. Temperature depends only on height and on the warmth that the air came with, every layer moves at one speed, rain and snow land straight below their cloud, and the waves come from a spring, not from the equations of a fluid. Deep snow melts faster than thin snow, so that any drift goes in time, and a stronger wind melts it sooner. The lake and the daylight are scenery. The picture wears a cloud's edges away for looks, lets mist spill a little over the skyline, and spreads green a little way from where the rain lands. It paints snow a few columns to each side of where that lies, and down the face to at most 300 m below the lowest ground in its patch.
 
 ## The code
 
