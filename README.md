@@ -14,7 +14,7 @@ It's written in Stet, and needs a browser that has WebGPU.
 
     stet run      # serves it at http://127.0.0.1:8080
     stet prove    # proves the rules
-    stet test     # takes about half an hour, since it draws the page on a software GPU
+    stet test     # takes about twenty minutes, since it draws the page on a software GPU
 
 ## Picking a scene
 
