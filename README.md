@@ -58,27 +58,31 @@ Whenever a stroke or a tap with Mountain, Damp or Dry ends, however it ends, the
 
 ## The rules
 
-The sky is 256 columns of 80 cells, and its water is counted in whole numbers. These rules are **proved**, for any mountains, dampness, wind and changes of temperature:
+The sky is 256 columns of 80 cells, and its water is counted in whole numbers. Time passes in steps, and in each step the air moves one column downwind.
+
+The rules below are **proved**, for any mountains, dampness, wind and changes of temperature. The proofs cover the world, but not the page around it. So these are only tested: which clicks and keys begin or end a stroke, and where it lands; how often a step comes; saving to the browser and loading from it; and all that the page draws or prints.
 
 - **No water is made or lost.** Vapor, cloud, lying snow and rain exactly equal the water that blew in, less what blew out.
-- **Each line of the account is what it says:** all the vapor, all the cloud, all the snow that's lying, all the rain that has landed or melted, and what crossed each edge. That the page prints each beside its own label is only tested.
-- **A pick leaves none of the old air.** Every cell and every puff is that of a page that has just opened on the scene or My range, and all the air has its temperature, so the freezing level is the same from edge to edge. The time of day, the walker and the pin don't move. No other touch or choice changes the air that's already there. That the next picture and its figures show the new sky is only tested.
-- **A pick keeps the snow, the fallen rain and the slopes exactly.** The account adds all the old air's water to what blew out, and all the new air's to what blew in. No tool touches the water or the slopes, and neither a control nor the passing of time resets the account. The loop that calls those is only tested.
+- **Each line of the account is what it says:** all the vapor, all the cloud, all the snow that's lying, all the rain that has landed or melted, and what blew in and out. A pick counts all the old air's water as blown out, and all the new air's as blown in. Nothing resets the account during a visit.
+- **Picking a scene or My range leaves none of the old air.** The air and its puffs are those of a page that has just opened on it. All that air has the scene's temperature, so the freezing level is the same from edge to edge. That its clouds are already standing is only tested.
+- **A pick leaves the lying snow, the fallen rain and the greenness exactly as they were.** The time of day, the walker and the pin don't move.
+- **No tool or slider changes the air that's already there,** or the snow, the fallen rain or the greenness. Only the steps that follow do.
 - **Cloud forms only where a cell holds more vapor than its temperature allows,** and no more forms than that excess. The wind arrives clear, and a picked scene's clouds were made by the same steps. No cell keeps too much vapor, and no cloud lasts in air that isn't saturated.
-- **The air really goes through.** In each step, every column moves one place downwind, and keeps its warmth, and all of its water but what lands on that place. How often a step comes is only tested.
+- **The air really goes through.** In each step, every column of air moves one place downwind. It keeps its warmth, and all of its water but what lands on that place.
 - **An even wind holds every cloud exactly still,** once it has crossed the sky along a path that doesn't change. The page's wind is a little uneven on purpose, and that its path settles isn't proved, so its own lenses are only tested.
 - **Layers never cross each other or the ground** at the end of a step. Ground that's drawn during a pause waits for the next step to lift them.
 - **Air cools as it rises, and colder air never holds more vapor.** The wind arrives at the temperature that's set. How much air cools, how much it holds, and that a layer arrives as damp as it was brushed, are only tested.
-- **The freezing level is the lowest height at which air is at or below 0 °C,** and its label's figure is that of 6.5 degrees a kilometer, to the nearest 10 m. Drawing the line and placing the label are only tested.
-- **Thick cloud sheds rain, and nothing else does,** in every cell of the sky. It sheds no more than what makes it thick. Nothing lands, as rain or as snow, where there's no thick cloud overhead.
-- **Rain falls.** All of it that doesn't evaporate lands in the step that it's shed, and no water climbs. How much dry air takes on the way is only tested.
-- **Snow comes only from what lands in freezing air, and goes only by melting in air above freezing.** Where the lowest air is at or below 0 °C, all that lands lies, and none melts. Elsewhere it's all rain, and some of any snow melts in every step, into rain on that same place. A step melts no more than 3% of it and 301 units, and warmer air never melts less. That warmer air is faster, and that ten minutes' snowfall is gone in a minute, are only tested.
-- **The floor for a column's white is no more than 300 m below the freezing level,** if its lowest air is freezing and its ground isn't below that floor itself. That the picture keeps to the floor, and that melting snow shows, are only tested.
-- **Each place grows by the rain and meltwater that it had in that step.** While snow lies on it and none melts, it doesn't change. Otherwise it turns browner without rain, however much it once had, and greener with plenty, a little at a time, until it's bare or lush. Lighter rain takes it toward a shade between, and more rain never leaves it browner.
-- **Pointing reads a cell that's near the pointer,** and reads nothing just if that's underground or no cell is near. Turning a pixel into a place, and whether the air is called rising or sinking, are only tested.
-- **Looking changes nothing in the world, and nothing that's kept.** With Look, a press or a drag puts the pin there. No wind, temperature or scene moves it, and picking another tool removes it. That the page reads the pinned place, and draws its ring there, is only tested.
-- **However a stroke with Mountain, Damp or Dry ends, what it left becomes My range, unless it left the ground and the layers as they were.** Nothing else changes that, but a change of wind or temperature while it's showing, and a save in another tab. Which of the browser's events end a stroke, and that a tap on the lake changes no ground, are only tested.
-- **My range comes back exactly:** every height, every layer, the wind and the temperature, whether it's picked or the page opens on it. Its saved text reads back as the same range. Passing that text to the browser and back is only tested.
+- **The freezing level is the lowest height at which air is at or below 0 °C.** Its label gives the height at which 6.5 degrees a kilometer would reach 0 °C, to the nearest 10 m. That the two agree is only tested.
+- **Thick cloud sheds rain, and nothing else does.** Cloud is thick above 900 mg/m³, and it never sheds enough to fall below that. Nothing lands, as rain or as snow, where there's no thick cloud overhead.
+- **Rain falls.** All of it that doesn't evaporate lands in the step that it's shed, and no water passes up into a higher layer. How much dry air takes on the way is only tested.
+- **Snow comes only from what lands in freezing air, and goes only by melting in air above freezing.** Where the lowest air is at or below 0 °C, all that lands lies, and none melts. Elsewhere it's all rain, and some of any snow melts in every step, into rain on that same place.
+- **Snow melts gradually.** In one step, a place loses at most 3% of its snow plus 301 of the account's units, and warmer air never melts less. That warmer air is faster, and that ten minutes' snowfall is gone in a minute, are only tested.
+- **Snow that lies in freezing air is painted no more than 300 m below the freezing level.** What's proved is the lowest height at which each column's snow may be painted. That the picture keeps to it is only tested. The rule leaves out melting snow, and ground that's itself more than 300 m below the level, as when it's dug out during a pause.
+- **Each place greens or browns by the rain and meltwater that it had in that step.** While snow lies on it and none melts, it doesn't change. Otherwise it turns browner without rain, however much it once had, and greener with plenty, a little at a time, until it's bare or lush. Lighter rain takes it toward a shade between, and more rain never leaves it browner.
+- **Pointing reads a cell in that column, within 150 m of the pointer's height.** It reads nothing only if the place is underground, or no cell is that near. Whether the air is called rising or sinking is only tested.
+- **Looking changes nothing in the world, and nothing that's kept.** With Look, a press or a drag puts the pin there. No wind, temperature or scene moves it, and picking another tool removes it.
+- **When a stroke with Mountain, Damp or Dry ends, what it left becomes My range,** unless it changed neither the ground nor the layers. Only two other things change My range: a change of wind or temperature while it's showing, and a save in another tab. It isn't proved that a stray click is never taken for a stroke, and REVIEWS.md has a double click that is. That a tap on the lake changes no ground is only tested.
+- **My range comes back exactly:** every height, every layer, the wind and the temperature, whether it's picked or the page opens on it. Its saved text reads back as the same range.
 
 The proofs are about steps that finish. These are **checked as it runs**, wherever the compiler can't rule them out, and would stop the world: a total that outgrew 64 bits, a layer that was pushed above 10,000 m, and an index or a number outside its range.
 
