@@ -487,7 +487,7 @@ test "a key lets a puff go at the marker" {
   expect puff.g > puff.r + 40 and puff.g > puff.b
 }
 
-fn pick_scene(tab: BrowserTab, title: Str) {
+pub fn pick_scene(tab: BrowserTab, title: Str) {
   tab.click("Scenes")
   tab.click(title)
 }
@@ -573,7 +573,7 @@ test "My range joins the scenes, and picking it brings back its ground and wind 
   expect blew_in > was_in and blew_out > was_out and here == kept
 }
 
-fn saved(tab: BrowserTab) -> Landscape {
+pub fn saved(tab: BrowserTab) -> Landscape {
   json.try_decode<Landscape>(tab.stored(:local, "my-range") else panic("nothing is saved"))
     else panic("what's saved can't be read")
 }
