@@ -113,6 +113,7 @@ It's all in site/src. saved/ records the form in which My range is saved, and `s
 | terrain, airflow, dampness | what lifts the air, and what it carries in |
 | landscape, scenes | the ground, layers, wind and temperature that a scene sets, and that My range saves |
 | world, puffs, walker | the rest of what moves |
+| gate | which presses on the picture count, and where they land |
 | hand, sketch, probe | what a pointer does |
 | visit | what each touch and choice does, and when My range is kept |
 | app, inbox, surface, toolbar, readouts, altitudes, explanation | the page |

@@ -1,6 +1,7 @@
 // Presses that aren't meant to draw, and mustn't cost a person their drawing.
 import test_tabs { BrowserTab, css, open_blank_tab, wait }
 import ./app { pick_scene, saved }
+import ./framing { Framing }
 import ./landscape { Landscape }
 import ./scenes { Scene }
 

@@ -1,0 +1,45 @@
+// Which of the presses and moves on the picture reach the hand, and where in the world they land.
+import shading { vec2 }
+import ./framing { Framing }
+import ./hand { Spot, Touch }
+
+pub type Source = pointer(id: Int) | keyboard
+
+// A place in pixels, from the top left corner of a picture of this size.
+pub data Point { x: F64, y: F64, width: F64, height: F64 }
+
+fn Point.spot(self) -> Spot {
+  size = vec2(F32(max(@width, 1.0)), F32(max(@height, 1.0)))
+  framing = Framing(size.x / size.y)
+  place = framing.from_uv(vec2(F32(@x), F32(@y)) / size)
+  Spot { x: F64(place.x), meters: F64(framing.meters(place)) }
+}
+
+// `holder` is the source whose press is under way.
+pub type Gate { pub readonly holder: Source? = none }
+
+pub fn Gate.new() -> Gate { Gate {} }
+
+// While one source is down, any other is ignored, or the line would zigzag between the two.
+fn Gate.is_open_to(self, source: Source) -> Bool { @holder is none or @holder == source }
+
+pub fn Gate.press(edit self, source: Source, point: Point) -> Touch? {
+  if not @is_open_to(source) { return none }
+  @holder = source
+  Touch.press(point.spot())
+}
+
+pub fn Gate.move(self, source: Source, point: Point) -> Touch? {
+  if not @is_open_to(source) { return none }
+  Touch.move(point.spot())
+}
+
+pub fn Gate.lift(edit self, source: Source) -> Touch? { @release(source, :lift) }
+
+pub fn Gate.leave(edit self, source: Source) -> Touch? { @release(source, :leave) }
+
+fn Gate.release(edit self, source: Source, touch: Touch) -> Touch? {
+  if not @is_open_to(source) { return none }
+  @holder = none
+  touch
+}
