@@ -1,3 +1,8 @@
+import random
+import ./hand { Hand }
+import ./scenes { Scene }
+import ./world { World }
+
 fn on_phone(x: F64, y: F64) -> Point { Point { x, y, width: 390, height: 800 } }
 
 test "while the mouse is down the keys are ignored, and the other way around" {
@@ -9,4 +14,57 @@ test "while the mouse is down the keys are ignored, and the other way around" {
   expect gate.lift(second) is none and gate.leave(second) is none
   expect gate.move(first, there) == Touch.move(there.spot()) and gate.lift(first) == Touch.lift
   expect gate.press(second, there) == Touch.press(there.spot())
+}
+
+// The ground that Mountain leaves, after a press on the first point and a move to each other one.
+fn ground_after(path: [Point], source: Source, edit world: World) -> List<Int> {
+  before = copy world.weather.terrain
+  var gate = Gate(), hand = Hand()
+  for index, point in path {
+    heard = if index == 0 { gate.press(source, point) } else { gate.move(source, point) }
+    hand.follow(heard else panic("a touch was ignored"), edit world)
+    hand.hold(0.1, edit world)
+  }
+
+  replace(edit world.weather.terrain, before).heights.map(height => Int(height))
+}
+
+// Half of these are at the very edge of the circle.
+fn any_slip(from: Point, edit rng: random.Rng) -> Point {
+  (angle, pixels) = (rng.float() * 6.2832, min(rng.float() * 32, 15.999))
+  Point { ..from, x: from.x + angle.cos() * pixels, y: from.y + angle.sin() * pixels }
+}
+
+test "a press that stays within 16 pixels lowers no ground, in any window and any direction" {
+  set_time_limit(2m)
+  scene = each(Scene.all)
+  var world = World(scene.landscape()), rng = random.new(Int(scene))
+  for _ in 0..150 {
+    (width, height) = (F64(100 + rng.below(2500)), F64(100 + rng.below(1300)))
+    start = Point { x: rng.float() * width, y: rng.float() * height, width, height }
+    path = [start] + List.filled_by(rng.below(5), _ => any_slip(start, edit rng))
+    source = [Source.pointer(1), Source.keyboard][rng.below(2)]
+    for x, ground in ground_after(path, source, edit world) {
+      expect ground >= world.weather.terrain.heights[x]
+    }
+  }
+}
+
+// Each of these begins low on Lone summit, which only a drag cuts down.
+test "a drag begins past 16 pixels, and past 5 columns or 200 m, and coming back doesn't undo it" {
+  var world = World(Scene.summit.landscape())
+  (phone, desk) = (on_phone(190, 470), Point { x: 934, y: 650, width: 1920, height: 950 })
+  cases = [
+    (phone, 16.0, 0.0, false), (phone, 17.0, 0.0, true),
+    (phone, 0.0, -16.0, false), (phone, 0.0, -17.0, true),
+    (phone, -11.0, 11.0, false), (phone, -12.0, 12.0, true),
+    (desk, 37.0, 0.0, false), (desk, 45.0, 0.0, true),
+    (desk, 0.0, 19.0, false), (desk, 0.0, 20.0, true),
+  ]
+
+  for (start, across, down, is_drag) in cases {
+    away = Point { ..start, x: start.x + across, y: start.y + down }
+    ground = ground_after([start, away, start], :pointer(1), edit world)
+    expect (ground[124] < 2807) == is_drag
+  }
 }
