@@ -52,6 +52,7 @@ Whenever a stroke or a tap with Mountain, Damp or Dry ends, however it ends, the
 
 ## Limits
 
+- **A press that stays within 16 pixels of where it began is a tap,** in any window and any direction. So is one that stays within 5 columns and 200 m, which is further in a large window. It takes a longer drag to lower the ground.
 - **A pause stays a pause.** Air doesn't follow new ground until Play, so raised ground hides it, and lowered ground leaves a gap beneath it. A new temperature waits for Play too, unless a scene brings it.
 - **Narrow valleys stay partly filled.** No face is steeper than 170 m in a column, so a valley between peaks of 3,000 m, 30 columns apart, stops at about 1,000 m.
 - **The coldest air makes no cloud.** Water is counted in whole mg/m³, and air below -47 °C holds 10 of them, however cold it gets. So at 0 °C, a layer that's brushed above about 7,000 m makes no lens.
@@ -81,6 +82,7 @@ The rules below are **proved**, for any mountains, dampness, wind and changes of
 - **Each place greens or browns by the rain and meltwater that it had in that step.** While snow lies on it and none melts, it doesn't change. Otherwise it turns browner without rain, however much it once had, and greener with plenty, a little at a time, until it's bare or lush. Lighter rain takes it toward a shade between, and more rain never leaves it browner.
 - **Pointing reads a cell in that column, within 150 m of the pointer's height.** It reads nothing only if the place is underground, or no cell is that near. Whether the air is called rising or sinking is only tested.
 - **Looking changes nothing in the world, and nothing that's kept.** With Look, a press or a drag puts the pin there. No wind, temperature or scene moves it, and picking another tool removes it.
+- **A tap never lowers the ground, even if it slips.** Telling a slip from a drag, by its pixels, is only tested.
 - **When a stroke with Mountain, Damp or Dry ends, what it left becomes My range,** unless it changed neither the ground nor the layers. Only two other things change My range: a change of wind or temperature while it's showing, and a save in another tab. It isn't proved that a stray click is never taken for a stroke, and REVIEWS.md has a double click that is. That a tap on the lake changes no ground is only tested.
 - **My range comes back exactly:** every height, every layer, the wind and the temperature, whether it's picked or the page opens on it. Its saved text reads back as the same range.
 
@@ -94,7 +96,7 @@ These are **only tested**:
 - A high ridge upwind takes the forest's rain, and the forest slowly browns.
 - The waves stand still, and a stronger wind spreads them out. The air and its puffs keep the wind's pace.
 - The vapor that air can hold is near the published figures, from -10 °C to 18 °C.
-- A tap never lowers the ground, a brush reaches all the air along its stroke, and the keys do what the mouse does.
+- A brush reaches all the air along its stroke, and the keys do what the mouse does.
 - Touches and choices take effect in order, whenever the pictures come. That's tested without a browser, since a test's browser draws after every step.
 - A saved range that's damaged or out of limits is ignored, and one with no temperature opens at 18 °C. My range outlasts a full storage, is saved if the page closes during a stroke, and is shared by two tabs.
 - What else the tools and controls do, and the words and numbers that the page shows.

@@ -3,6 +3,9 @@ import shading { vec2 }
 import ./framing { Framing }
 import ./hand { Spot, Touch }
 
+// A finger slips as it taps. It takes more pixels than these to make a drag.
+const slip_pixels = 16.0
+
 pub type Source = pointer(id: Int) | keyboard
 
 // A place in pixels, from the top left corner of a picture of this size.
@@ -15,22 +18,29 @@ fn Point.spot(self) -> Spot {
   Spot { x: F64(place.x), meters: F64(framing.meters(place)) }
 }
 
-// `holder` is the source whose press is under way.
-pub type Gate { pub readonly holder: Source? = none }
+fn Point.is_slip_from(self, start: Point) -> Bool {
+  (across, down) = (@x - start.x, @y - start.y)
+  across * across + down * down <= slip_pixels * slip_pixels
+}
+
+pub data Press { source: Source, start: Point }
+
+pub type Gate { pub readonly held: Press? = none }
 
 pub fn Gate.new() -> Gate { Gate {} }
 
 // While one source is down, any other is ignored, or the line would zigzag between the two.
-fn Gate.is_open_to(self, source: Source) -> Bool { @holder is none or @holder == source }
+fn Gate.is_open_to(self, source: Source) -> Bool { @held is none or @held?.source == source }
 
 pub fn Gate.press(edit self, source: Source, point: Point) -> Touch? {
   if not @is_open_to(source) { return none }
-  @holder = source
+  @held = Press { source, start: point }
   Touch.press(point.spot())
 }
 
 pub fn Gate.move(self, source: Source, point: Point) -> Touch? {
   if not @is_open_to(source) { return none }
+  if @held is some(press) and point.is_slip_from(press.start) { return Touch.slip(point.spot()) }
   Touch.move(point.spot())
 }
 
@@ -40,6 +50,6 @@ pub fn Gate.leave(edit self, source: Source) -> Touch? { @release(source, :leave
 
 fn Gate.release(edit self, source: Source, touch: Touch) -> Touch? {
   if not @is_open_to(source) { return none }
-  @holder = none
+  @held = none
   touch
 }

@@ -2,6 +2,7 @@
 import ./dampness { Band }
 import ./sketch { Sketch }
 import ./sky { column_count }
+import ./terrain { Terrain }
 import ./world { World }
 
 pub table Tool | label: Str | hint: Str {
@@ -17,17 +18,20 @@ pub fn Tool.draws(self) -> Bool { self is :mountain | :damp | :dry }
 // A place in the world. `x` is in columns.
 pub data Spot { x: F64, meters: F64 }
 
-pub type Touch = press(Spot) | move(Spot) | lift | leave
+// A slip is a move that stays so near its press on the screen that it may still be a tap.
+pub type Touch = press(Spot) | slip(Spot) | move(Spot) | lift | leave
 
 const seconds_between_puffs = 0.14
 const meters_between_dabs = 25.0
 
 // `held` is how many seconds the hand has been pressed for, if it is. `pin` is where Look left it.
+// `is_tap` is whether the latest press has done no more than slip.
 pub type Hand {
   pub readonly tool: Tool = :mountain,
   pub readonly spot: Spot? = none,
   pub readonly held: F64? = none,
   pub readonly pin: Spot? = none,
+  pub readonly is_tap: Bool = true,
   sketch: Sketch? = none,
 }
   claim @pin is none or @tool == :look
@@ -44,6 +48,11 @@ pub fn Hand.pick(edit self, tool: Tool) {
 // Whether a stroke that changes the ground or the layers is under way.
 pub fn Hand.is_drawing(self) -> Bool { @held is not none and @tool.draws() }
 
+// The ground that the stroke under way began on.
+pub spec fn Hand.first_ground(self, world: World) -> Terrain {
+  if @sketch is some(sketch) { sketch.before } else { world.weather.terrain }
+}
+
 // The place whose air the page reads.
 pub fn Hand.watched(self) -> Spot? {
   if @pin is some(pin) { pin } else { @spot }
@@ -59,23 +68,25 @@ pub fn Hand.follow(edit self, touch: Touch, edit world: World) {
   claim leaves_water_alone(old world, world)
   claim if @tool == :look { identical(world, old world) }
   claim @tool == old @tool
+  claim @is_tap == (touch is :press(_) or (old @is_tap and touch is not :move(_)))
 
   // With Look, a press or a drag puts the pin there, and nothing else moves it.
   claim match touch {
     :press(spot) if @tool == :look => identical(@pin, some(within_sky(spot)))
-    :move(spot) if @tool == :look and old @held is not none =>
+    :slip(spot) | :move(spot) if @tool == :look and old @held is not none =>
       identical(@pin, some(within_sky(spot)))
     else => identical(@pin, old @pin)
   }
 
   match touch {
     :press(spot) => {
-      (@spot, @held, @sketch) = (spot, 0.0, none)
+      (@spot, @held, @is_tap, @sketch) = (spot, 0.0, true, none)
       if @tool == :smoke { let_puff_go(spot, edit world) }
     }
-    :move(spot) => {
+    :slip(spot) | :move(spot) => {
       @brush_toward(spot, edit world)
       @spot = spot
+      if touch is :move(_) { @is_tap = false }
     }
     :lift => @held = none
     :leave => (@spot, @held) = (none, none)
@@ -106,7 +117,7 @@ fn within_sky(spot: Spot) -> Spot { Spot { ..spot, x: spot.x.clamp(0, F64(column
 fn Hand.draw_skyline(edit self, spot: Spot, edit world: World) {
   var sketch = @sketch.take() else Sketch(world.weather.terrain, spot.x, spot.meters)
   sketch.draw_to(spot.x, spot.meters)
-  world.weather.terrain = sketch.terrain()
+  world.weather.terrain = sketch.terrain(is_tap: @is_tap)
   @sketch = sketch
 }
 

@@ -8,14 +8,14 @@ import ./terrain { Elevation, Terrain, highest_summit, weathered }
 // No face is steeper than this many meters in a column.
 const steepest = 170
 
-// A finger slips as it taps. It takes more columns or meters than these to make a drag.
+// However large the window, it takes more columns or meters than these to make a drag.
 const slip_across = 5
 const slip_up_or_down = 200.0
 
 // `line` has a height for each column from `first` to `last`, and `pen` is the latest of them.
 // `tap` is the column and the height at which the pen came down, until it's dragged away.
 pub type Sketch {
-  before: Terrain,
+  pub readonly before: Terrain,
   line: List<F64>,
   first: Int,
   last: Int,
@@ -49,21 +49,25 @@ pub fn Sketch.draw_to(edit self, x: F64, meters: F64) {
   }
 }
 
-pub fn Sketch.terrain(self) -> Terrain {
-  var heights = List.filled_by(column_count, x => @height_at(x))
+// `is_tap` says that the pen has only slipped on the screen, however far that is in the world.
+pub fn Sketch.terrain(self, is_tap: Bool = false) -> Terrain {
+  claim if is_tap or @tap is not none { result.covers(@before) }
+
+  is_drag = not is_tap and @tap is none
+  var heights = List.filled_by(column_count, x => @height_at(x, is_drag))
 
   // A scene can have a cliff of its own, which a tap that raises nothing has to leave alone.
   if heights != @before.heights { prop_up_cliffs(edit heights) }
   Terrain { heights }
 }
 
-fn Sketch.height_at(self, x: Int) -> Elevation {
+fn Sketch.height_at(self, x: Int, is_drag: Bool) -> Elevation {
   end = x.clamp(@first, @last)
   distance = F64((x - end).abs())
   foot_of_peak = @line[end] * ((distance / 26).pow(1.25) * -1).exp()
   side_of_valley = @line[end] + distance * 30 + distance * distance * 4
   var ground = @before.heights[x]
-  if @tap is none { ground = min(ground, weathered(x, side_of_valley)) }
+  if is_drag { ground = min(ground, weathered(x, side_of_valley)) }
   max(ground, weathered(x, foot_of_peak))
 }
 

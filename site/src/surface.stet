@@ -30,7 +30,7 @@ fn press(source: Source, point: Point) {
 task hear_page_close {
   loop {
     await Window.wait_for(["pagehide"])
-    if @gate.holder is some(source) { send(@gate.leave(source)) }
+    if @gate.held?.source is some(source) { send(@gate.leave(source)) }
   }
 }
 

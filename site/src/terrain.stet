@@ -20,6 +20,11 @@ pub fn Terrain.new(peaks: [Peak]) -> Terrain {
   }
 }
 
+// Whether it's nowhere lower than the other.
+pub spec fn Terrain.covers(self, other: Terrain) -> Bool {
+  every x in 0..column_count { @heights[x] >= other.heights[x] }
+}
+
 // A peak is sharp at the top, and its sides flatten out toward the plain.
 fn Peak.height_at(self, x: Int) -> F64 {
   distance = (F64(x) - @x).abs() / @half_width

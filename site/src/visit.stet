@@ -29,6 +29,9 @@ pub type Visit {
 }
   claim (@before_stroke is not none) == @hand.is_drawing()
   claim if @is_showing_mine { @my_range is some(mine) and mine.is_drawn_like(@finished()) }
+  claim if @before_stroke is some(before) { @hand.first_ground(@world) == before.terrain }
+  // A tap never lowers the ground, even if it slips.
+  claim if @hand.is_tap { @showing().terrain.covers(@finished().terrain) }
 
 // `kept` is the range from an earlier visit, if there is one.
 pub fn Visit.new(kept: Landscape?) -> Visit {
@@ -139,7 +142,7 @@ fn Visit.obey(edit self, input: Input) {
 
   match input {
     :touch(touch) => {
-      if touch is not :move(_) { @end_stroke() }
+      if touch is not :slip(_) | :move(_) { @end_stroke() }
       if touch is :press(_) and @hand.tool.draws() { @before_stroke = @showing() }
       @hand.follow(touch, edit @world)
     }

@@ -19,7 +19,8 @@ fn any_input(edit rng: random.Rng) -> Input {
   spot = Spot { x: rng.float() * 400 - 70, meters: rng.float() * 14_000 - 3000 }
   match rng.below(13) {
     0..=2 => :touch(:press(spot))
-    3 | 4 => :touch(:move(spot))
+    3 => :touch(:slip(spot))
+    4 => :touch(:move(spot))
     5 => :touch(:lift)
     6 => :touch(:leave)
     7 | 8 => :pick(Tool.all[rng.below(Tool.all.size)])
