@@ -3,6 +3,7 @@ import test_tabs { BrowserTab, css, open_blank_tab, wait }
 import ./app { pick_scene, saved }
 import ./dampness { Layers }
 import ./framing { Framing }
+import ./hand { Tool }
 import ./landscape { Landscape }
 import ./scenes { Scene }
 import ./terrain { Terrain }
@@ -11,13 +12,20 @@ with test_tabs
 
 type Pointer = mouse | finger
 
-fn Pointer.press(self, tab: BrowserTab, x: F64, y: F64) {
+fn Pointer.press(self, tab: BrowserTab, x: F64, y: F64, on: Str = "canvas") {
   match self {
     :mouse => {
-      tab.point_at(css("canvas"), x, y)
+      tab.point_at(css(on), x, y)
       tab.pointer_down()
     }
-    :finger => tab.finger_down(css("canvas"), x, y)
+    :finger => tab.finger_down(css(on), x, y)
+  }
+}
+
+fn Pointer.move(self, tab: BrowserTab, x: F64, y: F64) {
+  match self {
+    :mouse => tab.point_at(css("canvas"), x, y)
+    :finger => tab.finger_move(css("canvas"), x, y)
   }
 }
 
@@ -28,18 +36,14 @@ fn Pointer.lift(self, tab: BrowserTab) {
   }
 }
 
-fn Pointer.tap(self, tab: BrowserTab, x: F64, y: F64) {
-  @press(tab, x, y)
+fn Pointer.tap(self, tab: BrowserTab, x: F64, y: F64, on: Str = "canvas") {
+  @press(tab, x, y, on: on)
   @lift(tab)
 }
 
 fn Pointer.drag(self, tab: BrowserTab, x: F64, y: F64, across: F64, down: F64) {
   @press(tab, x, y)
-  match self {
-    :mouse => tab.point_at(css("canvas"), x + across, y + down)
-    :finger => tab.finger_move(css("canvas"), x + across, y + down)
-  }
-
+  @move(tab, x + across, y + down)
   @lift(tab)
 }
 
@@ -165,4 +169,73 @@ test "a click a second after a pick raises a hill where the menu was" {
   expect mine.terrain.heights[column] > summit.terrain.heights[column] + 200
   expect mine.terrain.heights[..100] == summit.terrain.heights[..100]
   expect mine.layers == summit.layers
+}
+
+// Every way in which a click or a tap can uncover the picture.
+type Closing = scene | my_range | outside_menu | back_to_the_hill | outside_explanation
+
+fn Pointer.open_and_close(self, tab: BrowserTab, closing: Closing) {
+  @click(tab, if closing is :scene | :my_range | :outside_menu { "Scenes" } else { "Why?" })
+  wait(600ms)
+  match closing {
+    :scene => @click(tab, "Cap cloud")
+    :my_range => @click(tab, "My range")
+    :outside_menu => @tap(tab, 20, 200, on: ".floating-backdrop")
+    :back_to_the_hill => @click(tab, "Back to the hill")
+    :outside_explanation => @tap(tab, -40, 100, on: "dialog")
+  }
+
+  expect tab.count(css("[role=menu], dialog")) == 0
+}
+
+test "however a click or a tap uncovers the picture, a press counts only from half a second later" {
+  set_time_limit(20m)
+  pointer = each(Pointer.all)
+  (tab, _) = open_with_drawing(765, 487)
+  for index, closing in Closing.all {
+    before = saved(tab)
+    tab.click([Tool.mountain, Tool.damp, Tool.dry][index % 3].label)
+    pointer.open_and_close(tab, closing)
+    wait(499ms)
+    pointer.press(tab, 100, 300)
+    wait(200ms)
+    pointer.move(tab, 600, 20)
+    pointer.lift(tab)
+    expect saved(tab) == before
+
+    tab.click("Mountain")
+    pointer.open_and_close(tab, closing)
+    wait(500ms)
+    pointer.tap(tab, 700, 300 - F64(index) * 20)
+    expect saved(tab) != before
+  }
+}
+
+test "Look sets no pin in that half second" {
+  set_time_limit(20m)
+  (tab, _) = open_with_drawing(765, 487)
+  tab.click("Look")
+  Pointer.finger.open_and_close(tab, :scene)
+  for readings in [0, 1] {
+    Pointer.finger.tap(tab, 600, 200)
+    wait(600ms)
+    expect tab.count(css(".figures")) == readings
+  }
+}
+
+test "keys never wait for that half second, and closing by a key doesn't begin one" {
+  set_time_limit(20m)
+  (tab, drawing) = open_with_drawing(765, 487)
+  pick_scene(tab, "My range")
+  tab.press_in(css("canvas"), "space")
+  expect saved(tab) != drawing
+
+  wait(1s)
+  for index, (opener, key) in [("Scenes", "enter"), ("Scenes", "escape"), ("Why?", "escape")] {
+    before = saved(tab)
+    tab.click(opener)
+    if key == "enter" { tab.press_in("My range", key) } else { tab.press(key) }
+    Pointer.mouse.tap(tab, 700, 300 - F64(index) * 20)
+    expect saved(tab) != before
+  }
 }
