@@ -53,6 +53,7 @@ Whenever a stroke or a tap with Mountain, Damp or Dry ends, however it ends, the
 ## Limits
 
 - **A press that stays within 16 pixels of where it began is a tap,** in any window and any direction. So is one that stays within 5 columns and 200 m, which is further in a large window. It takes a longer drag to lower the ground.
+- **For half a second after a click or a tap closes Scenes or "Why?", a new press of the mouse or a finger on the picture does nothing,** with any tool, however far it's dragged. So a double click only picks or closes. Keys never wait, and nor does anything after a key has closed them.
 - **A pause stays a pause.** Air doesn't follow new ground until Play, so raised ground hides it, and lowered ground leaves a gap beneath it. A new temperature waits for Play too, unless a scene brings it.
 - **Narrow valleys stay partly filled.** No face is steeper than 170 m in a column, so a valley between peaks of 3,000 m, 30 columns apart, stops at about 1,000 m.
 - **The coldest air makes no cloud.** Water is counted in whole mg/m³, and air below -47 °C holds 10 of them, however cold it gets. So at 0 °C, a layer that's brushed above about 7,000 m makes no lens.
@@ -118,7 +119,7 @@ It's all in site/src. saved/ records the form in which My range is saved, and `s
 | gate | which presses on the picture count, and where they land |
 | hand, sketch, probe | what a pointer does |
 | visit | what each touch and choice does, and when My range is kept |
-| app, inbox, surface, toolbar, readouts, altitudes, explanation | the page |
+| app, inbox, surface, cover, toolbar, readouts, altitudes, explanation | the page |
 | picture/ | the shaders, starting from picture.stet |
 
 The page uses Stet's look, icons, menus, dialog and tooltips. It leaves out extra/data_table, since the account of the water is two sums with nothing to sort or filter, and widgets/shortcuts, since it has no shortcuts.

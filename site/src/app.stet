@@ -4,6 +4,7 @@ import gpu
 import graphics
 import storage
 import ./altitudes { Altitudes }
+import ./cover
 import ./hand { Hand }
 import ./inbox
 import ./landscape { Landscape }
@@ -103,7 +104,7 @@ fn update_readouts(world: World, hand: Hand) {
 }
 
 view Page() {
-  <main class="dark">
+  <main class="dark" on.pointerup={cover.hear_lift(event.time_stamp)}>
     <Surface/>
     <Altitudes temperature={toolbar.temperature}/>
     <Readouts reading={@reading} ledger={@ledger}/>

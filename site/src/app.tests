@@ -250,8 +250,7 @@ test "with no ground to hide it, the picture has cloud only where the cells do" 
   scene = each(Scene.summit, Scene.cap, Scene.shadow)
   tab = open_undrawn()
   tab.click("Pause")
-  tab.click("Scenes")
-  tab.click(scene.title)
+  pick_and_wait(tab, scene.title)
   flatten_range(tab)
   look(tab)
 
@@ -492,6 +491,12 @@ pub fn pick_scene(tab: BrowserTab, title: Str) {
   tab.click(title)
 }
 
+// The picture takes no press for half a second after a pick.
+pub fn pick_and_wait(tab: BrowserTab, title: Str) {
+  pick_scene(tab, title)
+  wait(1s)
+}
+
 fn scene_titles(tab: BrowserTab) -> List<Text> {
   tab.click("Scenes")
   titles = tab.texts(role(:menuitem))
@@ -613,12 +618,12 @@ test "a reload brings back every height, every layer and the day, and so does pi
   expect saved(tab) == mine
 
   // Each stroke saves what's showing, and changes only the ground or only the layers.
-  pick_scene(tab, "My range")
+  pick_and_wait(tab, "My range")
   tap_with(tab, "Dry", 20, 7000)
   expect saved(tab) != mine and Landscape { ..saved(tab), layers: mine.layers } == mine
   reload_with(tab, json.encode(mine))
   pick_scene(tab, "Cap cloud")
-  pick_scene(tab, "My range")
+  pick_and_wait(tab, "My range")
   tap_with(tab, "Mountain", 20, 3000)
   expect saved(tab) != mine and Landscape { ..saved(tab), terrain: mine.terrain } == mine
 }
@@ -628,7 +633,7 @@ test "a tap on another scene's lake leaves My range as it was, with its temperat
   tab = open_undrawn()
   tap_with(tab, "Mountain", 200, 3000)
   tab.type("Temperature", "5")
-  pick_scene(tab, "Cap cloud")
+  pick_and_wait(tab, "Cap cloud")
   expect tab.value("Temperature") == "18" and tab.is_visible("18 °C")
   tap_with(tab, "Mountain", 1, -700)
 
@@ -707,7 +712,7 @@ test "two tabs share one My range, and a change of wind in one never undoes the 
   set_time_limit(20m)
   (first, second) = (open_undrawn(), open_undrawn())
   tap_with(first, "Mountain", 30, 1500)
-  pick_scene(second, "My range")
+  pick_and_wait(second, "My range")
   second.type("Wind", "60")
   first.type("Wind", "70")
   expect saved(first).wind == 70
@@ -958,6 +963,8 @@ test "a pin stays through a pick, and reads Winter hill's air at once, even far 
   expect tab.has_text(css(".figures"), "3,674 m · -18.9 °C · vapor 1,068 of 1,068")
   expect not tab.has_text(css(".figures"), "cloud 0 ")
 
+  // The pause holds the air while the picture waits out a double click.
+  wait(500ms)
   tap_with(tab, "Look", 240, 1000)
   wait(200ms)
   expect tab.has_text(css(".figures"), "986 m · -1.4 °C")

@@ -6,6 +6,9 @@ import ./hand { Spot, Touch }
 // A finger slips as it taps. It takes more pixels than these to make a drag.
 const slip_pixels = 16.0
 
+// The second half of a double click comes within this long of the first.
+const double_click_milliseconds = 500.0
+
 pub type Source = pointer(id: Int) | keyboard
 
 // A place in pixels, from the top left corner of a picture of this size.
@@ -25,15 +28,23 @@ fn Point.is_slip_from(self, start: Point) -> Bool {
 
 pub data Press { source: Source, start: Point }
 
-pub type Gate { pub readonly held: Press? = none }
+// Times are in milliseconds. `uncovered_at` is when a click or a tap last closed something that was
+// in front of the picture.
+pub type Gate { pub readonly held: Press? = none, uncovered_at: F64? = none }
 
 pub fn Gate.new() -> Gate { Gate {} }
 
 // While one source is down, any other is ignored, or the line would zigzag between the two.
 fn Gate.is_open_to(self, source: Source) -> Bool { @held is none or @held?.source == source }
 
-pub fn Gate.press(edit self, source: Source, point: Point) -> Touch? {
+pub fn Gate.uncover(edit self, time: F64) { @uncovered_at = time }
+
+pub fn Gate.press(edit self, source: Source, point: Point, time: F64) -> Touch? {
   if not @is_open_to(source) { return none }
+  if source != :keyboard and @uncovered_at is some(click) {
+    if time < click + double_click_milliseconds { return none }
+  }
+
   @held = Press { source, start: point }
   Touch.press(point.spot())
 }

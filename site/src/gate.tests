@@ -9,11 +9,11 @@ test "while the mouse is down the keys are ignored, and the other way around" {
   (first, second) = each((Source.pointer(1), Source.keyboard), (Source.keyboard, Source.pointer(1)))
   (here, there) = (on_phone(100, 400), on_phone(300, 300))
   var gate = Gate()
-  expect gate.press(first, here) == Touch.press(here.spot())
-  expect gate.press(second, there) is none and gate.move(second, there) is none
+  expect gate.press(first, here, 0) == Touch.press(here.spot())
+  expect gate.press(second, there, 0) is none and gate.move(second, there) is none
   expect gate.lift(second) is none and gate.leave(second) is none
   expect gate.move(first, there) == Touch.move(there.spot()) and gate.lift(first) == Touch.lift
-  expect gate.press(second, there) == Touch.press(there.spot())
+  expect gate.press(second, there, 0) == Touch.press(there.spot())
 }
 
 // The ground that Mountain leaves, after a press on the first point and a move to each other one.
@@ -21,7 +21,7 @@ fn ground_after(path: [Point], source: Source, edit world: World) -> List<Int> {
   before = copy world.weather.terrain
   var gate = Gate(), hand = Hand()
   for index, point in path {
-    heard = if index == 0 { gate.press(source, point) } else { gate.move(source, point) }
+    heard = if index == 0 { gate.press(source, point, 0) } else { gate.move(source, point) }
     hand.follow(heard else panic("a touch was ignored"), edit world)
     hand.hold(0.1, edit world)
   }

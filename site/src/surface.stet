@@ -20,8 +20,10 @@ fn send(heard: Touch?) {
   if heard is some(touch) { inbox.send(:touch(touch)) }
 }
 
-fn press(source: Source, point: Point) {
-  heard = @gate.press(source, point)
+pub fn hear_uncovering_click(time: F64) { @gate.uncover(time) }
+
+fn press(source: Source, point: Point, time: F64) {
+  heard = @gate.press(source, point, time)
   if heard is some(:press(_)) { @is_using_keys = source == :keyboard }
   send(heard)
 }
@@ -41,7 +43,7 @@ fn hear_key_down(event: KeyEvent) {
     "ArrowRight" => move_marker(marker_step, 0)
     "ArrowUp" => move_marker(0, -marker_step)
     "ArrowDown" => move_marker(0, marker_step)
-    " " | "Enter" => if not event.repeat { press(:keyboard, point_of_marker()) }
+    " " | "Enter" => if not event.repeat { press(:keyboard, point_of_marker(), event.time_stamp) }
     else => return
   }
 
@@ -85,7 +87,9 @@ pub view Surface() {
     tabindex="0"
     aria-label="A mountain range in profile. Wind blows from the left, through clouds that stand still."
     on.mount={@canvas = element}
-    on.pointerdown={if event.button == 0 { press(source_of(event), point_of(event)) }}
+    on.pointerdown={
+      if event.button == 0 { press(source_of(event), point_of(event), event.time_stamp) }
+    }
     on.pointermove={send(@gate.move(source_of(event), point_of(event)))}
     on.pointerup={send(@gate.lift(source_of(event)))}
     on.pointercancel={send(@gate.leave(source_of(event)))}

@@ -1,6 +1,6 @@
 // Presses that aren't meant to draw, and mustn't cost a person their drawing.
 import test_tabs { BrowserTab, css, open_blank_tab, wait }
-import ./app { pick_scene, saved }
+import ./app { pick_and_wait, pick_scene, saved }
 import ./dampness { Layers }
 import ./framing { Framing }
 import ./hand { Tool }
@@ -60,11 +60,6 @@ fn Pointer.click_twice(self, tab: BrowserTab, target: Str, gap: Duration = 140ms
   @click(tab, target)
   wait(gap)
   @tap(tab, box.x + box.width / 2, box.y + box.height / 2)
-}
-
-fn pick_and_wait(tab: BrowserTab, title: Str) {
-  pick_scene(tab, title)
-  wait(1s)
 }
 
 fn click_in_world(tab: BrowserTab, column: F32, meters: F32) {

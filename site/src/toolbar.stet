@@ -3,6 +3,7 @@ import icons { Icon }
 import widgets/menus { Menu, MenuItem }
 import widgets/tooltips { Tooltips }
 import ./air { Warmth }
+import ./cover { Cover }
 import ./explanation { Explanation }
 import ./hand { Tool }
 import ./inbox
@@ -114,6 +115,7 @@ view Sliders() {
 view SceneMenu() {
   <Menu class="ghost">
     view label() { <Icon name={icons.map}/> "Scenes" }
+    <Cover/>
     for scene in Scene.all {
       <MenuItem on.click={inbox.send(:show(scene))}>{scene.title}</MenuItem>
     }

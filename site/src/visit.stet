@@ -140,6 +140,11 @@ fn Visit.obey(edit self, input: Input) {
     identical(@world, old @world) and @my_range == old @my_range and @is_unsaved == old @is_unsaved
   }
 
+  // If a press is ignored, nothing that follows it does any harm, however far it's dragged.
+  claim if old @hand.held is none and input is :touch(touch) and touch is not :press(_) {
+    identical(self, Visit { ..old self, hand: @hand }) and @hand.held is none
+  }
+
   match input {
     :touch(touch) => {
       if touch is not :slip(_) | :move(_) { @end_stroke() }
