@@ -743,7 +743,7 @@ test "the keys set a pin and drag it, and it stays when they move on" {
 }
 
 // Checks that the two sides agree, and returns the lines of the first.
-fn water(tab: BrowserTab) -> Ledger {
+pub fn water(tab: BrowserTab) -> Ledger {
   [vapor, cloud, lying, fallen, here, blown_in, blown_out, kept] =
     account(tab) else panic("a number is missing")
   expect vapor + cloud + lying + fallen == here and here == kept and kept == blown_in - blown_out

@@ -1,6 +1,6 @@
 // Presses that aren't meant to draw, and mustn't cost a person their drawing.
 import test_tabs { BrowserTab, css, open_blank_tab, wait }
-import ./app { pick_and_wait, pick_scene, saved }
+import ./app { pick_and_wait, pick_scene, saved, water }
 import ./dampness { Layers }
 import ./framing { Framing }
 import ./hand { Tool }
@@ -233,4 +233,44 @@ test "keys never wait for that half second, and closing by a key doesn't begin o
     Pointer.mouse.tap(tab, 700, 300 - F64(index) * 20)
     expect saved(tab) != before
   }
+}
+
+// One finger stays a little longer than the other, and goes on moving.
+fn pinch(tab: BrowserTab) {
+  picture = css("canvas")
+  tab.finger_down(picture, 180, 380)
+  wait(100ms)
+  tab.finger_down(picture, 220, 420, finger: 2)
+  tab.finger_move(picture, 120, 320)
+  tab.finger_move(picture, 280, 480, finger: 2)
+  tab.finger_up()
+  tab.finger_move(picture, 320, 480, finger: 2)
+  tab.finger_up(finger: 2)
+  wait(400ms)
+}
+
+test "a pinch draws nothing, and one finger draws again afterward" {
+  set_time_limit(20m)
+  (tab, drawing) = open_with_drawing(390, 800)
+  pick_and_wait(tab, "Cap cloud")
+  pinch(tab)
+  _ = water(tab)
+  tab.type("Wind", "60")
+  expect saved(tab) == drawing and drawing.wind == 80
+
+  Pointer.finger.tap(tab, 320, 410)
+  (mine, cap) = (saved(tab), Scene.cap.landscape())
+  expect mine == Landscape { ..cap, terrain: mine.terrain, wind: 60 }
+  expect 2000 <= mine.terrain.heights[209] <= 2250 and mine.terrain.heights[124] == 3329
+  expect mine.terrain.heights[..150] == cap.terrain.heights[..150]
+}
+
+test "a pinch with Damp leaves My range as it was, and still the one showing" {
+  set_time_limit(20m)
+  (tab, drawing) = open_with_drawing(390, 800)
+  tab.tap("Damp")
+  pinch(tab)
+  expect saved(tab) == drawing
+  tab.type("Wind", "100")
+  expect saved(tab) == Landscape { ..drawing, wind: 100 } and layers_showing(tab) == drawing.layers
 }
