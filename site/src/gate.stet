@@ -9,7 +9,8 @@ const slip_pixels = 16.0
 // The second half of a double click comes within this long of the first.
 const double_click_milliseconds = 500.0
 
-pub type Source = pointer(id: Int) | keyboard
+// A pen counts as a mouse.
+pub type Source = mouse(id: Int) | finger(id: Int) | keyboard
 
 // A place in pixels, from the top left corner of a picture of this size.
 pub data Point { x: F64, y: F64, width: F64, height: F64 }

@@ -1,12 +1,13 @@
 import random
-import ./hand { Hand }
+import ./hand { Hand, Tool }
 import ./scenes { Scene }
+import ./visit { Visit }
 import ./world { World }
 
 fn on_phone(x: F64, y: F64) -> Point { Point { x, y, width: 390, height: 800 } }
 
 test "while the mouse is down the keys are ignored, and the other way around" {
-  (first, second) = each((Source.pointer(1), Source.keyboard), (Source.keyboard, Source.pointer(1)))
+  (first, second) = each((Source.mouse(1), Source.keyboard), (Source.keyboard, Source.mouse(1)))
   (here, there) = (on_phone(100, 400), on_phone(300, 300))
   var gate = Gate()
   expect gate.press(first, here, 0) == Touch.press(here.spot())
@@ -43,7 +44,7 @@ test "a press that stays within 16 pixels lowers no ground, in any window and an
     (width, height) = (F64(100 + rng.below(2500)), F64(100 + rng.below(1300)))
     start = Point { x: rng.float() * width, y: rng.float() * height, width, height }
     path = [start] + List.filled_by(rng.below(5), _ => any_slip(start, edit rng))
-    source = [Source.pointer(1), Source.keyboard][rng.below(2)]
+    source = [Source.mouse(1), Source.keyboard][rng.below(2)]
     for x, ground in ground_after(path, source, edit world) {
       expect ground >= world.weather.terrain.heights[x]
     }
@@ -64,7 +65,46 @@ test "a drag begins past 16 pixels, and past 5 columns or 200 m, and coming back
 
   for (start, across, down, is_drag) in cases {
     away = Point { ..start, x: start.x + across, y: start.y + down }
-    ground = ground_after([start, away, start], :pointer(1), edit world)
+    ground = ground_after([start, away, start], :mouse(1), edit world)
     expect (ground[124] < 2807) == is_drag
   }
+}
+
+fn Visit.hear(edit self, heard: Touch?) {
+  if heard is some(touch) { @obey_all([:touch(touch)]) }
+}
+
+// A gesture lasts from when the first finger comes down until the last is lifted.
+test "however three fingers come and go, one alone draws, and a gesture with more leaves no mark" {
+  set_time_limit(2m)
+  tool = each(Tool.mountain, Tool.damp, Tool.dry)
+  var opened = Visit(Scene.cap.landscape()), rng = random.new(Int(tool)), marks = 0
+  opened.obey_all([:pick(tool)])
+  for _ in 0..60 {
+    var visit = copy opened, gate = Gate(), down = Set<Int>(), presses = 0
+    while presses == 0 or not down.is_empty() {
+      (id, point) = (rng.below(3), on_phone(rng.float() * 390, 150 + rng.float() * 350))
+      drawn = visit.world.weather.landscape()
+      if down.add(id) {
+        presses += 1
+        visit.hear(gate.press(:finger(id), point, 0))
+      } else if rng.below(4) == 0 {
+        visit.hear(gate.move(:finger(id), point))
+      } else {
+        down.swap_remove(id)
+        visit.hear(if rng.below(2) == 0 { gate.lift(:finger(id)) } else { gate.leave(:finger(id)) })
+      }
+
+      visit.advance(0.01)
+      if presses > 1 {
+        is_unmarked = visit.world.weather.landscape() == Scene.cap.landscape()
+        expect is_unmarked and visit.my_range == opened.my_range and visit.take_unsaved() is none
+      } else if down.is_empty() {
+        expect visit.my_range == drawn
+        if drawn != Scene.cap.landscape() { marks += 1 }
+      }
+    }
+  }
+
+  expect marks > 5
 }

@@ -79,7 +79,9 @@ fn point_of(event: PointerEvent) -> Point {
   Point { x: event.x, y: event.y, width: event.width, height: event.height }
 }
 
-fn source_of(event: PointerEvent) -> Source { :pointer(event.id) }
+fn source_of(event: PointerEvent) -> Source {
+  if event.touch { :finger(event.id) } else { :mouse(event.id) }
+}
 
 pub view Surface() {
   <canvas
