@@ -40,7 +40,7 @@ A reading gives vapor and cloud in mg/m³. The account adds those figures up ove
 
 ## My range
 
-Whenever a stroke or a tap with Mountain, Damp or Dry ends, however it ends, the ground, the brushed layers, the wind and the temperature are kept in the browser as **My range**. It's then the last entry under Scenes, and the page opens on it. A change of wind or temperature is kept too, while My range is the one showing.
+Whenever a stroke or a tap with Mountain, Damp or Dry ends, unless a second finger takes it back, the ground, the brushed layers, the wind and the temperature are kept in the browser as **My range**. It's then the last entry under Scenes, and the page opens on it. A change of wind or temperature is kept too, while My range is the one showing.
 
 - **There's one My range, and drawing on another scene replaces it,** with no undo. Merely picking a scene, or changing its wind or temperature, doesn't.
 - A stroke that leaves the ground and the layers as they were, such as a tap on the lake with Mountain, keeps nothing.
@@ -54,6 +54,7 @@ Whenever a stroke or a tap with Mountain, Damp or Dry ends, however it ends, the
 
 - **A press that stays within 16 pixels of where it began is a tap,** in any window and any direction. So is one that stays within 5 columns and 200 m, which is further in a large window. It takes a longer drag to lower the ground.
 - **For half a second after a click or a tap closes Scenes or "Why?", a new press of the mouse or a finger on the picture does nothing,** with any tool, however far it's dragged. So a double click only picks or closes. Keys never wait, and nor does anything after a key has closed them.
+- **Two fingers never draw, and there's no zoom.** When a second finger comes down on the picture during a finger's stroke with Mountain, Damp or Dry, the stroke is taken back. The ground and the layers go back to how it found them, and nothing of it is kept, though the air that has met it stays as it is. No finger draws again until all have been lifted. Puffs and Look just ignore a second finger.
 - **A pause stays a pause.** Air doesn't follow new ground until Play, so raised ground hides it, and lowered ground leaves a gap beneath it. A new temperature waits for Play too, unless a scene brings it.
 - **Narrow valleys stay partly filled.** No face is steeper than 170 m in a column, so a valley between peaks of 3,000 m, 30 columns apart, stops at about 1,000 m.
 - **The coldest air makes no cloud.** Water is counted in whole mg/m³, and air below -47 °C holds 10 of them, however cold it gets. So at 0 °C, a layer that's brushed above about 7,000 m makes no lens.
@@ -84,7 +85,8 @@ The rules below are **proved**, for any mountains, dampness, wind and changes of
 - **Pointing reads a cell in that column, within 150 m of the pointer's height.** It reads nothing only if the place is underground, or no cell is that near. Whether the air is called rising or sinking is only tested.
 - **Looking changes nothing in the world, and nothing that's kept.** With Look, a press or a drag puts the pin there. No wind, temperature or scene moves it, and picking another tool removes it.
 - **A tap never lowers the ground, even if it slips.** Telling a slip from a drag, by its pixels, is only tested.
-- **When a stroke with Mountain, Damp or Dry ends, what it left becomes My range,** unless it changed neither the ground nor the layers. Only two other things change My range: a change of wind or temperature while it's showing, and a save in another tab. It isn't proved that a stray click is never taken for a stroke, and REVIEWS.md has a double click that is. That a tap on the lake changes no ground is only tested.
+- **A stroke that's taken back leaves the ground, the layers and My range exactly as they were,** and doesn't change the air that's there.
+- **When a stroke with Mountain, Damp or Dry ends, what it left becomes My range,** unless it was taken back, or changed neither the ground nor the layers. Only two other things change My range: a change of wind or temperature while it's showing, and a save in another tab. It isn't proved that a stray click is never taken for a stroke, and REVIEWS.md has a double click that is. That a tap on the lake changes no ground is only tested.
 - **My range comes back exactly:** every height, every layer, the wind and the temperature, whether it's picked or the page opens on it. Its saved text reads back as the same range.
 
 The proofs are about steps that finish. These are **checked as it runs**, wherever the compiler can't rule them out, and would stop the world: a total that outgrew 64 bits, a layer that was pushed above 10,000 m, and an index or a number outside its range.

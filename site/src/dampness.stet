@@ -53,6 +53,8 @@ pub fn Dampness.dry(edit self, band: Band) {
   }
 }
 
+pub fn Dampness.put_back(edit self, take layers: Layers) { @layers = layers }
+
 pub fn Dampness.step(edit self) {
   for layer, edit eased in @eased { eased += (F32(@layers[layer]) - eased) * 0.14 }
 }

@@ -1,7 +1,7 @@
 // Which of the presses and moves on the picture reach the hand, and where in the world they land.
 import shading { vec2 }
 import ./framing { Framing }
-import ./hand { Spot, Touch }
+import ./hand { Spot, Tool, Touch }
 
 // A finger slips as it taps. It takes more pixels than these to make a drag.
 const slip_pixels = 16.0
@@ -27,11 +27,11 @@ fn Point.is_slip_from(self, start: Point) -> Bool {
   across * across + down * down <= slip_pixels * slip_pixels
 }
 
-pub data Press { source: Source, start: Point }
+data Press { source: Source, start: Point }
 
-// Times are in milliseconds. `uncovered_at` is when a click or a tap last closed something that was
-// in front of the picture.
-pub type Gate { pub readonly held: Press? = none, uncovered_at: F64? = none }
+// `fingers` has all that are on the picture, even if their presses were ignored. `uncovered_at` is
+// when a click or a tap last closed something in front of it. Times are in milliseconds.
+pub type Gate { held: Press? = none, fingers: Set<Int> = Set(), uncovered_at: F64? = none }
 
 pub fn Gate.new() -> Gate { Gate {} }
 
@@ -40,7 +40,18 @@ fn Gate.is_open_to(self, source: Source) -> Bool { @held is none or @held?.sourc
 
 pub fn Gate.uncover(edit self, time: F64) { @uncovered_at = time }
 
-pub fn Gate.press(edit self, source: Source, point: Point, time: F64) -> Touch? {
+pub fn Gate.press(edit self, source: Source, point: Point, time: F64, tool: Tool) -> Touch? {
+  // Two fingers never draw.
+  claim if source is :finger(id) and tool.draws() and (old @fingers).any(other => other != id) {
+    result == (if (old @held)?.source is some(:finger(_)) { Touch.take_back } else { none })
+      and @held?.source is not some(:finger(_))
+  }
+
+  if source is :finger(id) {
+    @fingers.add(id)
+    if tool.draws() and @fingers.any(other => other != id) { return @take_back_from_finger() }
+  }
+
   if not @is_open_to(source) { return none }
   if source != :keyboard and @uncovered_at is some(click) {
     if time < click + double_click_milliseconds { return none }
@@ -50,8 +61,17 @@ pub fn Gate.press(edit self, source: Source, point: Point, time: F64) -> Touch? 
   Touch.press(point.spot())
 }
 
+fn Gate.take_back_from_finger(edit self) -> Touch? {
+  if @held?.source is not some(:finger(_)) { return none }
+  @held = none
+  Touch.take_back
+}
+
 pub fn Gate.move(self, source: Source, point: Point) -> Touch? {
   if not @is_open_to(source) { return none }
+
+  // A finger can't hover, so this one's press was ignored or taken back.
+  if source is :finger(_) and @held is none { return none }
   if @held is some(press) and point.is_slip_from(press.start) { return Touch.slip(point.spot()) }
   Touch.move(point.spot())
 }
@@ -60,7 +80,13 @@ pub fn Gate.lift(edit self, source: Source) -> Touch? { @release(source, :lift) 
 
 pub fn Gate.leave(edit self, source: Source) -> Touch? { @release(source, :leave) }
 
+pub fn Gate.leave_all(edit self) -> Touch? {
+  @fingers.clear()
+  @leave(try @held?.source)
+}
+
 fn Gate.release(edit self, source: Source, touch: Touch) -> Touch? {
+  if source is :finger(id) { @fingers.swap_remove(id) }
   if not @is_open_to(source) { return none }
   @held = none
   touch

@@ -10,11 +10,11 @@ test "while the mouse is down the keys are ignored, and the other way around" {
   (first, second) = each((Source.mouse(1), Source.keyboard), (Source.keyboard, Source.mouse(1)))
   (here, there) = (on_phone(100, 400), on_phone(300, 300))
   var gate = Gate()
-  expect gate.press(first, here, 0) == Touch.press(here.spot())
-  expect gate.press(second, there, 0) is none and gate.move(second, there) is none
+  expect gate.press(first, here, 0, :mountain) == Touch.press(here.spot())
+  expect gate.press(second, there, 0, :mountain) is none and gate.move(second, there) is none
   expect gate.lift(second) is none and gate.leave(second) is none
   expect gate.move(first, there) == Touch.move(there.spot()) and gate.lift(first) == Touch.lift
-  expect gate.press(second, there, 0) == Touch.press(there.spot())
+  expect gate.press(second, there, 0, :mountain) == Touch.press(there.spot())
 }
 
 // The ground that Mountain leaves, after a press on the first point and a move to each other one.
@@ -22,7 +22,12 @@ fn ground_after(path: [Point], source: Source, edit world: World) -> List<Int> {
   before = copy world.weather.terrain
   var gate = Gate(), hand = Hand()
   for index, point in path {
-    heard = if index == 0 { gate.press(source, point, 0) } else { gate.move(source, point) }
+    heard = if index == 0 {
+      gate.press(source, point, 0, :mountain)
+    } else {
+      gate.move(source, point)
+    }
+
     hand.follow(heard else panic("a touch was ignored"), edit world)
     hand.hold(0.1, edit world)
   }
@@ -87,7 +92,7 @@ test "however three fingers come and go, one alone draws, and a gesture with mor
       drawn = visit.world.weather.landscape()
       if down.add(id) {
         presses += 1
-        visit.hear(gate.press(:finger(id), point, 0))
+        visit.hear(gate.press(:finger(id), point, 0, tool))
       } else if rng.below(4) == 0 {
         visit.hear(gate.move(:finger(id), point))
       } else {
@@ -107,4 +112,28 @@ test "however three fingers come and go, one alone draws, and a gesture with mor
   }
 
   expect marks > 5
+}
+
+test "a second finger takes nothing from Puffs, Look, the mouse or the keys" {
+  (holder, tool) = each(
+    (Source.finger(1), Tool.smoke),
+    (Source.finger(1), Tool.look),
+    (Source.mouse(1), Tool.mountain),
+    (Source.keyboard, Tool.damp),
+  )
+  (here, there) = (on_phone(100, 400), on_phone(300, 300))
+  var gate = Gate()
+  expect gate.press(holder, here, 0, tool) == Touch.press(here.spot())
+  for id in [2, 3] { expect gate.press(:finger(id), there, 0, tool) is none }
+  expect gate.move(holder, there) == Touch.move(there.spot()) and gate.lift(holder) == Touch.lift
+}
+
+test "a finger whose press was ignored still counts as one of two, until the page is left" {
+  here = on_phone(100, 400)
+  var gate = Gate()
+  gate.uncover(1000)
+  expect gate.press(:finger(1), here, 1400, :mountain) is none
+  expect gate.press(:finger(2), here, 1600, :mountain) is none
+  expect gate.move(:finger(1), here) is none and gate.leave_all() is none
+  expect gate.press(:finger(3), here, 1800, :mountain) == Touch.press(here.spot())
 }

@@ -19,7 +19,8 @@ pub fn Tool.draws(self) -> Bool { self is :mountain | :damp | :dry }
 pub data Spot { x: F64, meters: F64 }
 
 // A slip is a move that stays so near its press on the screen that it may still be a tap.
-pub type Touch = press(Spot) | slip(Spot) | move(Spot) | lift | leave
+// `take_back` lets go as `leave` does, but the stroke isn't wanted.
+pub type Touch = press(Spot) | slip(Spot) | move(Spot) | lift | leave | take_back
 
 const seconds_between_puffs = 0.14
 const meters_between_dabs = 25.0
@@ -89,7 +90,7 @@ pub fn Hand.follow(edit self, touch: Touch, edit world: World) {
       if touch is :move(_) { @is_tap = false }
     }
     :lift => @held = none
-    :leave => (@spot, @held) = (none, none)
+    :leave | :take_back => (@spot, @held) = (none, none)
   }
 
   @hold(0, edit world)

@@ -23,7 +23,7 @@ fn send(heard: Touch?) {
 pub fn hear_uncovering_click(time: F64) { @gate.uncover(time) }
 
 fn press(source: Source, point: Point, time: F64) {
-  heard = @gate.press(source, point, time)
+  heard = @gate.press(source, point, time, toolbar.tool)
   if heard is some(:press(_)) { @is_using_keys = source == :keyboard }
   send(heard)
 }
@@ -32,7 +32,7 @@ fn press(source: Source, point: Point, time: F64) {
 task hear_page_close {
   loop {
     await Window.wait_for(["pagehide"])
-    if @gate.held?.source is some(source) { send(@gate.leave(source)) }
+    send(@gate.leave_all())
   }
 }
 

@@ -74,9 +74,12 @@ pub fn Visit.obey_all(edit self, inputs: [Input]) {
   for input in inputs { @obey(input) }
 }
 
-// A press begins another stroke, even if the last one was never lifted.
+// A press begins another stroke, even if the last one was never lifted. One that's taken back
+// doesn't count as ended.
 spec fn ends_stroke(input: Input, before: Hand, after: Hand) -> Bool {
-  before.is_drawing() and (not after.is_drawing() or input is :touch(:press(_)))
+  before.is_drawing()
+    and input is not :touch(:take_back)
+    and (not after.is_drawing() or input is :touch(:press(_)))
 }
 
 // Whether a stroke ends, and leaves the ground or the layers other than as it found them.
@@ -140,12 +143,25 @@ fn Visit.obey(edit self, input: Input) {
     identical(@world, old @world) and @my_range == old @my_range and @is_unsaved == old @is_unsaved
   }
 
+  // A stroke that's taken back leaves the ground and the layers as it found them, and is over.
+  claim if input is :touch(:take_back) {
+    @showing() == Landscape {
+      ..old @showing(),
+      terrain: (old @finished()).terrain,
+      layers: (old @finished()).layers,
+    }
+      and @my_range == old @my_range
+      and @is_unsaved == old @is_unsaved
+      and not @hand.is_drawing()
+  }
+
   // If a press is ignored, nothing that follows it does any harm, however far it's dragged.
   claim if old @hand.held is none and input is :touch(touch) and touch is not :press(_) {
     identical(self, Visit { ..old self, hand: @hand }) and @hand.held is none
   }
 
   match input {
+    :touch(:take_back) => @take_back_stroke()
     :touch(touch) => {
       if touch is not :slip(_) | :move(_) { @end_stroke() }
       if touch is :press(_) and @hand.tool.draws() { @before_stroke = @showing() }
@@ -189,6 +205,14 @@ fn Visit.end_stroke(edit self) {
   if not after.is_drawn_like(before) {
     (@my_range, @is_showing_mine, @is_unsaved) = (after, true, true)
   }
+}
+
+// The air that has met the stroke stays as it is, and so does a change of wind or temperature.
+fn Visit.take_back_stroke(edit self) {
+  @hand.follow(:take_back, edit @world)
+  before = @before_stroke.take() else return
+  @world.weather.terrain = before.terrain
+  @world.weather.dampness.put_back(before.layers)
 }
 
 fn Visit.keep(edit self, range: Landscape) {

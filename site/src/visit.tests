@@ -17,7 +17,7 @@ test "a tap with Damp dampens a layer, however soon Mountain is picked" {
 // Some of these places are outside the window, where a drag can go.
 fn any_input(edit rng: random.Rng) -> Input {
   spot = Spot { x: rng.float() * 400 - 70, meters: rng.float() * 14_000 - 3000 }
-  match rng.below(13) {
+  match rng.below(14) {
     0..=2 => :touch(:press(spot))
     3 => :touch(:slip(spot))
     4 => :touch(:move(spot))
@@ -27,6 +27,7 @@ fn any_input(edit rng: random.Rng) -> Input {
     9 => :set_wind(50 + rng.below(71))
     10 => :set_temperature(rng.below(31))
     11 => :show_my_range
+    12 => :touch(:take_back)
     else => :show(Scene.all[rng.below(Scene.all.size)])
   }
 }
@@ -68,6 +69,23 @@ test "a stroke is kept when it ends, however it ends, and only if its tool draws
     ended.obey_all([ending])
     expect ended.my_range == (if tool is :smoke | :look { none } else { drawn })
   }
+}
+
+test "a stroke that's taken back leaves the air that met it, and a change of wind on the way" {
+  mine = Scene.cap.landscape()
+  var visit = Visit(mine)
+  tool = each(Tool.mountain, Tool.damp, Tool.dry)
+  visit.obey_all([:pick(tool), :touch(:press(Spot { x: 30, meters: 3000 })), :set_wind(65)])
+  visit.advance(0.5)
+  expect not visit.showing().is_drawn_like(mine)
+  sky = copy visit.world.weather.sky
+
+  visit.obey_all([:touch(:take_back)])
+  has_same_air = visit.world.weather.sky == sky
+  visit.advance(0.5)
+  visit.obey_all([:touch(:lift)])
+  expect has_same_air and visit.showing() == Landscape { ..mine, wind: 65 }
+  expect visit.my_range == visit.showing()
 }
 
 test "My range follows the wind only while it's showing, even beside a scene that looks the same" {
