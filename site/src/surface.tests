@@ -274,3 +274,34 @@ test "a pinch with Damp leaves My range as it was, and still the one showing" {
   tab.type("Wind", "100")
   expect saved(tab) == Landscape { ..drawing, wind: 100 } and layers_showing(tab) == drawing.layers
 }
+
+const needs_gpu = "This page needs WebGPU."
+
+test "a click or Space does nothing while the GPU is away, and the same click draws once it's back" {
+  set_time_limit(20m)
+  (tab, drawing) = open_with_drawing(1100, 660)
+  pick_and_wait(tab, "Cap cloud")
+  tab.lose_gpu(missing_for: 20s)
+  wait(3s)
+  expect tab.is_visible(needs_gpu)
+  Pointer.mouse.tap(tab, 850, 200)
+  tab.press_in(css("canvas"), "space")
+  wait(20s)
+  expect not tab.is_visible(needs_gpu) and saved(tab) == drawing
+
+  Pointer.mouse.tap(tab, 850, 200)
+  (mine, cap) = (saved(tab).terrain.heights, Scene.cap.landscape().terrain.heights)
+  expect mine[197] > 4000 and mine[..140] == cap[..140]
+}
+
+test "a click does nothing on a page that opens with no GPU" {
+  set_time_limit(20m)
+  (tab, drawing) = open_with_drawing(1100, 660)
+  tab.lose_gpu(missing_for: 20s)
+  tab.reload()
+  tab.set_gpu_drawing(false)
+  expect tab.is_visible(needs_gpu)
+  Pointer.mouse.tap(tab, 850, 200)
+  wait(23s)
+  expect saved(tab) == drawing and ground_showing(tab) == drawing.terrain
+}
