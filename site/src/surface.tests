@@ -305,3 +305,46 @@ test "a click does nothing on a page that opens with no GPU" {
   wait(23s)
   expect saved(tab) == drawing and ground_showing(tab) == drawing.terrain
 }
+
+// The page only says that it needs WebGPU once it has asked again, two seconds after the loss.
+test "with no picture, no press or key does anything with any tool, whatever the page says" {
+  set_time_limit(20m)
+  (tab, drawing) = open_with_drawing(765, 487)
+  tab.lose_gpu(missing_for: 5s)
+  for is_said in [false, true] {
+    expect tab.is_visible(needs_gpu) == is_said
+    for tool in Tool.all {
+      tab.click(tool.label)
+      for pointer in Pointer.all { pointer.drag(tab, 100, 300, 500, -200) }
+      for key in ["left", "space", "enter"] { tab.press_in(css("canvas"), key) }
+      expect saved(tab) == drawing and not tab.is_visible(css(".marker"))
+    }
+
+    wait(3500ms)
+  }
+
+  // Look was the last tool, so a pin would be read now. The white ring is still where it starts.
+  expect not tab.is_visible(needs_gpu) and tab.count(css(".figures")) == 0
+  tab.press("up")
+  ring = tab.bounding_box(css(".marker"))
+  expect (ring.x + ring.width / 2 - 382.5).abs() < 1
+  expect ground_showing(tab) == drawing.terrain
+}
+
+test "a stroke ends and is kept when the picture goes, and doesn't go on when that comes back" {
+  set_time_limit(20m)
+  (tab, _) = open_with_drawing(765, 487)
+  for index, pointer in Pointer.all {
+    pointer.press(tab, 600, 270 - F64(index) * 50)
+    tab.lose_gpu(missing_for: 1s)
+    wait(100ms)
+    kept = saved(tab)
+    expect (kept.terrain.heights[200] - 2000 - index * 1000).abs() < 115
+
+    pointer.move(tab, 300, 200)
+    wait(3s)
+    pointer.move(tab, 100, 370)
+    pointer.lift(tab)
+    expect saved(tab) == kept
+  }
+}
