@@ -55,6 +55,7 @@ Whenever a stroke or a tap with Mountain, Damp or Dry ends, unless a second fing
 - **A press that stays within 16 pixels of where it began is a tap,** in any window and any direction. So is one that stays within 5 columns and 200 m, which is further in a large window. It takes a longer drag to lower the ground.
 - **For half a second after a click or a tap closes Scenes or "Why?", a new press of the mouse or a finger on the picture does nothing,** with any tool, however far it's dragged. So a double click only picks or closes. Keys never wait, and nor does anything after a key has closed them.
 - **Two fingers never draw, and there's no zoom.** When a second finger comes down on the picture during a finger's stroke with Mountain, Damp or Dry, the stroke is taken back. The ground and the layers go back to how it found them, and nothing of it is kept, though the air that has met it stays as it is. No finger draws again until all have been lifted. Puffs and Look just ignore a second finger.
+- **While there's no picture, no press or key on it does anything,** whether the GPU was lost or never came. A stroke that's under way when the picture goes ends there, and is kept like any other.
 - **A pause stays a pause.** Air doesn't follow new ground until Play, so raised ground hides it, and lowered ground leaves a gap beneath it. A new temperature waits for Play too, unless a scene brings it.
 - **Narrow valleys stay partly filled.** No face is steeper than 170 m in a column, so a valley between peaks of 3,000 m, 30 columns apart, stops at about 1,000 m.
 - **The coldest air makes no cloud.** Water is counted in whole mg/m³, and air below -47 °C holds 10 of them, however cold it gets. So at 0 °C, a layer that's brushed above about 7,000 m makes no lens.

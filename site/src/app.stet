@@ -29,6 +29,7 @@ live saved_range = storage.slot<Landscape?>(
 )
 
 var has_gpu: Bool? = none
+var has_drawn = false
 var reading: Reading? = none
 var ledger: Ledger? = none
 var next_readout = 0.0
@@ -39,7 +40,8 @@ task find_gpu {
     @has_gpu = await gpu.start()
     if @has_gpu == true {
       await gpu.lost()
-      @has_gpu = none
+      (@has_gpu, @has_drawn) = (none, false)
+      surface.lose_picture()
     }
 
     await sleep(2s)
@@ -59,6 +61,8 @@ task play {
     if @has_gpu != true { continue }
     canvas = surface.canvas else continue
 
+    // A first picture has to wait for its shaders, so it isn't there until the next frame comes.
+    if @has_drawn { surface.find_picture(now) }
     if not toolbar.is_paused { visit.advance(seconds) }
 
     if now >= @next_readout {
@@ -68,6 +72,7 @@ task play {
 
     graphics.resize_to_display(canvas, most_pixels: 2_500_000)
     picture.draw(visit.world, visit.hand, canvas)
+    @has_drawn = true
   }
 }
 

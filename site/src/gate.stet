@@ -30,13 +30,34 @@ fn Point.is_slip_from(self, start: Point) -> Bool {
 data Press { source: Source, start: Point }
 
 // `fingers` has all that are on the picture, even if their presses were ignored. `uncovered_at` is
-// when a click or a tap last closed something in front of it. Times are in milliseconds.
-pub type Gate { held: Press? = none, fingers: Set<Int> = Set(), uncovered_at: F64? = none }
+// when a click or a tap last closed something in front of it. Times are in milliseconds, and are
+// those at which things happened, since a busy page can hear of them much later.
+pub type Gate {
+  held: Press? = none,
+  fingers: Set<Int> = Set(),
+  uncovered_at: F64? = none,
+  picture_since: F64? = none,
+}
+  // No press outlasts the picture.
+  claim @held is none or @picture_since is not none
 
 pub fn Gate.new() -> Gate { Gate {} }
 
 // While one source is down, any other is ignored, or the line would zigzag between the two.
 fn Gate.is_open_to(self, source: Source) -> Bool { @held is none or @held?.source == source }
+
+pub fn Gate.has_picture_at(self, time: F64) -> Bool {
+  @picture_since is some(since) and since <= time
+}
+
+pub fn Gate.find_picture(edit self, time: F64) {
+  if @picture_since is none { @picture_since = time }
+}
+
+pub fn Gate.lose_picture(edit self) -> Touch? {
+  @picture_since = none
+  @held.take().map(_ => Touch.lift)
+}
 
 pub fn Gate.uncover(edit self, time: F64) { @uncovered_at = time }
 
@@ -52,7 +73,7 @@ pub fn Gate.press(edit self, source: Source, point: Point, time: F64, tool: Tool
     if tool.draws() and @fingers.any(other => other != id) { return @take_back_from_finger() }
   }
 
-  if not @is_open_to(source) { return none }
+  if not @has_picture_at(time) or not @is_open_to(source) { return none }
   if source != :keyboard and @uncovered_at is some(click) {
     if time < click + double_click_milliseconds { return none }
   }

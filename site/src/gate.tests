@@ -4,12 +4,14 @@ import ./scenes { Scene }
 import ./visit { Visit }
 import ./world { World }
 
+fn open_gate() -> Gate { Gate { picture_since: 0.0 } }
+
 fn on_phone(x: F64, y: F64) -> Point { Point { x, y, width: 390, height: 800 } }
 
 test "while the mouse is down the keys are ignored, and the other way around" {
   (first, second) = each((Source.mouse(1), Source.keyboard), (Source.keyboard, Source.mouse(1)))
   (here, there) = (on_phone(100, 400), on_phone(300, 300))
-  var gate = Gate()
+  var gate = open_gate()
   expect gate.press(first, here, 0, :mountain) == Touch.press(here.spot())
   expect gate.press(second, there, 0, :mountain) is none and gate.move(second, there) is none
   expect gate.lift(second) is none and gate.leave(second) is none
@@ -20,7 +22,7 @@ test "while the mouse is down the keys are ignored, and the other way around" {
 // The ground that Mountain leaves, after a press on the first point and a move to each other one.
 fn ground_after(path: [Point], source: Source, edit world: World) -> List<Int> {
   before = copy world.weather.terrain
-  var gate = Gate(), hand = Hand()
+  var gate = open_gate(), hand = Hand()
   for index, point in path {
     heard = if index == 0 {
       gate.press(source, point, 0, :mountain)
@@ -86,7 +88,7 @@ test "however three fingers come and go, one alone draws, and a gesture with mor
   var opened = Visit(Scene.cap.landscape()), rng = random.new(Int(tool)), marks = 0
   opened.obey_all([:pick(tool)])
   for _ in 0..60 {
-    var visit = copy opened, gate = Gate(), down = Set<Int>(), presses = 0
+    var visit = copy opened, gate = open_gate(), down = Set<Int>(), presses = 0
     while presses == 0 or not down.is_empty() {
       (id, point) = (rng.below(3), on_phone(rng.float() * 390, 150 + rng.float() * 350))
       drawn = visit.world.weather.landscape()
@@ -122,7 +124,7 @@ test "a second finger takes nothing from Puffs, Look, the mouse or the keys" {
     (Source.keyboard, Tool.damp),
   )
   (here, there) = (on_phone(100, 400), on_phone(300, 300))
-  var gate = Gate()
+  var gate = open_gate()
   expect gate.press(holder, here, 0, tool) == Touch.press(here.spot())
   for id in [2, 3] { expect gate.press(:finger(id), there, 0, tool) is none }
   expect gate.move(holder, there) == Touch.move(there.spot()) and gate.lift(holder) == Touch.lift
@@ -130,10 +132,21 @@ test "a second finger takes nothing from Puffs, Look, the mouse or the keys" {
 
 test "a finger whose press was ignored still counts as one of two, until the page is left" {
   here = on_phone(100, 400)
-  var gate = Gate()
+  var gate = open_gate()
   gate.uncover(1000)
   expect gate.press(:finger(1), here, 1400, :mountain) is none
   expect gate.press(:finger(2), here, 1600, :mountain) is none
   expect gate.move(:finger(1), here) is none and gate.leave_all() is none
   expect gate.press(:finger(3), here, 1800, :mountain) == Touch.press(here.spot())
+}
+
+test "a press that was made before the picture came is ignored, however late it's heard" {
+  (source, here) = (each(Source.mouse(1), Source.finger(1), Source.keyboard), on_phone(100, 400))
+  var gate = Gate()
+  expect gate.press(source, here, 900, :mountain) is none
+  gate.find_picture(1000)
+  gate.find_picture(1016)
+  expect gate.press(source, here, 999, :mountain) is none
+  expect gate.press(source, here, 1000, :mountain) == Touch.press(here.spot())
+  expect gate.lose_picture() == Touch.lift and gate.press(source, here, 2000, :mountain) is none
 }

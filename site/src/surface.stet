@@ -20,6 +20,10 @@ fn send(heard: Touch?) {
   if heard is some(touch) { inbox.send(:touch(touch)) }
 }
 
+pub fn find_picture(time: F64) { @gate.find_picture(time) }
+
+pub fn lose_picture() { send(@gate.lose_picture()) }
+
 pub fn hear_uncovering_click(time: F64) { @gate.uncover(time) }
 
 fn press(source: Source, point: Point, time: F64) {
@@ -37,7 +41,7 @@ task hear_page_close {
 }
 
 fn hear_key_down(event: KeyEvent) {
-  if event.ctrl or event.alt or event.meta { return }
+  if event.ctrl or event.alt or event.meta or not @gate.has_picture_at(event.time_stamp) { return }
   match event.key {
     "ArrowLeft" => move_marker(-marker_step, 0)
     "ArrowRight" => move_marker(marker_step, 0)
@@ -54,7 +58,7 @@ fn hear_key_up(event: KeyEvent) {
   if event.key is " " | "Enter" { send(@gate.lift(:keyboard)) }
 
   // The Tab that brought the focus comes up here. A click brings it too, but needs no marker.
-  if event.key == "Tab" { move_marker(0, 0) }
+  if event.key == "Tab" and @gate.has_picture_at(event.time_stamp) { move_marker(0, 0) }
 }
 
 fn put_marker_away() {
