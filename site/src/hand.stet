@@ -69,7 +69,6 @@ pub fn Hand.follow(edit self, touch: Touch, edit world: World) {
   claim leaves_water_alone(old world, world)
   claim if @tool == :look { identical(world, old world) }
   claim @tool == old @tool
-  claim @is_tap == (touch is :press(_) or (old @is_tap and touch is not :move(_)))
 
   // With Look, a press or a drag puts the pin there, and nothing else moves it.
   claim match touch {

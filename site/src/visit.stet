@@ -29,9 +29,9 @@ pub type Visit {
 }
   claim (@before_stroke is not none) == @hand.is_drawing()
   claim if @is_showing_mine { @my_range is some(mine) and mine.is_drawn_like(@finished()) }
-  claim if @before_stroke is some(before) { @hand.first_ground(@world) == before.terrain }
-  // A tap never lowers the ground, even if it slips.
+  // A tap never lowers the ground, even if it slips. It's drawn on the ground that it found.
   claim if @hand.is_tap { @showing().terrain.covers(@finished().terrain) }
+  claim if @before_stroke is some(before) { @hand.first_ground(@world) == before.terrain }
 
 // `kept` is the range from an earlier visit, if there is one.
 pub fn Visit.new(kept: Landscape?) -> Visit {
@@ -143,13 +143,14 @@ fn Visit.obey(edit self, input: Input) {
     identical(@world, old @world) and @my_range == old @my_range and @is_unsaved == old @is_unsaved
   }
 
+  // A press is a tap until it really moves.
+  claim @hand.is_tap
+    == (input is :touch(:press(_)) or (old @hand.is_tap and input is not :touch(:move(_))))
+
   // A stroke that's taken back leaves the ground and the layers as it found them, and is over.
+  spec found = old @finished()
   claim if input is :touch(:take_back) {
-    @showing() == Landscape {
-      ..old @showing(),
-      terrain: (old @finished()).terrain,
-      layers: (old @finished()).layers,
-    }
+    @showing() == Landscape { ..old @showing(), terrain: found.terrain, layers: found.layers }
       and @my_range == old @my_range
       and @is_unsaved == old @is_unsaved
       and not @hand.is_drawing()
