@@ -43,6 +43,7 @@ A reading gives vapor and cloud in mg/m³. The account adds those figures up ove
 Whenever a stroke or a tap with Mountain, Damp or Dry ends, unless a second finger takes it back, the ground, the brushed layers, the wind and the temperature are kept in the browser as **My range**. It's then the last entry under Scenes, and the page opens on it. A change of wind or temperature is kept too, while My range is the one showing.
 
 - **There's one My range, and drawing on another scene replaces it,** with no undo. Merely picking a scene, or changing its wind or temperature, doesn't.
+- **Two things draw when you might not expect it,** and so can replace My range. A press on the account goes through to the picture. And once the picture has the focus, as it does after a click on it, Space or Enter draws even before the white ring shows.
 - A stroke that leaves the ground and the layers as they were, such as a tap on the lake with Mountain, keeps nothing.
 - Water, snow and greenness aren't kept, so each visit starts its own account.
 - If what was kept is damaged, or outside the limits of ground (0 to 4,200 m), dampness (14% to 96%), wind (50 to 120 km/h) or temperature (0 to 30 °C), all of it is ignored, and the page opens on Lone summit.
@@ -54,7 +55,7 @@ Whenever a stroke or a tap with Mountain, Damp or Dry ends, unless a second fing
 
 - **A press that stays within 16 pixels of where it began is a tap,** in any window and any direction. So is one that stays within 5 columns and 200 m, which is further in a large window. It takes a longer drag to lower the ground.
 - **For half a second after a click or a tap closes Scenes or "Why?", a new press of the mouse or a finger on the picture does nothing,** with any tool, however far it's dragged. So a double click only picks or closes. Keys never wait, and nor does anything after a key has closed them.
-- **Two fingers never draw, and there's no zoom.** When a second finger comes down on the picture during a finger's stroke with Mountain, Damp or Dry, the stroke is taken back. The ground and the layers go back to how it found them, and nothing of it is kept, though the air that has met it stays as it is. No finger draws again until all have been lifted. Puffs and Look just ignore a second finger.
+- **Two fingers never draw, and there's no zoom.** When a second finger comes down on the picture during a finger's stroke with Mountain, Damp or Dry, the stroke is taken back. The ground and the layers go back to how it found them, and nothing of it is kept, though the air that has met it stays as it is, and so does any rain or snow that fell. No finger draws again until all have been lifted. Puffs and Look just ignore a second finger.
 - **While there's no picture, no press or key on it does anything,** whether the GPU was lost or never came. A stroke that's under way when the picture goes ends there, and is kept like any other.
 - **A pause stays a pause.** Air doesn't follow new ground until Play, so raised ground hides it, and lowered ground leaves a gap beneath it. A new temperature waits for Play too, unless a scene brings it.
 - **Narrow valleys stay partly filled.** No face is steeper than 170 m in a column, so a valley between peaks of 3,000 m, 30 columns apart, stops at about 1,000 m.
@@ -85,9 +86,9 @@ The rules below are **proved**, for any mountains, dampness, wind and changes of
 - **Each place greens or browns by the rain and meltwater that it had in that step.** While snow lies on it and none melts, it doesn't change. Otherwise it turns browner without rain, however much it once had, and greener with plenty, a little at a time, until it's bare or lush. Lighter rain takes it toward a shade between, and more rain never leaves it browner.
 - **Pointing reads a cell in that column, within 150 m of the pointer's height.** It reads nothing only if the place is underground, or no cell is that near. Whether the air is called rising or sinking is only tested.
 - **Looking changes nothing in the world, and nothing that's kept.** With Look, a press or a drag puts the pin there. No wind, temperature or scene moves it, and picking another tool removes it.
-- **A tap never lowers the ground, even if it slips.** Telling a slip from a drag, by its pixels, is only tested.
-- **A stroke that's taken back leaves the ground, the layers and My range exactly as they were,** and doesn't change the air that's there.
-- **When a stroke with Mountain, Damp or Dry ends, what it left becomes My range,** unless it was taken back, or changed neither the ground nor the layers. Only two other things change My range: a change of wind or temperature while it's showing, and a save in another tab. It isn't proved that a stray click is never taken for a stroke, and REVIEWS.md has a double click that is. That a tap on the lake changes no ground is only tested.
+- **A tap never lowers the ground, even if it slips.** Telling a slip from a drag is only tested.
+- **A stroke that's taken back leaves the ground, the layers and My range exactly as they were,** and doesn't change the air that's there. Nor does it change anything to drag or lift a press that was ignored. Which presses are ignored, and which strokes are taken back, is only tested.
+- **When a stroke with Mountain, Damp or Dry ends, what it left becomes My range,** unless it was taken back, or changed neither the ground nor the layers. Only two other things change My range: a change of wind or temperature while it's showing, and a save in another tab. That a tap on the lake changes no ground is only tested.
 - **My range comes back exactly:** every height, every layer, the wind and the temperature, whether it's picked or the page opens on it. Its saved text reads back as the same range.
 
 The proofs are about steps that finish. These are **checked as it runs**, wherever the compiler can't rule them out, and would stop the world: a total that outgrew 64 bits, a layer that was pushed above 10,000 m, and an index or a number outside its range.
@@ -100,6 +101,7 @@ These are **only tested**:
 - A high ridge upwind takes the forest's rain, and the forest slowly browns.
 - The waves stand still, and a stronger wind spreads them out. The air and its puffs keep the wind's pace.
 - The vapor that air can hold is near the published figures, from -10 °C to 18 °C.
+- The 16 pixels, the half second, the two fingers and the missing picture, as Limits gives them. Tests draw slips and fingers at random, and try each way of closing Scenes and "Why?". That a slow pick doesn't use up the half second was only tried by hand, since a test's clock stands still during a pick.
 - A brush reaches all the air along its stroke, and the keys do what the mouse does.
 - Touches and choices take effect in order, whenever the pictures come. That's tested without a browser, since a test's browser draws after every step.
 - A saved range that's damaged or out of limits is ignored, and one with no temperature opens at 18 °C. My range outlasts a full storage, is saved if the page closes during a stroke, and is shared by two tabs.
@@ -125,4 +127,4 @@ It's all in site/src. saved/ records the form in which My range is saved, and `s
 | app, inbox, surface, cover, toolbar, readouts, altitudes, explanation | the page |
 | picture/ | the shaders, starting from picture.stet |
 
-The page uses Stet's look, icons, menus, dialog and tooltips. It leaves out extra/data_table, since the account of the water is two sums with nothing to sort or filter, and widgets/shortcuts, since it has no shortcuts.
+The page uses Stet's look, icons, menus, dialog and tooltips. It leaves out extra/data_table, since the account of the water is two sums with nothing to sort or filter, widgets/shortcuts, since it has no shortcuts, and extra/gestures, since nothing pans or zooms, and a tap here has its own 16 pixels, and can come from the keys.

@@ -1,5 +1,7 @@
 # Reviews
 
+The four bugs in the two reviews of 2027-01-08 have been fixed, and so has the pinch. The owner settled their other questions, and the page stays as it was for those.
+
 ## 2027-01-08, at 8c3a9de
 
 I tried the built page in Chromium, on a software GPU, with mouse, touch and key events, in windows from 320 to 1,920 pixels wide. I also used test tabs and `stet eval`. I found one bug.

@@ -254,7 +254,7 @@ test "a pinch draws nothing, and one finger draws again afterward" {
   (tab, drawing) = open_with_drawing(390, 800)
   pick_and_wait(tab, "Cap cloud")
   pinch(tab)
-  _ = water(tab)
+  _ = water(tab)  // This checks that the two sides of the account agree.
   tab.type("Wind", "60")
   expect saved(tab) == drawing and drawing.wind == 80
 
@@ -347,4 +347,15 @@ test "a stroke ends and is kept when the picture goes, and doesn't go on when th
     pointer.lift(tab)
     expect saved(tab) == kept
   }
+}
+
+test "a press on the account draws, and so does Space before the white ring shows" {
+  set_time_limit(20m)
+  (tab, drawing) = open_with_drawing(1100, 660)
+  box = tab.bounding_box(css(".account"))
+  Pointer.mouse.tap(tab, box.x + box.width / 2, box.y + box.height / 2)
+  clicked = saved(tab)
+  expect clicked != drawing and not tab.is_visible(css(".marker"))
+  tab.press("space")
+  expect saved(tab).terrain.heights[128] > 4000 > clicked.terrain.heights[128]
 }
