@@ -486,13 +486,13 @@ test "a key lets a puff go at the marker" {
   expect puff.g > puff.r + 40 and puff.g > puff.b
 }
 
-pub fn pick_scene(tab: BrowserTab, title: Str) {
+fn pick_scene(tab: BrowserTab, title: Str) {
   tab.click("Scenes")
   tab.click(title)
 }
 
 // The picture takes no press for half a second after a pick.
-pub fn pick_and_wait(tab: BrowserTab, title: Str) {
+fn pick_and_wait(tab: BrowserTab, title: Str) {
   pick_scene(tab, title)
   wait(1s)
 }
@@ -578,7 +578,7 @@ test "My range joins the scenes, and picking it brings back its ground and wind 
   expect blew_in > was_in and blew_out > was_out and here == kept
 }
 
-pub fn saved(tab: BrowserTab) -> Landscape {
+fn saved(tab: BrowserTab) -> Landscape {
   json.try_decode<Landscape>(tab.stored(:local, "my-range") else panic("nothing is saved"))
     else panic("what's saved can't be read")
 }
@@ -743,7 +743,7 @@ test "the keys set a pin and drag it, and it stays when they move on" {
 }
 
 // Checks that the two sides agree, and returns the lines of the first.
-pub fn water(tab: BrowserTab) -> Ledger {
+fn water(tab: BrowserTab) -> Ledger {
   [vapor, cloud, lying, fallen, here, blown_in, blown_out, kept] =
     account(tab) else panic("a number is missing")
   expect vapor + cloud + lying + fallen == here and here == kept and kept == blown_in - blown_out

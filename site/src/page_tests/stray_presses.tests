@@ -1,72 +1,22 @@
 // Presses that aren't meant to draw, and mustn't cost a person their drawing.
-import test_tabs { BrowserTab, css, open_blank_tab, wait }
-import ./app { pick_and_wait, pick_scene, saved, water }
-import ./dampness { Layers }
-import ./framing { Framing }
-import ./hand { Tool }
-import ./landscape { Landscape }
-import ./scenes { Scene }
-import ./terrain { Terrain }
+import test_tabs { BrowserTab, css, wait }
+import ../dampness { Layers }
+import ../hand { Tool }
+import ../landscape { Landscape }
+import ../scenes { Scene }
+import ../terrain { Terrain }
+import ./helpers/places { Screen }
+import ./helpers/pointers { Pointer, click_at }
+import ./helpers/tabs { expect_account_to_balance, open_page, pick, pick_and_wait, reload, saved }
 
 with test_tabs
 
-type Pointer = mouse | finger
-
-fn Pointer.press(self, tab: BrowserTab, x: F64, y: F64, on: Str = "canvas") {
-  match self {
-    :mouse => {
-      tab.point_at(css(on), x, y)
-      tab.pointer_down()
-    }
-    :finger => tab.finger_down(css(on), x, y)
-  }
-}
-
-fn Pointer.move(self, tab: BrowserTab, x: F64, y: F64) {
-  match self {
-    :mouse => tab.point_at(css("canvas"), x, y)
-    :finger => tab.finger_move(css("canvas"), x, y)
-  }
-}
-
-fn Pointer.lift(self, tab: BrowserTab) {
-  match self {
-    :mouse => tab.pointer_up()
-    :finger => tab.finger_up()
-  }
-}
-
-fn Pointer.tap(self, tab: BrowserTab, x: F64, y: F64, on: Str = "canvas") {
-  @press(tab, x, y, on: on)
-  @lift(tab)
-}
-
-fn Pointer.drag(self, tab: BrowserTab, x: F64, y: F64, across: F64, down: F64) {
-  @press(tab, x, y)
-  @move(tab, x + across, y + down)
-  @lift(tab)
-}
-
-fn Pointer.click(self, tab: BrowserTab, target: Str) {
-  match self {
-    :mouse => tab.click(target)
-    :finger => tab.tap(target)
-  }
-}
-
 // The first click takes the target away, so the second lands on the picture.
-fn Pointer.click_twice(self, tab: BrowserTab, target: Str, gap: Duration = 140ms) {
+fn click_twice(pointer: Pointer, tab: BrowserTab, target: Str, gap: Duration = 140ms) {
   box = tab.bounding_box(target)
-  @click(tab, target)
+  pointer.click(tab, target)
   wait(gap)
-  @tap(tab, box.x + box.width / 2, box.y + box.height / 2)
-}
-
-fn click_in_world(tab: BrowserTab, column: F32, meters: F32) {
-  box = tab.bounding_box(css("canvas"))
-  framing = Framing(F32(box.width / box.height))
-  uv = framing.to_uv(framing.place(column, meters))
-  Pointer.mouse.tap(tab, F64(uv.x) * box.width, F64(uv.y) * box.height)
+  pointer.tap(tab, box.x + box.width / 2, box.y + box.height / 2)
 }
 
 // The page only tells what's showing when a stroke saves it. So these two make one that changes
@@ -75,35 +25,27 @@ fn ground_showing(tab: BrowserTab) -> Terrain { saved_by_stroke(tab, "Damp", 700
 
 fn layers_showing(tab: BrowserTab) -> Layers { saved_by_stroke(tab, "Mountain", 4000).layers }
 
-fn saved_by_stroke(tab: BrowserTab, tool: Str, meters: F32) -> Landscape {
+fn saved_by_stroke(tab: BrowserTab, tool: Str, meters: Int) -> Landscape {
   before = saved(tab)
   wait(1s)
   tab.click(tool)
-  click_in_world(tab, 10, meters)
+  click_at(tab, 10, meters)
   expect saved(tab) != before
   saved(tab)
 }
 
 // A first visit, with a peak tapped on Empty plain. Also returns what's then kept.
-fn open_with_drawing(width: Int, height: Int) -> (BrowserTab, Landscape) {
-  tab = open_blank_tab()
-  tab.add_gpu()
-  tab.set_frame_rate(10)
-
-  // The first pictures are drawn in full, which is quicker in a small window.
-  tab.resize(200, 200)
-  tab.visit("/")
-  tab.set_gpu_drawing(false)
-  tab.resize(width, height)
+fn open_with_drawing(screen: Screen) -> (BrowserTab, Landscape) {
+  tab = open_page(screen: screen)
   pick_and_wait(tab, "Empty plain")
-  click_in_world(tab, 30, 2000)
+  click_at(tab, 30, 2000)
   expect (saved(tab).terrain.heights[30] - 1982).abs() <= 20
   (tab, saved(tab))
 }
 
 test "a tap that slips leaves Lone summit standing and the drawing kept, but a drag cuts it down" {
   set_time_limit(20m)
-  (tab, drawing) = open_with_drawing(390, 800)
+  (tab, drawing) = open_with_drawing(:phone)
   pick_and_wait(tab, "Lone summit")
   for (y, across, down) in [(576.0, 9.0, 0.0), (576.0, -14.0, 0.0), (480.0, 0.0, 10.0)] {
     Pointer.finger.drag(tab, 190, y, across, down)
@@ -117,47 +59,47 @@ test "a tap that slips leaves Lone summit standing and the drawing kept, but a d
 
 test "a double click on a scene only picks it" {
   set_time_limit(20m)
-  (tab, drawing) = open_with_drawing(1100, 660)
+  (tab, drawing) = open_with_drawing(:laptop)
   tab.click("Scenes")
-  Pointer.mouse.click_twice(tab, "Cap cloud")
+  click_twice(:mouse, tab, "Cap cloud")
   expect saved(tab) == drawing and ground_showing(tab) == Scene.cap.landscape().terrain
 }
 
 test "a double click on My range only picks it, even with Dry" {
   set_time_limit(20m)
-  (tab, drawing) = open_with_drawing(1100, 660)
+  (tab, drawing) = open_with_drawing(:laptop)
   tab.click("Dry")
   tab.click("Scenes")
-  Pointer.mouse.click_twice(tab, "My range")
+  click_twice(:mouse, tab, "My range")
   expect saved(tab) == drawing and layers_showing(tab) == drawing.layers
 }
 
 test "a double tap on a scene only picks it, even with Damp" {
   set_time_limit(20m)
-  (tab, drawing) = open_with_drawing(390, 800)
+  (tab, drawing) = open_with_drawing(:phone)
   tab.tap("Damp")
   tab.tap("Scenes")
-  Pointer.finger.click_twice(tab, "Train of waves")
+  click_twice(:finger, tab, "Train of waves")
   expect saved(tab) == drawing and layers_showing(tab) == Scene.waves.landscape().layers
 }
 
 test "a double click on Back to the hill only closes the explanation" {
   set_time_limit(20m)
-  (tab, drawing) = open_with_drawing(1920, 950)
+  (tab, drawing) = open_with_drawing(:desktop)
   tab.click("Damp")
   pick_and_wait(tab, "Cap cloud")
   tab.click("Why?")
-  Pointer.mouse.click_twice(tab, "Back to the hill")
+  click_twice(:mouse, tab, "Back to the hill")
   expect tab.count(css("dialog")) == 0
   expect saved(tab) == drawing and layers_showing(tab) == Scene.cap.landscape().layers
 }
 
 test "a click a second after a pick raises a hill where the menu was" {
   set_time_limit(20m)
-  (tab, _) = open_with_drawing(1100, 660)
+  (tab, _) = open_with_drawing(:laptop)
   tab.click("Scenes")
   box = tab.bounding_box("Lone summit")
-  Pointer.mouse.click_twice(tab, "Lone summit", gap: 1s)
+  click_twice(:mouse, tab, "Lone summit", gap: 1s)
 
   (mine, summit) = (saved(tab), Scene.summit.landscape())
   column = ((box.x + box.width / 2) * 255 / 1100).round().to_int_clamped()
@@ -169,15 +111,15 @@ test "a click a second after a pick raises a hill where the menu was" {
 // Every way in which a click or a tap can uncover the picture.
 type Closing = scene | my_range | outside_menu | back_to_the_hill | outside_explanation
 
-fn Pointer.open_and_close(self, tab: BrowserTab, closing: Closing) {
-  @click(tab, if closing is :scene | :my_range | :outside_menu { "Scenes" } else { "Why?" })
+fn open_and_close(pointer: Pointer, tab: BrowserTab, closing: Closing) {
+  pointer.click(tab, if closing is :scene | :my_range | :outside_menu { "Scenes" } else { "Why?" })
   wait(600ms)
   match closing {
-    :scene => @click(tab, "Cap cloud")
-    :my_range => @click(tab, "My range")
-    :outside_menu => @tap(tab, 20, 200, on: ".floating-backdrop")
-    :back_to_the_hill => @click(tab, "Back to the hill")
-    :outside_explanation => @tap(tab, -40, 100, on: "dialog")
+    :scene => pointer.click(tab, "Cap cloud")
+    :my_range => pointer.click(tab, "My range")
+    :outside_menu => pointer.tap(tab, 20, 200, on: ".floating-backdrop")
+    :back_to_the_hill => pointer.click(tab, "Back to the hill")
+    :outside_explanation => pointer.tap(tab, -40, 100, on: "dialog")
   }
 
   expect tab.count(css("[role=menu], dialog")) == 0
@@ -186,11 +128,11 @@ fn Pointer.open_and_close(self, tab: BrowserTab, closing: Closing) {
 test "however a click or a tap uncovers the picture, a press counts only from half a second later" {
   set_time_limit(20m)
   pointer = each(Pointer.all)
-  (tab, _) = open_with_drawing(765, 487)
+  (tab, _) = open_with_drawing(:small)
   for index, closing in Closing.all {
     before = saved(tab)
     tab.click([Tool.mountain, Tool.damp, Tool.dry][index % 3].label)
-    pointer.open_and_close(tab, closing)
+    open_and_close(pointer, tab, closing)
     wait(499ms)
     pointer.press(tab, 100, 300)
     wait(200ms)
@@ -199,7 +141,7 @@ test "however a click or a tap uncovers the picture, a press counts only from ha
     expect saved(tab) == before
 
     tab.click("Mountain")
-    pointer.open_and_close(tab, closing)
+    open_and_close(pointer, tab, closing)
     wait(500ms)
     pointer.tap(tab, 700, 300 - F64(index) * 20)
     expect saved(tab) != before
@@ -208,9 +150,9 @@ test "however a click or a tap uncovers the picture, a press counts only from ha
 
 test "Look sets no pin in that half second" {
   set_time_limit(20m)
-  (tab, _) = open_with_drawing(765, 487)
+  (tab, _) = open_with_drawing(:small)
   tab.click("Look")
-  Pointer.finger.open_and_close(tab, :scene)
+  open_and_close(:finger, tab, :scene)
   for readings in [0, 1] {
     Pointer.finger.tap(tab, 600, 200)
     wait(600ms)
@@ -220,8 +162,8 @@ test "Look sets no pin in that half second" {
 
 test "keys never wait for that half second, and closing by a key doesn't begin one" {
   set_time_limit(20m)
-  (tab, drawing) = open_with_drawing(765, 487)
-  pick_scene(tab, "My range")
+  (tab, drawing) = open_with_drawing(:small)
+  pick(tab, "My range")
   tab.press_in(css("canvas"), "space")
   expect saved(tab) != drawing
 
@@ -251,10 +193,10 @@ fn pinch(tab: BrowserTab) {
 
 test "a pinch draws nothing, and one finger draws again afterward" {
   set_time_limit(20m)
-  (tab, drawing) = open_with_drawing(390, 800)
+  (tab, drawing) = open_with_drawing(:phone)
   pick_and_wait(tab, "Cap cloud")
   pinch(tab)
-  _ = water(tab)  // This checks that the two sides of the account agree.
+  expect_account_to_balance(tab)
   tab.type("Wind", "60")
   expect saved(tab) == drawing and drawing.wind == 80
 
@@ -267,7 +209,7 @@ test "a pinch draws nothing, and one finger draws again afterward" {
 
 test "a pinch with Damp leaves My range as it was, and still the one showing" {
   set_time_limit(20m)
-  (tab, drawing) = open_with_drawing(390, 800)
+  (tab, drawing) = open_with_drawing(:phone)
   tab.tap("Damp")
   pinch(tab)
   expect saved(tab) == drawing
@@ -279,7 +221,7 @@ const needs_gpu = "This page needs WebGPU."
 
 test "a click or Space does nothing while the GPU is away, and the same click draws once it's back" {
   set_time_limit(20m)
-  (tab, drawing) = open_with_drawing(1100, 660)
+  (tab, drawing) = open_with_drawing(:laptop)
   pick_and_wait(tab, "Cap cloud")
   tab.lose_gpu(missing_for: 20s)
   wait(3s)
@@ -296,10 +238,9 @@ test "a click or Space does nothing while the GPU is away, and the same click dr
 
 test "a click does nothing on a page that opens with no GPU" {
   set_time_limit(20m)
-  (tab, drawing) = open_with_drawing(1100, 660)
+  (tab, drawing) = open_with_drawing(:laptop)
   tab.lose_gpu(missing_for: 20s)
-  tab.reload()
-  tab.set_gpu_drawing(false)
+  reload(tab)
   expect tab.is_visible(needs_gpu)
   Pointer.mouse.tap(tab, 850, 200)
   wait(23s)
@@ -309,7 +250,7 @@ test "a click does nothing on a page that opens with no GPU" {
 // The page only says that it needs WebGPU once it has asked again, two seconds after the loss.
 test "with no picture, no press or key does anything with any tool, whatever the page says" {
   set_time_limit(20m)
-  (tab, drawing) = open_with_drawing(765, 487)
+  (tab, drawing) = open_with_drawing(:small)
   tab.lose_gpu(missing_for: 5s)
   for is_said in [false, true] {
     expect tab.is_visible(needs_gpu) == is_said
@@ -333,7 +274,7 @@ test "with no picture, no press or key does anything with any tool, whatever the
 
 test "a stroke ends and is kept when the picture goes, and doesn't go on when that comes back" {
   set_time_limit(20m)
-  (tab, _) = open_with_drawing(765, 487)
+  (tab, _) = open_with_drawing(:small)
   for index, pointer in Pointer.all {
     pointer.press(tab, 600, 270 - F64(index) * 50)
     tab.lose_gpu(missing_for: 1s)
@@ -351,7 +292,7 @@ test "a stroke ends and is kept when the picture goes, and doesn't go on when th
 
 test "a press on the account draws, and so does Space before the white ring shows" {
   set_time_limit(20m)
-  (tab, drawing) = open_with_drawing(1100, 660)
+  (tab, drawing) = open_with_drawing(:laptop)
   box = tab.bounding_box(css(".account"))
   Pointer.mouse.tap(tab, box.x + box.width / 2, box.y + box.height / 2)
   clicked = saved(tab)

@@ -1,0 +1,53 @@
+// The mouse and a finger. A Pointer's methods take pixels, and the functions take a place in the
+// world.
+import test_tabs { BrowserTab, css, wait }
+import ./places { pixel_of }
+
+pub type Pointer = mouse | finger
+
+pub fn Pointer.press(self, tab: BrowserTab, x: F64, y: F64, on: Str = "canvas") {
+  match self {
+    :mouse => {
+      tab.point_at(css(on), x, y)
+      tab.pointer_down()
+    }
+    :finger => tab.finger_down(css(on), x, y)
+  }
+}
+
+pub fn Pointer.move(self, tab: BrowserTab, x: F64, y: F64) {
+  match self {
+    :mouse => tab.point_at(css("canvas"), x, y)
+    :finger => tab.finger_move(css("canvas"), x, y)
+  }
+}
+
+pub fn Pointer.lift(self, tab: BrowserTab) {
+  match self {
+    :mouse => tab.pointer_up()
+    :finger => tab.finger_up()
+  }
+}
+
+pub fn Pointer.tap(self, tab: BrowserTab, x: F64, y: F64, on: Str = "canvas") {
+  @press(tab, x, y, on: on)
+  @lift(tab)
+}
+
+pub fn Pointer.drag(self, tab: BrowserTab, x: F64, y: F64, across: F64, down: F64) {
+  @press(tab, x, y)
+  @move(tab, x + across, y + down)
+  @lift(tab)
+}
+
+pub fn Pointer.click(self, tab: BrowserTab, target: Str) {
+  match self {
+    :mouse => tab.click(target)
+    :finger => tab.tap(target)
+  }
+}
+
+pub fn click_at(tab: BrowserTab, column: Int, meters: Int) {
+  (x, y) = pixel_of(tab, column, meters)
+  Pointer.mouse.tap(tab, x, y)
+}
