@@ -51,3 +51,15 @@ pub fn click_at(tab: BrowserTab, column: Int, meters: Int) {
   (x, y) = pixel_of(tab, column, meters)
   Pointer.mouse.tap(tab, x, y)
 }
+
+pub fn point(tab: BrowserTab, column: Int, meters: Int) {
+  (x, y) = pixel_of(tab, column, meters)
+  tab.point_at(css("canvas"), x, y)
+}
+
+pub fn flatten_range(tab: BrowserTab) {
+  point(tab, 1, 0)
+  tab.pointer_down()
+  point(tab, 254, 0)
+  tab.pointer_up()
+}
