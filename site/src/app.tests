@@ -1,10 +1,7 @@
 // These open the page on a GPU that's drawn in software. That's slow, so the window is small, and
 // nothing is drawn until a test looks.
 import json
-import random
 import test_tabs { BrowserTab, TestColor, becomes_true, css, open_blank_tab, open_tab, role, wait }
-import ./air { thick_cloud }
-import ./hand { Tool }
 import ./scenes { Scene }
 import ./terrain { Terrain }
 import ./weather { Weather }
@@ -77,46 +74,6 @@ fn row(tab: BrowserTab, from: Int, to: Int, meters: Int) -> List<TestColor> {
   List.filled_by((to - from) / 2, k => color(tab, from + 2 * k, meters))
 }
 
-test "dragging draws a skyline, and moving the pointer afterward doesn't" {
-  set_time_limit(20m)
-  tab = open_world()
-  point(tab, 180, 1500)
-  tab.pointer_down()
-  point(tab, 230, 1500)
-  tab.pointer_up()
-  point(tab, 205, 3500)
-  look(tab)
-  expect is_ground(color(tab, 205, 1250)) and is_blue(color(tab, 205, 2300))
-}
-
-test "the brushes clear one lens, and bring it back" {
-  set_time_limit(20m)
-  tab = open_world()
-  tap_with(tab, "Dry", 118, 5000)
-  expect tab.is_visible("Brush a layer to dry it. Its cloud lasts until the dry air arrives.")
-  tab.click("Mountain")
-  wait(4s)
-  look(tab)
-  expect is_blue(color(tab, 118, 5000))
-
-  tap_with(tab, "Damp", 118, 5000)
-  wait(4s)
-  look(tab)
-  expect is_white(color(tab, 118, 5050))
-}
-
-test "a brush lights up its layer, and the gauge, before any water has arrived" {
-  set_time_limit(20m)
-  tab = open_world()
-  before = color(tab, 60, 7100)
-  tab.click("Damp")
-  point(tab, 20, 7000)
-  tab.pointer_down()
-  look(tab)
-  expect color(tab, 60, 7100).g > before.g + 40
-  expect color(tab, 7, 6950).g > color(tab, 11, 6950).g + 8
-}
-
 test "on the empty plain the mountain is gone, and its lens with it" {
   set_time_limit(20m)
   tab = open_world()
@@ -144,19 +101,6 @@ fn is_buried(tab: BrowserTab, column: Int, meters: Int) -> Bool {
   point(tab, column, meters)
   wait(400ms)
   tab.count(css(".figures")) == 0
-}
-
-test "picking Mountain in the middle of a brush stroke raises no mountain" {
-  set_time_limit(20m)
-  tab = open_undrawn()
-  tab.click("Damp")
-  point(tab, 200, 5000)
-  tab.pointer_down()
-  wait(200ms)
-  tab.press_in("Mountain", "enter")
-  wait(200ms)
-  tab.pointer_up()
-  expect is_buried(tab, 124, 2000) and not is_buried(tab, 200, 2000)
 }
 
 fn flatten_range(tab: BrowserTab) {
@@ -261,15 +205,6 @@ test "on a small phone, the explanation opens at its beginning" {
   expect tab.bounding_box(css("dialog h2")).y > tab.bounding_box(css("dialog")).y
 }
 
-test "a puff appears where it's let go" {
-  set_time_limit(20m)
-  tab = open_world()
-  tap_with(tab, "Puffs", 20, 7000)
-  look(tab)
-  puff = color(tab, 32, 7040)
-  expect puff.g > puff.b
-}
-
 fn expect_all_to_fit_a_phone(tab: BrowserTab) {
   for part in [css(".toolbar"), css(".account")] {
     box = tab.bounding_box(part)
@@ -296,70 +231,6 @@ test "on a phone the controls fit, and a finger raises a peak" {
   tab.finger_up()
   look(tab)
   expect is_ground(tab.color_at(css("canvas"), 320, 470))
-}
-
-test "with only a keyboard, a person can reach the sky, read the lens and raise a peak" {
-  set_time_limit(20m)
-  tab = open_undrawn()
-  expect not tab.is_visible(css(".keys"))
-  tab.press("tab")
-  expect tab.is_focused(css("canvas"))
-  wait(400ms)
-  expect tab.is_visible(css(".keys"))
-  expect tab.is_visible("This air is sinking and warming, so its cloud is turning to vapor.")
-
-  for _ in 0..14 { tab.press("right") }
-  marker = tab.bounding_box(css(".marker"))
-  expect (marker.x + marker.width / 2 - pixel_of(199, 0).0).abs() < 2
-  tab.press("space")
-  expect is_buried(tab, 199, 3500) and not is_buried(tab, 160, 3500)
-}
-
-test "each tool does just the same under the keys as under the mouse" {
-  set_time_limit(20m)
-  tool = each(Tool.all)
-  (mouse, keys) = (open_undrawn(), open_undrawn())
-  for tab in [mouse, keys] {
-    tab.resize(500, 400)
-    tab.click(tool.label)
-  }
-
-  // A key moves the marker a fiftieth of the way across the window.
-  var x = 250.0, y = 120.0, rng = random.new(Int(tool))
-  mouse.point_at(css("canvas"), x, y)
-  keys.focus(css("canvas"))
-  mouse.pointer_down()
-  keys.key_down("space")
-  for moves in 1..=12 {
-    (key, across, down) = [("left", -10.0, 0.0), ("down", 0.0, 8.0)][rng.below(2)]
-    (x, y) = (x + across, y + down)
-    mouse.point_at(css("canvas"), x, y)
-    keys.press(key)
-    wait(200ms)
-    if moves < 8 { keys.key_repeat("space") }
-    if moves == 8 {
-      mouse.pointer_up()
-      keys.key_up("space")
-    }
-  }
-
-  expect keys.count(css(".figures")) == 1
-  expect keys.texts(css("header")) == mouse.texts(css("header"))
-}
-
-// The readouts can't show a puff.
-test "a key lets a puff go at the marker" {
-  set_time_limit(20m)
-  tab = open_world(is_paused: true)
-  expect is_blue(color(tab, 51, 4480))
-  tab.click("Puffs")
-  for _ in 0..15 { tab.press_in(css("canvas"), "left") }
-  tab.press("enter")
-  tab.press("tab")
-  expect not tab.is_visible(css(".marker"))
-  look(tab)
-  puff = color(tab, 51, 4480)
-  expect puff.g > puff.r + 40 and puff.g > puff.b
 }
 
 fn pick_scene(tab: BrowserTab, title: Str) {
@@ -599,23 +470,6 @@ test "two tabs share one My range, and a change of wind in one never undoes the 
   expect saved(first) == newer and not is_buried(first, 200, 2500)
   pick_scene(first, "My range")
   expect is_buried(first, 200, 2500) and first.is_visible("60 km/h")
-}
-
-test "the keys set a pin and drag it, and it stays when they move on" {
-  set_time_limit(20m)
-  tab = open_undrawn()
-  tab.press_in("Look", "enter")
-  tab.focus(css("canvas"))
-  tab.key_down("space")
-  for _ in 0..5 { tab.press("left") }
-  tab.key_up("space")
-
-  // The pin's ring is 20 pixels across, and has to show inside the marker's 2 of border.
-  expect tab.bounding_box(css(".marker")).width >= 24
-  for _ in 0..5 { tab.press("right") }
-  tab.press("tab")
-  wait(400ms)
-  expect tab.is_visible("This air is rising and cooling, so its vapor is turning to cloud.")
 }
 
 // Checks that the two sides agree, and returns the lines of the first.

@@ -63,3 +63,17 @@ pub fn flatten_range(tab: BrowserTab) {
   point(tab, 254, 0)
   tab.pointer_up()
 }
+
+// Chooses a tool, and clicks with it.
+pub fn tap_with(tab: BrowserTab, tool: Str, column: Int, meters: Int) {
+  tab.click(tool)
+  click_at(tab, column, meters)
+  wait(100ms)
+}
+
+// The probe has nothing to say of a place that's underground.
+pub fn is_buried(tab: BrowserTab, column: Int, meters: Int) -> Bool {
+  point(tab, column, meters)
+  wait(400ms)
+  tab.count(css(".figures")) == 0
+}

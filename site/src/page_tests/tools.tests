@@ -1,0 +1,69 @@
+// Mountain, Damp, Dry and Puffs. The tests of Look are in readings.tests.
+import test_tabs { wait }
+import ./helpers/colors { color, draw_frame, is_blue, is_ground, is_white, open_and_draw }
+import ./helpers/pointers { is_buried, point, tap_with }
+import ./helpers/tabs { open_page }
+
+with test_tabs
+
+test "dragging draws a skyline, and moving the pointer afterward doesn't" {
+  set_time_limit(20m)
+  tab = open_and_draw()
+  point(tab, 180, 1500)
+  tab.pointer_down()
+  point(tab, 230, 1500)
+  tab.pointer_up()
+  point(tab, 205, 3500)
+  draw_frame(tab)
+  expect is_ground(color(tab, 205, 1250)) and is_blue(color(tab, 205, 2300))
+}
+
+test "the brushes clear one lens, and bring it back" {
+  set_time_limit(20m)
+  tab = open_and_draw()
+  tap_with(tab, "Dry", 118, 5000)
+  expect tab.is_visible("Brush a layer to dry it. Its cloud lasts until the dry air arrives.")
+  tab.click("Mountain")
+  wait(4s)
+  draw_frame(tab)
+  expect is_blue(color(tab, 118, 5000))
+
+  tap_with(tab, "Damp", 118, 5000)
+  wait(4s)
+  draw_frame(tab)
+  expect is_white(color(tab, 118, 5050))
+}
+
+test "a brush lights up its layer, and the gauge, before any water has arrived" {
+  set_time_limit(20m)
+  tab = open_and_draw()
+  before = color(tab, 60, 7100)
+  tab.click("Damp")
+  point(tab, 20, 7000)
+  tab.pointer_down()
+  draw_frame(tab)
+  expect color(tab, 60, 7100).g > before.g + 40
+  expect color(tab, 7, 6950).g > color(tab, 11, 6950).g + 8
+}
+
+test "a puff appears where it's let go" {
+  set_time_limit(20m)
+  tab = open_and_draw()
+  tap_with(tab, "Puffs", 20, 7000)
+  draw_frame(tab)
+  puff = color(tab, 32, 7040)
+  expect puff.g > puff.b
+}
+
+test "picking Mountain in the middle of a brush stroke raises no mountain" {
+  set_time_limit(20m)
+  tab = open_page()
+  tab.click("Damp")
+  point(tab, 200, 5000)
+  tab.pointer_down()
+  wait(200ms)
+  tab.press_in("Mountain", "enter")
+  wait(200ms)
+  tab.pointer_up()
+  expect is_buried(tab, 124, 2000) and not is_buried(tab, 200, 2000)
+}
