@@ -130,63 +130,6 @@ fn account(tab: BrowserTab) -> List<Int> {
   tab.texts(css("dd")).filter_map(text => text.replace(",", "").to_int())
 }
 
-test "the two sides of the account agree" {
-  set_time_limit(20m)
-  tab = open_world()
-  wait(1s)
-  expect tab.texts(css("dt"))
-    == ["Vapor", "+ Cloud", "+ Snow", "+ Rain", "=", "Blew in", "− Blew out", "="]
-  [vapor, cloud, snow, rain, here, blew_in, blew_out, kept] =
-    account(tab) else panic("a number is missing")
-  expect vapor + cloud + snow + rain == here and here == kept and kept == blew_in - blew_out
-  expect tab.is_visible("All the water so far, as each cell's mg/m³ added up")
-  expect vapor > rain > cloud > snow > 0 and blew_out > 0
-}
-
-test "the account carries on through every scene, and each line shows its own water" {
-  set_time_limit(20m)
-  tab = open_world(is_paused: true)
-  var twin = Weather(Scene.summit.landscape())
-  for scene in Scene.all {
-    [_, _, _, _, _, blew_in, blew_out, _] = account(tab) else panic("a number is missing")
-    tab.click("Scenes")
-    tab.click(scene.title)
-    wait(400ms)
-    expect tab.is_visible("{scene.wind} km/h")
-
-    twin.change_to(scene.landscape())
-    Ledger { vapor, cloud, lying, fallen, blown_in, blown_out } = twin.sky.ledger()
-    kept = blown_in - blown_out
-    expect account(tab) == [vapor, cloud, lying, fallen, kept, blown_in, blown_out, kept]
-    expect blown_in > blew_in and blown_out > blew_out
-  }
-}
-
-test "pointing at the lens says why it's there" {
-  set_time_limit(20m)
-  tab = open_world()
-  point(tab, 100, 4650)
-  wait(400ms)
-  expect tab.is_visible("This air is rising and cooling, so its vapor is turning to cloud.")
-  expect tab.texts(css(".figures"))
-    == ["4,634 m · -12.1 °C · vapor 1,966 of 1,966 mg/m³ · cloud 208 mg/m³"]
-  point(tab, 134, 4700)
-  wait(400ms)
-  expect tab.is_visible("This air is sinking and warming, so its cloud is turning to vapor.")
-}
-
-test "air that's barely freezing reads as zero degrees, with no minus sign" {
-  set_time_limit(20m)
-  columns = Weather(Scene.summit.landscape()).sky.columns
-  x = columns.find_where(column => column.cells.any(cell => -5 < cell.temperature() < 0))
-    else panic("no air is barely freezing")
-
-  tab = open_undrawn()
-  point(tab, x, 2780)
-  wait(400ms)
-  expect tab.has_text(css(".figures"), "· 0.0 °C ·")
-}
-
 test "the explanation opens and closes" {
   tab = open_tab("/")
   tab.click("Why?")
@@ -249,62 +192,6 @@ fn scene_titles(tab: BrowserTab) -> List<Text> {
   titles = tab.texts(role(:menuitem))
   tab.press("escape")
   titles
-}
-
-fn is_gold(seen: TestColor) -> Bool { seen.r > 230 and seen.g > 200 and seen.b < 100 }
-
-// Whether there's gold on both sides of a place, and none at the place itself, as a puff would
-// have.
-fn has_ring(tab: BrowserTab, column: Int, meters: Int) -> Bool {
-  look(tab)
-  (x, y) = pixel_of(column, meters)
-  [-8.0, 0.0, 7.0].map(off => is_gold(tab.color_at(css("canvas"), x + off, y)))
-    == [true, false, true]
-}
-
-test "a finger pins the lens with Look, and the reading stays while the world goes on untouched" {
-  set_time_limit(20m)
-  (tab, untouched) = (open_undrawn(), open_undrawn())
-  expect tab.texts(css("[aria-pressed=true]")) == ["Mountain"]
-  tab.tap("Look")
-  expect tab.has_text(css(".hint"), "Click, tap or press Space to pin a place")
-  (x, y) = pixel_of(100, 4650)
-  tab.finger_down(css("canvas"), x, y)
-  tab.finger_up()
-  wait(5s)
-  expect tab.is_visible("This air is rising and cooling, so its vapor is turning to cloud.")
-  expect account(tab).size == 8 and account(tab) == account(untouched)
-  expect has_ring(tab, 100, 4650)
-  expect scene_titles(tab).size == 6 and tab.stored_keys(:local).is_empty()
-}
-
-test "a pin's reading follows a change of wind and outlasts a pause, until another tool is picked" {
-  set_time_limit(20m)
-  tab = open_undrawn()
-  tap_with(tab, "Look", 210, 4650)
-  wait(300ms)
-  expect tab.is_visible("This air is sinking and warming, so its cloud is turning to vapor.")
-  tab.hover("Wind")
-  tab.type("Wind", "60")
-  wait(15s)
-  expect tab.is_visible("This air is sinking and warming, so it stays clear.")
-
-  tab.click("Pause")
-  expect has_ring(tab, 210, 4650) and tab.count(css(".figures")) == 1
-  tab.click("Puffs")
-  expect not has_ring(tab, 210, 4650) and tab.count(css(".figures")) == 0
-}
-
-test "a pin inside the summit reads nothing, until a new scene brings air there" {
-  set_time_limit(20m)
-  tab = open_undrawn()
-  tap_with(tab, "Look", 124, 1000)
-  point(tab, 100, 4650)
-  wait(400ms)
-  expect tab.count(css(".figures")) == 0
-  pick_scene(tab, "Empty plain")
-  wait(400ms)
-  expect tab.is_visible("This air is level, and can hold all its vapor.")
 }
 
 test "My range joins the scenes, and picking it brings back its ground and wind but no old water" {
@@ -478,14 +365,6 @@ fn water(tab: BrowserTab) -> Ledger {
     account(tab) else panic("a number is missing")
   expect vapor + cloud + lying + fallen == here and here == kept and kept == blown_in - blown_out
   Ledger { vapor, cloud, lying, fallen, blown_in, blown_out }
-}
-
-test "the page opens at 18 °C, with the water that it always had, and some of that as snow" {
-  set_time_limit(20m)
-  tab = open_undrawn()
-  expect tab.value("Temperature") == "18" and tab.is_visible("Freezing level 2,770 m")
-  Ledger { vapor, cloud, lying, fallen, .. } = water(tab)
-  expect (vapor, cloud, lying + fallen) == (40_768_027, 1_468_777, 8_700_770) and lying > 0
 }
 
 fn has_line(tab: BrowserTab, column: Int, meters: Int) -> Bool {

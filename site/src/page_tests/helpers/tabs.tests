@@ -1,7 +1,7 @@
 // Opens the page, works its controls and reads its words. Its GPU is drawn in software, which is
 // slow, so nothing is drawn until a test calls `draw_frame`.
 import json
-import test_tabs { BrowserTab, css, open_blank_tab, wait }
+import test_tabs { BrowserTab, css, open_blank_tab, role, wait }
 import ../../landscape { Landscape }
 import ../../sky { Ledger }
 import ./places { Screen, resize }
@@ -50,3 +50,10 @@ pub fn balanced_account(tab: BrowserTab) -> Ledger {
 }
 
 pub fn expect_account_to_balance(tab: BrowserTab) { _ = balanced_account(tab) }
+
+pub fn scene_titles(tab: BrowserTab) -> List<Text> {
+  tab.click("Scenes")
+  titles = tab.texts(role(:menuitem))
+  tab.press("escape")
+  titles
+}
