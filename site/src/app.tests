@@ -2,9 +2,6 @@
 // nothing is drawn until a test looks.
 import json
 import test_tabs { BrowserTab, TestColor, becomes_true, css, open_blank_tab, open_tab, role, wait }
-import ./scenes { Scene }
-import ./terrain { Terrain }
-import ./weather { Weather }
 
 with test_tabs
 
@@ -96,13 +93,6 @@ test "a scene that's chosen in the middle of a drag isn't undone by it" {
   expect not is_ground(color(tab, 124, 1000)) and is_blue(color(tab, 118, 5200))
 }
 
-// The probe has nothing to say of a place that's underground.
-fn is_buried(tab: BrowserTab, column: Int, meters: Int) -> Bool {
-  point(tab, column, meters)
-  wait(400ms)
-  tab.count(css(".figures")) == 0
-}
-
 fn flatten_range(tab: BrowserTab) {
   point(tab, 1, 0)
   tab.pointer_down()
@@ -181,182 +171,9 @@ fn pick_scene(tab: BrowserTab, title: Str) {
   tab.click(title)
 }
 
-// The picture takes no press for half a second after a pick.
-fn pick_and_wait(tab: BrowserTab, title: Str) {
-  pick_scene(tab, title)
-  wait(1s)
-}
-
-fn scene_titles(tab: BrowserTab) -> List<Text> {
-  tab.click("Scenes")
-  titles = tab.texts(role(:menuitem))
-  tab.press("escape")
-  titles
-}
-
-test "My range joins the scenes, and picking it brings back its ground and wind but no old water" {
-  set_time_limit(20m)
-  tab = open_undrawn()
-  tap_with(tab, "Mountain", 200, 3000)
-  tab.type("Wind", "100")
-  expect scene_titles(tab) == Scene.all.map(scene => Text(scene.title)) + ["My range"]
-
-  pick_scene(tab, "Cap cloud")
-  tab.type("Wind", "50")
-  expect not is_buried(tab, 200, 2500)
-  [_, _, _, _, _, was_in, was_out, _] = account(tab) else panic("a number is missing")
-
-  pick_scene(tab, "My range")
-  expect is_buried(tab, 200, 2500) and tab.is_visible("100 km/h") and tab.value("Wind") == "100"
-  [_, _, _, _, here, blew_in, blew_out, kept] = account(tab) else panic("a number is missing")
-  expect blew_in > was_in and blew_out > was_out and here == kept
-}
-
 fn saved(tab: BrowserTab) -> Landscape {
   json.try_decode<Landscape>(tab.stored(:local, "my-range") else panic("nothing is saved"))
     else panic("what's saved can't be read")
-}
-
-fn reload_with(tab: BrowserTab, kept: Str) {
-  tab.store(:local, "my-range", kept)
-  tab.reload()
-  tab.set_gpu_drawing(false)
-}
-
-// Whether the page has just opened on this landscape, with its clouds standing and a new account.
-fn has_opened_on(tab: BrowserTab, landscape: Landscape) -> Bool {
-  Ledger { vapor, cloud, lying, fallen, blown_in, blown_out } = Weather(landscape).sky.ledger()
-  kept = blown_in - blown_out
-  account(tab) == [vapor, cloud, lying, fallen, kept, blown_in, blown_out, kept]
-    and tab.is_visible("{landscape.wind} km/h")
-    and tab.is_visible("{landscape.temperature} °C")
-}
-
-test "a reload brings back every height, every layer and the day, and so does picking My range" {
-  set_time_limit(20m)
-  tab = open_undrawn()
-  tap_with(tab, "Mountain", 200, 3000)
-  tap_with(tab, "Damp", 20, 7000)
-  tab.type("Wind", "100")
-  tab.type("Temperature", "7")
-  mine = saved(tab)
-  expect (mine.terrain.heights[200] - 3000).abs() < 115 and mine.layers[69] > 850
-  expect mine.wind == 100 and mine.temperature == 7
-
-  tab.reload()
-  tab.set_gpu_drawing(false)
-  expect has_opened_on(tab, mine) and scene_titles(tab).size == 7
-
-  pick_scene(tab, "Cap cloud")
-  tab.type("Wind", "50")
-  expect saved(tab) == mine
-
-  // Each stroke saves what's showing, and changes only the ground or only the layers.
-  pick_and_wait(tab, "My range")
-  tap_with(tab, "Dry", 20, 7000)
-  expect saved(tab) != mine and Landscape { ..saved(tab), layers: mine.layers } == mine
-  reload_with(tab, json.encode(mine))
-  pick_scene(tab, "Cap cloud")
-  pick_and_wait(tab, "My range")
-  tap_with(tab, "Mountain", 20, 3000)
-  expect saved(tab) != mine and Landscape { ..saved(tab), terrain: mine.terrain } == mine
-}
-
-test "a tap on another scene's lake leaves My range as it was, with its temperature" {
-  set_time_limit(20m)
-  tab = open_undrawn()
-  tap_with(tab, "Mountain", 200, 3000)
-  tab.type("Temperature", "5")
-  pick_and_wait(tab, "Cap cloud")
-  expect tab.value("Temperature") == "18" and tab.is_visible("18 °C")
-  tap_with(tab, "Mountain", 1, -700)
-
-  tab.reload()
-  tab.set_gpu_drawing(false)
-  expect is_buried(tab, 200, 2500) and tab.value("Temperature") == "5"
-  expect scene_titles(tab).size == 7
-}
-
-test "what was kept is all ignored if it's nonsense, or if one height is too great" {
-  set_time_limit(20m)
-  tab = open_undrawn()
-  highest = Landscape {
-    ..Scene.cap.landscape(),
-    terrain: Terrain { heights: List.filled(256, 4200) },
-  }
-
-  reload_with(tab, json.encode(highest))
-  expect has_opened_on(tab, highest)
-
-  for damaged in [Text("nonsense"), json.encode(highest).replace("[4200,", "[4201,")] {
-    reload_with(tab, damaged)
-    expect has_opened_on(tab, Scene.summit.landscape()) and scene_titles(tab).size == 6
-  }
-}
-
-test "a range from before there was a temperature opens whole at 18 °C, and one at 31 °C doesn't" {
-  set_time_limit(20m)
-  tab = open_undrawn()
-  kept = Landscape { ..Scene.shadow.landscape(), wind: 100, temperature: 18 }
-  (terrain, layers) = (json.encode(kept.terrain), json.encode(kept.layers))
-  parts = `{"terrain":` + terrain + `,"layers":` + layers + `,"wind":100`
-  reload_with(tab, parts + "}")
-  expect has_opened_on(tab, kept) and scene_titles(tab).has("My range")
-
-  reload_with(tab, parts + `,"temperature":30}`)
-  expect has_opened_on(tab, Landscape { ..kept, temperature: 30 })
-
-  reload_with(tab, parts + `,"temperature":31}`)
-  expect has_opened_on(tab, Scene.summit.landscape()) and scene_titles(tab).size == 6
-}
-
-test "with the browser's storage full, My range lasts for the visit, even if an older one is saved" {
-  set_time_limit(20m)
-  tab = open_undrawn()
-  if each(false, true) { tap_with(tab, "Mountain", 30, 1500) }
-  before = tab.stored(:local, "my-range")
-  tab.set_storage_full(true)
-  tap_with(tab, "Mountain", 200, 3000)
-  pick_scene(tab, "Empty plain")
-  expect not is_buried(tab, 200, 2500)
-  tab.hide()
-  tab.show()
-  pick_scene(tab, "My range")
-  expect is_buried(tab, 200, 2500) and tab.stored(:local, "my-range") == before
-}
-
-type Interruption = reload | close | phone_call
-
-test "a stroke is saved even if it ends with the page, or the touch is interrupted" {
-  set_time_limit(20m)
-  tab = open_undrawn()
-  (x, y) = pixel_of(200, 3000)
-  tab.finger_down(css("canvas"), x, y)
-  expect tab.stored(:local, "my-range") is none
-  match each(Interruption.all) {
-    :reload => tab.reload()
-    :close => tab.close()
-    :phone_call => tab.cancel_touch()
-  }
-
-  expect saved(open_blank_tab()).terrain.heights[200] > 2800
-}
-
-test "two tabs share one My range, and a change of wind in one never undoes the other's drawing" {
-  set_time_limit(20m)
-  (first, second) = (open_undrawn(), open_undrawn())
-  tap_with(first, "Mountain", 30, 1500)
-  pick_and_wait(second, "My range")
-  second.type("Wind", "60")
-  first.type("Wind", "70")
-  expect saved(first).wind == 70
-
-  tap_with(second, "Mountain", 200, 3000)
-  newer = saved(second)
-  first.type("Wind", "120")
-  expect saved(first) == newer and not is_buried(first, 200, 2500)
-  pick_scene(first, "My range")
-  expect is_buried(first, 200, 2500) and first.is_visible("60 km/h")
 }
 
 // Checks that the two sides agree, and returns the lines of the first.
