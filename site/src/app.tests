@@ -1,6 +1,5 @@
 // These open the page on a GPU that's drawn in software. That's slow, so the window is small, and
 // nothing is drawn until a test looks.
-import json
 import test_tabs { BrowserTab, TestColor, becomes_true, css, open_blank_tab, open_tab, role, wait }
 
 with test_tabs
@@ -62,36 +61,7 @@ fn is_ground(seen: TestColor) -> Bool { seen.g > seen.b + 10 }
 
 fn is_coral(seen: TestColor) -> Bool { seen.r > seen.g + 80 }
 
-fn is_gray(seen: TestColor) -> Bool { (seen.b - seen.r).abs() < 40 and seen.g < seen.r + 20 }
-
 fn is_white(seen: TestColor) -> Bool { min(seen.r, min(seen.g, seen.b)) > 170 }
-
-// The colors along a level line, at every other column. Each one takes about a second to read.
-fn row(tab: BrowserTab, from: Int, to: Int, meters: Int) -> List<TestColor> {
-  List.filled_by((to - from) / 2, k => color(tab, from + 2 * k, meters))
-}
-
-test "on the empty plain the mountain is gone, and its lens with it" {
-  set_time_limit(20m)
-  tab = open_world()
-  tab.click("Scenes")
-  tab.click("Empty plain")
-  look(tab)
-  expect is_blue(color(tab, 124, 2200)) and is_blue(color(tab, 118, 5200))
-}
-
-test "a scene that's chosen in the middle of a drag isn't undone by it" {
-  set_time_limit(20m)
-  tab = open_world()
-  expect is_ground(color(tab, 124, 1000))
-  point(tab, 230, 1000)
-  tab.pointer_down()
-  wait(200ms)
-  tab.press_in("Scenes", "enter")
-  tab.press_in("Empty plain", "enter")
-  look(tab)
-  expect not is_ground(color(tab, 124, 1000)) and is_blue(color(tab, 118, 5200))
-}
 
 fn flatten_range(tab: BrowserTab) {
   point(tab, 1, 0)
@@ -169,11 +139,6 @@ test "on a phone the controls fit, and a finger raises a peak" {
 fn pick_scene(tab: BrowserTab, title: Str) {
   tab.click("Scenes")
   tab.click(title)
-}
-
-fn saved(tab: BrowserTab) -> Landscape {
-  json.try_decode<Landscape>(tab.stored(:local, "my-range") else panic("nothing is saved"))
-    else panic("what's saved can't be read")
 }
 
 // Checks that the two sides agree, and returns the lines of the first.
@@ -342,137 +307,6 @@ fn open_on_plain() -> BrowserTab {
   pick_scene(tab, "Empty plain")
   wait(20s)
   tab
-}
-
-// Waits for just one frame.
-fn pause_and_pick(tab: BrowserTab, title: Str) {
-  tab.click("Pause")
-  pick_scene(tab, title)
-  wait(100ms)
-}
-
-fn has_level_line(tab: BrowserTab, meters: Int) -> Bool {
-  has_line(tab, 1, meters) and has_line(tab, 254, meters)
-}
-
-test "Winter hill is all there as soon as it's picked, and a pause stays a pause" {
-  set_time_limit(20m)
-  tab = open_on_plain()
-  pause_and_pick(tab, "Winter hill")
-  first = water(tab)
-  expect 20_900_000 <= first.vapor <= 21_600_000 and 350_000 <= first.cloud <= 530_000
-
-  look(tab)
-  expect tab.is_visible("Play") and water(tab) == first
-  expect is_white(color(tab, 122, 3900)) and is_blue(color(tab, 122, 2700))
-  expect has_level_line(tab, 780) and not has_line(tab, 254, 2780)
-
-  // No snow lies yet, so what's bright in front of the hill is a flake.
-  (x, y) = pixel_of(118, 800)
-  seen = List.filled_by(36, k => tab.color_at(css("canvas"), x + F64(k % 6), y + F64(k / 6)))
-  expect first.lying == 0 and seen.any(pixel => pixel.r > 215)
-}
-
-test "the figures are the new scene's from its first picture, whenever they were last counted" {
-  set_time_limit(20m)
-  tab = open_undrawn()
-  wait(each(200ms, 300ms))
-  pause_and_pick(tab, "Empty plain")
-  expect water(tab).cloud == 0
-}
-
-test "a pin stays through a pick, and reads Winter hill's air at once, even far downwind" {
-  set_time_limit(20m)
-  tab = open_on_plain()
-  tap_with(tab, "Look", 120, 3700)
-  pause_and_pick(tab, "Winter hill")
-  expect tab.has_text(css(".figures"), "3,674 m · -18.9 °C · vapor 1,068 of 1,068")
-  expect not tab.has_text(css(".figures"), "cloud 0 ")
-
-  // The pause holds the air while the picture waits out a double click.
-  wait(500ms)
-  tap_with(tab, "Look", 240, 1000)
-  wait(200ms)
-  expect tab.has_text(css(".figures"), "986 m · -1.4 °C")
-}
-
-test "none of a cold day's air is left when Lone summit is picked" {
-  set_time_limit(20m)
-  tab = open_on_plain()
-  tab.type("Temperature", "0")
-  wait(10s)
-  pause_and_pick(tab, "Lone summit")
-  point(tab, 206, 4600)
-  wait(400ms)
-  expect tab.has_text(css(".figures"), "4,631 m · -12.1 °C · vapor 1,969 of 1,969")
-  expect not tab.has_text(css(".figures"), "cloud 0 ")
-
-  point(tab, 110, 2100)
-  wait(400ms)
-  expect tab.has_text(css(".figures"), "2,071 m · 4.5 °C")
-  expect tab.is_visible("The cloud here is thick enough to rain.")
-}
-
-// The glow around the sun is white too, but not so bright.
-fn is_sun(seen: TestColor) -> Bool { seen.r > 245 }
-
-test "flipping between scenes swaps their water, and moves neither the sun nor the walker" {
-  set_time_limit(20m)
-  tab = open_on_plain()
-  tab.click("Pause")
-  look(tab)
-  (sun, walker) = (row(tab, 26, 40, 4540), row(tab, 160, 168, 160))
-  expect sun.any(is_sun) and not sun.all(is_sun) and walker.any(is_coral)
-
-  pick_scene(tab, "Train of waves")
-  wait(100ms)
-  expect 340_000 <= water(tab).cloud <= 520_000
-  pick_scene(tab, "Empty plain")
-  wait(100ms)
-  expect water(tab).cloud == 0 and 42_900_000 <= water(tab).vapor <= 44_400_000
-
-  look(tab)
-  expect row(tab, 26, 40, 4540).map(is_sun) == sun.map(is_sun)
-  expect row(tab, 160, 168, 160).map(is_coral) == walker.map(is_coral)
-}
-
-test "My range comes back with its cloud and its freezing line, and what's kept is untouched" {
-  set_time_limit(20m)
-  tab = open_on_plain()
-  tap_with(tab, "Mountain", 110, 2000)
-  tab.type("Temperature", "25")
-  mine = saved(tab)
-  pick_scene(tab, "Empty plain")
-  pause_and_pick(tab, "My range")
-  expect tab.is_visible("Freezing level 3,850 m") and saved(tab) == mine
-
-  look(tab)
-  expect has_level_line(tab, 3860) and is_gray(color(tab, 108, 2300))
-  point(tab, 110, 2300)
-  wait(400ms)
-  expect tab.count(css(".figures")) == 1 and not tab.has_text(css(".figures"), "cloud 0 ")
-}
-
-test "a slider's change still has to blow in, but picking the same scene undoes it at once" {
-  set_time_limit(20m)
-  tab = open_on_plain()
-  tap_with(tab, "Look", 240, 950)
-  tab.type("Temperature", "30")
-  wait(1s)
-  expect tab.has_text(css(".figures"), "950 m · 11.8 °C")
-
-  tab.click("Pause")
-  tab.type("Temperature", "0")
-  wait(400ms)
-  expect tab.has_text(css(".figures"), "950 m · 11.8 °C")
-
-  tab.type("Temperature", "30")
-  tab.click("Play")
-  wait(10s)
-  expect tab.has_text(css(".figures"), "950 m · 23.8 °C")
-
-  pause_and_pick(tab, "Empty plain")
-  expect tab.has_text(css(".figures"), "950 m · 11.8 °C")
 }
 
 // At 1100 by 660, a column is 4.31 pixels wide, the plain is 501.6 down, and a pixel is 14.75 m

@@ -39,3 +39,16 @@ pub fn is_coral(seen: TestColor) -> Bool { seen.r > seen.g + 80 }
 pub fn is_gray(seen: TestColor) -> Bool { (seen.b - seen.r).abs() < 40 and seen.g < seen.r + 20 }
 
 pub fn is_white(seen: TestColor) -> Bool { min(seen.r, min(seen.g, seen.b)) > 170 }
+
+pub fn has_line(tab: BrowserTab, column: Int, meters: Int) -> Bool {
+  (on, above, below) =
+    (color(tab, column, meters), color(tab, column, meters + 80), color(tab, column, meters - 80))
+  on.g > max(above.g, below.g) + 15
+}
+
+// Heavy snow has a flake about every six pixels, and no raindrop is as bright as one.
+pub fn has_flake(tab: BrowserTab, column: Int, meters: Int) -> Bool {
+  (x, y) = pixel_of(tab, column, meters)
+  seen = List.filled_by(36, k => tab.color_at(css("canvas"), x + F64(k % 6), y + F64(k / 6)))
+  seen.any(pixel => pixel.r > 215)
+}

@@ -57,3 +57,11 @@ pub fn scene_titles(tab: BrowserTab) -> List<Text> {
   tab.press("escape")
   titles
 }
+
+// Twenty seconds on the plain melt the snow that the page opened with.
+pub fn open_on_plain() -> BrowserTab {
+  tab = open_page()
+  pick(tab, "Empty plain")
+  wait(20s)
+  tab
+}
