@@ -65,3 +65,19 @@ pub fn open_on_plain() -> BrowserTab {
   wait(20s)
   tab
 }
+
+pub fn expect_all_to_fit_a_phone(tab: BrowserTab) {
+  for part in [css(".toolbar"), css(".account")] {
+    box = tab.bounding_box(part)
+    expect box.x >= 0 and box.x + box.width <= 390
+  }
+
+  controls = tab.bounding_boxes(css(".toolbar button, .toolbar input, .sliders span"))
+  expect controls.size == 12 and controls[..5].all(tool => tool.y == controls[0].y)
+  for index, box in controls {
+    expect box.x >= 8 and box.x + box.width <= 382 and box.y + box.height <= 800
+    expect not controls[..index].any(other => other.overlaps(box))
+  }
+
+  expect not tab.overflows_horizontally(css("html, footer, .toolbar, .toolbar button"))
+}
