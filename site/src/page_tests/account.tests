@@ -4,7 +4,7 @@ import ../scenes { Scene }
 import ../sky { Ledger }
 import ../weather { Weather }
 import ./helpers/colors { open_and_draw }
-import ./helpers/tabs { balanced_account, open_page, pick }
+import ./helpers/tabs { balanced_account, open_page, pick, pick_and_wait }
 
 with test_tabs
 
@@ -42,4 +42,21 @@ test "the account carries on through every scene, and each line shows its own wa
     expect after == twin.sky.ledger()
     expect after.blown_in > before.blown_in and after.blown_out > before.blown_out
   }
+}
+
+test "no wind blows while the tab is hidden, and none is made up for afterward" {
+  set_time_limit(20m)
+  tab = open_page()
+  pick_and_wait(tab, "Empty plain")
+  start = balanced_account(tab).blown_in
+  wait(1s)
+  before_hiding = balanced_account(tab).blown_in
+  in_one_second = before_hiding - start
+  expect (in_one_second - 6_800_000).abs() < 200_000
+
+  tab.hide()
+  wait(1m)
+  tab.show()
+  wait(200ms)
+  expect 0 < balanced_account(tab).blown_in - before_hiding < in_one_second
 }

@@ -1,11 +1,11 @@
 // Using the picture with a keyboard.
 import random
-import test_tabs { css, wait }
+import test_tabs { BrowserTab, css, wait }
 import ../hand { Tool }
 import ./helpers/colors { color, draw_frame, is_blue, open_and_draw }
 import ./helpers/places { pixel_of }
 import ./helpers/pointers { is_buried }
-import ./helpers/tabs { open_page }
+import ./helpers/tabs { open_page, saved }
 
 with test_tabs
 
@@ -88,4 +88,44 @@ test "the keys set a pin and drag it, and it stays when they move on" {
   tab.press("tab")
   wait(400ms)
   expect tab.is_visible("This air is rising and cooling, so its vapor is turning to cloud.")
+}
+
+fn is_ring_at(tab: BrowserTab, x: F64, y: F64) -> Bool {
+  ring = tab.bounding_box(css(".marker"))
+  (ring.x + ring.width / 2 - x).abs() < 0.1 and (ring.y + ring.height / 2 - y).abs() < 0.1
+}
+
+fn press_repeatedly(tab: BrowserTab, key: Str, times: Int) {
+  for _ in 0..times { tab.press(key) }
+}
+
+test "on a phone, two arrows with Space held are still a tap, and three are a drag" {
+  set_time_limit(20m)
+  tab = open_page(screen: :phone)
+  tab.press("tab")
+  press_repeatedly(tab, "down", 15)
+  expect is_ring_at(tab, 195, 480)
+
+  tab.key_down("space")
+  press_repeatedly(tab, "left", 2)
+  tab.key_up("space")
+  expect tab.stored_keys(:local).is_empty()
+
+  tab.key_down("space")
+  press_repeatedly(tab, "right", 3)
+  tab.key_up("space")
+  expect saved(tab).terrain.heights[124] == 593
+}
+
+test "the white ring ignores keys with Ctrl or Alt, and stops at the edges" {
+  set_time_limit(20m)
+  tab = open_page()
+  for key in ["tab", "ctrl+left", "alt+down", "ctrl+space"] { tab.press(key) }
+  expect is_ring_at(tab, 382.5, 146.1) and tab.stored_keys(:local).is_empty()
+
+  press_repeatedly(tab, "left", 30)
+  press_repeatedly(tab, "up", 20)
+  expect is_ring_at(tab, 0, 0)
+  tab.press("right")
+  expect is_ring_at(tab, 15.3, 0)
 }

@@ -1,6 +1,6 @@
 // Keeping My range in the browser, and getting it back.
 import json
-import test_tabs { BrowserTab, css, open_blank_tab }
+import test_tabs { BrowserTab, css, open_blank_tab, wait }
 import ../landscape { Landscape }
 import ../scenes { Scene }
 import ../terrain { Terrain }
@@ -166,4 +166,17 @@ test "two tabs share one My range, and a change of wind in one never undoes the 
   expect saved(first) == newer and not is_buried(first, 200, 2500)
   pick(first, "My range")
   expect is_buried(first, 200, 2500) and first.is_visible("60 km/h")
+}
+
+test "each tab shows its own wind and temperature, and the latest change to each is kept" {
+  set_time_limit(20m)
+  first = open_page()
+  tap_with(first, "Mountain", 200, 3000)
+  (peak, second) = (saved(first), open_page())
+  first.type("Temperature", "0")
+  wait(1s)
+  second.type("Wind", "110")
+  expect first.texts(css(".sliders span")) == ["80 km/h", "0 °C"]
+  expect second.texts(css(".sliders span")) == ["110 km/h", "18 °C"]
+  expect saved(first) == Landscape { ..peak, wind: 110, temperature: 0 }
 }

@@ -89,3 +89,21 @@ test "a pin inside the summit reads nothing, until a new scene brings air there"
   wait(400ms)
   expect tab.is_visible("This air is level, and can hold all its vapor.")
 }
+
+test "the air is level at the top of the lens, between where it rises and where it sinks" {
+  set_time_limit(20m)
+  tab = open_page()
+  stories = [
+    (118, "This air is rising and cooling, so its vapor is turning to cloud."),
+    (119, "This air is level, so it's keeping its cloud."),
+    (120, "This air is level, so it's keeping its cloud."),
+    (121, "This air is sinking and warming, so its cloud is turning to vapor."),
+  ]
+
+  for (column, story) in stories {
+    point(tab, column, 4900)
+    wait(400ms)
+    expect tab.texts(css(".story")) == [story]
+    if column is 119 | 120 { expect tab.has_text(css(".figures"), "4,897 m · -13.8 °C") }
+  }
+}

@@ -5,9 +5,12 @@ import ../hand { Tool }
 import ../landscape { Landscape }
 import ../scenes { Scene }
 import ../terrain { Terrain }
-import ./helpers/places { Screen }
+import ./helpers/places { Screen, resize }
 import ./helpers/pointers { Pointer, click_at }
-import ./helpers/tabs { expect_account_to_balance, open_page, pick, pick_and_wait, reload, saved }
+import ./helpers/tabs {
+  balanced_account, expect_account_to_balance, open_on_plain, open_page, pick, pick_and_wait,
+  reload, saved,
+}
 
 with test_tabs
 
@@ -215,6 +218,30 @@ test "a pinch with Damp leaves My range as it was, and still the one showing" {
   expect saved(tab) == drawing
   tab.type("Wind", "100")
   expect saved(tab) == Landscape { ..drawing, wind: 100 } and layers_showing(tab) == drawing.layers
+}
+
+test "snow that fell on a stroke stays when that's taken back, and then melts into rain" {
+  set_time_limit(20m)
+  tab = open_on_plain()
+  resize(tab, :phone)
+  expect balanced_account(tab).lying == 0
+  tab.finger_down(css("canvas"), 195, 300)
+  wait(10s)
+  tab.click("Pause")
+  wait(400ms)
+  paused = balanced_account(tab)
+  expect paused.lying > 10_000_000
+
+  tab.finger_down(css("canvas"), 300, 300, finger: 2)
+  tab.finger_up()
+  tab.finger_up(finger: 2)
+  wait(400ms)
+  expect tab.stored_keys(:local).is_empty() and balanced_account(tab) == paused
+
+  tab.click("Play")
+  wait(40s)
+  later = balanced_account(tab)
+  expect later.cloud == 0 and later.lying == 0 and later.fallen >= paused.fallen + paused.lying
 }
 
 const needs_gpu = "This page needs WebGPU."

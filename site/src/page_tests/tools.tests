@@ -1,8 +1,8 @@
 // Mountain, Damp, Dry and Puffs. The tests of Look are in readings.tests.
-import test_tabs { wait }
+import test_tabs { BrowserTab, css, wait }
 import ./helpers/colors { color, draw_frame, is_blue, is_ground, is_white, open_and_draw }
 import ./helpers/pointers { is_buried, point, tap_with }
-import ./helpers/tabs { open_page }
+import ./helpers/tabs { open_page, pick_and_wait, saved }
 
 with test_tabs
 
@@ -66,4 +66,42 @@ test "picking Mountain in the middle of a brush stroke raises no mountain" {
   wait(200ms)
   tab.pointer_up()
   expect is_buried(tab, 124, 2000) and not is_buried(tab, 200, 2000)
+}
+
+test "a right click draws nothing, where a left click raises a peak" {
+  set_time_limit(20m)
+  tab = open_page()
+  pick_and_wait(tab, "Empty plain")
+  tab.right_click(css("canvas"))
+  expect tab.stored_keys(:local).is_empty()
+  tab.click(css("canvas"))
+  expect (saved(tab).terrain.heights[128] - 2530).abs() <= 30
+}
+
+// Empty plain's own damp layers end below layer 53.
+fn high_damp_layers(tab: BrowserTab) -> List<Int> {
+  layers = saved(tab).layers
+  List.filled_by(27, k => 53 + k).filter(layer => layers[layer] > 140)
+}
+
+fn hold_at(tab: BrowserTab, column: Int, meters: Int, time: Duration) {
+  point(tab, column, meters)
+  tab.pointer_down()
+  wait(time)
+  tab.pointer_up()
+}
+
+test "Damp gets wider and stronger as it's held, but only for the first few seconds" {
+  set_time_limit(20m)
+  tab = open_page()
+  pick_and_wait(tab, "Empty plain")
+  tap_with(tab, "Damp", 20, 6550)
+  expect (saved(tab).layers[65] - 900).abs() <= 10
+  expect high_damp_layers(tab) == List.filled_by(15, k => 58 + k)
+
+  hold_at(tab, 20, 6550, 3s)
+  held = saved(tab)
+  expect held.layers[65] == 960 and high_damp_layers(tab) == List.filled_by(23, k => 54 + k)
+  hold_at(tab, 20, 6550, 13s)
+  expect saved(tab) == held
 }
