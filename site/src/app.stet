@@ -92,7 +92,7 @@ fn obey_until_frame(edit visit: Visit) -> F64 {
     visit.obey_all(inputs)
 
     // A scene's first picture comes with its own figures.
-    if inputs.any(input => input is :show(_) | :show_my_range) { @next_readout = 0.0 }
+    if inputs.any(input => input is :pick_scene(_) | :pick_my_range) { @next_readout = 0.0 }
     if visit.take_unsaved() is some(range) { @saved_range.set(range) }
     toolbar.keep_up_with(visit)
     if frame is some(now) { return now }

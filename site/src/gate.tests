@@ -86,7 +86,7 @@ test "however three fingers come and go, one alone draws, and a gesture with mor
   set_time_limit(2m)
   tool = each(Tool.mountain, Tool.damp, Tool.dry)
   var opened = Visit(Scene.cap.landscape()), rng = random.new(Int(tool)), marks = 0
-  opened.obey_all([:pick(tool)])
+  opened.obey_all([:choose_tool(tool)])
   for _ in 0..60 {
     var visit = copy opened, gate = open_gate(), down = Set<Int>(), presses = 0
     while presses == 0 or not down.is_empty() {
@@ -118,7 +118,7 @@ test "however three fingers come and go, one alone draws, and a gesture with mor
 
 test "a second finger takes nothing from Puffs, Look, the mouse or the keys" {
   (holder, tool) = each(
-    (Source.finger(1), Tool.smoke),
+    (Source.finger(1), Tool.puffs),
     (Source.finger(1), Tool.look),
     (Source.mouse(1), Tool.mountain),
     (Source.keyboard, Tool.damp),

@@ -9,7 +9,7 @@ pub table Tool | label: Str | hint: Str {
   mountain     | "Mountain" | "Drag to draw a skyline, or tap to raise a peak."
   damp         | "Damp"     | "Brush a layer, and watch it blow in. High ones make lenses, and low ones rain."
   dry          | "Dry"      | "Brush a layer to dry it. Its cloud lasts until the dry air arrives."
-  smoke        | "Puffs"    | "Let puffs go upwind of a cloud, and follow them through it."
+  puffs        | "Puffs"    | "Let puffs go upwind of a cloud, and follow them through it."
   look         | "Look"     | "Click, tap or press Space to pin a place and read its air. Drag to move the pin."
 }
 
@@ -40,7 +40,7 @@ pub type Hand {
 pub fn Hand.new() -> Hand { Hand {} }
 
 // A stroke ends with its tool, or a brush that's held in the sky would turn into a mountain.
-pub fn Hand.pick(edit self, tool: Tool) {
+pub fn Hand.choose_tool(edit self, tool: Tool) {
   claim @tool == tool and identical(@pin, if tool == old @tool { old @pin } else { none })
 
   if tool != @tool { (@tool, @held, @pin) = (tool, none, none) }
@@ -81,7 +81,7 @@ pub fn Hand.follow(edit self, touch: Touch, edit world: World) {
   match touch {
     :press(spot) => {
       (@spot, @held, @is_tap, @sketch) = (spot, 0.0, true, none)
-      if @tool == :smoke { let_puff_go(spot, edit world) }
+      if @tool == :puffs { let_puff_go(spot, edit world) }
     }
     :slip(spot) | :move(spot) => {
       @brush_toward(spot, edit world)
@@ -106,7 +106,7 @@ pub fn Hand.hold(edit self, seconds: F64, edit world: World) {
   match @tool {
     :mountain => @draw_skyline(spot, edit world)
     :damp | :dry => dab(@tool, spot, held, edit world)
-    :smoke => if held % seconds_between_puffs < seconds { let_puff_go(spot, edit world) }
+    :puffs => if held % seconds_between_puffs < seconds { let_puff_go(spot, edit world) }
     :look => @pin = within_sky(spot)
   }
 }
@@ -137,7 +137,7 @@ fn dab(tool: Tool, spot: Spot, held: F64, edit world: World) {
   match tool {
     :damp => world.weather.dampness.moisten(brush(layer_under(spot, world), held))
     :dry => world.weather.dampness.dry(brush(layer_under(spot, world), held))
-    :mountain | :smoke | :look => {}
+    :mountain | :puffs | :look => {}
   }
 }
 

@@ -80,7 +80,7 @@ test "a high ridge upwind takes the forest's rain, and the forest slowly browns"
 }
 
 test "a puff starts where it's let go, and more follow while the hand is held" {
-  var world = World(Scene.summit.landscape()), hand = Hand { tool: :smoke }
+  var world = World(Scene.summit.landscape()), hand = Hand { tool: :puffs }
   before = world.puffs.aloft.size
   hand.follow(:press(Spot { x: 110, meters: 4000 }), edit world)
   puff = world.puffs.aloft[before]
@@ -98,7 +98,7 @@ test "a stroke goes on only as long as the tool that began it is in hand" {
   hand.follow(:press(Spot { x: 30, meters: 1000 }), edit world)
   before = copy world
 
-  hand.pick(next)
+  hand.choose_tool(next)
   end = Spot { x: 200, meters: 7000 }
   hand.follow(:move(end), edit world)
   hand.hold(1, edit world)
@@ -106,7 +106,7 @@ test "a stroke goes on only as long as the tool that began it is in hand" {
   expect hand.pin == (if next == first and next == :look { end } else { none })
 }
 
-test "Look watches the pointer until there's a pin, and then the pin until another tool is picked" {
+test "Look watches the pointer until there's a pin, and then the pin until another tool is chosen" {
   var world = World(Scene.summit.landscape()), hand = Hand { tool: :look }
   (lens, lee) = (Spot { x: 100, meters: 4650 }, Spot { x: 210, meters: 4000 })
   hand.follow(:move(lens), edit world)
@@ -119,11 +119,11 @@ test "Look watches the pointer until there's a pin, and then the pin until anoth
   hand.follow(each(Touch.lift, Touch.leave), edit world)
   hand.follow(:move(lens), edit world)
   hand.hold(1, edit world)
-  hand.pick(:look)
+  hand.choose_tool(:look)
   expect hand.watched() == lee
 
-  hand.pick(:smoke)
-  hand.pick(:look)
+  hand.choose_tool(:puffs)
+  hand.choose_tool(:look)
   expect hand.watched() == lens
 }
 

@@ -128,7 +128,7 @@ test "a brushed layer's lens holds still over a drawn peak, mesa or saw" {
   world.weather.wind = each(50, 120)
   draw(edit world, each(tapped_peak, mesa, saw))
 
-  hand.pick(:damp)
+  hand.choose_tool(:damp)
   hand.follow(:press(Spot { x: 0, meters: 4500 }), edit world)
   expect_still_lens(watch(edit world.weather), 120)
 }

@@ -6,7 +6,7 @@ import ./sky { column_count, nearest_column }
 import ./weather { Weather }
 
 pub type Motion = rising | level | sinking
-type Look = clear | cloudy | raining | snowing
+type Cloudiness = clear | cloudy | raining | snowing
 
 pub data Reading { cell: Cell, motion: Motion }
 
@@ -43,7 +43,7 @@ fn nearest_layer(column: Column, height: Int) -> Int {
 }
 
 pub fn Reading.story(self) -> Str {
-  look: Look = if @cell.cloud > thick_cloud {
+  cloudiness: Cloudiness = if @cell.cloud > thick_cloud {
     if is_freezing(@cell.temperature()) { :snowing } else { :raining }
   } else if @cell.cloud > 0 {
     :cloudy
@@ -51,10 +51,10 @@ pub fn Reading.story(self) -> Str {
     :clear
   }
 
-  story_of(@motion, look)
+  story_of(@motion, cloudiness)
 }
 
-table story_of(motion: Motion, look: Look) -> Str {
+table story_of(motion: Motion, cloudiness: Cloudiness) -> Str {
   _        | :raining => "The cloud here is thick enough to rain."
   _        | :snowing => "The cloud here is thick enough to snow."
   :rising  | :cloudy  => "This air is rising and cooling, so its vapor is turning to cloud."

@@ -18,9 +18,9 @@ pub var temperature: Warmth = Scene.summit.temperature
 var has_my_range = false
 pub var is_paused = false
 
-fn pick(tool: Tool) {
+fn choose_tool(tool: Tool) {
   @tool = tool
-  inbox.send(:pick(tool))
+  inbox.send(:choose_tool(tool))
 }
 
 fn set_wind(wind: WindSpeed) {
@@ -70,12 +70,12 @@ pub view Toolbar() {
 }
 
 view ToolButton(choice: Tool) {
-  <button class="ghost" aria-pressed={@tool == choice} on.click={pick(choice)}>
+  <button class="ghost" aria-pressed={@tool == choice} on.click={choose_tool(choice)}>
     match choice {
       :mountain => <Icon name={icons.mountain}/>
       :damp => <Icon name={icons.droplets}/>
       :dry => <Icon name={icons.droplet_off}/>
-      :smoke => <Icon name={icons.wind}/>
+      :puffs => <Icon name={icons.wind}/>
       :look => <Icon name={icons.eye}/>
     }
     {choice.label}
@@ -117,10 +117,10 @@ view SceneMenu() {
     view label() { <Icon name={icons.map}/> "Scenes" }
     <Cover/>
     for scene in Scene.all {
-      <MenuItem on.click={inbox.send(:show(scene))}>{scene.title}</MenuItem>
+      <MenuItem on.click={inbox.send(:pick_scene(scene))}>{scene.title}</MenuItem>
     }
     if @has_my_range {
-      <MenuItem on.click={inbox.send(:show_my_range)}>"My range"</MenuItem>
+      <MenuItem on.click={inbox.send(:pick_my_range)}>"My range"</MenuItem>
     }
   </Menu>
 }

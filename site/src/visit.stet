@@ -10,11 +10,11 @@ import ./world { World, has_new_air }
 // A touch on the picture, a choice among the controls, or a range that another tab has saved.
 pub type Input =
   | touch(Touch)
-  | pick(Tool)
+  | choose_tool(Tool)
   | set_wind(WindSpeed)
   | set_temperature(Warmth)
-  | show(Scene)
-  | show_my_range
+  | pick_scene(Scene)
+  | pick_my_range
   | kept_elsewhere(Landscape)
 
 // A scene can look just like My range, so `is_showing_mine` can't be told from the ground.
@@ -121,25 +121,25 @@ fn Visit.obey(edit self, input: Input) {
   }
 
   claim match input {
-    :show(scene) => @showing() == scene.landscape() and not @is_showing_mine
-    :show_my_range if @my_range is some(mine) => @showing() == mine and @is_showing_mine
+    :pick_scene(scene) => @showing() == scene.landscape() and not @is_showing_mine
+    :pick_my_range if @my_range is some(mine) => @showing() == mine and @is_showing_mine
     :kept_elsewhere(_) => identical(@world, old @world)
     else => @is_showing_mine == (old @is_showing_mine or ends_drawing(input, old self, @hand))
   }
 
   // A pick brings its own air at once, even if it's already showing. Other changes have to blow in.
   claim match input {
-    :show(scene) => has_new_air(old @world, @world, scene.landscape())
-    :show_my_range if @my_range is some(mine) => has_new_air(old @world, @world, mine)
+    :pick_scene(scene) => has_new_air(old @world, @world, scene.landscape())
+    :pick_my_range if @my_range is some(mine) => has_new_air(old @world, @world, mine)
     else => identical(@world.weather.sky, old @world.weather.sky)
   }
 
   // A pin lasts through a change of wind, temperature or scene.
-  claim if input is not :touch(_) | :pick(_) { identical(@hand.pin, old @hand.pin) }
+  claim if input is not :touch(_) | :choose_tool(_) { identical(@hand.pin, old @hand.pin) }
 
   // Looking does no harm, to the world or to what's kept.
-  claim if input is :pick(_) { identical(@world, old @world) }
-  claim if old @hand.tool == :look and input is :touch(_) | :pick(_) {
+  claim if input is :choose_tool(_) { identical(@world, old @world) }
+  claim if old @hand.tool == :look and input is :touch(_) | :choose_tool(_) {
     identical(@world, old @world) and @my_range == old @my_range and @is_unsaved == old @is_unsaved
   }
 
@@ -168,9 +168,9 @@ fn Visit.obey(edit self, input: Input) {
       if touch is :press(_) and @hand.tool.draws() { @before_stroke = @showing() }
       @hand.follow(touch, edit @world)
     }
-    :pick(tool) => {
+    :choose_tool(tool) => {
       if tool != @hand.tool { @end_stroke() }
-      @hand.pick(tool)
+      @hand.choose_tool(tool)
     }
     :set_wind(wind) => {
       @world.weather.wind = wind
@@ -180,13 +180,13 @@ fn Visit.obey(edit self, input: Input) {
       @world.weather.temperature = temperature
       if @is_showing_mine and @my_range is some(mine) { @keep(Landscape { ..mine, temperature }) }
     }
-    :show(scene) => {
+    :pick_scene(scene) => {
       // A drag remembers the range that it began on, and would bring that back.
       @end_stroke()
       @world.change_to(scene.landscape())
       @is_showing_mine = false
     }
-    :show_my_range => {
+    :pick_my_range => {
       @end_stroke()
       @world.change_to(@my_range else return)
       @is_showing_mine = true

@@ -4,12 +4,12 @@ import ./terrain { Terrain }
 
 fn tap(x: F64, meters: F64) -> List<Input> { [:touch(:press(Spot { x, meters })), :touch(:lift)] }
 
-test "a tap with Damp dampens a layer, however soon Mountain is picked" {
+test "a tap with Damp dampens a layer, however soon Mountain is chosen" {
   var visit = Visit(none)
-  visit.obey_all([:pick(:damp)])
+  visit.obey_all([:choose_tool(:damp)])
   before = copy visit.world.weather
 
-  visit.obey_all(tap(20, 7000) + [:pick(:mountain)])
+  visit.obey_all(tap(20, 7000) + [:choose_tool(:mountain)])
   expect visit.world.weather.terrain.heights[20] == before.terrain.heights[20]
   expect visit.world.weather.dampness.layers[69] > before.dampness.layers[69] + 500
 }
@@ -23,12 +23,12 @@ fn any_input(edit rng: random.Rng) -> Input {
     4 => :touch(:move(spot))
     5 => :touch(:lift)
     6 => :touch(:leave)
-    7 | 8 => :pick(Tool.all[rng.below(Tool.all.size)])
+    7 | 8 => :choose_tool(Tool.all[rng.below(Tool.all.size)])
     9 => :set_wind(50 + rng.below(71))
     10 => :set_temperature(rng.below(31))
-    11 => :show_my_range
+    11 => :pick_my_range
     12 => :touch(:take_back)
-    else => :show(Scene.all[rng.below(Scene.all.size)])
+    else => :pick_scene(Scene.all[rng.below(Scene.all.size)])
   }
 }
 
@@ -49,8 +49,12 @@ test "a stroke is kept when it ends, however it ends, and only if its tool draws
   set_time_limit(2m)
   var visit = Visit(none)
   tool = each(Tool.all)
-  visit.obey_all([:show(:cap), :pick(tool), :touch(:press(Spot { x: 30, meters: 6000 }))])
-  visit.obey_all([:touch(:move(Spot { x: 60, meters: 4000 })), :set_wind(65), :pick(tool)])
+  visit.obey_all([
+    :pick_scene(:cap),
+    :choose_tool(tool),
+    :touch(:press(Spot { x: 30, meters: 6000 })),
+  ])
+  visit.obey_all([:touch(:move(Spot { x: 60, meters: 4000 })), :set_wind(65), :choose_tool(tool)])
   visit.advance(0.5)
   expect visit.my_range is none
 
@@ -59,15 +63,15 @@ test "a stroke is kept when it ends, however it ends, and only if its tool draws
     :touch(:lift),
     :touch(:leave),
     :touch(:press(Spot { x: 200, meters: 2000 })),
-    :pick(if tool == :look { :damp } else { :look }),
-    :show(:plain),
-    :show_my_range,
+    :choose_tool(if tool == :look { :damp } else { :look }),
+    :pick_scene(:plain),
+    :pick_my_range,
   ]
 
   for ending in endings {
     var ended = copy visit
     ended.obey_all([ending])
-    expect ended.my_range == (if tool is :smoke | :look { none } else { drawn })
+    expect ended.my_range == (if tool is :puffs | :look { none } else { drawn })
   }
 }
 
@@ -75,7 +79,7 @@ test "a stroke that's taken back leaves the air that met it, and a change of win
   mine = Scene.cap.landscape()
   var visit = Visit(mine)
   tool = each(Tool.mountain, Tool.damp, Tool.dry)
-  visit.obey_all([:pick(tool), :touch(:press(Spot { x: 30, meters: 3000 })), :set_wind(65)])
+  visit.obey_all([:choose_tool(tool), :touch(:press(Spot { x: 30, meters: 3000 })), :set_wind(65)])
   visit.advance(0.5)
   expect not visit.showing().is_drawn_like(mine)
   sky = copy visit.world.weather.sky
@@ -94,7 +98,7 @@ test "My range follows the wind only while it's showing, even beside a scene tha
   mine = Landscape { ..Scene.summit.landscape(), wind: 100 }
   expect visit.my_range == mine
 
-  visit.obey_all([:show(:summit), :set_wind(50), :show_my_range])
+  visit.obey_all([:pick_scene(:summit), :set_wind(50), :pick_my_range])
   expect visit.showing() == mine
   visit.obey_all([:set_wind(120)])
   expect visit.my_range?.wind == 120
@@ -109,9 +113,9 @@ test "My range keeps the temperature that it was drawn in, and follows it only w
   visit.obey_all([:set_temperature(5)])
   expect visit.take_unsaved()?.temperature == 5
 
-  visit.obey_all([:show(:cap)])
+  visit.obey_all([:pick_scene(:cap)])
   expect visit.showing().temperature == 18
-  visit.obey_all([:set_temperature(30), :show_my_range])
+  visit.obey_all([:set_temperature(30), :pick_my_range])
   expect visit.showing().temperature == 5 and visit.take_unsaved() is none
 }
 
@@ -121,7 +125,7 @@ test "a tap on the lake costs no drawing, on any scene" {
   mine = visit.take_unsaved() else panic("nothing was kept")
 
   scene = each(Scene.all)
-  visit.obey_all([:show(scene)] + tap(100, -1500))
+  visit.obey_all([:pick_scene(scene)] + tap(100, -1500))
   expect visit.showing() == scene.landscape()
   visit.obey_all([:set_wind(120), :set_temperature(3)])
   expect visit.my_range == mine and visit.take_unsaved() is none
@@ -130,7 +134,11 @@ test "a tap on the lake costs no drawing, on any scene" {
 test "a stroke that ends as it began keeps nothing, even if the day changed on the way" {
   var visit = Visit(none)
   (tool, start) = each((Tool.mountain, 1000.0), (Tool.dry, 7500.0))
-  visit.obey_all([:show(:plain), :pick(tool), :touch(:press(Spot { x: 30, meters: start }))])
+  visit.obey_all([
+    :pick_scene(:plain),
+    :choose_tool(tool),
+    :touch(:press(Spot { x: 30, meters: start })),
+  ])
   visit.advance(0.5)
   expect visit.showing().is_drawn_like(Scene.plain.landscape()) == (tool == :dry)
 
@@ -143,7 +151,7 @@ test "a stroke that ends as it began keeps nothing, even if the day changed on t
 
 test "drawing on another scene replaces My range" {
   var visit = Visit(none)
-  visit.obey_all(tap(200, 3000) + [:show(:plain), :pick(:dry)] + tap(20, 3900))
+  visit.obey_all(tap(200, 3000) + [:pick_scene(:plain), :choose_tool(:dry)] + tap(20, 3900))
   mine = visit.my_range else panic("nothing was kept")
   expect mine.terrain.heights.all(height => height == 0) and mine.layers[38] == 140
 }
@@ -151,13 +159,13 @@ test "drawing on another scene replaces My range" {
 test "a pick leaves no air or puff from before, and moves neither the day nor the walker" {
   mine = Landscape { ..Scene.cap.landscape(), wind: 55, temperature: 25 }
   var visit = Visit(mine)
-  visit.obey_all([:show(:winter), :set_temperature(0), :pick(:smoke)])
+  visit.obey_all([:pick_scene(:winter), :set_temperature(0), :choose_tool(:puffs)])
   visit.obey_all([:touch(:press(Spot { x: 20, meters: 7000 }))])
   visit.advance(1.01)
   before = copy visit.world
 
   (input, landscape) =
-    each((Input.show(:winter), Scene.winter.landscape()), (Input.show_my_range, mine))
+    each((Input.pick_scene(:winter), Scene.winter.landscape()), (Input.pick_my_range, mine))
   visit.obey_all([input])
   (world, opened) = (visit.world, World(landscape))
   has_same_air = world.weather.sky.columns == opened.weather.sky.columns
@@ -169,7 +177,7 @@ test "flipping through the scenes costs no snow and no forest" {
   var visit = Visit(none)
   visit.advance(10)
   before = copy visit.world.weather
-  visit.obey_all(Scene.all.map(scene => Input.show(scene)) + [:show(:summit)])
+  visit.obey_all(Scene.all.map(scene => Input.pick_scene(scene)) + [:pick_scene(:summit)])
   after = visit.world.weather
   expect before.sky.lying.sum() > 0 and after.sky.lying == before.sky.lying
   expect after.sky.fallen == before.sky.fallen and after.slopes == before.slopes
@@ -191,6 +199,6 @@ test "a visit opens and goes on, over the harshest ranges that could have been k
   var visit = Visit(kept)
   expect visit.world.weather.sky.ledger().cloud > 0 or width == 256
   for _ in 0..40 { visit.advance(0.1) }
-  visit.obey_all([:show(:plain), :show_my_range])
+  visit.obey_all([:pick_scene(:plain), :pick_my_range])
   expect visit.showing() == kept and visit.take_unsaved() is none
 }

@@ -61,7 +61,7 @@ test "a finger pins the lens with Look, and the reading stays while the world go
   expect scene_titles(tab).size == 6 and tab.stored_keys(:local).is_empty()
 }
 
-test "a pin's reading follows a change of wind and outlasts a pause, until another tool is picked" {
+test "a pin's reading follows a change of wind and outlasts a pause, until another tool is chosen" {
   set_time_limit(20m)
   tab = open_page()
   tap_with(tab, "Look", 210, 4650)

@@ -55,7 +55,7 @@ test "a puff appears where it's let go" {
   expect puff.g > puff.b
 }
 
-test "picking Mountain in the middle of a brush stroke raises no mountain" {
+test "choosing Mountain in the middle of a brush stroke raises no mountain" {
   set_time_limit(20m)
   tab = open_page()
   tab.click("Damp")

@@ -16,7 +16,7 @@ import ./stage { Stage }
 table color_of(tool: Tool) -> Rgb {
   :damp               => rgb(0.3, 0.9, 1)
   :dry                => rgb(1, 0.6, 0.2)
-  :mountain or :smoke => white
+  :mountain or :puffs => white
   :look               => rgb(1, 0.75, 0.05)
 }
 
