@@ -19,7 +19,7 @@ pub type Humidity = Int where 0 <= it <= 1000
 // One unit of water gives a cell a milligram in each cubic meter.
 pub type Water = Int where it >= 0
 
-// Cloud has to be thicker than this before its droplets merge into rain.
+// Cloud has to be thicker than this before its droplets merge and fall.
 pub const thick_cloud = 900
 
 // Air cools by 6.5 degrees for each kilometer that it rises.
@@ -64,13 +64,14 @@ pub proof fn higher_air_is_colder_and_holds_less(low: Meters, high: Meters, warm
   colder_air_never_holds_more(temperature_at(high, warmth), temperature_at(low, warmth))
 }
 
-// `rain` is what fell through the cell's floor in its last step. The cell doesn't hold that water.
+// `precipitation` is what fell through the cell's floor in its last step, and the cell doesn't hold
+// that water. Whether it's rain or snow is only decided where it lands.
 pub type Cell {
   pub readonly height: Meters,
   pub readonly warmth: Warmth,
   pub readonly vapor: Water,
   pub readonly cloud: Water = 0,
-  pub readonly rain: Water = 0,
+  pub readonly precipitation: Water = 0,
 }
   // No cell keeps more vapor than its temperature allows, and cloud lasts only in saturated air.
   claim @vapor <= capacity_at(temperature_at(@height, @warmth))
@@ -79,7 +80,7 @@ pub type Cell {
 // Clear air, as it is before it reaches the mountains.
 pub fn Cell.new(height: Meters, humidity: Humidity, warmth: Warmth) -> Cell {
   claim result.height == height and result.warmth == warmth
-  claim result.cloud == 0 and result.rain == 0
+  claim result.cloud == 0 and result.precipitation == 0
 
   // On any day it's as near to saturation as was asked, to within one unit.
   claim result.vapor * 1000 <= result.capacity() * humidity < (result.vapor + 1) * 1000
@@ -99,7 +100,7 @@ pub spec fn clouds_lawfully(before: Cell, after: Cell) -> Bool {
   after.cloud - before.cloud <= max(before.vapor - after.capacity(), 0)
 }
 
-// Whether a cell kept the rule of rain as it changed. If its new height gave it thick cloud, it
+// Whether a cell kept the rule of shedding as it changed. If its new height gave it thick cloud, it
 // lost some of what made that thick, and no more. Otherwise it lost no vapor or cloud at all.
 pub spec fn sheds_lawfully(before: Cell, after: Cell) -> Bool {
   excess = before.vapor + before.cloud - after.capacity() - thick_cloud
@@ -107,22 +108,21 @@ pub spec fn sheds_lawfully(before: Cell, after: Cell) -> Bool {
   if excess > 0 { 0 < shed <= excess } else { shed <= 0 }
 }
 
-// Carries the cell to a new height, while `from_above` rains into it. Returns the rain that falls
-// out of it.
+// Carries the cell to a new height, while `from_above` falls into it. Returns what falls out of it.
 pub fn Cell.step(edit self, height: Meters, from_above: Water) -> Water {
-  claim @height == height and @warmth == old @warmth and @rain == result
+  claim @height == height and @warmth == old @warmth and @precipitation == result
   claim @water() + result == old @water() + from_above
   claim clouds_lawfully(old self, self)
   claim sheds_lawfully(old self, self)
 
-  // Thick cloud always rains, and thin cloud never does.
+  // Thick cloud always sheds, and thin cloud never does.
   claim if @cloud > thick_cloud { result > from_above }
   claim if @cloud < thick_cloud { result <= from_above }
 
   @move_to(height)
-  drops = @shed_rain()
-  @rain = @let_rain_through(from_above + drops)
-  @rain
+  drops = @shed()
+  @precipitation = @let_through(from_above + drops)
+  @precipitation
 }
 
 // Vapor that no longer fits condenses, and droplets evaporate if there's room for them again.
@@ -135,15 +135,15 @@ fn Cell.move_to(edit self, height: Meters) {
   @cloud = held - @vapor
 }
 
-fn Cell.shed_rain(edit self) -> Water {
+fn Cell.shed(edit self) -> Water {
   if @cloud <= thick_cloud { return 0 }
   drops = (@cloud - thick_cloud).ceil_div(6)
   @cloud -= drops
   drops
 }
 
-// A little of the rain evaporates in dry air, so a light shower may never reach the ground.
-fn Cell.let_rain_through(edit self, falling: Water) -> Water {
+// A little of what falls evaporates in dry air, so a light shower may never reach the ground.
+fn Cell.let_through(edit self, falling: Water) -> Water {
   if falling == 0 { return 0 }
   evaporated = min(falling, (@capacity() - @vapor) / 400)
   @vapor += evaporated

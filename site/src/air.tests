@@ -29,7 +29,7 @@ test "thick cloud rains until it's thin, and so comes down drier than it went up
   var cell = Cell(500, 900, 18), fallen = 0
   before = cell
   for _ in 0..100 { fallen += cell.step(2500, 0) }
-  expect cell.cloud == thick_cloud and cell.rain == 0
+  expect cell.cloud == thick_cloud and cell.precipitation == 0
 
   _ = cell.step(500, 0)
   expect fallen > 0 and cell.vapor == before.vapor - fallen
@@ -37,6 +37,6 @@ test "thick cloud rains until it's thin, and so comes down drier than it went up
 
 test "dry air takes up a light shower, and saturated air takes none of it" {
   var dry = Cell(0, 100, 18), saturated = Cell(0, 1000, 18)
-  expect dry.step(0, 30) == 0 and dry.rain == 0
-  expect saturated.step(0, 30) == 30 and saturated.rain == 30
+  expect dry.step(0, 30) == 0 and dry.precipitation == 0
+  expect saturated.step(0, 30) == 30 and saturated.precipitation == 30
 }

@@ -1,5 +1,5 @@
 // A stack of cells, from the ground to the top of the sky. The wind carries it along in one piece,
-// so only rain passes from one of its cells to another.
+// so only precipitation passes from one of its cells to another.
 import ./air { Cell, Humidity, Meters, Warmth, Water, thick_cloud }
 
 pub const layer_count = 80
@@ -23,7 +23,7 @@ pub spec fn Column.has_warmth(self, warmth: Warmth) -> Bool {
 }
 
 pub spec fn Column.is_clear(self) -> Bool {
-  every cell in @cells { cell.cloud == 0 and cell.rain == 0 }
+  every cell in @cells { cell.cloud == 0 and cell.precipitation == 0 }
 }
 
 pub spec fn Column.water(self) -> Int { @cells.sum(cell => cell.water()) }
@@ -54,27 +54,27 @@ pub spec fn sheds_lawfully(before: Column, after: Column) -> Bool {
 }
 
 // Whether the ground stayed dry, if there's no thick cloud over it.
-pub spec fn rains_only_from_cloud(after: Column, rained: Int) -> Bool {
-  if every cell in after.cells { cell.cloud < thick_cloud } { rained == 0 }
+pub spec fn lands_only_from_cloud(after: Column, landed: Int) -> Bool {
+  if every cell in after.cells { cell.cloud < thick_cloud } { landed == 0 }
 }
 
-// Whether the rain through each cell's floor is just what the cells above that floor have lost.
-// Rain is never negative, so this also says that no water climbed.
-pub spec fn rain_has_fallen(before: Column, after: Column) -> Bool {
+// Whether what fell through each cell's floor is just what the cells above that floor have lost.
+// That's never negative, so this also says that no water climbed.
+pub spec fn precipitation_has_fallen(before: Column, after: Column) -> Bool {
   every layer in 0..layer_count {
-    after.cells[layer].rain == before.water_from(layer) - after.water_from(layer)
+    after.cells[layer].precipitation == before.water_from(layer) - after.water_from(layer)
   }
 }
 
-// Carries each cell to its new height, and returns the rain that reaches the ground.
+// Carries each cell to its new height, and returns what lands, as rain or as snow.
 pub fn Column.step(edit self, heights: Heights) -> Water {
   claim @water() + result == old @water()
   claim every layer in 0..layer_count { @cells[layer].height == heights[layer] }
   claim keeps_warmth(old self, self)
   claim clouds_lawfully(old self, self)
   claim sheds_lawfully(old self, self)
-  claim rains_only_from_cloud(self, result)
-  claim rain_has_fallen(old self, self)
+  claim lands_only_from_cloud(self, result)
+  claim precipitation_has_fallen(old self, self)
 
   var falling: Water = 0
   for layer in reverse 0..layer_count {
@@ -84,9 +84,9 @@ pub fn Column.step(edit self, heights: Heights) -> Water {
     invariant @cells[..layer] == (old @cells)[..layer]
     invariant falling == (old self).water_from(layer) - @water_from(layer)
 
-    // Each of those above has let its rain fall.
+    // Each of those above has let its precipitation fall.
     invariant every above in layer..layer_count {
-      @cells[above].rain == (old self).water_from(above) - @water_from(above)
+      @cells[above].precipitation == (old self).water_from(above) - @water_from(above)
     }
 
     falling = @cells[layer].step(heights[layer], falling)

@@ -9,7 +9,7 @@ test "all of a shower from the top of the sky lands, if the air below is saturat
   for _ in 0..200 { landed += column.step(heights_with(top, 2000)) }
 
   cloud = column.cells[top]
-  expect cloud.cloud == thick_cloud and column.cells.all(cell => cell.rain == 0)
+  expect cloud.cloud == thick_cloud and column.cells.all(cell => cell.precipitation == 0)
   expect landed > 0 and landed == before - cloud.vapor - cloud.cloud
 }
 

@@ -114,17 +114,17 @@ pub spec fn keeps_account(before: Sky, after: Sky) -> Bool {
     }
 }
 
-// Whether a column has moved to these heights with the warmth that it had, made cloud and rain just
-// where it had to, let its rain fall, and kept all of its water but what it rained.
-spec fn has_moved(before: Column, after: Column, heights: Heights, rained: Int) -> Bool {
+// Whether a column has moved to these heights with the warmth that it had, made and shed cloud just
+// where it had to, let what it shed fall, and kept all of its water but what landed.
+spec fn has_moved(before: Column, after: Column, heights: Heights, landed: Int) -> Bool {
   (every layer in 0..layer_count { after.cells[layer].height == heights[layer] })
     and column.keeps_warmth(before, after)
     and column.clouds_lawfully(before, after)
     and column.sheds_lawfully(before, after)
-    and column.rains_only_from_cloud(after, rained)
-    and column.rain_has_fallen(before, after)
-    and rained >= 0
-    and after.water() + rained == before.water()
+    and column.lands_only_from_cloud(after, landed)
+    and column.precipitation_has_fallen(before, after)
+    and landed >= 0
+    and after.water() + landed == before.water()
 }
 
 // The air that comes to a place next depends only on the air just upwind, and on how it's lifted.

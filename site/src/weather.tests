@@ -216,7 +216,9 @@ test "Winter hill has snow falling on its top, and a lens above with clear air b
   weather = Weather(Scene.winter.landscape())
   expect ((weather.terrain.heights.max() else 0) - 1350).abs() < 50
   snowy = weather.snowy_columns()
-  expect [115, 120, 125].all(x => snowy.has(x) and weather.sky.columns[x].cells[0].rain > 0)
+  expect [115, 120, 125].all(
+    x => snowy.has(x) and weather.sky.columns[x].cells[0].precipitation > 0
+  )
   expect snowy.all(x => 100 < x < 140)
 
   over_summit = weather.sky.columns[128].cells

@@ -28,7 +28,7 @@ pub fn cloud_at(at: Vec2, depth: F32, map: MoistureMap, stage: Stage) -> Rgba {
   exposure = saturate(
     (sunlight_through(at - vec2(0, grain.dent), map, stage) + 0.12) * (1 + grain.relief) - 0.08
   )
-  gloom = 1 - exp(air.rain / -180)
+  gloom = 1 - exp(air.precipitation / -180)
   lit = stage.light.on(white, 0.03 + exposure * 0.9) * (1 - gloom * 0.6 * (1 - exposure))
   opacity = 1 - exp(max(air.excess - grain.wear, 0) * -grain.crispness)
   lit.with_alpha(opacity * smoothstep(6, -1, depth))
@@ -73,12 +73,12 @@ fn sunlight_through(at: Vec2, map: MoistureMap, stage: Stage) -> F32 {
   exp(-cloud)
 }
 
-pub fn rain_at(at: Vec2, land: Land, map: MoistureMap, stage: Stage) -> Rgba {
+pub fn precipitation_at(at: Vec2, land: Land, map: MoistureMap, stage: Stage) -> Rgba {
   depth = land.depth(at, stage)
 
   // Looking a little higher too keeps drops from showing above a cloud's scalloped top.
-  rain = min(map.at(at).rain, map.at(at - vec2(0, 3)).rain)
-  heaviness = (1 - exp(rain / -90)) * smoothstep(24, 0, depth)
+  falling = min(map.at(at).precipitation, map.at(at - vec2(0, 3)).precipitation)
+  heaviness = (1 - exp(falling / -90)) * smoothstep(24, 0, depth)
   if heaviness <= 0 { return transparent }
   if land.is_freezing(at, stage) {
     return flakes_at(at, depth, heaviness * land.flake_share(at, stage), stage)

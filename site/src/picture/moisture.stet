@@ -1,5 +1,5 @@
-// A map of the water in the air, which the cloud and rain shaders read. The cells lie along curved
-// layers, so each layer is drawn into the map as a ribbon.
+// A map of the water in the air, which the shaders of cloud, rain and snow read. The cells lie
+// along curved layers, so each layer is drawn into the map as a ribbon.
 import gpu
 import graphics { Frame, Texture }
 import shading { Rgba, Vec2, Vec4, rgba }
@@ -11,8 +11,8 @@ import ../sky { Sky, column_count }
 
 // `excess` is how much more the air holds than would saturate it, as a share of that, so it's
 // positive just where there's cloud. `dampness` is the humidity that it would have if it weren't
-// lifted, from 0 to 1, and `rain` is the water that falls through it in a step.
-pub data Moisture { layer: F32, excess: F32, dampness: F32, rain: F32 }
+// lifted, from 0 to 1, and `precipitation` is the water that falls through it in a step.
+pub data Moisture { layer: F32, excess: F32, dampness: F32, precipitation: F32 }
 
 pub type MoistureMap { texture: Texture, framing: Framing }
 
@@ -46,7 +46,7 @@ pub fn MoistureMap.new(edit frame: Frame, sky: Sky, framing: Framing) -> Moistur
 pub fn MoistureMap.at(self, place: Vec2) -> Moisture {
   texel = @texture.sample(@framing.to_uv(place))
   layer = @framing.meters(place) / layer_depth - texel.r
-  Moisture { layer, excess: texel.g, dampness: texel.b, rain: texel.a }
+  Moisture { layer, excess: texel.g, dampness: texel.b, precipitation: texel.a }
 }
 
 // Four numbers for each cell. A browser sends those to the GPU much faster than it does records.
@@ -58,14 +58,14 @@ fn pack(sky: Sky) -> List<F32> {
       numbers[first] = F32(cell.height)
       numbers[first + 1] = held / F32(cell.capacity()) - 1
       numbers[first + 2] = held / resting_capacities[cell.warmth][layer]
-      numbers[first + 3] = F32(cell.rain)
+      numbers[first + 3] = F32(cell.precipitation)
     }
   }
 
   numbers
 }
 
-// Layer -1 is a copy of the lowest, down at the lake, so that rain shows against the slopes.
+// Layer -1 is a copy of the lowest, down at the lake, so that what falls shows against the slopes.
 fn vertex(numbers: gpu.Buffer<F32>, x: Int, layer: Int, framing: Framing) -> (Vec4, Rgba) {
   first = 4 * (x * layer_count + max(layer, 0))
   all = numbers.items()

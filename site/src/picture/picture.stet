@@ -28,7 +28,7 @@ pub fn draw(world: World, hand: Hand, canvas: HTMLCanvasElement) {
     paint(edit pass, at => clouds.vapor_at(at, map, stage))
     paint(edit pass, at => land.color_at(at, map, stage))
     trees.draw(edit pass, land, stage)
-    paint(edit pass, at => clouds.rain_at(at, land, map, stage))
+    paint(edit pass, at => clouds.precipitation_at(at, land, map, stage))
     paint(edit pass, at => clouds.cloud_at(at, land.depth_below_air(at, stage), map, stage))
     figure.draw(edit pass, world.walker, land, stage)
     smoke.draw(edit pass, world.puffs.aloft, world.weather.airflow, stage)
