@@ -10,7 +10,8 @@ pub type Meters = Int where 0 <= it <= ceiling
 // Hundredths of a degree Celsius.
 pub type Temperature = Int where -6500 <= it <= 3000
 
-// The temperature that air would have on the plain, in whole degrees Celsius.
+// The temperature that air would have on the plain, in whole degrees Celsius. It's what the
+// Temperature slider sets.
 pub type Warmth = Int where 0 <= it <= warmest
 
 // How near air is to being saturated, in thousandths.

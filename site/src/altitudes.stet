@@ -21,9 +21,9 @@ fn percent_down(meters: Int, width: Int, height: Int) -> F64 {
   F64(framing.to_uv(framing.place(0, F32(meters))).y) * 100
 }
 
-// `temperature` is that of the arriving wind, so the label stands at the edge where that comes in.
-pub view Altitudes(temperature: Warmth) {
-  level = round_freezing_level(temperature)
+// `warmth` is that of the arriving wind, so the label stands at the edge where that comes in.
+pub view Altitudes(warmth: Warmth) {
+  level = round_freezing_level(warmth)
 
   <p class="freezing-level" style.top="{percent_down(level, viewport.width, viewport.height)}%">
     "Freezing level {level.with_commas()} m"

@@ -111,7 +111,7 @@ fn update_readouts(world: World, hand: Hand) {
 view Page() {
   <main class="dark" on.pointerup={cover.hear_lift(event.time_stamp)}>
     <Surface/>
-    <Altitudes temperature={toolbar.temperature}/>
+    <Altitudes warmth={toolbar.warmth}/>
     <Readouts reading={@reading} ledger={@ledger}/>
     <Toolbar/>
     if @has_gpu == false { <p class="needs-gpu">"This page needs WebGPU."</p> }

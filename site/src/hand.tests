@@ -170,7 +170,7 @@ test "the water adds up through a long session of scribbling" {
     hand.follow(:move(any_spot(edit rng)), edit world)
     hand.hold(rng.float() * 3, edit world)
     world.weather.wind = 50 + rng.below(71)
-    world.weather.temperature = rng.below(31)
+    world.weather.warmth = rng.below(31)
     world.advance(0.3)
 
     ledger = world.weather.sky.ledger()

@@ -6,11 +6,11 @@ import ./dampness { Layers }
 import ./terrain { Terrain }
 import ./weather { WindSpeed }
 
-pub data Landscape { terrain: Terrain, layers: Layers, wind: WindSpeed, temperature: Warmth = 18 }
+pub data Landscape { terrain: Terrain, layers: Layers, wind: WindSpeed, warmth: Warmth = 18 }
 
 // My range is saved as this. A field that's missing or outside its type's limits makes the whole of
-// it unreadable. Only the temperature may be missing, since ranges were once kept without one.
-pub Landscape is Json
+// it unreadable. Only the warmth may be missing, since ranges were once kept without one.
+pub Landscape is Json { warmth as "temperature" }
 
 pub proof fn a_saved_landscape_reads_back(landscape: Landscape) {
   claim json.try_decode<Landscape>(json.encode(landscape)) == landscape

@@ -90,8 +90,8 @@ test "the lenses hold still in every scene, on the coldest day, a cool one and t
   var weather = Weather(each(Scene.all.filter(scene => scene != :plain)).landscape())
 
   // Warm air has to rise further to be saturated, so its lenses are thinner.
-  (temperature, layers_deep) = each((0, 5), (10, 5), (30, 2))
-  weather.temperature = temperature
+  (warmth, layers_deep) = each((0, 5), (10, 5), (30, 2))
+  weather.warmth = warmth
   expect_still_lens(watch(edit weather), weather.highest_column(), layers_deep: layers_deep)
 }
 
@@ -107,7 +107,7 @@ test "no cloud flickers in the coldest air, which holds only a few units of wate
   var weather = Weather(Landscape {
     ..Scene.cap.landscape(),
     layers: List.filled(layer_count, each(700, 900)),
-    temperature: each(0, 3, 8),
+    warmth: each(0, 3, 8),
   })
 
   clouds = watch(edit weather)
@@ -139,11 +139,11 @@ test "no cloud moves over any scribble, on any day" (
   scene: Scene,
   scribble: Scribble,
   wind: WindSpeed,
-  temperature: Warmth,
+  warmth: Warmth,
 ) {
   set_time_limit(5m)
   var world = World(scene.landscape())
-  (world.weather.wind, world.weather.temperature) = (wind, temperature)
+  (world.weather.wind, world.weather.warmth) = (wind, warmth)
   draw(edit world, scribble.map(((x, height)) => Spot { x: F64(x), meters: F64(height) * 18 }))
   expect first_moved(watch(edit world.weather)) == none
 }
@@ -152,11 +152,11 @@ test "no cloud moves from the first picture of any scribble that's picked as My 
   scene: Scene,
   scribble: Scribble,
   wind: WindSpeed,
-  temperature: Warmth,
+  warmth: Warmth,
 ) {
   set_time_limit(5m)
   var world = World(scene.landscape())
   draw(edit world, scribble.map(((x, height)) => Spot { x: F64(x), meters: F64(height) * 18 }))
-  world.weather.change_to(Landscape { ..world.weather.landscape(), wind, temperature })
+  world.weather.change_to(Landscape { ..world.weather.landscape(), wind, warmth })
   expect first_moved(watch_from_now(edit world.weather)) == none
 }

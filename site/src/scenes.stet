@@ -5,7 +5,7 @@ import ./landscape { Landscape }
 import ./terrain { Peak, Terrain }
 import ./weather { WindSpeed }
 
-pub table Scene | title: Str       | wind: WindSpeed | temperature: Warmth {
+pub table Scene | title: Str       | wind: WindSpeed | warmth: Warmth {
   summit        | "Lone summit"    | 80              | 18
   waves         | "Train of waves" | 55              | 18
   cap           | "Cap cloud"      | 100             | 18
@@ -19,7 +19,7 @@ pub fn Scene.landscape(self) -> Landscape {
     terrain: Terrain(@peaks()),
     layers: Dampness(@bands()).layers,
     wind: @wind,
-    temperature: @temperature,
+    warmth: @warmth,
   }
 }
 

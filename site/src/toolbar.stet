@@ -14,7 +14,7 @@ import ./weather { WindSpeed }
 
 pub var tool = Tool.mountain
 var wind: WindSpeed = Scene.summit.wind
-pub var temperature: Warmth = Scene.summit.temperature
+pub var warmth: Warmth = Scene.summit.warmth
 var has_my_range = false
 pub var is_paused = false
 
@@ -28,14 +28,14 @@ fn set_wind(wind: WindSpeed) {
   inbox.send(:set_wind(wind))
 }
 
-fn set_temperature(temperature: Warmth) {
-  @temperature = temperature
-  inbox.send(:set_temperature(temperature))
+fn set_warmth(warmth: Warmth) {
+  @warmth = warmth
+  inbox.send(:set_warmth(warmth))
 }
 
 // A scene brings its own wind and temperature, and a stroke adds one to the menu.
 pub fn keep_up_with(visit: Visit) {
-  (@wind, @temperature) = (visit.world.weather.wind, visit.world.weather.temperature)
+  (@wind, @warmth) = (visit.world.weather.wind, visit.world.weather.warmth)
   @has_my_range = visit.my_range is not none
 }
 
@@ -104,10 +104,10 @@ view Sliders() {
         aria-label="Temperature"
         min="0"
         max="30"
-        value={@temperature}
-        on.input={set_temperature(value)}
+        value={@warmth}
+        on.input={set_warmth(value)}
       />
-      <span>"{@temperature} °C"</span>
+      <span>"{@warmth} °C"</span>
     </label>
   </div>
 }

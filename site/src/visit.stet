@@ -12,7 +12,7 @@ pub type Input =
   | touch(Touch)
   | choose_tool(Tool)
   | set_wind(WindSpeed)
-  | set_temperature(Warmth)
+  | set_warmth(Warmth)
   | pick_scene(Scene)
   | pick_my_range
   | kept_elsewhere(Landscape)
@@ -107,8 +107,8 @@ fn Visit.obey(edit self, input: Input) {
       (:set_wind(wind), some(mine)) if old @is_showing_mine => {
         @my_range == Landscape { ..mine, wind } and @is_unsaved
       }
-      (:set_temperature(temperature), some(mine)) if old @is_showing_mine => {
-        @my_range == Landscape { ..mine, temperature } and @is_unsaved
+      (:set_warmth(warmth), some(mine)) if old @is_showing_mine => {
+        @my_range == Landscape { ..mine, warmth } and @is_unsaved
       }
       (:kept_elsewhere(range), _) => @my_range == range and @is_unsaved == old @is_unsaved
       else => @my_range == old @my_range and @is_unsaved == old @is_unsaved
@@ -116,9 +116,7 @@ fn Visit.obey(edit self, input: Input) {
   }
 
   claim if input is :set_wind(wind) { @showing() == Landscape { ..old @showing(), wind } }
-  claim if input is :set_temperature(temperature) {
-    @showing() == Landscape { ..old @showing(), temperature }
-  }
+  claim if input is :set_warmth(warmth) { @showing() == Landscape { ..old @showing(), warmth } }
 
   claim match input {
     :pick_scene(scene) => @showing() == scene.landscape() and not @is_showing_mine
@@ -176,9 +174,9 @@ fn Visit.obey(edit self, input: Input) {
       @world.weather.wind = wind
       if @is_showing_mine and @my_range is some(mine) { @keep(Landscape { ..mine, wind }) }
     }
-    :set_temperature(temperature) => {
-      @world.weather.temperature = temperature
-      if @is_showing_mine and @my_range is some(mine) { @keep(Landscape { ..mine, temperature }) }
+    :set_warmth(warmth) => {
+      @world.weather.warmth = warmth
+      if @is_showing_mine and @my_range is some(mine) { @keep(Landscape { ..mine, warmth }) }
     }
     :pick_scene(scene) => {
       // A drag remembers the range that it began on, and would bring that back.

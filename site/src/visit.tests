@@ -25,7 +25,7 @@ fn any_input(edit rng: random.Rng) -> Input {
     6 => :touch(:leave)
     7 | 8 => :choose_tool(Tool.all[rng.below(Tool.all.size)])
     9 => :set_wind(50 + rng.below(71))
-    10 => :set_temperature(rng.below(31))
+    10 => :set_warmth(rng.below(31))
     11 => :pick_my_range
     12 => :touch(:take_back)
     else => :pick_scene(Scene.all[rng.below(Scene.all.size)])
@@ -106,17 +106,17 @@ test "My range follows the wind only while it's showing, even beside a scene tha
 
 test "My range keeps the temperature that it was drawn in, and follows it only while it's showing" {
   var visit = Visit(none)
-  visit.obey_all([:set_temperature(25)])
+  visit.obey_all([:set_warmth(25)])
   expect visit.take_unsaved() is none
   visit.obey_all(tap(200, 3000))
-  expect visit.take_unsaved()?.temperature == 25
-  visit.obey_all([:set_temperature(5)])
-  expect visit.take_unsaved()?.temperature == 5
+  expect visit.take_unsaved()?.warmth == 25
+  visit.obey_all([:set_warmth(5)])
+  expect visit.take_unsaved()?.warmth == 5
 
   visit.obey_all([:pick_scene(:cap)])
-  expect visit.showing().temperature == 18
-  visit.obey_all([:set_temperature(30), :pick_my_range])
-  expect visit.showing().temperature == 5 and visit.take_unsaved() is none
+  expect visit.showing().warmth == 18
+  visit.obey_all([:set_warmth(30), :pick_my_range])
+  expect visit.showing().warmth == 5 and visit.take_unsaved() is none
 }
 
 test "a tap on the lake costs no drawing, on any scene" {
@@ -127,7 +127,7 @@ test "a tap on the lake costs no drawing, on any scene" {
   scene = each(Scene.all)
   visit.obey_all([:pick_scene(scene)] + tap(100, -1500))
   expect visit.showing() == scene.landscape()
-  visit.obey_all([:set_wind(120), :set_temperature(3)])
+  visit.obey_all([:set_wind(120), :set_warmth(3)])
   expect visit.my_range == mine and visit.take_unsaved() is none
 }
 
@@ -143,7 +143,7 @@ test "a stroke that ends as it began keeps nothing, even if the day changed on t
   expect visit.showing().is_drawn_like(Scene.plain.landscape()) == (tool == :dry)
 
   // The peak is dragged back down to the plain, and the top of the sky was dry already.
-  visit.obey_all([:set_wind(65), :set_temperature(3)])
+  visit.obey_all([:set_wind(65), :set_warmth(3)])
   if tool == :mountain { visit.obey_all([:touch(:move(Spot { x: 30, meters: 0 }))]) }
   visit.obey_all([:touch(:lift)])
   expect visit.my_range is none and visit.take_unsaved() is none
@@ -157,9 +157,9 @@ test "drawing on another scene replaces My range" {
 }
 
 test "a pick leaves no air or puff from before, and moves neither the day nor the walker" {
-  mine = Landscape { ..Scene.cap.landscape(), wind: 55, temperature: 25 }
+  mine = Landscape { ..Scene.cap.landscape(), wind: 55, warmth: 25 }
   var visit = Visit(mine)
-  visit.obey_all([:pick_scene(:winter), :set_temperature(0), :choose_tool(:puffs)])
+  visit.obey_all([:pick_scene(:winter), :set_warmth(0), :choose_tool(:puffs)])
   visit.obey_all([:touch(:press(Spot { x: 20, meters: 7000 }))])
   visit.advance(1.01)
   before = copy visit.world
@@ -193,7 +193,7 @@ test "a visit opens and goes on, over the harshest ranges that could have been k
     },
     layers: List.filled(80, 960),
     wind: each(50, 120),
-    temperature: each(0, 18, 30),
+    warmth: each(0, 18, 30),
   }
 
   var visit = Visit(kept)

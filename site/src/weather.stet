@@ -15,12 +15,12 @@ pub type WindSpeed = Int where 50 <= it <= 120
 // Lifted air bobs at the same pace in any wind, so a stronger one draws the waves out.
 const bob_seconds = 2.4
 
-// `temperature` is that of the wind to come. The air that's already here has its own.
+// `warmth` is that of the wind to come. The air that's already here has its own.
 pub type Weather {
   pub terrain: Terrain,
   pub dampness: Dampness,
   pub wind: WindSpeed,
-  pub temperature: Warmth,
+  pub warmth: Warmth,
   pub readonly airflow: Airflow,
   pub readonly sky: Sky,
   pub readonly slopes: Slopes,
@@ -41,13 +41,13 @@ pub type Weather {
 pub fn Weather.new(landscape: Landscape) -> Weather {
   claim result.landscape() == landscape
   claim result.airflow.clears(result.terrain)
-  claim every column in result.sky.columns { column.has_warmth(landscape.temperature) }
+  claim every column in result.sky.columns { column.has_warmth(landscape.warmth) }
 
   var weather = Weather {
     terrain: landscape.terrain,
     dampness: Dampness.settled(landscape.layers),
     wind: landscape.wind,
-    temperature: landscape.temperature,
+    warmth: landscape.warmth,
     airflow: Airflow(landscape.terrain),
     sky: Sky(),
     slopes: Slopes(),
@@ -58,7 +58,7 @@ pub fn Weather.new(landscape: Landscape) -> Weather {
 }
 
 pub fn Weather.landscape(self) -> Landscape {
-  Landscape { terrain: @terrain, layers: @dampness.layers, wind: @wind, temperature: @temperature }
+  Landscape { terrain: @terrain, layers: @dampness.layers, wind: @wind, warmth: @warmth }
 }
 
 // The sky becomes the one that a page would open on. The snow, the slopes and the account stay, so
@@ -70,7 +70,7 @@ pub fn Weather.change_to(edit self, landscape: Landscape) {
   claim has_swapped_air(old @sky, @sky) and identical(@slopes, old @slopes)
 
   // The freezing line is level from edge to edge.
-  claim every column in @sky.columns { column.has_warmth(landscape.temperature) }
+  claim every column in @sky.columns { column.has_warmth(landscape.warmth) }
 
   opened = Weather(landscape)
   @sky.replace_air(opened.sky)
@@ -82,7 +82,7 @@ pub fn Weather.steps_per_second(self) -> F64 { F64(@wind) / 2.0 }
 pub fn Weather.step(edit self) {
   claim @airflow.clears(@terrain)
   claim @landscape() == old @landscape()
-  claim @sky.columns[0].has_warmth(@temperature)
+  claim @sky.columns[0].has_warmth(@warmth)
 
   // However much rain a place once had, it browns as soon as that stops, unless it's under snow.
   claim every x in 0..column_count {
@@ -102,8 +102,8 @@ pub fn Weather.step(edit self) {
   @dampness.step()
   arriving = Column(
     List.filled_by(layer_count, resting_height),
-    @dampness.arriving(@steps, @temperature),
-    @temperature,
+    @dampness.arriving(@steps, @warmth),
+    @warmth,
   )
   @sky.blow(arriving, @airflow.streamlines)
   @slopes.step(@sky)

@@ -64,7 +64,7 @@ test "a new scene brings its own range, wind and air to the snow and the slopes 
   (scene, before) = (each(Scene.all), copy weather)
   weather.change_to(scene.landscape())
   expect weather.terrain == Terrain(scene.peaks()) and weather.wind == scene.wind
-  expect weather.temperature == scene.temperature
+  expect weather.warmth == scene.warmth
   expect weather.dampness.layers == Dampness(scene.bands()).layers
 
   (was, now) = (before.sky.ledger(), weather.sky.ledger())
@@ -77,7 +77,7 @@ test "a new scene brings its own range, wind and air to the snow and the slopes 
 
 test "a new scene's air is that of a page that opened on it, and goes on in the same way" {
   var weather = Weather(Scene.winter.landscape())
-  (weather.wind, weather.temperature) = (120, 30)
+  (weather.wind, weather.warmth) = (120, 30)
   weather.dampness.moisten(dampness.Band { layer: 60, reach: 20, humidity: 1000 })
   for _ in 0..100 { weather.step() }
 
@@ -136,10 +136,10 @@ test "at a steady 18 °C, the water is what it always was" {
 
 test "a new temperature blows in from the left, and air keeps the warmth that it came with" {
   var weather = Weather(Scene.summit.landscape())
-  weather.temperature = each(0, 8, 30)
+  weather.warmth = each(0, 8, 30)
   for _ in 0..100 { weather.step() }
   for x, column in weather.sky.columns {
-    on_plain = if x < 100 { F64(weather.temperature) } else { 18.0 }
+    on_plain = if x < 100 { F64(weather.warmth) } else { 18.0 }
     for cell in column.cells {
       expect (F64(cell.temperature()) / 100 - (on_plain - F64(cell.height) * 0.0065)).abs() < 0.01
     }
@@ -148,8 +148,8 @@ test "a new temperature blows in from the left, and air keeps the warmth that it
 
 test "on any day, each layer arrives clear, and as near to saturation as it was brushed" {
   var weather = Weather(Scene.plain.landscape())
-  for temperature in 0..=30 {
-    weather.temperature = temperature
+  for warmth in 0..=30 {
+    weather.warmth = warmth
     weather.step()
 
     // The wind's sheets are within 4% of what was brushed, and only the low layers have patches.
@@ -171,7 +171,7 @@ expect Weather(Scene.summit.landscape()).snowy_columns() == [122, 123, 124, 125]
 
 test "ten seconds after 8 °C is set, snow lies high on the windward side, and not low or in the lee" {
   var weather = Weather(Scene.summit.landscape())
-  weather.temperature = 8
+  weather.warmth = 8
   for _ in 0..400 { weather.step() }
   expect weather.sky.lying[110] > 0 and weather.sky.lying[60] == 0 and weather.sky.lying[160] == 0
 }
@@ -184,9 +184,7 @@ test "only snow lands on Cap cloud's summit, and only rain below the freezing le
   }
 }
 
-fn snowed_under() -> Weather {
-  Weather(Landscape { ..Scene.summit.landscape(), temperature: 0 })
-}
+fn snowed_under() -> Weather { Weather(Landscape { ..Scene.summit.landscape(), warmth: 0 }) }
 
 test "ground that's under snow neither greens nor browns, but bare frozen ground browns" {
   var weather = snowed_under()

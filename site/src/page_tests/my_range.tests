@@ -22,7 +22,7 @@ fn reload_with(tab: BrowserTab, kept: Str) {
 fn has_opened_on(tab: BrowserTab, landscape: Landscape) -> Bool {
   balanced_account(tab) == Weather(landscape).sky.ledger()
     and tab.is_visible("{landscape.wind} km/h")
-    and tab.is_visible("{landscape.temperature} °C")
+    and tab.is_visible("{landscape.warmth} °C")
 }
 
 test "My range joins the scenes, and picking it brings back its ground and wind but no old water" {
@@ -52,7 +52,7 @@ test "a reload brings back every height, every layer and the day, and so does pi
   tab.type("Temperature", "7")
   mine = saved(tab)
   expect (mine.terrain.heights[200] - 3000).abs() < 115 and mine.layers[69] > 850
-  expect mine.wind == 100 and mine.temperature == 7
+  expect mine.wind == 100 and mine.warmth == 7
 
   reload(tab)
   expect has_opened_on(tab, mine) and scene_titles(tab).size == 7
@@ -106,14 +106,14 @@ test "what was kept is all ignored if it's nonsense, or if one height is too gre
 test "a range from before there was a temperature opens whole at 18 °C, and one at 31 °C doesn't" {
   set_time_limit(20m)
   tab = open_page()
-  kept = Landscape { ..Scene.shadow.landscape(), wind: 100, temperature: 18 }
+  kept = Landscape { ..Scene.shadow.landscape(), wind: 100, warmth: 18 }
   (terrain, layers) = (json.encode(kept.terrain), json.encode(kept.layers))
   parts = `{"terrain":` + terrain + `,"layers":` + layers + `,"wind":100`
   reload_with(tab, parts + "}")
   expect has_opened_on(tab, kept) and scene_titles(tab).has("My range")
 
   reload_with(tab, parts + `,"temperature":30}`)
-  expect has_opened_on(tab, Landscape { ..kept, temperature: 30 })
+  expect has_opened_on(tab, Landscape { ..kept, warmth: 30 })
 
   reload_with(tab, parts + `,"temperature":31}`)
   expect has_opened_on(tab, Scene.summit.landscape()) and scene_titles(tab).size == 6
@@ -178,5 +178,5 @@ test "each tab shows its own wind and temperature, and the latest change to each
   second.type("Wind", "110")
   expect first.texts(css(".sliders span")) == ["80 km/h", "0 °C"]
   expect second.texts(css(".sliders span")) == ["110 km/h", "18 °C"]
-  expect saved(first) == Landscape { ..peak, wind: 110, temperature: 0 }
+  expect saved(first) == Landscape { ..peak, wind: 110, warmth: 0 }
 }

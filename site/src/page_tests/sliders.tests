@@ -73,8 +73,8 @@ test "over the plain, no change of temperature makes cloud, rain or snow" {
   pick(tab, "Empty plain")
   wait(10s)
   before = balanced_account(tab)
-  for (temperature, fifths_of_a_second) in [("30", 10), ("0", 10), ("30", 50)] {
-    tab.type("Temperature", temperature)
+  for (warmth, fifths_of_a_second) in [("30", 10), ("0", 10), ("30", 50)] {
+    tab.type("Temperature", warmth)
     for _ in 0..fifths_of_a_second {
       wait(200ms)
       now = balanced_account(tab)

@@ -41,14 +41,14 @@ test "snow piles up at 0 °C, stays when the mountain goes, and then melts into 
 // With the ground gone, what falls shows against the sky.
 test "what falls through freezing air is drawn as flakes, and not otherwise" {
   set_time_limit(20m)
-  temperature = each(0, 18)
+  warmth = each(0, 18)
   tab = open_page()
-  tab.type("Temperature", "{temperature}")
+  tab.type("Temperature", "{warmth}")
   wait(5s)
   tab.click("Pause")
   flatten_range(tab)
   draw_frame(tab)
-  expect has_flake(tab, 112, 1200) == (temperature == 0)
+  expect has_flake(tab, 112, 1200) == (warmth == 0)
 }
 
 test "Winter hill is white down to 470 m and no further, and its top stays white in a thaw" {

@@ -23,7 +23,7 @@ fn Land.whiteness_at(self, x: F32, meters: F32, stage: Stage) -> F32 {
 fn expect_no_white_far_below_the_line(landscape: Landscape) {
   var world = World(landscape)
   world.advance(10)
-  (land, limit) = (Land(world), F32(landscape.temperature) / 0.0065 - 300)
+  (land, limit) = (Land(world), F32(landscape.warmth) / 0.0065 - 300)
   for aspect in aspects {
     stage = stage_of(aspect)
     for thirds in 0..3 * column_count {
@@ -50,7 +50,7 @@ fn Land.shows_snow_on(self, x: Int, terrain: Terrain, least: F32) -> Bool {
 test "on a steady day, no scene is white more than 300 m below the freezing line" {
   set_time_limit(2m)
   landscape = each(Scene.all).landscape()
-  expect_no_white_far_below_the_line(Landscape { ..landscape, temperature: each(0, 5, 11, 18) })
+  expect_no_white_far_below_the_line(Landscape { ..landscape, warmth: each(0, 5, 11, 18) })
 }
 
 test "nor is the steepest saw that a person can draw" {
@@ -60,7 +60,7 @@ test "nor is the steepest saw that a person can draw" {
   expect_no_white_far_below_the_line(Landscape {
     ..Scene.summit.landscape(),
     terrain: saw.terrain(),
-    temperature: each(3, 12, 24),
+    warmth: each(3, 12, 24),
   })
 }
 
@@ -72,7 +72,7 @@ test "snow shows wherever it lies, once it's no longer in freezing air" {
   world.advance(20)
   match each(Thaw.all) {
     :warm_day => {
-      world.weather.temperature = 30
+      world.weather.warmth = 30
       world.advance(3)
     }
     :new_scene => world.change_to(Scene.plain.landscape())
