@@ -1,8 +1,7 @@
 // What a person does to the world with a mouse or a finger.
 import ./dampness { Band }
-import ./sketch { Sketch }
 import ./sky { column_count }
-import ./terrain { Terrain }
+import ./stroke { Stroke }
 import ./world { World }
 
 pub table Tool | label: Str | hint: Str {
@@ -25,15 +24,12 @@ pub type Touch = press(Spot) | slip(Spot) | move(Spot) | lift | leave | take_bac
 const seconds_between_puffs = 0.14
 const meters_between_dabs = 25.0
 
-// `held` is how many seconds the hand has been pressed for, if it is. `pin` is where Look left it.
-// `is_tap` is whether the latest press has done no more than slip.
+// There's a stroke for as long as the hand is pressed. `pin` is where Look left it.
 pub type Hand {
   pub readonly tool: Tool = :mountain,
   pub readonly spot: Spot? = none,
-  pub readonly held: F64? = none,
+  pub readonly stroke: Stroke? = none,
   pub readonly pin: Spot? = none,
-  pub readonly is_tap: Bool = true,
-  sketch: Sketch? = none,
 }
   claim @pin is none or @tool == :look
 
@@ -43,16 +39,11 @@ pub fn Hand.new() -> Hand { Hand {} }
 pub fn Hand.choose_tool(edit self, tool: Tool) {
   claim @tool == tool and identical(@pin, if tool == old @tool { old @pin } else { none })
 
-  if tool != @tool { (@tool, @held, @pin) = (tool, none, none) }
+  if tool != @tool { (@tool, @stroke, @pin) = (tool, none, none) }
 }
 
 // Whether a stroke that changes the ground or the layers is under way.
-pub fn Hand.is_drawing(self) -> Bool { @held is not none and @tool.draws() }
-
-// The ground that the stroke under way began on.
-pub spec fn Hand.first_ground(self, world: World) -> Terrain {
-  if @sketch is some(sketch) { sketch.before } else { world.weather.terrain }
-}
+pub fn Hand.is_drawing(self) -> Bool { @stroke is not none and @tool.draws() }
 
 // The place whose air the page reads.
 pub fn Hand.watched(self) -> Spot? {
@@ -73,26 +64,36 @@ pub fn Hand.follow(edit self, touch: Touch, edit world: World) {
   // With Look, a press or a drag puts the pin there, and nothing else moves it.
   claim match touch {
     :press(spot) if @tool == :look => identical(@pin, some(within_sky(spot)))
-    :slip(spot) | :move(spot) if @tool == :look and old @held is not none =>
+    :slip(spot) | :move(spot) if @tool == :look and old @stroke is not none =>
       identical(@pin, some(within_sky(spot)))
     else => identical(@pin, old @pin)
   }
 
   match touch {
     :press(spot) => {
-      (@spot, @held, @is_tap, @sketch) = (spot, 0.0, true, none)
+      (@spot, @stroke) = (spot, Stroke(world.weather.landscape(), spot.x, spot.meters))
       if @tool == :puffs { let_puff_go(spot, edit world) }
     }
     :slip(spot) | :move(spot) => {
       @brush_toward(spot, edit world)
       @spot = spot
-      if touch is :move(_) { @is_tap = false }
+      if edit @stroke is some(stroke) { stroke.move_to(spot.x, spot.meters, touch is :slip(_)) }
     }
-    :lift => @held = none
-    :leave | :take_back => (@spot, @held) = (none, none)
+    :lift => @stroke = none
+    :leave => (@spot, @stroke) = (none, none)
+    :take_back => {
+      if @tool.draws() and @stroke is some(stroke) { undo(stroke, edit world) }
+      (@spot, @stroke) = (none, none)
+    }
   }
 
   @hold(0, edit world)
+}
+
+// The air that has met the stroke stays as it is, and so does a change of wind or temperature.
+fn undo(stroke: Stroke, edit world: World) {
+  world.weather.terrain = stroke.before.terrain
+  world.weather.dampness.put_back(stroke.before.layers)
 }
 
 // Goes on using the tool for this long, if the hand is pressed.
@@ -100,11 +101,12 @@ pub fn Hand.hold(edit self, seconds: F64, edit world: World) {
   claim leaves_water_alone(old world, world)
   claim if @tool == :look { identical(world, old world) }
 
-  (some(spot), some(before)) = (@spot, @held) else return
-  held = before + seconds
-  @held = held
+  spot = @spot else return
+  edit stroke = @stroke else return
+  stroke.seconds_held += seconds
+  held = stroke.seconds_held
   match @tool {
-    :mountain => @draw_skyline(spot, edit world)
+    :mountain => world.weather.terrain = stroke.skyline()
     :damp | :dry => dab(@tool, spot, held, edit world)
     :puffs => if held % seconds_between_puffs < seconds { let_puff_go(spot, edit world) }
     :look => @pin = within_sky(spot)
@@ -114,16 +116,10 @@ pub fn Hand.hold(edit self, seconds: F64, edit world: World) {
 // A drag can go past the sides of the window, and there's no air out there to read.
 fn within_sky(spot: Spot) -> Spot { Spot { ..spot, x: spot.x.clamp(0, F64(column_count - 1)) } }
 
-fn Hand.draw_skyline(edit self, spot: Spot, edit world: World) {
-  var sketch = @sketch.take() else Sketch(world.weather.terrain, spot.x, spot.meters)
-  sketch.draw_to(spot.x, spot.meters)
-  world.weather.terrain = sketch.terrain(is_tap: @is_tap)
-  @sketch = sketch
-}
-
 // A quick stroke can cross many layers in one move.
 fn Hand.brush_toward(self, to: Spot, edit world: World) {
-  (some(from), some(held)) = (@spot, @held) else return
+  from = @spot else return
+  held = @stroke?.seconds_held else return
   (across, up) = (to.x - from.x, to.meters - from.meters)
   dabs = max(across.abs(), up.abs() / meters_between_dabs).ceil().to_int_clamped()
   for done in 1..dabs {

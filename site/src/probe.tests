@@ -25,10 +25,10 @@ test "the probe reads no air where there's none: above the sky, or where ground 
 }
 
 test "there's a reading all the way from the ground to the top of the sky, over the roughest range" {
-  var weather = Weather(Scene.plain.landscape()), saw = Sketch(Terrain([]), 0, 0)
+  var weather = Weather(Scene.plain.landscape()), saw = Sketch(0, 0)
   tooth = each(1, 15, 30, 72)
   for k in 1..=column_count / tooth { saw.draw_to(F64(k * tooth), F64(k % 2 * 4200)) }
-  (weather.terrain, weather.wind) = (saw.terrain(), each(50, 120))
+  (weather.terrain, weather.wind) = (saw.drawn_on(Terrain([]), :drag), each(50, 120))
   for _ in 0..column_count { weather.step() }
 
   for x, ground in weather.terrain.heights {

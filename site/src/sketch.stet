@@ -8,32 +8,18 @@ import ./terrain { Elevation, Terrain, highest_summit, weathered }
 // No face is steeper than this many meters in a column.
 const steepest = 170
 
-// However large the window, it takes more columns or meters than these to make a drag.
-const slip_across = 5
-const slip_up_or_down = 200.0
+pub type Gesture = tap | drag
 
 // `line` has a height for each column from `first` to `last`, and `pen` is the latest of them.
-// `tap` is the column and the height at which the pen came down, until it's dragged away.
-pub type Sketch {
-  pub readonly before: Terrain,
-  line: List<F64>,
-  first: Int,
-  last: Int,
-  pen: Int,
-  tap: (Int, F64)?,
+pub type Sketch { line: List<F64>, first: Int, last: Int, pen: Int }
+
+pub fn Sketch.new(x: F64, meters: F64) -> Sketch {
+  pen = nearest_column(x)
+  Sketch { line: List.filled(column_count, within_reach(meters)), first: pen, last: pen, pen }
 }
 
-pub fn Sketch.new(before: Terrain, x: F64, meters: F64) -> Sketch {
-  pen = nearest_column(x)
-  Sketch {
-    before,
-    line: List.filled(column_count, within_reach(meters)),
-    first: pen,
-    last: pen,
-    pen,
-    tap: (pen, within_reach(meters)),
-  }
-}
+// The pen's column and height.
+pub fn Sketch.pen_place(self) -> (Int, F64) { (@pen, @line[@pen]) }
 
 pub fn Sketch.draw_to(edit self, x: F64, meters: F64) {
   (from, to) = (@pen, nearest_column(x))
@@ -44,30 +30,24 @@ pub fn Sketch.draw_to(edit self, x: F64, meters: F64) {
 
   @line[to] = end
   (@first, @last, @pen) = (min(@first, to), max(@last, to), to)
-  if @tap is some((column, height)) {
-    if (to - column).abs() > slip_across or (end - height).abs() > slip_up_or_down { @tap = none }
-  }
 }
 
-// `is_tap` says that the pen has only slipped on the screen, however far that is in the world.
-pub fn Sketch.terrain(self, is_tap: Bool = false) -> Terrain {
-  claim if is_tap or @tap is not none { result.covers(@before) }
+pub fn Sketch.drawn_on(self, before: Terrain, gesture: Gesture) -> Terrain {
+  claim if gesture == :tap { result.covers(before) }
 
-  is_drag = not is_tap and @tap is none
-  var heights = List.filled_by(column_count, x => @height_at(x, is_drag))
+  var heights = List.filled_by(column_count, x => @height_at(x, before.heights[x], gesture))
 
   // A scene can have a cliff of its own, which a tap that raises nothing has to leave alone.
-  if heights != @before.heights { prop_up_cliffs(edit heights) }
+  if heights != before.heights { prop_up_cliffs(edit heights) }
   Terrain { heights }
 }
 
-fn Sketch.height_at(self, x: Int, is_drag: Bool) -> Elevation {
+fn Sketch.height_at(self, x: Int, before: Elevation, gesture: Gesture) -> Elevation {
   end = x.clamp(@first, @last)
   distance = F64((x - end).abs())
   foot_of_peak = @line[end] * ((distance / 26).pow(1.25) * -1).exp()
   side_of_valley = @line[end] + distance * 30 + distance * distance * 4
-  var ground = @before.heights[x]
-  if is_drag { ground = min(ground, weathered(x, side_of_valley)) }
+  ground = if gesture == :drag { min(before, weathered(x, side_of_valley)) } else { before }
   max(ground, weathered(x, foot_of_peak))
 }
 

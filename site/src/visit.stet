@@ -18,20 +18,18 @@ pub type Input =
   | kept_elsewhere(Landscape)
 
 // A scene can look just like My range, so `is_showing_mine` can't be told from the ground.
-// `before_stroke` is what was showing when the stroke that's under way began.
 pub type Visit {
   pub readonly world: World,
   pub readonly hand: Hand,
   pub readonly my_range: Landscape?,
   is_showing_mine: Bool,
   is_unsaved: Bool = false,
-  before_stroke: Landscape? = none,
 }
-  claim (@before_stroke is not none) == @hand.is_drawing()
   claim if @is_showing_mine { @my_range is some(mine) and mine.is_drawn_like(@finished()) }
-  // A tap never lowers the ground, even if it slips. It's drawn on the ground that it found.
-  claim if @hand.is_tap { @showing().terrain.covers(@finished().terrain) }
-  claim if @before_stroke is some(before) { @hand.first_ground(@world) == before.terrain }
+  // A tap never lowers the ground, even if it slips.
+  claim if @hand.stroke is some(stroke) and stroke.is_tap() {
+    @showing().terrain.covers(@finished().terrain)
+  }
 
 // `kept` is the range from an earlier visit, if there is one.
 pub fn Visit.new(kept: Landscape?) -> Visit {
@@ -57,7 +55,9 @@ pub fn Visit.take_unsaved(edit self) -> Landscape? {
 fn Visit.showing(self) -> Landscape { @world.weather.landscape() }
 
 // What's showing, without any stroke that's under way.
-fn Visit.finished(self) -> Landscape { @before_stroke else @showing() }
+fn Visit.finished(self) -> Landscape {
+  if @hand.tool.draws() and @hand.stroke is some(stroke) { stroke.before } else { @showing() }
+}
 
 pub fn Visit.advance(edit self, seconds: F64) {
   claim keeps_account(old @world.weather.sky, @world.weather.sky)
@@ -94,7 +94,8 @@ fn Visit.obey(edit self, input: Input) {
 
   // A stroke is judged against what was showing just before its press.
   claim if @hand.is_drawing() {
-    @before_stroke == (if input is :touch(:press(_)) { old @showing() } else { old @before_stroke })
+    @hand.stroke?.before
+      == (if input is :touch(:press(_)) { old @showing() } else { (old @hand.stroke)?.before })
   }
 
   // However a stroke that changed something ends, what it left becomes My range.
@@ -142,8 +143,11 @@ fn Visit.obey(edit self, input: Input) {
   }
 
   // A press is a tap until it really moves.
-  claim @hand.is_tap
-    == (input is :touch(:press(_)) or (old @hand.is_tap and input is not :touch(:move(_))))
+  claim if @hand.stroke is some(stroke) {
+    stroke.has_only_slipped
+      == (input is :touch(:press(_))
+        or ((old @hand.stroke)?.has_only_slipped == true and input is not :touch(:move(_))))
+  }
 
   // A stroke that's taken back leaves the ground and the layers as it found them, and is over.
   spec found = old @finished()
@@ -155,15 +159,13 @@ fn Visit.obey(edit self, input: Input) {
   }
 
   // If a press is ignored, nothing that follows it does any harm, however far it's dragged.
-  claim if old @hand.held is none and input is :touch(touch) and touch is not :press(_) {
-    identical(self, Visit { ..old self, hand: @hand }) and @hand.held is none
+  claim if old @hand.stroke is none and input is :touch(touch) and touch is not :press(_) {
+    identical(self, Visit { ..old self, hand: @hand }) and @hand.stroke is none
   }
 
   match input {
-    :touch(:take_back) => @take_back_stroke()
     :touch(touch) => {
-      if touch is not :slip(_) | :move(_) { @end_stroke() }
-      if touch is :press(_) and @hand.tool.draws() { @before_stroke = @showing() }
+      if touch is :press(_) | :lift | :leave { @end_stroke() }
       @hand.follow(touch, edit @world)
     }
     :choose_tool(tool) => {
@@ -200,18 +202,9 @@ fn Visit.obey(edit self, input: Input) {
 fn Visit.end_stroke(edit self) {
   (before, after) = (@finished(), @showing())
   @hand.follow(:lift, edit @world)
-  @before_stroke = none
   if not after.is_drawn_like(before) {
     (@my_range, @is_showing_mine, @is_unsaved) = (after, true, true)
   }
-}
-
-// The air that has met the stroke stays as it is, and so does a change of wind or temperature.
-fn Visit.take_back_stroke(edit self) {
-  @hand.follow(:take_back, edit @world)
-  before = @before_stroke.take() else return
-  @world.weather.terrain = before.terrain
-  @world.weather.dampness.put_back(before.layers)
 }
 
 fn Visit.keep(edit self, range: Landscape) {

@@ -30,13 +30,13 @@ pub fn draw(edit pass: RenderPass, hand: Hand, world: World, map: MoistureMap, s
   if is_brush { draw_gauge(edit pass, world.weather.dampness, stage) }
   spot = hand.spot else return
   if hand.tool == :mountain {
-    if hand.held is none { return }
+    if hand.stroke is none { return }
     pass.fill_with_alpha(:alpha, pixel => height_limit(pixel.position_2d(), stage))
     return
   }
 
   (layer, color) = (F32(layer_under(spot, world)), color_of(hand.tool))
-  glow: F32 = if not is_brush { 0 } else if hand.held is none { 0.08 } else { 0.4 }
+  glow: F32 = if not is_brush { 0 } else if hand.stroke is none { 0.08 } else { 0.4 }
   pass.fill_with_alpha(:alpha, pixel => {
     at = pixel.position_2d()
     color.with_alpha(streamline(at, abs(map.at(at).layer - layer), glow, stage))

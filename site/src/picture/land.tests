@@ -55,11 +55,11 @@ test "on a steady day, no scene is white more than 300 m below the freezing line
 
 test "nor is the steepest saw that a person can draw" {
   set_time_limit(2m)
-  var saw = Sketch(Terrain([]), 0, 0)
+  var saw = Sketch(0, 0)
   for k in 1..=10 { saw.draw_to(F64(k * 25), F64(k % 2 * 4200)) }
   expect_no_white_far_below_the_line(Landscape {
     ..Scene.summit.landscape(),
-    terrain: saw.terrain(),
+    terrain: saw.drawn_on(Terrain([]), :drag),
     warmth: each(3, 12, 24),
   })
 }
