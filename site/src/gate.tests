@@ -105,9 +105,11 @@ test "however three fingers come and go, one alone draws, and a gesture with mor
       visit.advance(0.01)
       if presses > 1 {
         is_unmarked = visit.world.weather.landscape() == Scene.cap.landscape()
-        expect is_unmarked and visit.my_range == opened.my_range and visit.take_unsaved() is none
+        expect is_unmarked
+          and visit.kept.range == opened.kept.range
+          and visit.take_unsaved() is none
       } else if down.is_empty() {
-        expect visit.my_range == drawn
+        expect visit.kept.range == drawn
         if drawn != Scene.cap.landscape() { marks += 1 }
       }
     }

@@ -36,7 +36,7 @@ fn set_warmth(warmth: Warmth) {
 // A scene brings its own wind and temperature, and a stroke adds one to the menu.
 pub fn keep_up_with(visit: Visit) {
   (@wind, @warmth) = (visit.world.weather.wind, visit.world.weather.warmth)
-  @has_my_range = visit.my_range is not none
+  @has_my_range = visit.kept.range is not none
 }
 
 pub view Toolbar() {

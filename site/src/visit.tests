@@ -56,7 +56,7 @@ test "a stroke is kept when it ends, however it ends, and only if its tool draws
   ])
   visit.obey_all([:touch(:move(Spot { x: 60, meters: 4000 })), :set_wind(65), :choose_tool(tool)])
   visit.advance(0.5)
-  expect visit.my_range is none
+  expect visit.kept.range is none
 
   drawn = visit.showing()
   endings: List<Input> = [
@@ -71,7 +71,7 @@ test "a stroke is kept when it ends, however it ends, and only if its tool draws
   for ending in endings {
     var ended = copy visit
     ended.obey_all([ending])
-    expect ended.my_range == (if tool is :puffs | :look { none } else { drawn })
+    expect ended.kept.range == (if tool is :puffs | :look { none } else { drawn })
   }
 }
 
@@ -89,19 +89,19 @@ test "a stroke that's taken back leaves the air that met it, and a change of win
   visit.advance(0.5)
   visit.obey_all([:touch(:lift)])
   expect has_same_air and visit.showing() == Landscape { ..mine, wind: 65 }
-  expect visit.my_range == visit.showing()
+  expect visit.kept.range == visit.showing()
 }
 
 test "My range follows the wind only while it's showing, even beside a scene that looks the same" {
   var visit = Visit(Scene.summit.landscape())
   visit.obey_all([:set_wind(100)])
   mine = Landscape { ..Scene.summit.landscape(), wind: 100 }
-  expect visit.my_range == mine
+  expect visit.kept.range == mine
 
   visit.obey_all([:pick_scene(:summit), :set_wind(50), :pick_my_range])
   expect visit.showing() == mine
   visit.obey_all([:set_wind(120)])
-  expect visit.my_range?.wind == 120
+  expect visit.kept.range?.wind == 120
 }
 
 test "My range keeps the temperature that it was drawn in, and follows it only while it's showing" {
@@ -128,7 +128,7 @@ test "a tap on the lake costs no drawing, on any scene" {
   visit.obey_all([:pick_scene(scene)] + tap(100, -1500))
   expect visit.showing() == scene.landscape()
   visit.obey_all([:set_wind(120), :set_warmth(3)])
-  expect visit.my_range == mine and visit.take_unsaved() is none
+  expect visit.kept.range == mine and visit.take_unsaved() is none
 }
 
 test "a stroke that ends as it began keeps nothing, even if the day changed on the way" {
@@ -146,13 +146,13 @@ test "a stroke that ends as it began keeps nothing, even if the day changed on t
   visit.obey_all([:set_wind(65), :set_warmth(3)])
   if tool == :mountain { visit.obey_all([:touch(:move(Spot { x: 30, meters: 0 }))]) }
   visit.obey_all([:touch(:lift)])
-  expect visit.my_range is none and visit.take_unsaved() is none
+  expect visit.kept.range is none and visit.take_unsaved() is none
 }
 
 test "drawing on another scene replaces My range" {
   var visit = Visit(none)
   visit.obey_all(tap(200, 3000) + [:pick_scene(:plain), :choose_tool(:dry)] + tap(20, 3900))
-  mine = visit.my_range else panic("nothing was kept")
+  mine = visit.kept.range else panic("nothing was kept")
   expect mine.terrain.heights.all(height => height == 0) and mine.layers[38] == 140
 }
 
