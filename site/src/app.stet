@@ -1,6 +1,5 @@
 // The page: it passes touches to the world, moves it on, and draws it on each frame.
 import browser
-import gpu
 import graphics
 import storage
 import ./altitudes { Altitudes }
@@ -28,25 +27,9 @@ live saved_range = storage.slot<Landscape?>(
   on.outside_change: hear_other_tab(),
 )
 
-var has_gpu: Bool? = none
-var has_drawn = false
 var reading: Reading? = none
 var ledger: Ledger? = none
 var next_readout = 0.0
-
-// A browser may take its GPU away, as after a long sleep, and then have none for a while.
-task find_gpu {
-  loop {
-    @has_gpu = await gpu.start()
-    if @has_gpu == true {
-      await gpu.lost()
-      (@has_gpu, @has_drawn) = (none, false)
-      surface.lose_picture()
-    }
-
-    await sleep(2s)
-  }
-}
 
 task play {
   var visit = Visit(@saved_range.value)
@@ -58,11 +41,7 @@ task play {
     // A hidden tab gets no frames, so the gap is limited.
     seconds = min(now - last_frame, 100.0) / 1000.0
     last_frame = now
-    if @has_gpu != true { continue }
-    canvas = surface.canvas else continue
-
-    // A first picture has to wait for its shaders, so it isn't there until the next frame comes.
-    if @has_drawn { surface.find_picture(now) }
+    canvas = surface.begin_frame(now) else continue
     if not toolbar.is_paused { visit.advance(seconds) }
 
     if now >= @next_readout {
@@ -72,7 +51,6 @@ task play {
 
     graphics.resize_to_display(canvas, most_pixels: 2_500_000)
     picture.draw(visit.world, visit.hand, canvas)
-    @has_drawn = true
   }
 }
 
@@ -114,6 +92,6 @@ view Page() {
     <Altitudes warmth={toolbar.warmth}/>
     <Readouts reading={@reading} ledger={@ledger}/>
     <Toolbar/>
-    if @has_gpu == false { <p class="needs-gpu">"This page needs WebGPU."</p> }
+    if surface.lacks_gpu { <p class="needs-gpu">"This page needs WebGPU."</p> }
   </main>
 }

@@ -1,5 +1,6 @@
 // Which of the presses and moves on the picture reach the hand, and where in the world they land.
 import shading { vec2 }
+import ./display { Display }
 import ./framing { Framing }
 import ./hand { Spot, Tool, Touch }
 
@@ -36,27 +37,20 @@ pub type Gate {
   held: Press? = none,
   fingers: Set<Int> = Set(),
   uncovered_at: F64? = none,
-  picture_since: F64? = none,
+  pub readonly display: Display = :seeking_gpu,
 }
   // No press outlasts the picture.
-  claim @held is none or @picture_since is not none
+  claim @held is none or @display is :showing(_)
 
 pub fn Gate.new() -> Gate { Gate {} }
 
 // While one source is down, any other is ignored, or the line would zigzag between the two.
 fn Gate.is_open_to(self, source: Source) -> Bool { @held is none or @held?.source == source }
 
-pub fn Gate.has_picture_at(self, time: F64) -> Bool {
-  @picture_since is some(since) and since <= time
-}
-
-pub fn Gate.find_picture(edit self, time: F64) {
-  if @picture_since is none { @picture_since = time }
-}
-
-pub fn Gate.lose_picture(edit self) -> Touch? {
-  @picture_since = none
-  @held.take().map(_ => Touch.lift)
+// A press that's under way ends if the picture goes.
+pub fn Gate.set_display(edit self, display: Display) -> Touch? {
+  @display = display
+  if display is :showing(_) { none } else { @held.take().map(_ => Touch.lift) }
 }
 
 pub fn Gate.uncover(edit self, time: F64) { @uncovered_at = time }
@@ -73,7 +67,7 @@ pub fn Gate.press(edit self, source: Source, point: Point, time: F64, tool: Tool
     if tool.draws() and @fingers.any(other => other != id) { return @take_back_from_finger() }
   }
 
-  if not @has_picture_at(time) or not @is_open_to(source) { return none }
+  if not @display.has_picture_at(time) or not @is_open_to(source) { return none }
   if source != :keyboard and @uncovered_at is some(click) {
     if time < click + double_click_milliseconds { return none }
   }

@@ -4,7 +4,7 @@ import ./scenes { Scene }
 import ./visit { Visit }
 import ./world { World }
 
-fn open_gate() -> Gate { Gate { picture_since: 0.0 } }
+fn open_gate() -> Gate { Gate { display: :showing(0) } }
 
 fn on_phone(x: F64, y: F64) -> Point { Point { x, y, width: 390, height: 800 } }
 
@@ -146,9 +146,13 @@ test "a press that was made before the picture came is ignored, however late it'
   (source, here) = (each(Source.mouse(1), Source.finger(1), Source.keyboard), on_phone(100, 400))
   var gate = Gate()
   expect gate.press(source, here, 900, :mountain) is none
-  gate.find_picture(1000)
-  gate.find_picture(1016)
+  expect gate.set_display(:blank) is none
+  for frame in [984.0, 1000.0, 1016.0] {
+    expect gate.set_display(gate.display.after_frame(frame)) is none
+  }
+
   expect gate.press(source, here, 999, :mountain) is none
   expect gate.press(source, here, 1000, :mountain) == Touch.press(here.spot())
-  expect gate.lose_picture() == Touch.lift and gate.press(source, here, 2000, :mountain) is none
+  expect gate.set_display(:seeking_gpu) == Touch.lift
+  expect gate.press(source, here, 2000, :mountain) is none
 }

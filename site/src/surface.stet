@@ -1,5 +1,7 @@
-// The canvas, which hears the pointer, and the keys that stand in for one.
+// The canvas: whether it has a picture, and what it hears from the pointer and from the keys that
+// stand in for one.
 import browser
+import gpu
 import page
 import ./gate { Gate, Point, Source }
 import ./hand { Touch }
@@ -11,18 +13,37 @@ data Marker { across: Int = 50, down: Int = 30 }
 
 const marker_step = 2
 
-pub var canvas: HTMLCanvasElement? = none
+var canvas: HTMLCanvasElement? = none
 var gate = Gate()
 var marker = Marker {}
 pub var is_using_keys = false
+pub live lacks_gpu = @gate.display is :no_gpu
 
 fn send(heard: Touch?) {
   if heard is some(touch) { inbox.send(:touch(touch)) }
 }
 
-pub fn find_picture(time: F64) { @gate.find_picture(time) }
+// A browser may take its GPU away, as after a long sleep, and then have none for a while.
+task find_gpu {
+  loop {
+    if await gpu.start() {
+      send(@gate.set_display(:blank))
+      await gpu.lost()
+      send(@gate.set_display(:seeking_gpu))
+    } else {
+      send(@gate.set_display(:no_gpu))
+    }
 
-pub fn lose_picture() { send(@gate.lose_picture()) }
+    await sleep(2s)
+  }
+}
+
+// Gives the canvas if a frame can be drawn, and counts that frame as drawn.
+pub fn begin_frame(time: F64) -> HTMLCanvasElement? {
+  if not @gate.display.has_gpu() or @canvas is none { return none }
+  send(@gate.set_display(@gate.display.after_frame(time)))
+  @canvas
+}
 
 pub fn hear_uncovering_click(time: F64) { @gate.uncover(time) }
 
@@ -41,7 +62,10 @@ task hear_page_close {
 }
 
 fn hear_key_down(event: KeyEvent) {
-  if event.ctrl or event.alt or event.meta or not @gate.has_picture_at(event.time_stamp) { return }
+  if event.ctrl or event.alt or event.meta or not @gate.display.has_picture_at(event.time_stamp) {
+    return
+  }
+
   match event.key {
     "ArrowLeft" => move_marker(-marker_step, 0)
     "ArrowRight" => move_marker(marker_step, 0)
@@ -58,7 +82,7 @@ fn hear_key_up(event: KeyEvent) {
   if event.key is " " | "Enter" { send(@gate.lift(:keyboard)) }
 
   // The Tab that brought the focus comes up here. A click brings it too, but needs no marker.
-  if event.key == "Tab" and @gate.has_picture_at(event.time_stamp) { move_marker(0, 0) }
+  if event.key == "Tab" and @gate.display.has_picture_at(event.time_stamp) { move_marker(0, 0) }
 }
 
 fn put_marker_away() {
