@@ -12,7 +12,7 @@ import ./probe { Reading, reading_at }
 import ./readouts { Readouts }
 import ./sky { Ledger }
 import ./surface { Surface }
-import ./toolbar { Toolbar }
+import ./toolbar { Controls, Toolbar }
 import ./visit { Visit }
 import ./world { World }
 
@@ -27,13 +27,14 @@ live saved_range = storage.slot<Landscape?>(
   on.outside_change: hear_other_tab(),
 )
 
+var controls = Controls {}
 var reading: Reading? = none
 var ledger: Ledger? = none
 var next_readout = 0.0
 
 task play {
   var visit = Visit(@saved_range.value)
-  toolbar.keep_up_with(visit)
+  @controls = Controls(visit)
   var last_frame = await obey_until_frame(edit visit)
   loop {
     now = await obey_until_frame(edit visit)
@@ -72,7 +73,7 @@ fn obey_until_frame(edit visit: Visit) -> F64 {
     // A scene's first picture comes with its own figures.
     if inputs.any(input => input is :pick_scene(_) | :pick_my_range) { @next_readout = 0.0 }
     if visit.take_unsaved() is some(range) { @saved_range.set(range) }
-    toolbar.keep_up_with(visit)
+    @controls = Controls(visit)
     if frame is some(now) { return now }
   }
 }
@@ -88,10 +89,10 @@ fn update_readouts(world: World, hand: Hand) {
 
 view Page() {
   <main class="dark" on.pointerup={cover.hear_lift(event.time_stamp)}>
-    <Surface/>
-    <Altitudes warmth={toolbar.warmth}/>
+    <Surface tool={@controls.tool}/>
+    <Altitudes warmth={@controls.warmth}/>
     <Readouts reading={@reading} ledger={@ledger}/>
-    <Toolbar/>
+    <Toolbar controls={@controls}/>
     if surface.lacks_gpu { <p class="needs-gpu">"This page needs WebGPU."</p> }
   </main>
 }

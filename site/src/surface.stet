@@ -4,9 +4,8 @@ import browser
 import gpu
 import page
 import ./gate { Gate, Point, Source }
-import ./hand { Touch }
+import ./hand { Tool, Touch }
 import ./inbox
-import ./toolbar
 
 // Where the keys are pointing, in hundredths of the canvas from its top left corner.
 data Marker { across: Int = 50, down: Int = 30 }
@@ -47,8 +46,8 @@ pub fn begin_frame(time: F64) -> HTMLCanvasElement? {
 
 pub fn hear_uncovering_click(time: F64) { @gate.uncover(time) }
 
-fn press(source: Source, point: Point, time: F64) {
-  heard = @gate.press(source, point, time, toolbar.tool)
+fn press(source: Source, point: Point, time: F64, tool: Tool) {
+  heard = @gate.press(source, point, time, tool)
   if heard is some(:press(_)) { @is_using_keys = source == :keyboard }
   send(heard)
 }
@@ -61,7 +60,7 @@ task hear_page_close {
   }
 }
 
-fn hear_key_down(event: KeyEvent) {
+fn hear_key_down(event: KeyEvent, tool: Tool) {
   if event.ctrl or event.alt or event.meta or not @gate.display.has_picture_at(event.time_stamp) {
     return
   }
@@ -71,7 +70,9 @@ fn hear_key_down(event: KeyEvent) {
     "ArrowRight" => move_marker(marker_step, 0)
     "ArrowUp" => move_marker(0, -marker_step)
     "ArrowDown" => move_marker(0, marker_step)
-    " " | "Enter" => if not event.repeat { press(:keyboard, point_of_marker(), event.time_stamp) }
+    " " | "Enter" => if not event.repeat {
+      press(:keyboard, point_of_marker(), event.time_stamp, tool)
+    }
     else => return
   }
 
@@ -111,27 +112,29 @@ fn source_of(event: PointerEvent) -> Source {
   if event.touch { :finger(event.id) } else { :mouse(event.id) }
 }
 
-pub view Surface() {
+pub view Surface(tool: Tool) {
   <canvas
     role="application"
     tabindex="0"
     aria-label="A mountain range in profile. Wind blows from the left, through clouds that stand still."
     on.mount={@canvas = element}
     on.pointerdown={
-      if event.button == 0 { press(source_of(event), point_of(event), event.time_stamp) }
+      if event.button == 0 {
+        press(source_of(event), point_of(event), event.time_stamp, tool)
+      }
     }
     on.pointermove={send(@gate.move(source_of(event), point_of(event)))}
     on.pointerup={send(@gate.lift(source_of(event)))}
     on.pointercancel={send(@gate.leave(source_of(event)))}
     on.pointerleave={send(@gate.leave(source_of(event)))}
-    on.keydown={hear_key_down(event)}
+    on.keydown={hear_key_down(event, tool)}
     on.keyup={hear_key_up(event)}
     on.blur={put_marker_away()}
   ></canvas>
   if @is_using_keys {
     <div
       class="marker"
-      class.wide={toolbar.tool == :look}
+      class.wide={tool == :look}
       style.left="{@marker.across}%"
       style.top="{@marker.down}%"
     ></div>

@@ -12,39 +12,31 @@ import ./surface
 import ./visit { Visit }
 import ./weather { WindSpeed }
 
-pub var tool = Tool.mountain
-var wind: WindSpeed = Scene.summit.wind
-pub var warmth: Warmth = Scene.summit.warmth
-var has_my_range = false
+// What the controls show of the visit. They only send it inputs, and never change this themselves.
+pub data Controls {
+  tool: Tool = :mountain,
+  wind: WindSpeed = Scene.summit.wind,
+  warmth: Warmth = Scene.summit.warmth,
+  has_my_range: Bool = false,
+}
+
+pub fn Controls.new(visit: Visit) -> Controls {
+  Controls {
+    tool: visit.hand.tool,
+    wind: visit.world.weather.wind,
+    warmth: visit.world.weather.warmth,
+    has_my_range: visit.kept.range is not none,
+  }
+}
+
 pub var is_paused = false
 
-fn choose_tool(tool: Tool) {
-  @tool = tool
-  inbox.send(:choose_tool(tool))
-}
-
-fn set_wind(wind: WindSpeed) {
-  @wind = wind
-  inbox.send(:set_wind(wind))
-}
-
-fn set_warmth(warmth: Warmth) {
-  @warmth = warmth
-  inbox.send(:set_warmth(warmth))
-}
-
-// A scene brings its own wind and temperature, and a stroke adds one to the menu.
-pub fn keep_up_with(visit: Visit) {
-  (@wind, @warmth) = (visit.world.weather.wind, visit.world.weather.warmth)
-  @has_my_range = visit.kept.range is not none
-}
-
-pub view Toolbar() {
+pub view Toolbar(controls: Controls) {
   var is_explaining = false
 
   <footer>
     <p class="hint" role="status">
-      {@tool.hint}
+      {controls.tool.hint}
       if surface.is_using_keys {
         <span class="keys">
           "The arrow keys move the white ring. Press Space to tap, or hold it to drag."
@@ -54,12 +46,12 @@ pub view Toolbar() {
     <div class="toolbar">
       <div class="tools" role="group" aria-label="Tools">
         for choice in Tool.all {
-          <ToolButton choice={choice}/>
+          <ToolButton choice={choice} is_chosen={choice == controls.tool}/>
         }
       </div>
-      <Sliders/>
+      <Sliders wind={controls.wind} warmth={controls.warmth}/>
       <div class="tools">
-        <SceneMenu/>
+        <SceneMenu has_my_range={controls.has_my_range}/>
         <PauseButton/>
         <button class="ghost" on.click={@is_explaining = true}>"Why?"</button>
       </div>
@@ -69,8 +61,8 @@ pub view Toolbar() {
   <Tooltips/>
 }
 
-view ToolButton(choice: Tool) {
-  <button class="ghost" aria-pressed={@tool == choice} on.click={choose_tool(choice)}>
+view ToolButton(choice: Tool, is_chosen: Bool) {
+  <button class="ghost" aria-pressed={is_chosen} on.click={inbox.send(:choose_tool(choice))}>
     match choice {
       :mountain => <Icon name={icons.mountain}/>
       :damp => <Icon name={icons.droplets}/>
@@ -82,7 +74,7 @@ view ToolButton(choice: Tool) {
   </button>
 }
 
-view Sliders() {
+view Sliders(wind: WindSpeed, warmth: Warmth) {
   <div class="sliders">
     <label class="wind">
       "Wind"
@@ -92,10 +84,10 @@ view Sliders() {
         min="50"
         max="120"
         step="5"
-        value={@wind}
-        on.input={set_wind(value)}
+        value={wind}
+        on.input={inbox.send(:set_wind(value))}
       />
-      <span>"{@wind} km/h"</span>
+      <span>"{wind} km/h"</span>
     </label>
     <label class="temperature">
       "Temperature"
@@ -104,22 +96,22 @@ view Sliders() {
         aria-label="Temperature"
         min="0"
         max="30"
-        value={@warmth}
-        on.input={set_warmth(value)}
+        value={warmth}
+        on.input={inbox.send(:set_warmth(value))}
       />
-      <span>"{@warmth} °C"</span>
+      <span>"{warmth} °C"</span>
     </label>
   </div>
 }
 
-view SceneMenu() {
+view SceneMenu(has_my_range: Bool) {
   <Menu class="ghost">
     view label() { <Icon name={icons.map}/> "Scenes" }
     <Cover/>
     for scene in Scene.all {
       <MenuItem on.click={inbox.send(:pick_scene(scene))}>{scene.title}</MenuItem>
     }
-    if @has_my_range {
+    if has_my_range {
       <MenuItem on.click={inbox.send(:pick_my_range)}>"My range"</MenuItem>
     }
   </Menu>

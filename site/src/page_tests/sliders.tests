@@ -82,3 +82,20 @@ test "over the plain, no change of temperature makes cloud, rain or snow" {
     }
   }
 }
+
+test "a slider follows a drag and the keys, even with no GPU" {
+  set_time_limit(20m)
+  tab = open_page()
+  tab.lose_gpu(missing_for: 1m)
+  box = tab.bounding_box("Wind")
+  tab.point_at("Wind", box.width / 2, box.height / 2)
+  tab.pointer_down()
+  for (x, wind) in [(0.0, "50"), (box.width / 2, "85"), (box.width, "120")] {
+    tab.point_at("Wind", x, box.height / 2)
+    expect tab.value("Wind") == wind and tab.is_visible("{wind} km/h")
+  }
+
+  tab.pointer_up()
+  for _ in 0..3 { tab.press_in("Temperature", "left") }
+  expect tab.value("Temperature") == "15" and tab.is_visible("Freezing level 2,310 m")
+}
