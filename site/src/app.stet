@@ -3,7 +3,6 @@ import browser
 import graphics
 import storage
 import ./altitudes { Altitudes }
-import ./cover
 import ./hand { Hand }
 import ./inbox
 import ./landscape { Landscape }
@@ -88,7 +87,7 @@ fn update_readouts(world: World, hand: Hand) {
 }
 
 view Page() {
-  <main class="dark" on.pointerup={cover.hear_lift(event.time_stamp)}>
+  <main class="dark" on.pointerup={surface.hear_click(event.time_stamp)}>
     <Surface tool={@controls.tool}/>
     <Altitudes warmth={@controls.warmth}/>
     <Readouts reading={@reading} ledger={@ledger}/>

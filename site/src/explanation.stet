@@ -1,11 +1,11 @@
 // The answer to the hill walker's question.
 import widgets/dialog { Dialog }
-import ./cover { Cover }
+import ./surface
 
 pub view Explanation(on.close) {
-  <Dialog aria-label="Why does the cloud stay?" class="explanation" on.close={on.close()}>
-    <Cover/>
+  task cover_picture { await surface.stay_covered() }
 
+  <Dialog aria-label="Why does the cloud stay?" class="explanation" on.close={on.close()}>
     // Or else the button gets the focus, and a small window opens at the end.
     <h2 tabindex="-1" autofocus>"Why does the cloud stay?"</h2>
     <p>

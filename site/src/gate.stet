@@ -30,12 +30,15 @@ fn Point.is_slip_from(self, start: Point) -> Bool {
 
 data Press { source: Source, start: Point }
 
-// `fingers` has all that are on the picture, even if their presses were ignored. `uncovered_at` is
-// when a click or a tap last closed something in front of it. Times are in milliseconds, and are
-// those at which things happened, since a busy page can hear of them much later.
+// `fingers` has all that are on the picture, even if their presses were ignored. `clicked_at` is
+// when the latest click or tap ended anywhere on the page, unless a key has come since, and
+// `uncovered_at` is when one last closed something in front of the picture. Times are in
+// milliseconds, and are those at which things happened, since a pick can keep the page busy for
+// longer than a double click takes.
 pub type Gate {
   held: Press? = none,
   fingers: Set<Int> = Set(),
+  clicked_at: F64? = none,
   uncovered_at: F64? = none,
   pub readonly display: Display = :seeking_gpu,
 }
@@ -53,7 +56,14 @@ pub fn Gate.set_display(edit self, display: Display) -> Touch? {
   if display is :showing(_) { none } else { @held.take().map(_ => Touch.lift) }
 }
 
-pub fn Gate.uncover(edit self, time: F64) { @uncovered_at = time }
+pub fn Gate.hear_click(edit self, time: F64) { @clicked_at = time }
+
+pub fn Gate.hear_key(edit self) { @clicked_at = none }
+
+// Something in front of the picture has closed. If a click closed it, a second may be on its way.
+pub fn Gate.uncover(edit self) {
+  if @clicked_at is some(time) { @uncovered_at = time }
+}
 
 pub fn Gate.press(edit self, source: Source, point: Point, time: F64, tool: Tool) -> Touch? {
   // Two fingers never draw.

@@ -135,7 +135,8 @@ test "a second finger takes nothing from Puffs, Look, the mouse or the keys" {
 test "a finger whose press was ignored still counts as one of two, until the page is left" {
   here = on_phone(100, 400)
   var gate = open_gate()
-  gate.uncover(1000)
+  gate.hear_click(1000)
+  gate.uncover()
   expect gate.press(:finger(1), here, 1400, :mountain) is none
   expect gate.press(:finger(2), here, 1600, :mountain) is none
   expect gate.move(:finger(1), here) is none and gate.leave_all() is none

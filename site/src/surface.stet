@@ -44,7 +44,15 @@ pub fn begin_frame(time: F64) -> HTMLCanvasElement? {
   @canvas
 }
 
-pub fn hear_uncovering_click(time: F64) { @gate.uncover(time) }
+// Scenes and "Why?" don't say when they close, or whether by a click or a key. So the page reports
+// every click here, and each of the two has a task that waits in `stay_covered` until it goes.
+pub fn hear_click(time: F64) { @gate.hear_click(time) }
+
+pub fn stay_covered() {
+  document.on_keydown(_ => @gate.hear_key(), capture: true)
+  on_exit(() => @gate.uncover())
+  await until false
+}
 
 fn press(source: Source, point: Point, time: F64, tool: Tool) {
   heard = @gate.press(source, point, time, tool)

@@ -3,7 +3,6 @@ import icons { Icon }
 import widgets/menus { Menu, MenuItem }
 import widgets/tooltips { Tooltips }
 import ./air { Warmth }
-import ./cover { Cover }
 import ./explanation { Explanation }
 import ./hand { Tool }
 import ./inbox
@@ -107,14 +106,20 @@ view Sliders(wind: WindSpeed, warmth: Warmth) {
 view SceneMenu(has_my_range: Bool) {
   <Menu class="ghost">
     view label() { <Icon name={icons.map}/> "Scenes" }
-    <Cover/>
-    for scene in Scene.all {
-      <MenuItem on.click={inbox.send(:pick_scene(scene))}>{scene.title}</MenuItem>
-    }
-    if has_my_range {
-      <MenuItem on.click={inbox.send(:pick_my_range)}>"My range"</MenuItem>
-    }
+    <SceneItems has_my_range={has_my_range}/>
   </Menu>
+}
+
+// These are only drawn while the menu is open.
+view SceneItems(has_my_range: Bool) {
+  task cover_picture { await surface.stay_covered() }
+
+  for scene in Scene.all {
+    <MenuItem on.click={inbox.send(:pick_scene(scene))}>{scene.title}</MenuItem>
+  }
+  if has_my_range {
+    <MenuItem on.click={inbox.send(:pick_my_range)}>"My range"</MenuItem>
+  }
 }
 
 view PauseButton() {
