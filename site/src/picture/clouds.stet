@@ -4,6 +4,7 @@ import shading {
   Rgb, Rgba, Vec2, abs, cos, exp, floor, fract, mix, noise, rgb, saturate, smoothstep, transparent,
   vec2, white,
 }
+import ./flakes
 import ./land { Land }
 import ./moisture { Moisture, MoistureMap }
 import ./stage { Stage, billows, ridges }
@@ -80,8 +81,8 @@ pub fn precipitation_at(at: Vec2, land: Land, map: MoistureMap, stage: Stage) ->
   falling = min(map.at(at).precipitation, map.at(at - vec2(0, 3)).precipitation)
   heaviness = (1 - exp(falling / -90)) * smoothstep(24, 0, depth)
   if heaviness <= 0 { return transparent }
-  if land.is_freezing(at, stage) {
-    return flakes_at(at, depth, heaviness * land.flake_share(at, stage), stage)
+  if flakes.falls_as_snow(at, land, stage) {
+    return flakes.color_at(at, depth, heaviness * flakes.share_at(at, land, stage), stage)
   }
 
   // Drops fall in slanting lanes, and heavier rain fills more of each lane.
@@ -92,21 +93,4 @@ pub fn precipitation_at(at: Vec2, land: Land, map: MoistureMap, stage: Stage) ->
   curtain = stage.light.colors.shade * 0.55
   curtain.mix(stage.light.on(rgb(0.8, 0.95, 1.1), 0.45), drop)
     .with_alpha(heaviness * 0.4 * smoothstep(8, -2, depth) + drop * 0.4)
-}
-
-// Each square of a sinking grid has a flake that sways in it, and heavier snow shows more of them.
-fn flakes_at(at: Vec2, depth: F32, heaviness: F32, stage: Stage) -> Rgba {
-  // A column is tiny on a phone, and a flake has to be more than a pixel.
-  side = max(2, stage.pixel * 5)
-  place = vec2(at.x - at.y * 0.5, at.y - stage.time * 4) / side
-  square = place.map(floor)
-  sway = cos(stage.time * 2 + noise(square) * 20) * 0.1
-  center = square + vec2(noise(square + 40) + sway, noise(square + 170)) * 0.5 + 0.25
-  off_center = place - center
-  distance = vec2(off_center.x + off_center.y * 0.5, off_center.y).length()
-  share = heaviness * smoothstep(14, 6, depth)
-  flake = smoothstep(0.22, 0.1, distance) * smoothstep(0, 0.15, share - noise(square + 90) * 0.9)
-  veil = stage.light.colors.shade * 1.2
-  veil.mix(stage.light.on(white, 0.9), flake)
-    .with_alpha(max(heaviness * 0.2 * smoothstep(8, -2, depth), flake * 0.95))
 }

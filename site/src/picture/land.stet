@@ -1,39 +1,33 @@
 // The mountains. The weather knows only their skyline, so the spurs and gullies below it are made
 // up here.
-import gpu
 import shading {
-  Rgb, Rgba, Vec2, Vec3, clamp, mix, noise, rgb, saturate, sign, smoothstep, transparent, vec2,
+  Rgb, Rgba, Vec2, Vec3, clamp, mix, noise, rgb, sign, smoothstep, transparent, vec2,
 }
-import ../air { Cell, Water, freezing_level, is_freezing }
+import ../air { freezing_level }
 import ../airflow { layer_depth, smooth }
 import ../sky { column_count }
 import ../slopes { lush }
-import ../terrain { Elevation, highest_summit }
 import ../world { World }
 import ./moisture { MoistureMap }
+import ./profile { Profile }
+import ./snowfield { Snowfield }
 import ./stage { Stage, billows, ridges }
-
-// Snow is painted this many meters past its line, since mist often hides the skyline itself.
-const snow_reach = 300
 
 // One column's ground. `height` and `bulk` are in meters, and `slope` is how much `bulk`, which is
 // a smoother height, rises toward the next column. `greenness` runs from 0 to 1.
-// `air_floor` is the height at which the air begins, give or take a layer. `snow` runs from 0 to 1,
-// and `snow_floor` is the height below which none of it is painted.
+// `air_floor` is the height at which the air begins, give or take a layer.
 pub data Plot {
   height: F32,
   bulk: F32,
   slope: F32,
   greenness: F32,
   air_floor: F32,
-  snow: F32,
-  snow_floor: F32,
   freezing_level: F32,
 }
 
 pub Plot is vector
 
-pub type Land { plots: gpu.Buffer<Plot> } where plots.size == column_count
+pub type Land { plots: Profile<Plot> }
 
 pub fn Land.new(world: World) -> Land {
   heights = world.weather.terrain.heights
@@ -41,8 +35,6 @@ pub fn Land.new(world: World) -> Land {
   smooth(edit bulk, 0.55)
   var greenness = world.weather.slopes.greenness.map(green => F64(green) / F64(lush))
   smooth(edit greenness, 0.7)
-  snow = world.weather.sky.lying.map(whiteness)
-  lines = snow_lines(heights, snow)
   lowest_air = world.weather.sky.columns.map(column => column.cells[0])
   plots = List.filled_by(column_count, x => Plot {
     height: F32(heights[x]),
@@ -50,53 +42,15 @@ pub fn Land.new(world: World) -> Land {
     slope: F32(bulk[min(x + 1, column_count - 1)] - bulk[max(x - 1, 0)]) / 2,
     greenness: F32(greenness[x]),
     air_floor: F32(lowest_air[x].height - layer_depth),
-    snow: snow[x],
-    snow_floor: F32(snow_floor(lines[x], heights[x], lowest_air[x])),
     freezing_level: F32(freezing_level(lowest_air[x].warmth)),
   })
 
-  Land { plots: gpu.Buffer.of(plots) }
-}
-
-// A few seconds' snow shows, and an hour's is still a little whiter than a minute's.
-fn whiteness(snow: Water) -> F32 { F32(snow).sqrt() / (F32(snow).sqrt() + 200) }
-
-// A patch of snow reaches down to the lowest ground in it. Thin snow counts for less, so that the
-// line doesn't jump as a patch grows or melts.
-fn snow_lines(heights: [Elevation], snow: [F32]) -> List<Elevation> {
-  var lines = heights.map(height => F32(height))
-  for x in 1..column_count {
-    lines[x] -= max(lines[x] - lines[x - 1], 0) * saturate(snow[x - 1] * 2)
-  }
-
-  for x in reverse 1..column_count {
-    lines[x - 1] -= max(lines[x - 1] - lines[x], 0) * saturate(snow[x] * 2)
-  }
-
-  lines.map(line => line.to_int_clamped(0, highest_summit))
-}
-
-// The lowest height at which a column's snow is painted. `line` is that of its patch, and `air` is
-// its lowest. Ground that's dug far out from under that air during a pause still shows its snow.
-fn snow_floor(line: Elevation, ground: Elevation, air: Cell) -> Int {
-  // A walker reads the white as the snow line.
-  claim if air.temperature() <= 0 and ground >= freezing_level(air.warmth) - 300 {
-    result >= freezing_level(air.warmth) - 300
-  }
-
-  // No snow is hidden, and melting snow has its whole reach wherever it lies.
-  claim if line <= ground { result <= ground }
-  claim if air.temperature() > 0 { result == line - 300 }
-
-  level = freezing_level(air.warmth)
-  is_frozen = is_freezing(air.temperature()) and ground >= level - snow_reach
-  (if is_frozen { max(line, level) } else { line }) - snow_reach
+  Land { plots: Profile(plots) }
 }
 
 pub fn Land.at(self, x: F32) -> Plot {
-  left = x.to_int_clamped(0, column_count - 2)
-  (here, next) = (@plots.items()[left], @plots.items()[left + 1])
-  here + (next - here) * saturate(x - F32(left))
+  (here, next, share) = @plots.around(x)
+  here + (next - here) * share
 }
 
 pub fn Land.skyline(self, x: F32, stage: Stage) -> Vec2 {
@@ -113,19 +67,7 @@ pub fn Land.depth_below_air(self, at: Vec2, stage: Stage) -> F32 {
   max(@depth(at, stage), at.y - stage.framing.place(at.x, @at(at.x).air_floor).y)
 }
 
-// Whether what falls past a place is snow. In front of the slopes, it's whatever the lowest air
-// brought down.
-pub fn Land.is_freezing(self, at: Vec2, stage: Stage) -> Bool {
-  plot = @at(at.x)
-  max(stage.framing.meters(at), plot.air_floor + layer_depth) >= plot.freezing_level
-}
-
-// From 0 to 1. Flakes in front of the slopes fade out by the height at which the white has to end.
-pub fn Land.flake_share(self, at: Vec2, stage: Stage) -> F32 {
-  smoothstep(-snow_reach, 0, stage.framing.meters(at) - @at(at.x).freezing_level)
-}
-
-pub fn Land.color_at(self, at: Vec2, map: MoistureMap, stage: Stage) -> Rgba {
+pub fn Land.color_at(self, at: Vec2, snowfield: Snowfield, map: MoistureMap, stage: Stage) -> Rgba {
   depth = @depth(at, stage)
   if depth < -stage.pixel or at.y > stage.framing.shore + 3 { return transparent }
 
@@ -135,7 +77,7 @@ pub fn Land.color_at(self, at: Vec2, map: MoistureMap, stage: Stage) -> Rgba {
   exposure = smoothstep(-0.1, 1.1, facing)
     * (1 - cloud_cover(overhead, map) * smoothstep(30, 0, depth) * 0.7)
   ground = surface(at, tilt, @greenness_at(at, depth), stage)
-  snow = @snow_at(at, depth, tilt, stage)
+  snow = snowfield.whiteness_at(at, depth, tilt, stage)
 
   // Snow scatters light into its own shadows.
   lit = stage.light.on(
@@ -160,28 +102,6 @@ pub fn Land.greenness_at(self, at: Vec2, depth: F32) -> F32 {
   x = at.x + uphill + (billows(at * vec2(0.035, 0.2)) - 0.36) * spread * 4
   (@at(x - spread).greenness + @at(x).greenness + @at(x + spread).greenness) / 3
 }
-
-// How white a place is, from 0 to 1. Snow shows on the face below the columns that it lies on.
-fn Land.snow_at(self, at: Vec2, depth: F32, tilt: Vec2, stage: Stage) -> F32 {
-  grain = billows(at * vec2(0.5, 0.9))
-  x = at.x + (ridges(at * vec2(0.12, 0.16)) - 0.62) * min(depth * 1.2, 9)
-  spread = min(depth * 0.25, 1.8)
-
-  // Its lower edge frays upward only, so that it never passes the floor.
-  fray = smoothstep(0.9, 2, grain + noise(at * vec2(0.3, 0.07)) - tilt.y) * 150
-  meters = stage.framing.meters(at) - fray
-  cover = max(@snow_cover(x - spread, meters), @snow_cover(x + spread, meters))
-  smoothstep(0, 0.45, cover - grain * 0.4) * (0.6 + cover * 0.4)
-}
-
-// Each column's snow is cut off before it's blended, or it would borrow a bare neighbor's floor.
-fn Land.snow_cover(self, x: F32, meters: F32) -> F32 {
-  left = x.to_int_clamped(0, column_count - 2)
-  (here, next) = (@plots.items()[left], @plots.items()[left + 1])
-  mix(here.snow_cover(meters), next.snow_cover(meters), saturate(x - F32(left)))
-}
-
-fn Plot.snow_cover(self, meters: F32) -> F32 { @snow * smoothstep(0, 80, meters - @snow_floor) }
 
 // A ridge wanders from side to side as it runs down toward the viewer.
 fn Land.plot_under(self, at: Vec2, depth: F32) -> Plot {

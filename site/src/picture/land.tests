@@ -1,10 +1,12 @@
-// These run the snow's shader on the CPU, which can try far more places than a page test can read.
+// These run the shader of the snow on the land on the CPU, which can try far more places than a
+// page test can read.
 import ../framing { Framing }
 import ../landscape { Landscape }
 import ../scenes { Scene }
 import ../sketch { Sketch }
 import ../terrain { Terrain }
 import ./daylight { Daylight }
+import ./flakes
 
 // Heights are stretched very differently on a phone, in a usual window and in a wide one.
 const aspects: [F32; _] = [0.49, 1.67, 3.5]
@@ -13,37 +15,41 @@ fn stage_of(aspect: F32) -> Stage {
   Stage { framing: Framing(aspect), light: Daylight.after(0), time: 0, drift: 0, pixel: 0.25 }
 }
 
-fn Land.whiteness_at(self, x: F32, meters: F32, stage: Stage) -> F32 {
+fn Land.whiteness_at(self, snowfield: Snowfield, x: F32, meters: F32, stage: Stage) -> F32 {
   at = stage.framing.place(x, meters)
   depth = @depth(at, stage)
   if depth < 0 { return 0 }
-  @snow_at(at, depth, tilt_at(at, @plot_under(at, depth), stage), stage)
+  snowfield.whiteness_at(at, depth, tilt_at(at, @plot_under(at, depth), stage), stage)
 }
 
 fn expect_no_white_far_below_the_line(landscape: Landscape) {
   var world = World(landscape)
   world.advance(10)
-  (land, limit) = (Land(world), F32(landscape.warmth) / 0.0065 - 300)
+  (land, snowfield) = (Land(world), Snowfield(world.weather))
+  limit = F32(landscape.warmth) / 0.0065 - 300
   for aspect in aspects {
     stage = stage_of(aspect)
     for thirds in 0..3 * column_count {
       x = F32(thirds) / 3
       for below in [1, 30, 100, 300] {
-        expect land.whiteness_at(x, limit - F32(below), stage) == 0
-        expect land.flake_share(stage.framing.place(x, limit - F32(below)), stage) == 0
+        expect land.whiteness_at(snowfield, x, limit - F32(below), stage) == 0
+        expect flakes.share_at(stage.framing.place(x, limit - F32(below)), land, stage) == 0
       }
     }
   }
 
   // Painting no snow at all would pass the rest. Snow this thin is patchy, so it may be faint.
   for x, lying in world.weather.sky.lying {
-    if lying > 20_000 { expect land.shows_snow_on(x, landscape.terrain, 0.1) }
+    if lying > 20_000 {
+      expect land.shows_snow_on(snowfield, x, landscape.terrain, 0.1)
+    }
   }
 }
 
-fn Land.shows_snow_on(self, x: Int, terrain: Terrain, least: F32) -> Bool {
+fn Land.shows_snow_on(self, snowfield: Snowfield, x: Int, terrain: Terrain, least: F32) -> Bool {
   aspects.all(
-    aspect => @whiteness_at(F32(x), F32(terrain.heights[x] - 20), stage_of(aspect)) > least
+    aspect => @whiteness_at(snowfield, F32(x), F32(terrain.heights[x] - 20), stage_of(aspect))
+      > least
   )
 }
 
@@ -79,6 +85,8 @@ test "snow shows wherever it lies, once it's no longer in freezing air" {
     :dug_out_in_a_pause => world.weather.terrain = Terrain([])
   }
 
-  land = Land(world)
-  for x in 118..130 { expect land.shows_snow_on(x, world.weather.terrain, 0.5) }
+  (land, snowfield) = (Land(world), Snowfield(world.weather))
+  for x in 118..130 {
+    expect land.shows_snow_on(snowfield, x, world.weather.terrain, 0.5)
+  }
 }

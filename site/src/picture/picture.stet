@@ -14,19 +14,20 @@ import ./lake
 import ./land { Land }
 import ./moisture { MoistureMap }
 import ./smoke
+import ./snowfield { Snowfield }
 import ./stage { Stage }
 import ./trees
 
 pub fn draw(world: World, hand: Hand, canvas: HTMLCanvasElement) {
   var frame = Frame(canvas)
   stage = stage_for(world, frame)
-  land = Land(world)
+  (land, snowfield) = (Land(world), Snowfield(world.weather))
   map = MoistureMap(edit frame, world.weather.sky, stage.framing)
   scene = frame.render_to_texture(frame.width, frame.height, transparent, (edit pass) => {
     pass.camera = stage.framing.camera
     pass.fill(pixel => backdrop.color_at(pixel.position_2d(), stage))
     paint(edit pass, at => clouds.vapor_at(at, map, stage))
-    paint(edit pass, at => land.color_at(at, map, stage))
+    paint(edit pass, at => land.color_at(at, snowfield, map, stage))
     trees.draw(edit pass, land, stage)
     paint(edit pass, at => clouds.precipitation_at(at, land, map, stage))
     paint(edit pass, at => clouds.cloud_at(at, land.depth_below_air(at, stage), map, stage))
