@@ -2,12 +2,14 @@
 // with the visit after it. They're written apart from the code that they check, and must stay so.
 part of visit
 
-// It does so at once, even if it's already showing. Other changes have to blow in.
+// It does so at once, even if it's already showing. Other changes have to blow in, and leave the
+// water and the greenness as they are.
 spec fn only_a_pick_brings_new_air(input: Input, before: Visit, after: Visit) -> Bool {
   match input {
     :pick_scene(scene) => has_new_air(before.world, after.world, scene.landscape())
     :pick_my_range if after.kept.range is some(mine) => has_new_air(before.world, after.world, mine)
     else => identical(after.world.weather.sky, before.world.weather.sky)
+      and identical(after.world.weather.slopes, before.world.weather.slopes)
   }
 }
 
