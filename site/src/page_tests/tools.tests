@@ -1,7 +1,7 @@
 // Mountain, Damp, Dry and Puffs. The tests of Look are in readings.tests.
 import test_tabs { BrowserTab, css, wait }
-import ./helpers/colors { color, draw_frame, is_blue, is_ground, is_white, open_and_draw }
-import ./helpers/pointers { is_buried, point, tap_with }
+import ./helpers/colors { color, draw_frame, is_blue, is_ground, is_white, open_and_draw, row }
+import ./helpers/pointers { click_at, is_buried, point, tap_with }
 import ./helpers/tabs { open_page, pick_and_wait, saved }
 
 with test_tabs
@@ -104,4 +104,28 @@ test "Damp gets wider and stronger as it's held, but only for the first few seco
   expect held.layers[65] == 960 and high_damp_layers(tab) == List.filled_by(23, k => 54 + k)
   hold_at(tab, 20, 6550, 13s)
   expect saved(tab) == held
+}
+
+test "the example in README.md sends puffs through a new lens, which stays" {
+  set_time_limit(20m)
+  tab = open_page()
+  pick_and_wait(tab, "Empty plain")
+  click_at(tab, 128, 2000)
+  wait(5s)
+  draw_frame(tab)
+  expect is_white(color(tab, 122, 4540)) and is_blue(color(tab, 118, 6460))
+
+  tab.click("Damp")
+  hold_at(tab, 20, 6000, 2s)
+  wait(5s)
+  draw_frame(tab)
+  expect is_white(color(tab, 118, 6460)) and row(tab, 108, 128, 6240).all(is_white)
+
+  tab.click("Puffs")
+  point(tab, 20, 6000)
+  tab.pointer_down()
+  wait(4s)
+  draw_frame(tab)
+  expect is_white(color(tab, 118, 6460)) and is_blue(color(tab, 165, 6460))
+  expect row(tab, 108, 128, 6240).count(seen => not is_white(seen)) >= 3
 }
